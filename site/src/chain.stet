@@ -1,0 +1,110 @@
+// Joins strokes end to end. All of this is in whole numbers, so nothing is ever rounded.
+import ./fraction { Fraction, Positive }
+import ./plane { Heading, Point }
+import ./stroke { Piece }
+
+// The pen at one moment. Its position and its width are both counted in `parts` of a page unit.
+pub data Nib { at: Point, heading: Heading, width: Positive, parts: Positive = 1 }
+
+pub fn Nib.exact_width(self) -> Fraction { Fraction { top: @width, bottom: @parts } }
+
+fn Nib.about_face(self) -> Nib { Nib { ..self, heading: @heading.turned(:west) } }
+
+// Two nibs match if they have the same position, direction and width.
+pub spec fn matches(a: Nib, b: Nib) -> Bool {
+  a.at.x * b.parts == b.at.x * a.parts
+    and a.at.y * b.parts == b.at.y * a.parts
+    and a.heading == b.heading
+    and a.width * b.parts == b.width * a.parts
+}
+
+// A piece on the page: its stroke is mirrored if need be, turned to `facing`, scaled, and moved so
+// that its thin end is at `origin`. The origin is counted in `scale.bottom` parts of a page unit.
+pub data Placement { piece: Piece, origin: Point, facing: Heading, scale: Fraction }
+
+// Mirrors and turns a point of the stroke.
+pub fn Placement.orient(self, point: Point) -> Point {
+  (if @piece.is_mirrored { point.mirrored() } else { point }).turned(@facing)
+}
+
+// The way from the thin end to the thick one, in the same parts as the origin.
+fn Placement.span(self) -> Point {
+  @orient(Point { x: @piece.stroke.x, y: @piece.stroke.y }).times(@scale.top)
+}
+
+fn turn_of(piece: Piece) -> Heading {
+  if piece.is_mirrored { piece.stroke.turn.mirrored() } else { piece.stroke.turn }
+}
+
+fn Placement.thin_end(self) -> Nib {
+  Nib {
+    at: @origin,
+    heading: @facing,
+    width: @piece.stroke.thin * @scale.top,
+    parts: @scale.bottom,
+  }
+}
+
+fn Placement.thick_end(self) -> Nib {
+  Nib {
+    at: @origin.plus(@span()),
+    heading: @facing.turned(turn_of(@piece)),
+    width: @piece.stroke.thick * @scale.top,
+    parts: @scale.bottom,
+  }
+}
+
+fn Placement.entry(self) -> Nib {
+  if @piece.is_reversed { @thick_end().about_face() } else { @thin_end() }
+}
+
+fn Placement.exit(self) -> Nib {
+  if @piece.is_reversed { @thin_end().about_face() } else { @thick_end() }
+}
+
+// A placed piece, with where the pen enters it and leaves it.
+pub type Link { pub readonly placement: Placement, pub readonly entry: Nib, pub readonly exit: Nib }
+  claim @entry == @placement.entry() and @exit == @placement.exit()
+
+// Scales, turns and moves a piece so that it carries on from the pen.
+fn place(piece: Piece, pen: Nib) -> Placement {
+  scale = Fraction { top: pen.width, bottom: pen.parts * piece.first_width() }
+  origin = pen.at.times(piece.first_width())
+  if not piece.is_reversed {
+    return Placement { piece, origin, facing: pen.heading, scale }
+  }
+
+  // A reversed piece has its thick end at the pen, so its origin is a whole span away.
+  facing = pen.heading.turned(:west).turned(turn_of(piece).mirrored())
+  span = Placement { piece, origin, facing, scale }.span()
+  Placement { piece, origin: origin.plus(span.times(-1)), facing, scale }
+}
+
+pub fn attach(piece: Piece, pen: Nib) -> Link {
+  claim result.placement.piece == piece
+  claim matches(pen, result.entry)
+
+  // The width changes by exactly the piece's growth, and only a reversed piece narrows it.
+  spec before = pen.width * result.exit.parts
+  spec after = result.exit.width * pen.parts
+  claim after * piece.first_width() == before * piece.last_width()
+  claim if piece.is_reversed { after < before } else { after > before }
+
+  placement = place(piece, pen)
+  Link { placement, entry: placement.entry(), exit: placement.exit() }
+}
+
+// Lays the pieces one after another, from where the pen leaves the name.
+pub fn lay(start: Nib, pieces: [Piece]) -> List<Link> {
+  claim result.size == pieces.size
+  claim every i in 0..pieces.size { result[i].placement.piece == pieces[i] }
+  claim if pieces.size > 0 { matches(start, result[0].entry) }
+  claim every i in 1..result.size { matches(result[i - 1].exit, result[i].entry) }
+
+  var links = List<Link>()
+  for piece in pieces { links.push(attach(piece, pen_after(start, links))) }
+
+  links
+}
+
+pub fn pen_after(start: Nib, links: [Link]) -> Nib { links.last()?.exit else start }

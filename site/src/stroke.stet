@@ -1,0 +1,34 @@
+// The strokes that a tray can hold.
+import ./fraction { Fraction, Positive }
+import ./plane { Heading, Point }
+
+// Each stroke is described at a scale of 1, with its thin end at (0, 0) and heading east. Its thick
+// end is at (x, y), with the heading `turn`.
+pub table Stroke | title: Str | thin: Positive | thick: Positive | x: Int | y: Int | turn: Heading {
+  sweep          | "Sweep"    | 3              | 4               | 150    | 80     | :south
+  swash          | "Swash"    | 3              | 5               | 190    | 50     | :east
+  hook           | "Hook"     | 3              | 6               | 0      | 70     | :west
+  whip           | "Whip"     | 4              | 6               | -130   | 70     | :west
+  noose          | "Loop"     | 4              | 6               | 160    | 0      | :east
+  curl           | "Curl"     | 3              | 6               | 50     | -60    | :north
+  oval           | "Oval"     | 3              | 4               | 190    | -20    | :east
+  eight          | "Eight"    | 4              | 6               | 230    | 0      | :east
+  twirl          | "Twirl"    | 3              | 5               | 220    | 0      | :east
+  scroll         | "Scroll"   | 2              | 6               | 80     | 120    | :south
+}
+
+claim every stroke: Stroke { stroke.thin < stroke.thick }
+
+// A stroke, and the way that the player has turned it. A reversed one is drawn thick end first.
+pub data Piece { stroke: Stroke, is_reversed: Bool = false, is_mirrored: Bool = false }
+
+pub fn Piece.first_width(self) -> Positive {
+  if @is_reversed { @stroke.thick } else { @stroke.thin }
+}
+
+pub fn Piece.last_width(self) -> Positive {
+  if @is_reversed { @stroke.thin } else { @stroke.thick }
+}
+
+// How much larger this piece makes everything that follows it.
+pub fn Piece.growth(self) -> Fraction { Fraction { top: @last_width(), bottom: @first_width() } }
