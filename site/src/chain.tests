@@ -10,16 +10,16 @@ fn ending(pieces: [Piece]) -> (F64, F64, Heading, Text) {
 }
 
 expect ending([]) == (100.0, 200.0, :east, "3")
-expect ending([Piece { stroke: :sweep }]) == (250.0, 280.0, :south, "4")
-expect ending([Piece { stroke: :sweep, is_mirrored: true }]) == (250.0, 120.0, :north, "4")
+expect ending([Piece { stroke: :sweep }]) == (267.0, 282.0, :south, "4")
+expect ending([Piece { stroke: :sweep, is_mirrored: true }]) == (267.0, 118.0, :north, "4")
 
-// Backward, the sweep is at 3/4 of its size, and goes 80 ahead and 150 to the left.
-expect ending([Piece { stroke: :sweep, is_reversed: true }]) == (160.0, 87.5, :north, "9/4")
+// Backward, the sweep is at 3/4 of its size, and goes 82 ahead and 167 to the left.
+expect ending([Piece { stroke: :sweep, is_reversed: true }]) == (161.5, 74.75, :north, "9/4")
 
 test "a swelling stroke makes everything after it larger" {
   pieces = [Piece { stroke: :hook }, Piece { stroke: :sweep }, Piece { stroke: :swash }]
   expect lay(start, pieces).map(link => link.placement.scale.label()) == ["1", "2", "8/3"]
-  expect ending(pieces[..2]) == (-200.0, 110.0, :north, "8")
+  expect ending(pieces[..2]) == (-211.0, 114.0, :north, "8")
 }
 
 test "a stroke and its own reverse cancel exactly" (piece: Piece) {

@@ -5,16 +5,16 @@ import ./plane { Heading, Point }
 // Each stroke is described at a scale of 1, with its thin end at (0, 0) and heading east. Its thick
 // end is at (x, y), with the heading `turn`.
 pub table Stroke | title: Str | thin: Positive | thick: Positive | x: Int | y: Int | turn: Heading {
-  sweep          | "Sweep"    | 3              | 4               | 150    | 80     | :south
-  swash          | "Swash"    | 3              | 5               | 190    | 50     | :east
-  hook           | "Hook"     | 3              | 6               | 0      | 70     | :west
-  whip           | "Whip"     | 4              | 6               | -130   | 70     | :west
-  noose          | "Loop"     | 4              | 6               | 160    | 0      | :east
-  curl           | "Curl"     | 3              | 6               | 50     | -60    | :north
-  oval           | "Oval"     | 3              | 4               | 190    | -20    | :east
-  eight          | "Eight"    | 4              | 6               | 230    | 0      | :east
-  twirl          | "Twirl"    | 3              | 5               | 220    | 0      | :east
-  scroll         | "Scroll"   | 2              | 6               | 80     | 120    | :south
+  sweep          | "Sweep"    | 3              | 4               | 167    | 82     | :south
+  swash          | "Swash"    | 3              | 5               | 204    | 94     | :east
+  hook           | "Hook"     | 3              | 6               | 23     | 78     | :west
+  whip           | "Whip"     | 4              | 6               | -198   | 130    | :west
+  noose          | "Loop"     | 4              | 6               | 218    | 32     | :east
+  curl           | "Curl"     | 3              | 6               | 61     | -45    | :north
+  oval           | "Oval"     | 3              | 4               | 168    | 1      | :east
+  eight          | "Eight"    | 4              | 6               | 64     | 34     | :east
+  twirl          | "Twirl"    | 3              | 5               | 270    | 17     | :east
+  scroll         | "Scroll"   | 2              | 6               | 126    | 157    | :south
 }
 
 claim every stroke: Stroke { stroke.thin < stroke.thick }

@@ -1,0 +1,23 @@
+// Ink is a row of round dabs that overlap. They're measured in whole grains, so whether two of them
+// touch has one answer, on every machine.
+
+pub const grains_in_unit = 100
+
+// These limits keep a squared distance inside an Int. The page is 100,000 grains wide.
+pub type Coordinate = Int where -1_000_000_000 <= it <= 1_000_000_000
+pub type Radius = Int where 0 <= it <= 100_000_000
+
+pub data Dab { x: Coordinate, y: Coordinate, radius: Radius }
+
+pub fn Dab.touches(self, other: Dab) -> Bool {
+  across = @x - other.x
+  down = @y - other.y
+  reach = @radius + other.radius
+  across * across + down * down <= reach * reach
+}
+
+pub fn to_grains(units: F64) -> Int {
+  (units * F64(grains_in_unit)).round().to_int() else panic("a length isn't finite")
+}
+
+pub fn to_units(grains: Int) -> F64 { F64(grains) / F64(grains_in_unit) }
