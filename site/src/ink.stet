@@ -1,0 +1,101 @@
+// A body of ink that can quickly say where a dab touches it.
+import ./dab { Dab }
+
+// A rectangle in grains, which includes its edges.
+pub data Bounds { left: Int, top: Int, right: Int, bottom: Int }
+
+pub fn Bounds.holds(self, dab: Dab) -> Bool {
+  @left <= dab.x - dab.radius
+    and dab.x + dab.radius <= @right
+    and @top <= dab.y - dab.radius
+    and dab.y + dab.radius <= @bottom
+}
+
+fn Bounds.is_clear_of(self, dab: Dab) -> Bool {
+  dab.x + dab.radius < @left
+    or @right < dab.x - dab.radius
+    or dab.y + dab.radius < @top
+    or @bottom < dab.y - dab.radius
+}
+
+proof fn out_of_reach(bounds: Bounds, inside: Dab, outside: Dab) {
+  require bounds.holds(inside) and bounds.is_clear_of(outside)
+  claim not inside.touches(outside)
+
+  reach = inside.radius + outside.radius
+  across = inside.x - outside.x
+  down = inside.y - outside.y
+  if across.abs() > reach { too_far(across, down, reach) } else { too_far(down, across, reach) }
+}
+
+proof fn too_far(long: Int, short: Int, reach: Int) {
+  require long.abs() > reach >= 0
+  claim long * long + short * short > reach * reach
+}
+
+pub fn bounds_of(dabs: [Dab]) -> Bounds {
+  claim every dab in dabs { result.holds(dab) }
+
+  var left = Int.max_value(), top = Int.max_value()
+  var right = Int.min_value(), bottom = Int.min_value()
+  for dab in dabs {
+    left = min(left, dab.x - dab.radius)
+    top = min(top, dab.y - dab.radius)
+    right = max(right, dab.x + dab.radius)
+    bottom = max(bottom, dab.y + dab.radius)
+  }
+
+  Bounds { left, top, right, bottom }
+}
+
+const run_length = 48
+
+// Each run of dabs has its bounds, so a search can pass over most of them.
+pub type Ink { pub readonly dabs: List<Dab>, runs: List<Bounds> }
+  claim @runs.size == @dabs.size.ceil_div(run_length)
+  claim every i in 0..@dabs.size { @runs[i / run_length].holds(@dabs[i]) }
+
+pub fn Ink.new(take dabs: List<Dab>) -> Ink {
+  claim result.dabs == dabs
+
+  var runs = List<Bounds>()
+  for run in 0..dabs.size.ceil_div(run_length) {
+    runs.push(bounds_of(dabs[run * run_length..min((run + 1) * run_length, dabs.size)]))
+  }
+
+  Ink { dabs, runs }
+}
+
+// The position of the first dab that `other` touches, from the position `from` onward.
+pub fn Ink.first_touched(self, other: Dab, from: Size = 0) -> Size? {
+  claim if result is some(found) { from <= found < @dabs.size and @dabs[found].touches(other) }
+  claim every i in from..(result else @dabs.size) { not @dabs[i].touches(other) }
+
+  var at = from
+  while at < @dabs.size {
+    invariant from <= at and every i in from..min(at, @dabs.size) { not @dabs[i].touches(other) }
+
+    run = at / run_length
+    if @runs[run].is_clear_of(other) {
+      prove every i in at..min((run + 1) * run_length, @dabs.size) {
+        not @dabs[i].touches(other)
+      } by {
+        out_of_reach(@runs[run], @dabs[i], other)
+      }
+
+      at = (run + 1) * run_length
+    } else if @dabs[at].touches(other) {
+      return at
+    } else {
+      at += 1
+    }
+  }
+
+  none
+}
+
+pub fn Ink.touches(self, other: Dab) -> Bool {
+  claim result == any dab in @dabs { dab.touches(other) }
+
+  @first_touched(other) is not none
+}
