@@ -23,7 +23,7 @@ test "a swelling stroke makes everything after it larger" {
 }
 
 test "a stroke and its own reverse cancel exactly" (piece: Piece) {
-  expect ending([piece, Piece { ..piece, is_reversed: not piece.is_reversed }]).3 == "3"
+  expect ending([piece, piece.reversed()]).3 == "3"
 }
 
 test "the numbers fit even if every stroke swells, or every one shrinks" {

@@ -32,3 +32,6 @@ pub fn Piece.last_width(self) -> Positive {
 
 // How much larger this piece makes everything that follows it.
 pub fn Piece.growth(self) -> Fraction { Fraction { top: @last_width(), bottom: @first_width() } }
+
+pub fn Piece.reversed(self) -> Piece { Piece { ..self, is_reversed: not @is_reversed } }
+pub fn Piece.mirrored(self) -> Piece { Piece { ..self, is_mirrored: not @is_mirrored } }
