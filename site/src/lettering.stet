@@ -1,0 +1,107 @@
+// Writes a name in ink. It uses no font, so the letters that are drawn are the ones that are
+// judged.
+import unicode
+import ./alphabet
+import ./chain { Nib }
+import ./curve { Knot, Vector }
+import ./dab { Dab, to_grains }
+import ./ink { Ink }
+import ./plane { Point }
+
+const starting_width = 3
+const largest_size = 2.2
+const widest_name = 500.0
+const slant = 0.36
+const hairline = 1.6
+const lead_length = 54
+
+// `lead` is the tail that runs from the last letter to `start`, where the first stroke is joined.
+// It belongs to the flourish, so it isn't in `ink`.
+pub data Lettering { runs: List<List<Dab>>, ink: Ink, lead: List<Dab>, start: Nib }
+
+pub data UnknownLetter { letter: Text }
+
+// Letters that have been set in a row, in the alphabet's own units.
+type Row { runs: List<List<Knot>> = [], width: F64 = 0.0, exit: Knot? = none }
+
+fn shifted(knots: Str, by: Vector) -> List<Knot> {
+  curve.parse_knots(knots).map(knot => Knot { ..knot, at: knot.at + by })
+}
+
+fn Row.add(edit self, glyph: alphabet.Glyph) {
+  here = Vector { x: @width, y: 0.0 }
+  if @exit is some(exit) {
+    // With nothing to join, the pen lifts off in a short flick.
+    flick = Knot { at: exit.at + Vector { x: 7.0, y: 5.0 }, degrees: 55.0 }
+    @runs.push([exit] + if glyph.entry is some(entry) { shifted(entry, here) } else { [flick] })
+  }
+
+  for run in glyph.runs { @runs.push(shifted(run, here)) }
+  @exit = if glyph.leads_on { @runs.last()?.last() } else { none }
+  @width += F64(glyph.width)
+}
+
+// Adds one letter, with any accents that follow it.
+fn Row.add_accented(edit self, letter: Str) {
+  parts = unicode.nfd(letter).chars.list()
+  (base, marks) = (parts[0], parts[1..])
+  is_dotless = base == 'i' and not marks.is_empty()
+  glyph = alphabet.glyph(if is_dotless { 'ı' } else { base }) else fail UnknownLetter { letter }
+  middle = @width + F64(glyph.width) / 2.0 - 5.0
+  top = if unicode.is_upper(base) { 50.0 } else { 20.0 }
+  @add(glyph)
+  for mark in marks {
+    runs = alphabet.accent(mark) else fail UnknownLetter { letter }
+    anchor = Vector { x: middle, y: if mark == alphabet.cedilla { 0.0 } else { top } }
+    for run in runs { @runs.push(shifted(run, anchor)) }
+  }
+}
+
+// Where the alphabet's units fall on the page.
+type Frame { origin: Vector, size: F64 }
+
+fn Frame.dab(self, point: Vector, width: F64) -> Dab {
+  at = @origin + Vector { x: point.x + point.y * slant, y: -point.y } * @size
+  Dab { x: to_grains(at.x), y: to_grains(at.y), radius: to_grains(width / 2.0) }
+}
+
+fn Frame.follow(self, knots: [Knot]) -> List<Vector> { curve.follow(knots, hairline / 2.5 / @size) }
+
+// A pointed pen spreads when it's pulled down, and leaves a hairline on the way up.
+fn Frame.shade(self, knots: [Knot]) -> List<Dab> {
+  points = @follow(knots)
+  List.filled_by(points.size, i => {
+    step = points[min(i + 1, points.size - 1)] - points[max(i - 1, 0)]
+    pressure = max(0.0, -step.y / step.length())
+    @dab(points[i], hairline + 1.9 * @size * pressure * pressure * pressure)
+  })
+}
+
+fn Frame.swell(self, knots: [Knot]) -> List<Dab> {
+  points = @follow(knots)
+  gain = (F64(starting_width) - hairline) / F64(points.size - 1)
+  List.filled_by(points.size, i => @dab(points[i], hairline + gain * F64(i)))
+}
+
+// Writes `text` with the middle of its baseline near `middle`. A long name is written smaller.
+pub fn write(text: Str, middle: Point) -> Lettering {
+  var row = Row {}
+  for letter in unicode.graphemes(text) { row.add_accented(letter) }
+  size = min(largest_size, widest_name / max(row.width, 1.0))
+
+  // The tail's end is fixed first, since the joins need it to be at whole numbers.
+  end = Knot { at: Vector { x: row.width + F64(lead_length) / size, y: 6.0 }, degrees: 0.0 }
+  start =
+    middle.plus(Point { x: (row.width * size / 2.0).to_int_clamped(0, 999) + lead_length, y: -12 })
+  offset = Vector { x: end.at.x + end.at.y * slant, y: -end.at.y } * size
+  frame = Frame { origin: Vector { x: F64(start.x), y: F64(start.y) } - offset, size }
+
+  runs = row.runs.map(run => frame.shade(run))
+  exit = row.exit else Knot { at: Vector { x: row.width, y: 0.0 }, degrees: 20.0 }
+  Lettering {
+    runs,
+    ink: Ink(runs.flat_map(run => run)),
+    lead: frame.swell([exit, end]),
+    start: Nib { at: start, heading: :east, width: starting_width },
+  }
+}

@@ -1,0 +1,27 @@
+const middle = Point { x: 600, y: 400 }
+const letters = "abcdefghijklmnopqrstuvwxyzABCDEFGHIJKLMNOPQRSTUVWXYZ-.'éèêñüåšçí"
+
+expect write("Ada", middle).start == Nib { at: Point { x: 765, y: 388 }, heading: :east, width: 3 }
+expect write("Ad4", middle) fails UnknownLetter { letter: "4" }
+expect write("Аня", middle) fails UnknownLetter { letter: "А" }
+
+test "every letter is unbroken, and leads to where the flourish starts" {
+  name = write("n{each(letters.chars.list())}", middle)
+  for run in name.runs + [name.lead] {
+    for i in 1..run.size { expect run[i].touches(Dab { ..run[i - 1], radius: 0 }) }
+  }
+
+  start = Dab { x: name.start.at.x * 100, y: name.start.at.y * 100, radius: 150 }
+  expect name.lead.last() == start
+  expect not name.ink.touches(start)
+}
+
+test "an accent adds ink, however it's encoded" {
+  expect write("Zoe\u{308}", middle) == write("Zo\u{eb}", middle)
+  expect write("Zoë", middle).runs.size == write("Zoe", middle).runs.size + 2
+}
+
+test "a long name is written smaller" {
+  bounds = ink.bounds_of(write("Wilhelmina Montgomery", middle).ink.dabs)
+  expect bounds.left > 34_000 and bounds.right < 86_000
+}
