@@ -1,0 +1,97 @@
+// A puzzle, and the verdict on an attempt at it.
+import ./arrangement { Arrangement, uses }
+import ./chain { Link }
+import ./dab { Dab, grains_in_unit }
+import ./fault { Fault }
+import ./ink { Ink }
+import ./lettering { Lettering }
+import ./plane { Point }
+import ./shape
+import ./spot { SpotState }
+import ./stroke { Piece }
+
+pub const spot_radius = 8
+pub const seal_radius = 28
+
+// `answer` is one line that works. It says which strokes are dealt, and it's where hints come from,
+// but any line that keeps the rules is as good.
+pub data Puzzle { name: Lettering, spots: List<Point>, seal: Point, answer: List<Piece> }
+
+pub fn Puzzle.deal(self) -> Arrangement { Arrangement(@answer.map(piece => piece.stroke)) }
+
+pub fn disc(center: Point, radius: Int) -> Dab {
+  Dab {
+    x: center.x * grains_in_unit,
+    y: center.y * grains_in_unit,
+    radius: radius * grains_in_unit,
+  }
+}
+
+// Pieces that have been laid on the page. `inks` has each link's dabs, and `dabs` has them all.
+pub data Flourish { links: List<Link>, inks: List<List<Dab>>, dabs: List<Dab> }
+
+pub fn draw(name: Lettering, pieces: [Piece]) -> Flourish {
+  links = chain.lay(name.start, pieces)
+  inks = links.map(link => shape.dabs_of(link.placement))
+  Flourish { links, inks, dabs: inks.flat_map(dabs => dabs) }
+}
+
+// The piece that left the dab at this position.
+pub fn Flourish.piece_at(self, position: Size) -> Piece {
+  var passed = 0
+  for i, dabs in @inks {
+    passed += dabs.size
+    if position < passed { return @links[i].placement.piece }
+  }
+
+  panic("the position is past the end of the line")
+}
+
+// A fault's position is in `flourish.dabs`. A spot's counts the name's lead first, since that can
+// be part of a ring.
+pub data Verdict {
+  flourish: Flourish,
+  fault: Fault?,
+  spots: List<SpotState>,
+  is_at_seal: Bool,
+  is_signed: Bool,
+}
+
+pub fn Verdict.circled_count(self) -> Int { @spots.count(state => state is :circled(_)) }
+
+fn ends_at_seal(dabs: [Dab], seal: Point) -> Bool {
+  end = dabs.last() else return false
+  disc(seal, seal_radius).touches(Dab { ..end, radius: 0 })
+}
+
+pub fn judge(puzzle: Puzzle, arrangement: Arrangement) -> Verdict {
+  claim result.is_signed
+    == (arrangement.tray.is_empty()
+      and (every dab in result.flourish.dabs { fault.is_clean(dab, puzzle.name.ink) })
+      and result.spots.all(state => state is :circled(_))
+      and result.is_at_seal)
+  claim result.spots.size == puzzle.spots.size
+
+  // Nobody signs with a stroke left out, or with one used twice.
+  claim if result.is_signed {
+    every stroke in arrangement.dealt { uses(arrangement.line, stroke) == 1 }
+  }
+
+  flourish = draw(puzzle.name, arrangement.line)
+  first_fault = fault.first_fault(flourish.dabs, puzzle.name.ink)
+  line = Ink(puzzle.name.lead + flourish.dabs)
+  spots = puzzle.spots.map(center => spot.state_of(disc(center, spot_radius), line))
+  is_at_seal = ends_at_seal(flourish.dabs, puzzle.seal)
+  is_signed = arrangement.tray.is_empty()
+    and first_fault is none
+    and is_at_seal
+    and spots.all(state => state is :circled(_))
+  Verdict { flourish, fault: first_fault, spots, is_at_seal, is_signed }
+}
+
+// The puzzle's strokes, with these laid in order. Any that weren't dealt are left out.
+pub fn Puzzle.arranged(self, pieces: [Piece]) -> Arrangement {
+  var arrangement = @deal()
+  for piece in pieces { arrangement.put_last(piece, :line) }
+  arrangement
+}

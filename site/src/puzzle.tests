@@ -1,0 +1,48 @@
+const curl = Piece { stroke: :curl }
+const sweep = Piece { stroke: :sweep, is_reversed: true }
+
+// The pen starts at (565, 388). The curl ends at (626, 343), heading north at a width of 6, so the
+// sweep is at 3/2, and goes 123 ahead and 250.5 to the left.
+fn sample() -> Puzzle {
+  Puzzle {
+    name: lettering.write("Ada", Point { x: 400, y: 400 }),
+    spots: [Point { x: 670, y: 435 }],
+    seal: Point { x: 375, y: 220 },
+    answer: [curl, sweep],
+  }
+}
+
+fn attempt(puzzle: Puzzle, pieces: [Piece]) -> Verdict { judge(puzzle, puzzle.arranged(pieces)) }
+
+expect attempt(sample(), [curl, sweep]).is_signed
+expect not attempt(sample(), []).is_signed
+
+test "the middle of the pen has to end on the seal" {
+  expect attempt(Puzzle { ..sample(), seal: Point { x: 403, y: 220 } }, [curl, sweep]).is_signed
+  expect not attempt(Puzzle { ..sample(), seal: Point { x: 404, y: 220 } }, [curl, sweep]).is_signed
+}
+
+test "passing over the seal isn't finishing at it" {
+  expect not attempt(Puzzle { ..sample(), seal: Point { x: 626, y: 343 } }, [
+    curl,
+    sweep,
+  ]).is_at_seal
+}
+
+test "a line that does everything else still has to use the whole tray" {
+  verdict = attempt(Puzzle { ..sample(), seal: Point { x: 626, y: 343 } }, [curl])
+  expect verdict.is_at_seal and verdict.circled_count() == 1 and not verdict.is_signed
+}
+
+test "one spot that's missed is enough to fail" {
+  spots = sample().spots + [Point { x: 900, y: 600 }]
+  verdict = attempt(Puzzle { ..sample(), spots }, [curl, sweep])
+  expect verdict.circled_count() == 1 and not verdict.is_signed
+}
+
+test "a fault is laid to the stroke that makes it" {
+  puzzle = Puzzle { ..sample(), answer: [Piece { stroke: :hook }, sweep] }
+  back = attempt(puzzle, [Piece { stroke: :hook, is_mirrored: true }, sweep])
+  fault = back.fault else panic("the sweep runs down through the name")
+  expect fault.offense == :crosses_name and back.flourish.piece_at(fault.at) == sweep
+}
