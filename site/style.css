@@ -13,6 +13,7 @@
   --ink: #1d1a2e;
   --wax: #b3271e;
   --gold: #e2b455;
+  --faint: #b4c6c0;
 }
 
 body { background: radial-gradient(ellipse at 35% 40%, #234241, var(--leather) 75%) fixed var(--leather) }
@@ -20,5 +21,14 @@ body { background: radial-gradient(ellipse at 35% 40%, #234241, var(--leather) 7
 .room { display: grid; grid-template-rows: auto minmax(0, 1fr); height: 100dvh; background: none }
 .room > header { display: flex; align-items: center; gap: 0.5rem; padding: 0.5rem 1.5rem }
 
-.desk { display: grid; grid-template-columns: minmax(0, 1fr); padding: 0 1.5rem 1rem }
-.stage { min-height: 0 }
+/* Each stroke has one color, on its card and on the page. */
+.tint-sweep { --tint: #1f62b8 }
+.tint-swash { --tint: #0b7a80 }
+.tint-hook { --tint: #b4500c }
+.tint-whip { --tint: #7a4a28 }
+.tint-noose { --tint: #7b3fb5 }
+.tint-curl { --tint: #2d7a2f }
+.tint-oval { --tint: #b02a78 }
+.tint-eight { --tint: #3b3fa0 }
+.tint-twirl { --tint: #857000 }
+.tint-scroll { --tint: #4a5866 }

@@ -1,14 +1,15 @@
+import widgets/tooltips
+import ./desk { Desk }
 import ./lettering
-import ./paper { Paper }
 import ./plane { Point }
 import ./puzzle { Puzzle }
 import ./stroke { Piece }
 
 fn first_puzzle() -> Puzzle {
   Puzzle {
-    name: lettering.write("Ada", Point { x: 400, y: 400 }) catch _ { panic("Ada is writable") },
-    spots: [Point { x: 670, y: 435 }],
-    seal: Point { x: 375, y: 220 },
+    name: lettering.write("Ada", Point { x: 560, y: 460 }) catch _ { panic("Ada is writable") },
+    spots: [Point { x: 830, y: 495 }],
+    seal: Point { x: 535, y: 280 },
     answer: [Piece { stroke: :curl }, Piece { stroke: :sweep, is_reversed: true }],
   }
 }
@@ -18,10 +19,7 @@ view Page() {
 
   <div class="room dark">
     <header><h1>"The Growing Flourish"</h1></header>
-    <main class="desk">
-      <section class="stage">
-        <Paper puzzle={@sheet} verdict={puzzle.judge(@sheet, @sheet.deal())} label="Ada"/>
-      </section>
-    </main>
+    <Desk sheet={@sheet} title="Ada"/>
+    <tooltips.Tooltips/>
   </div>
 }

@@ -1,8 +1,96 @@
-import test_tabs { css, open_tab }
+import test_tabs { css }
+import ./helpers { line, open_ada, start_of, tip, tray }
 
-test "the page shows the name, with its spot and its seal" with test_tabs {
-  tab = open_tab("/")
+with test_tabs
+
+test "the page shows the name, with its spot and its seal" {
+  tab = open_ada()
   expect tab.count(css(".name")) == 1
-  expect tab.attribute(css(".spot"), "transform") == "translate(670 435)"
-  expect tab.attribute(css(".seal"), "transform") == "translate(375 220)"
+  expect tab.attribute(css(".spot"), "transform") == "translate(830 495)"
+  expect tab.attribute(css(".seal"), "transform") == "translate(535 280)"
+  expect tray(tab) == ["Sweep", "Curl"] and line(tab) == []
+  expect tip(tab) == "translate(725 448) rotate(0)"
+}
+
+test "each stroke is resized to match the one before" {
+  tab = open_ada()
+  tab.click("Add the Curl")
+  expect tip(tab) == "translate(786 403) rotate(270)"
+  tab.click("Add the Sweep")
+  expect tab.texts(css(".growth")) == ["swells ×2", "swells ×4/3"]
+  expect tab.texts(css(".scale")) == ["at scale 1", "at scale 2"]
+  expect tip(tab) == "translate(950 69) rotate(0)"
+  expect start_of(tab, ".draft.tint-sweep path") == "M783 403"
+
+  tab.click("Reverse the Curl")
+  expect tab.texts(css(".growth")) == ["shrinks ×1/2", "swells ×4/3"]
+  expect tab.texts(css(".scale")) == ["at scale 1/2", "at scale 1/2"]
+}
+
+test "taking a stroke back closes up the line" {
+  tab = open_ada()
+  tab.click("Add the Curl")
+  tab.click("Add the Sweep")
+  tab.click("Take back the Curl")
+  expect line(tab) == ["Sweep"] and tray(tab) == ["Curl"]
+  expect tip(tab) == "translate(892 530) rotate(90)"
+  expect tab.is_focused("Add the Curl")
+}
+
+test "a stroke can be turned in the tray, and shows where it would go" {
+  tab = open_ada()
+  expect tab.count(css(".ghost.tint-sweep")) == 0
+  tab.click("Mirror the Sweep")
+  ghost = tab.attribute(css(".ghost.tint-sweep"), "d")
+  tab.click(css(".tint-sweep .face"))
+  expect tip(tab) == "translate(892 366) rotate(270)"
+  expect tab.attribute(css(".draft path"), "d") == ghost
+  expect tab.count(css(".ghost.tint-sweep")) == 0
+}
+
+test "a circled spot turns gold, and only while it's circled" {
+  tab = open_ada()
+  tab.click("Add the Curl")
+  expect tab.count(css(".spot.circled")) == 1
+  tab.click("Mirror the Curl")
+  expect tab.count(css(".spot.circled")) == 0
+}
+
+test "the place where the line leaves the page is marked, and so is the stroke" {
+  tab = open_ada()
+  tab.click("Mirror the Curl")
+  tab.click("Add the Curl")
+  expect tab.count(css(".fault")) == 0
+  tab.click("Add the Sweep")
+  expect tab.texts(css(".fault text")) == ["Leaves the page"]
+  expect tab.texts(css(".at-fault strong")) == ["Sweep"]
+  expect tab.count(css(".tint-sweep .spoiled")) == 1 and tab.count(css(".spoiled")) == 1
+
+  // The line is nearly 8 wide there, so its middle is 4 short of the edge.
+  y = tab.attribute(css(".fault circle"), "cy")?.to_float() else panic("there's no mark")
+  expect 796.0 < y < 797.5
+}
+
+test "cards are dragged into the line, and into order" {
+  tab = open_ada()
+  tab.drag(css(".tint-sweep .face"), css(".line ul"))
+  expect line(tab) == ["Sweep"]
+  tab.click("Add the Curl")
+  tab.drag(css(".tint-curl .face"), css(".tint-sweep .face"))
+  expect line(tab) == ["Curl", "Sweep"]
+  expect tip(tab) == "translate(950 69) rotate(0)"
+}
+
+test "the keys reorder the line, and Escape gives up a move" {
+  tab = open_ada()
+  tab.click("Add the Sweep")
+  tab.click("Add the Curl")
+  tab.press_in("Move Curl", "space")
+  tab.press("up")
+  tab.press("escape")
+  expect line(tab) == ["Sweep", "Curl"]
+  tab.press_in("Move Curl", "space")
+  tab.press("up")
+  tab.press("space")
+  expect line(tab) == ["Curl", "Sweep"]
 }

@@ -7,7 +7,7 @@ import ./puzzle { Puzzle, Verdict }
 // This much desk shows on each side, so that a line can be seen to leave the page.
 const rim = 30
 
-pub view Paper(puzzle: Puzzle, verdict: Verdict, label: Str) {
+pub view Paper(puzzle: Puzzle, verdict: Verdict, label: Str, children: view()) {
   live name = outline.of_runs(puzzle.name.runs)
   live lead = outline.of_run(puzzle.name.lead)
 
@@ -22,6 +22,7 @@ pub view Paper(puzzle: Puzzle, verdict: Verdict, label: Str) {
     <path class="lead" d={@lead}/>
     <Seal at={puzzle.seal} is_reached={verdict.is_at_seal}/>
     for i, at in puzzle.spots key i { <InkSpot at={at} state={verdict.spots[i]}/> }
+    children()
   </svg>
 }
 

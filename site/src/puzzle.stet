@@ -37,7 +37,7 @@ pub fn draw(name: Lettering, pieces: [Piece]) -> Flourish {
 }
 
 // The piece that left the dab at this position.
-pub fn Flourish.piece_at(self, position: Size) -> Piece {
+fn Flourish.piece_at(self, position: Size) -> Piece {
   var passed = 0
   for i, dabs in @inks {
     passed += dabs.size
@@ -58,6 +58,8 @@ pub data Verdict {
 }
 
 pub fn Verdict.circled_count(self) -> Int { @spots.count(state => state is :circled(_)) }
+
+pub fn Verdict.piece_at_fault(self) -> Piece? { @flourish.piece_at((try @fault).at) }
 
 fn ends_at_seal(dabs: [Dab], seal: Point) -> Bool {
   end = dabs.last() else return false

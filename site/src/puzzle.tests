@@ -44,5 +44,5 @@ test "a fault is laid to the stroke that makes it" {
   puzzle = Puzzle { ..sample(), answer: [Piece { stroke: :hook }, sweep] }
   back = attempt(puzzle, [Piece { stroke: :hook, is_mirrored: true }, sweep])
   fault = back.fault else panic("the sweep runs down through the name")
-  expect fault.offense == :crosses_name and back.flourish.piece_at(fault.at) == sweep
+  expect fault.offense == :crosses_name and back.piece_at_fault() == sweep
 }

@@ -1,0 +1,42 @@
+// The tray and the line, as two lists that cards move between.
+import extra/sortable
+import ./arrangement { Pile }
+import ./attempt { attempt }
+import ./card { Card }
+import ./chain { Link }
+import ./stroke { Stroke }
+
+fn stroke_of(link: Link) -> Stroke { link.placement.piece.stroke }
+
+pub view Bench(game: attempt) {
+  live piles =
+    Pile.all.map(pile => if pile == :line { game.verdict.flourish.links } else { game.offers })
+  live board = sortable.board(
+    @piles,
+    link => stroke_of(link),
+    link => stroke_of(link).title,
+    on.move: game.move(value.id, Pile.all[value.to.list], value.to.index),
+  )
+
+  for pile in [Pile.tray, Pile.line] {
+    <section class="pile {pile.name}">
+      <h2>{title(pile)}</h2>
+      <div class="slots">
+        <sortable.Column board={@board} index={Int(pile)} label={title(pile)}>
+          view row(link) { <Card game={game} link={link} pile={pile}/> }
+        </sortable.Column>
+        if game.arrangement.pile(pile).is_empty() { <p class="vacant">{when_empty(pile)}</p> }
+      </div>
+    </section>
+  }
+}
+
+table title(pile: Pile) -> Str {
+  :tray => "Tray"
+  :line => "Your line"
+}
+
+table when_empty(pile: Pile) -> Str {
+  :tray => "Every stroke is in the line."
+  :line => "Click a stroke in the tray, or drag it here."
+}

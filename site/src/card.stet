@@ -1,0 +1,96 @@
+// A stroke's card, in the tray or in the line.
+import icons { Icon }
+import ./arrangement { Pile }
+import ./attempt { attempt }
+import ./chain { Link, Nib }
+import ./dab { Dab, to_units }
+import ./ink
+import ./outline
+import ./plane { Heading, Point }
+import ./shape
+import ./stroke { Piece }
+
+// `link` is where the stroke lies, or for one in the tray, where it would lie if it came next.
+pub view Card(game: attempt, link: Link, pile: Pile) {
+  live piece = link.placement.piece
+  live stroke = @piece.stroke
+  live is_at_fault = game.verdict.piece_at_fault() == @piece
+
+  // The card is drawn afresh in the other pile, so the focus has to be sent after it.
+  fn change_pile() {
+    game.move_to_end(@stroke, if pile == :tray { :line } else { :tray })
+    Window.focus("move-{@stroke.name}")
+  }
+
+  <div
+    class="stroke-card tint-{@stroke.name}"
+    class.at-fault={@is_at_fault}
+    on.pointerenter={game.point_at(@stroke)}
+    on.pointerleave={game.point_at(none)}
+    on.focusin={game.point_at(@stroke)}
+    on.focusout={game.point_at(none)}
+  >
+    <div class="face" on.click={if pile == :tray { game.move_to_end(@stroke, :line) }}>
+      <Sketch piece={@piece} heading={link.entry.heading}/>
+      <div>
+        <strong>{@stroke.title}</strong>
+        <small class="growth">{describe_growth(@piece)}</small>
+        if pile == :line {
+          <small class="scale">"at scale {link.placement.scale.label()}"</small>
+        }
+      </div>
+    </div>
+    <button
+      class="icon"
+      aria-label="Reverse the {@stroke.title}"
+      aria-pressed={@piece.is_reversed}
+      data-tip="Reverse"
+      on.click={game.turn(@piece.reversed())}
+    >
+      <Icon name={icons.arrow_left_right}/>
+    </button>
+    <button
+      class="icon"
+      aria-label="Mirror the {@stroke.title}"
+      aria-pressed={@piece.is_mirrored}
+      data-tip="Mirror"
+      on.click={game.turn(@piece.mirrored())}
+    >
+      <Icon name={icons.flip_vertical_2}/>
+    </button>
+    <button
+      class="icon"
+      id="move-{@stroke.name}"
+      class.add={pile == :tray}
+      aria-label={
+        if pile == :tray { "Add the {@stroke.title}" } else { "Take back the {@stroke.title}" }
+      }
+      data-tip={if pile == :tray { "Add to the line" } else { "Back to the tray" }}
+      on.click={change_pile()}
+    >
+      <Icon name={if pile == :tray { icons.plus } else { icons.x }}/>
+    </button>
+  </div>
+}
+
+fn describe_growth(piece: Piece) -> Text {
+  "{if piece.is_reversed { "shrinks" } else { "swells" }} ×{piece.growth().label()}"
+}
+
+// The stroke as it lies on the page, with a ring where it begins. It's drawn bolder than life, so
+// that the taper shows.
+view Sketch(piece: Piece, heading: Heading) {
+  live pen = Nib { at: Point { x: 0, y: 0 }, heading, width: piece.first_width() }
+  live dabs = shape.dabs_of(chain.attach(piece, @pen).placement)
+    .map(dab => { Dab { ..dab, radius: dab.radius * dab.radius / 95 } })
+  live bounds = ink.bounds_of(@dabs)
+
+  (left, top) = (to_units(@bounds.left) - 16.0, to_units(@bounds.top) - 16.0)
+  width = to_units(@bounds.right - @bounds.left) + 32.0
+  height = to_units(@bounds.bottom - @bounds.top) + 32.0
+
+  <svg class="sketch" viewBox="{left} {top} {width} {height}" aria-hidden="true">
+    <path d={outline.of_run(@dabs)}/>
+    <circle r="11"/>
+  </svg>
+}

@@ -1,0 +1,17 @@
+import test_tabs { BrowserTab, css, open_tab }
+
+// On this sheet the pen starts at (725, 448), heading east at a width of 3. The tray has a Sweep
+// and a Curl, and the answer is the Curl and then the Sweep reversed.
+pub fn open_ada() -> BrowserTab { open_tab("/") }
+
+pub fn line(tab: BrowserTab) -> List<Text> { tab.texts(css(".line strong")) }
+pub fn tray(tab: BrowserTab) -> List<Text> { tab.texts(css(".tray strong")) }
+
+// Where the arrowhead is drawn, and which way it points.
+pub fn tip(tab: BrowserTab) -> Text? { tab.attribute(css(".tip"), "transform") }
+
+// The point at which a path begins.
+pub fn start_of(tab: BrowserTab, selector: Str) -> Text {
+  path = tab.attribute(css(selector), "d") else panic("there's no such path")
+  path.cut('L').0
+}
