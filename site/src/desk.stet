@@ -4,6 +4,7 @@ import ./bench { Bench }
 import ./draft { Draft, FaultMark, Ghost, Tip }
 import ./paper { Paper }
 import ./puzzle { Puzzle }
+import ./report { Goals, Status }
 
 pub view Desk(sheet: Puzzle, title: Str) {
   live game = attempt(sheet)
@@ -11,6 +12,10 @@ pub view Desk(sheet: Puzzle, title: Str) {
   <main class="desk">
     <section class="stage">
       <Paper puzzle={sheet} verdict={@game.verdict} label={title}><Plan game={@game}/></Paper>
+      <footer>
+        <Status arrangement={@game.arrangement} verdict={@game.verdict}/>
+        <Goals arrangement={@game.arrangement} verdict={@game.verdict}/>
+      </footer>
     </section>
     <aside aria-label="Strokes"><Bench game={@game}/></aside>
   </main>

@@ -15,3 +15,11 @@ pub fn start_of(tab: BrowserTab, selector: Str) -> Text {
   path = tab.attribute(css(selector), "d") else panic("there's no such path")
   path.cut('L').0
 }
+
+pub fn status(tab: BrowserTab) -> Text { tab.texts(css(".stage [role=status]")).join("") }
+
+pub fn sign_ada(tab: BrowserTab) {
+  tab.click("Add the Curl")
+  tab.click("Reverse the Sweep")
+  tab.click("Add the Sweep")
+}

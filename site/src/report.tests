@@ -1,0 +1,31 @@
+import test_tabs { css }
+import ./helpers { open_ada, sign_ada, status }
+
+with test_tabs
+
+test "the goals and the status follow the line" {
+  tab = open_ada()
+  expect status(tab) == "Circle every ink spot, and finish at the seal."
+  expect tab.texts(css(".goals li")) == ["Strokes 0/2", "Spots 0/1", "Seal"]
+  expect tab.texts(css(".met")) == []
+
+  tab.click("Add the Curl")
+  expect status(tab) == "1 stroke still to use."
+  expect tab.texts(css(".goals li")) == ["Strokes 1/2", "Spots 1/1", "Seal"]
+  expect tab.texts(css(".met")) == ["Spots 1/1"]
+
+  tab.click("Add the Sweep")
+  expect status(tab) == "Only the seal is left to reach."
+  tab.click("Mirror the Curl")
+  expect status(tab) == "The Sweep leaves the page."
+  tab.click("Reverse the Sweep")
+  expect status(tab) == "The line misses 1 spot and the seal."
+  expect tab.texts(css(".met")) == ["Strokes 2/2"]
+}
+
+test "the right line is signed" {
+  tab = open_ada()
+  sign_ada(tab)
+  expect status(tab) == "Signed and sealed."
+  expect tab.texts(css(".met")) == ["Strokes 2/2", "Spots 1/1", "Seal"]
+}
