@@ -1,33 +1,38 @@
 // Everything on the desk while one puzzle is being played.
+import icons { Icon }
 import ./attempt { attempt }
 import ./bench { Bench }
-import ./draft { Draft, FaultMark, Ghost, Tip }
+import ./draft { Plan }
 import ./paper { Paper }
 import ./puzzle { Puzzle }
 import ./report { Goals, Status }
+import ./signing { Signing }
 
 pub view Desk(sheet: Puzzle, title: Str) {
   live game = attempt(sheet)
+  var replays = 0
 
   <main class="desk">
     <section class="stage">
-      <Paper puzzle={sheet} verdict={@game.verdict} label={title}><Plan game={@game}/></Paper>
+      <Paper name={sheet.name} label={title}>
+        if @game.verdict.is_signed {
+          <Signing key={(@game.arrangement.line, @replays)} sheet={sheet} verdict={@game.verdict}/>
+        } else {
+          <Plan sheet={sheet} game={@game}/>
+        }
+      </Paper>
       <footer>
         <Status arrangement={@game.arrangement} verdict={@game.verdict}/>
         <Goals arrangement={@game.arrangement} verdict={@game.verdict}/>
       </footer>
     </section>
-    <aside aria-label="Strokes"><Bench game={@game}/></aside>
+    <aside aria-label="Strokes">
+      <Bench game={@game}/>
+      if @game.verdict.is_signed {
+        <div class="afterward">
+          <button on.click={@replays += 1}><Icon name={icons.pen_tool}/>"Watch again"</button>
+        </div>
+      }
+    </aside>
   </main>
-}
-
-view Plan(game: attempt) {
-  live offer = game.offers.first_where(link => link.placement.piece.stroke == game.pointed_at)
-
-  if @offer is some(offer) { <Ghost link={offer}/> }
-  <Draft verdict={game.verdict} pointed_at={game.pointed_at}/>
-  <Tip pen={game.pen}/>
-  if game.verdict.fault is some(fault) {
-    <FaultMark fault={fault} dab={game.verdict.flourish.dabs[fault.at]}/>
-  }
 }

@@ -1,13 +1,29 @@
 // The line as it's being planned, with each stroke in its own color.
+import ./attempt { attempt }
 import ./chain { Link, Nib }
 import ./dab { Dab }
 import ./fault { Fault, page_height, page_width }
+import ./marks { InkSpot, Seal }
 import ./outline
-import ./puzzle { Verdict }
+import ./puzzle { Puzzle, Verdict }
 import ./shape
 import ./stroke { Stroke }
 
-pub view Draft(verdict: Verdict, pointed_at: Stroke?) {
+pub view Plan(sheet: Puzzle, game: attempt) {
+  live offer = game.offers.first_where(link => link.placement.piece.stroke == game.pointed_at)
+
+  <Seal at={sheet.seal} is_reached={game.verdict.is_at_seal}/>
+  for i, at in sheet.spots key i { <InkSpot at={at} state={game.verdict.spots[i]}/> }
+  <path class="lead" d={outline.of_run(sheet.name.lead)}/>
+  if @offer is some(offer) { <Ghost link={offer}/> }
+  <Draft verdict={game.verdict} pointed_at={game.pointed_at}/>
+  <Tip pen={game.pen}/>
+  if game.verdict.fault is some(fault) {
+    <FaultMark fault={fault} dab={game.verdict.flourish.dabs[fault.at]}/>
+  }
+}
+
+view Draft(verdict: Verdict, pointed_at: Stroke?) {
   live flourish = verdict.flourish
 
   for i, link in @flourish.links key link.placement.piece.stroke {
@@ -43,7 +59,7 @@ view DraftStroke(stroke: Stroke, dabs: [Dab], clean: Size, is_lit: Bool) {
 }
 
 // Where a stroke from the tray would go.
-pub view Ghost(link: Link) {
+view Ghost(link: Link) {
   <path
     class="ghost tint-{link.placement.piece.stroke.name}"
     d={outline.of_run(shape.dabs_of(link.placement))}
@@ -51,7 +67,7 @@ pub view Ghost(link: Link) {
 }
 
 // An arrowhead where the next stroke will be joined.
-pub view Tip(pen: Nib) {
+view Tip(pen: Nib) {
   size = 0.8 + pen.exact_width().to_float() / 12.0
 
   <g class="tip" transform={pose(pen)}>
@@ -65,7 +81,7 @@ fn pose(pen: Nib) -> Text {
 }
 
 // Rings the first place where the line goes wrong. Its label is kept on the page.
-pub view FaultMark(fault: Fault, dab: Dab) {
+view FaultMark(fault: Fault, dab: Dab) {
   at = outline.center(dab)
   label_x = at.x.clamp(110.0, F64(page_width) - 110.0)
   label_y = if at.y > F64(page_height) / 2.0 { at.y - 52.0 } else { at.y + 52.0 }

@@ -29,6 +29,16 @@ pub view Seal(at: Point, is_reached: Bool) {
   </g>
 }
 
+pub view Wax(at: Point) {
+  <g class="wax" transform="translate({at.x} {at.y})">
+    <g class="pressed">
+      <path d={outline.blob(F64(seal_radius + 4), 0.04, at.x)}/>
+      <circle class="well" r={seal_radius - 5}/>
+      <Rosette/>
+    </g>
+  </g>
+}
+
 view Rosette() {
   <g class="rosette">
     for petal in 0..6 { <circle cx="8" r="8" transform="rotate({petal * 60})"/> }

@@ -2,4 +2,4 @@
 .shadow { fill: #000; opacity: 0.3 }
 .leaf { fill: url(#age) }
 .ruling { stroke: #8a6d3b; opacity: 0.09 }
-.name, .lead { fill: var(--ink) }
+.name { fill: var(--ink) }

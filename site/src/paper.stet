@@ -1,15 +1,13 @@
 // The page that's being signed, with a strip of desk round it.
 import ./fault { page_height, page_width }
-import ./marks { InkSpot, Seal }
+import ./lettering { Lettering }
 import ./outline
-import ./puzzle { Puzzle, Verdict }
 
 // This much desk shows on each side, so that a line can be seen to leave the page.
 const rim = 30
 
-pub view Paper(puzzle: Puzzle, verdict: Verdict, label: Str, children: view()) {
-  live name = outline.of_runs(puzzle.name.runs)
-  live lead = outline.of_run(puzzle.name.lead)
+pub view Paper(name: Lettering, label: Str, children: view()) {
+  live letters = outline.of_runs(name.runs)
 
   <svg
     class="paper"
@@ -18,10 +16,7 @@ pub view Paper(puzzle: Puzzle, verdict: Verdict, label: Str, children: view()) {
     aria-label={label}
   >
     <Leaf/>
-    <path class="name" d={@name}/>
-    <path class="lead" d={@lead}/>
-    <Seal at={puzzle.seal} is_reached={verdict.is_at_seal}/>
-    for i, at in puzzle.spots key i { <InkSpot at={at} state={verdict.spots[i]}/> }
+    <path class="name" d={@letters}/>
     children()
   </svg>
 }
