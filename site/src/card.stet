@@ -86,8 +86,8 @@ view Sketch(piece: Piece, heading: Heading) {
   live bounds = ink.bounds_of(@dabs)
 
   (left, top) = (to_units(@bounds.left) - 16.0, to_units(@bounds.top) - 16.0)
-  width = to_units(@bounds.right - @bounds.left) + 32.0
-  height = to_units(@bounds.bottom - @bounds.top) + 32.0
+  width = to_units(@bounds.width()) + 32.0
+  height = to_units(@bounds.height()) + 32.0
 
   <svg class="sketch" viewBox="{left} {top} {width} {height}" aria-hidden="true">
     <path d={outline.of_run(@dabs)}/>

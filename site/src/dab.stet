@@ -1,5 +1,6 @@
 // Ink is a row of round dabs that overlap. They're measured in whole grains, so whether two of them
 // touch has one answer, on every machine.
+import ./plane { Point }
 
 pub const grains_in_unit = 100
 
@@ -14,6 +15,11 @@ pub fn Dab.touches(self, other: Dab) -> Bool {
   down = @y - other.y
   reach = @radius + other.radius
   across * across + down * down <= reach * reach
+}
+
+// The middle of the dab, rounded down to whole page units.
+pub fn Dab.center(self) -> Point {
+  Point { x: @x.floor_div(grains_in_unit), y: @y.floor_div(grains_in_unit) }
 }
 
 pub fn to_grains(units: F64) -> Int {

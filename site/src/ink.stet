@@ -1,5 +1,6 @@
 // A body of ink that can quickly say where a dab touches it.
 import ./dab { Dab }
+import ./plane { Point }
 
 // A rectangle in grains, which includes its edges.
 pub data Bounds { left: Int, top: Int, right: Int, bottom: Int }
@@ -9,6 +10,23 @@ pub fn Bounds.holds(self, dab: Dab) -> Bool {
     and dab.x + dab.radius <= @right
     and @top <= dab.y - dab.radius
     and dab.y + dab.radius <= @bottom
+}
+
+pub fn Bounds.width(self) -> Int { @right - @left }
+pub fn Bounds.height(self) -> Int { @bottom - @top }
+
+// In page units.
+pub fn Bounds.middle(self) -> Point {
+  Dab { x: (@left + @right) / 2, y: (@top + @bottom) / 2, radius: 0 }.center()
+}
+
+pub fn Bounds.joined(self, other: Bounds) -> Bounds {
+  Bounds {
+    left: min(@left, other.left),
+    top: min(@top, other.top),
+    right: max(@right, other.right),
+    bottom: max(@bottom, other.bottom),
+  }
 }
 
 fn Bounds.is_clear_of(self, dab: Dab) -> Bool {

@@ -97,3 +97,5 @@ pub fn Puzzle.arranged(self, pieces: [Piece]) -> Arrangement {
   for piece in pieces { arrangement.put_last(piece, :line) }
   arrangement
 }
+
+pub fn Puzzle.is_solvable(self) -> Bool { judge(self, @arranged(@answer)).is_signed }

@@ -21,6 +21,17 @@ table bends(stroke: Stroke) -> Text {
   :scroll => "133 27 42, 146 78 113, 99 104 -177, 46 70 -110, 56 37 -33, 95 43 43"
 }
 
+// The middle of each loop that a stroke makes.
+table eyes(stroke: Stroke) -> List<(Int, Int)> {
+  :noose  => [(116, -49)]
+  :curl   => [(105, 47)]
+  :oval   => [(79, -55)]
+  :eight  => [(88, -38), (-24, 73)]
+  :twirl  => [(59, -36), (179, -45)]
+  :scroll => [(84, 68)]
+  else    => []
+}
+
 fn knots(stroke: Stroke) -> List<Knot> {
   thin_end = Knot { at: Vector { x: 0.0, y: 0.0 }, degrees: 0.0 }
   thick_end = Knot {
@@ -50,6 +61,13 @@ pub fn dabs_of(placement: Placement) -> List<Dab> {
   var dabs = patterns[Int(placement.piece.stroke)].map(dab => placed(dab, placement))
   if placement.piece.is_reversed { dabs.reverse() }
   dabs
+}
+
+// The middle of each of a placed piece's loops, in page units.
+pub fn eyes_of(placement: Placement) -> List<Point> {
+  eyes(placement.piece.stroke).map(((x, y)) => {
+    placed(Dab { x: x * grains_in_unit, y: y * grains_in_unit, radius: 0 }, placement).center()
+  })
 }
 
 // This rounds only once, from the exact place, so the two dabs at a join come out the same.
