@@ -19,7 +19,9 @@
 body { background: radial-gradient(ellipse at 35% 40%, #234241, var(--leather) 75%) fixed var(--leather) }
 
 .room { display: grid; grid-template-rows: auto minmax(0, 1fr); height: 100dvh; background: none }
-.room > header { display: flex; align-items: center; gap: 0.5rem; padding: 0.5rem 1.5rem }
+
+dialog { width: min(36rem, 94vw); max-width: none; border: 1px solid #ffffff20; background: #1b3333 }
+dialog:has(.copybook) { width: min(62rem, 94vw) }
 
 /* Each stroke has one color, on its card and on the page. */
 .tint-sweep { --tint: #1f62b8 }

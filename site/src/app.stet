@@ -1,25 +1,38 @@
+// Chooses the puzzle from the address.
+import icons { Icon }
+import router
 import widgets/tooltips
 import ./desk { Desk }
-import ./lettering
-import ./plane { Point }
-import ./puzzle { Puzzle }
-import ./stroke { Piece }
-
-fn first_puzzle() -> Puzzle {
-  Puzzle {
-    name: lettering.write("Ada", Point { x: 560, y: 460 }) catch _ { panic("Ada is writable") },
-    spots: [Point { x: 830, y: 495 }],
-    seal: Point { x: 535, y: 280 },
-    answer: [Piece { stroke: :curl }, Piece { stroke: :sweep, is_reversed: true }],
-  }
-}
+import ./masthead { Masthead }
+import ./progress
+import ./sheets { Sheet }
 
 view Page() {
-  live sheet = first_puzzle()
+  // This is fixed when the page opens, so that signing a sheet doesn't turn to the next.
+  var resumed = progress.first_unsigned() else Sheet.all[0]
+
+  live sheet = Sheet.from_name(router.query("sheet") else "") else @resumed
 
   <div class="room dark">
-    <header><h1>"The Growing Flourish"</h1></header>
-    <Desk sheet={@sheet} title="Ada"/>
+    <Masthead current={@sheet}/>
+    <CopybookSheet key={@sheet} sheet={@sheet}/>
     <tooltips.Tooltips/>
   </div>
+}
+
+view CopybookSheet(sheet: Sheet) {
+  live puzzle = sheet.puzzle()
+
+  <Desk
+    sheet={@puzzle}
+    save_as={sheet.name}
+    title="{sheet.number()}. {sheet.title}"
+    lesson={sheets.lesson(sheet)}
+  >
+    if sheet.next() is some(next) {
+      <a class="button primary" href="?sheet={next.name}">
+        "Next sheet"<Icon name={icons.arrow_right}/>
+      </a>
+    }
+  </Desk>
 }

@@ -1,11 +1,12 @@
 // The state of one attempt at a puzzle.
 import ./arrangement { Arrangement, Pile }
 import ./chain
+import ./progress
 import ./puzzle { Puzzle }
 import ./stroke { Piece, Stroke }
 
-pub helper attempt(sheet: Puzzle) {
-  pub var arrangement = sheet.deal()
+pub helper attempt(sheet: Puzzle, save_as: Str) {
+  pub var arrangement = sheet.arranged(progress.draft(save_as))
 
   // The stroke whose card has the pointer or the focus.
   pub var pointed_at: Stroke? = none
@@ -18,7 +19,10 @@ pub helper attempt(sheet: Puzzle) {
 
   pub fn point_at(stroke: Stroke?) { @pointed_at = stroke }
 
-  fn change(make_change: fn(edit Arrangement)) { make_change(edit @arrangement) }
+  fn change(make_change: fn(edit Arrangement)) {
+    make_change(edit @arrangement)
+    progress.remember(save_as, @arrangement.line, @verdict.is_signed)
+  }
 
   pub fn move(stroke: Stroke, pile: Pile, index: Size) {
     piece = @arrangement.piece(stroke) else return

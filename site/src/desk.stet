@@ -8,13 +8,15 @@ import ./puzzle { Puzzle }
 import ./report { Goals, Status }
 import ./signing { Signing }
 
-pub view Desk(sheet: Puzzle, title: Str) {
-  live game = attempt(sheet)
+// `children` says where to go next, and shows once the puzzle is signed.
+pub view Desk(sheet: Puzzle, save_as: Str, title: Str, lesson: Str, children: view()) {
+  live game = attempt(sheet, save_as)
   var replays = 0
 
   <main class="desk">
     <section class="stage">
-      <Paper name={sheet.name} label={title}>
+      <hgroup><h2>{title}</h2><p>{lesson}</p></hgroup>
+      <Paper name={sheet.name} label="The page, with the name and its flourish">
         if @game.verdict.is_signed {
           <Signing key={(@game.arrangement.line, @replays)} sheet={sheet} verdict={@game.verdict}/>
         } else {
@@ -30,6 +32,7 @@ pub view Desk(sheet: Puzzle, title: Str) {
       <Bench game={@game}/>
       if @game.verdict.is_signed {
         <div class="afterward">
+          children()
           <button on.click={@replays += 1}><Icon name={icons.pen_tool}/>"Watch again"</button>
         </div>
       }

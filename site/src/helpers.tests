@@ -2,7 +2,7 @@ import test_tabs { BrowserTab, css, open_tab }
 
 // On this sheet the pen starts at (725, 448), heading east at a width of 3. The tray has a Sweep
 // and a Curl, and the answer is the Curl and then the Sweep reversed.
-pub fn open_ada() -> BrowserTab { open_tab("/") }
+pub fn open_ada() -> BrowserTab { open_tab("/?sheet=ada") }
 
 pub fn line(tab: BrowserTab) -> List<Text> { tab.texts(css(".line strong")) }
 pub fn tray(tab: BrowserTab) -> List<Text> { tab.texts(css(".tray strong")) }

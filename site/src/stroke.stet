@@ -1,4 +1,5 @@
 // The strokes that a tray can hold.
+import json { Json }
 import ./fraction { Fraction, Positive }
 import ./plane { Heading, Point }
 
@@ -21,6 +22,7 @@ claim every stroke: Stroke { stroke.thin < stroke.thick }
 
 // A stroke, and the way that the player has turned it. A reversed one is drawn thick end first.
 pub data Piece { stroke: Stroke, is_reversed: Bool = false, is_mirrored: Bool = false }
+pub Piece is Json
 
 pub fn Piece.first_width(self) -> Positive {
   if @is_reversed { @stroke.thick } else { @stroke.thin }

@@ -1,0 +1,59 @@
+import test_tabs { css, open_tab, wait }
+import ./helpers { line, open_ada, sign_ada, status, tip, tray }
+
+with test_tabs
+
+test "a new player starts at the first sheet, and stays on it until they move on" {
+  tab = open_tab("/")
+  tab.click("Add the Hook")
+  expect not tab.is_visible("Next sheet")
+  tab.click("Add the Twirl")
+  wait(3s)
+  expect tab.is_visible("1. Otto") and status(tab) == "Signed and sealed."
+  expect tab.texts(css(".tally")) == ["1/12"]
+
+  tab.click("Next sheet")
+  expect tab.is_visible("2. Ivy") and tray(tab) == ["Curl", "Scroll"] and line(tab) == []
+  tab.back()
+  expect tab.is_visible("1. Otto") and line(tab) == ["Hook", "Twirl"]
+  expect open_tab("/").is_visible("2. Ivy")
+}
+
+test "a line that's left half done is there after a reload" {
+  tab = open_ada()
+  tab.click("Add the Sweep")
+  tab.click("Mirror the Sweep")
+  tab.reload()
+  expect line(tab) == ["Sweep"] and tip(tab) == "translate(892 366) rotate(270)"
+  expect tab.texts(css(".tally")) == ["0/12"]
+}
+
+test "the copybook keeps a signature, even if the line is changed later" {
+  tab = open_ada()
+  sign_ada(tab)
+  tab.click("Take back the Curl")
+  tab.click("Copybook")
+  expect tab.count(css(".copybook .flourish")) == 1 and tab.is_visible("Ada, signed")
+  expect helpers.start_of(tab, ".copybook .flourish") == "M725 446.5"
+
+  tab.click("Hugo")
+  expect tab.count(css("dialog")) == 0 and tray(tab) == ["Whip", "Loop", "Twirl"]
+}
+
+test "two tabs don't lose each other's signatures" {
+  first = open_tab("/?sheet=otto")
+  sign_ada(open_ada())
+  first.click("Add the Hook")
+  first.click("Add the Twirl")
+  expect first.texts(css(".tally")) == ["2/12"]
+}
+
+test "a saved line that breaks the rules is put right" {
+  tab = open_tab("/")
+  pieces = `[{"stroke": "curl"}, {"stroke": "oval"}, {"stroke": "curl"}]`
+  tab.store(:local, "growing-flourish", `{"drafts": {"ada": ` + pieces + "}}")
+  tab.visit("/?sheet=ada")
+  expect line(tab) == ["Curl"] and tray(tab) == ["Sweep"]
+}
+
+test "an unknown sheet opens the first" { expect open_tab("/?sheet=nobody").is_visible("1. Otto") }

@@ -1,0 +1,58 @@
+// The bar at the top of the page, and the dialogs that it opens.
+import icons { Icon }
+import widgets/dialog
+import ./copybook { Copybook }
+import ./lettering
+import ./outline
+import ./plane { Point }
+import ./progress
+import ./sheets { Sheet }
+
+pub type Panel = copybook
+
+var open_panel: Panel? = none
+
+pub fn open(panel: Panel) { @open_panel = panel }
+
+fn close() { @open_panel = none }
+
+fn title_path() -> Text {
+  title = lettering.write("The Growing Flourish", Point { x: 0, y: 0 }) catch _ {
+    panic("the title can't be written")
+  }
+
+  outline.of_runs(title.runs + [title.lead])
+}
+
+pub view Masthead(current: Sheet?) {
+  <header>
+    <h1>
+      <svg viewBox="-255 -62 565 96" role="img" aria-label="The Growing Flourish">
+        <path d={title_path()}/>
+      </svg>
+    </h1>
+    <button class="ghost" aria-label="Copybook" on.click={open(:copybook)}>
+      <Icon name={icons.book_open}/>
+      <span class="wide-only">"Copybook"</span>
+      <span class="tally">"{progress.signed_count}/{Sheet.all.size}"</span>
+    </button>
+  </header>
+  match @open_panel {
+    none => {}
+    some(:copybook) => <Popup title="Copybook">
+      <Copybook current={current} on.choose={close()}/>
+    </Popup>
+  }
+}
+
+view Popup(title: Str, children: view()) {
+  <dialog.Dialog aria-label={title} on.close={close()}>
+    <div class="heading">
+      <h2>{title}</h2>
+      <button class="ghost icon" aria-label="Close" on.click={close()}>
+        <Icon name={icons.x}/>
+      </button>
+    </div>
+    children()
+  </dialog.Dialog>
+}

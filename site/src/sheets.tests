@@ -1,0 +1,24 @@
+import ./arrangement { Arrangement }
+
+test "every sheet can be signed" { expect each(Sheet.all).puzzle().is_solvable() }
+
+// Tries every order and every turning of what's left in the tray.
+fn solutions(sheet: Puzzle, so_far: Arrangement) -> List<List<Piece>> {
+  if so_far.tray.is_empty() {
+    return if puzzle.judge(sheet, so_far).is_signed { [so_far.line] } else { [] }
+  }
+
+  so_far.tray.flat_map(piece => {
+    stroke = piece.stroke
+    [plain(stroke), reversed(stroke), mirrored(stroke), both(stroke)].flat_map(turned => {
+      solutions(sheet, sheet.arranged(so_far.line + [turned]))
+    })
+  })
+}
+
+test "the first five sheets have one answer each, so their lessons can't be skipped" {
+  set_time_limit(120s)
+
+  sheet = each(Sheet.all[..5]).puzzle()
+  expect solutions(sheet, sheet.deal()) == [sheet.answer]
+}
