@@ -18,7 +18,11 @@
 
 body { background: radial-gradient(ellipse at 35% 40%, #234241, var(--leather) 75%) fixed var(--leather) }
 
-.room { display: grid; grid-template-rows: auto minmax(0, 1fr); height: 100dvh; background: none }
+:where(button, a.button):where(:not(.ghost, .primary, li *)) { border: 1px solid #ffffff2b; background: #ffffff12 }
+:where(button, a.button):where(:not(.ghost, .primary, li *, :disabled)):hover { background: #ffffff26 }
+
+/* A tooltip lies over the next card, whose buttons still have to be reachable. */
+.floating-panel { pointer-events: none }
 
 dialog { width: min(36rem, 94vw); max-width: none; border: 1px solid #ffffff20; background: #1b3333 }
 dialog:has(.copybook) { width: min(62rem, 94vw) }

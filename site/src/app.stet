@@ -1,23 +1,26 @@
 // Chooses the puzzle from the address.
 import icons { Icon }
 import router
-import widgets/tooltips
+import ./commission { Commission }
 import ./desk { Desk }
 import ./masthead { Masthead }
+import ./name_form
 import ./progress
 import ./sheets { Sheet }
+
+fn asked(name: Str) -> Text { router.query(name) else "" }
 
 view Page() {
   // This is fixed when the page opens, so that signing a sheet doesn't turn to the next.
   var resumed = progress.first_unsigned() else Sheet.all[0]
 
-  live sheet = Sheet.from_name(router.query("sheet") else "") else @resumed
-
-  <div class="room dark">
-    <Masthead current={@sheet}/>
-    <CopybookSheet key={@sheet} sheet={@sheet}/>
-    <tooltips.Tooltips/>
-  </div>
+  if router.query("name") is some(name) {
+    order = commission.from_link(name, asked("strokes"), asked("seed"))
+    <OwnSheet key={order.key()} order={order}/>
+  } else {
+    sheet = Sheet.from_name(asked("sheet")) else @resumed
+    <CopybookSheet key={sheet} sheet={sheet}/>
+  }
 }
 
 view CopybookSheet(sheet: Sheet) {
@@ -33,6 +36,34 @@ view CopybookSheet(sheet: Sheet) {
       <a class="button primary" href="?sheet={next.name}">
         "Next sheet"<Icon name={icons.arrow_right}/>
       </a>
+    } else {
+      <button class="primary" on.click={masthead.open(:own_name)}>"Now sign your own name"</button>
     }
   </Desk>
+}
+
+view OwnSheet(order: Commission) {
+  live puzzle = order.puzzle()
+
+  if @puzzle is some(puzzle) {
+    <Desk
+      sheet={puzzle}
+      save_as={order.key()}
+      title={order.name}
+      lesson="A flourish of {order.strokes} strokes, made to order. This page's link sets it for a friend."
+    >
+      <button class="primary" on.click={name_form.open_new_puzzle(order.name, order.strokes)}>
+        "Another flourish"<Icon name={icons.arrow_right}/>
+      </button>
+    </Desk>
+  } else {
+    <div class="dark">
+      <Masthead current={none}/>
+      <main class="flow narrow">
+        <h2>"This link has no puzzle"</h2>
+        <p>{commission.objection(order.name) else "No flourish was found that fits the page."}</p>
+        <button class="primary" on.click={masthead.open(:own_name)}>"Choose a name"</button>
+      </main>
+    </div>
+  }
 }

@@ -1,15 +1,22 @@
 // The state of one attempt at a puzzle.
+import extra/undo
 import ./arrangement { Arrangement, Pile }
 import ./chain
+import ./hint
 import ./progress
 import ./puzzle { Puzzle }
 import ./stroke { Piece, Stroke }
+import ./tools { Tool }
 
 pub helper attempt(sheet: Puzzle, save_as: Str) {
   pub var arrangement = sheet.arranged(progress.draft(save_as))
+  pub var history = undo.History<Arrangement>.new()
 
   // The stroke whose card has the pointer or the focus.
   pub var pointed_at: Stroke? = none
+
+  // What the latest hint said, until the next change.
+  pub var advice: Text? = none
 
   pub live verdict = puzzle.judge(sheet, @arrangement)
   pub live pen = chain.pen_after(sheet.name.start, @verdict.flourish.links)
@@ -19,9 +26,14 @@ pub helper attempt(sheet: Puzzle, save_as: Str) {
 
   pub fn point_at(stroke: Stroke?) { @pointed_at = stroke }
 
-  fn change(make_change: fn(edit Arrangement)) {
-    make_change(edit @arrangement)
+  fn after_change() {
+    @advice = none
     progress.remember(save_as, @arrangement.line, @verdict.is_signed)
+  }
+
+  fn change(make_change: fn(edit Arrangement)) {
+    @history.change(edit @arrangement, make_change)
+    after_change()
   }
 
   pub fn move(stroke: Stroke, pile: Pile, index: Size) {
@@ -34,4 +46,24 @@ pub helper attempt(sheet: Puzzle, save_as: Str) {
   }
 
   pub fn turn(piece: Piece) { change(it => it.turn(piece)) }
+
+  pub fn use(tool: Tool) {
+    last = @arrangement.line.last()
+    chosen = if @pointed_at is some(stroke) { @arrangement.piece(stroke) } else { last }
+    match tool {
+      :undo => if @history.undo(edit @arrangement) { after_change() }
+      :redo => if @history.redo(edit @arrangement) { after_change() }
+      :clear => change(it => it = sheet.deal())
+      :hint => if not @verdict.is_signed { give_hint() }
+      :reverse => if chosen is some(piece) { turn(piece.reversed()) }
+      :mirror => if chosen is some(piece) { turn(piece.mirrored()) }
+      :take_back => if last is some(piece) { move_to_end(piece.stroke, :tray) }
+    }
+  }
+
+  fn give_hint() {
+    var message: Text? = none
+    change(it => message = hint.give(edit it, sheet.answer))
+    @advice = message
+  }
 }

@@ -11,7 +11,7 @@ import ./puzzle { Puzzle, disc, seal_radius, spot_radius }
 import ./shape
 import ./stroke { Piece, Stroke }
 
-pub type StrokeCount = Int where 2 <= it <= 7
+pub type StrokeCount = Int where 3 <= it <= 7
 
 const sketches_wanted = 60
 const most_tries = 2000

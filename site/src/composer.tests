@@ -1,7 +1,7 @@
 test "names of every length get a puzzle of every size" {
   set_time_limit(120s)
 
-  count = StrokeCount(each(2..=7))
+  count = StrokeCount(each(3..=7))
   made = compose(each("I", "Ada", "Wilhelmina Montgomery"), count, 1) else panic("none was made")
   expect made.deal().tray.size == count and made.spots.size >= count / 2
   expect made.name.ink.dabs.all(dab => 0 < dab.x < 120_000 and 0 < dab.y < 80_000)

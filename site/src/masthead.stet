@@ -3,12 +3,13 @@ import icons { Icon }
 import widgets/dialog
 import ./copybook { Copybook }
 import ./lettering
+import ./name_form { NameForm }
 import ./outline
 import ./plane { Point }
 import ./progress
 import ./sheets { Sheet }
 
-pub type Panel = copybook
+pub type Panel = copybook | own_name
 
 var open_panel: Panel? = none
 
@@ -36,9 +37,14 @@ pub view Masthead(current: Sheet?) {
       <span class="wide-only">"Copybook"</span>
       <span class="tally">"{progress.signed_count}/{Sheet.all.size}"</span>
     </button>
+    <button class="ghost" aria-label="Your own name" on.click={open(:own_name)}>
+      <Icon name={icons.signature}/>
+      <span class="wide-only">"Your own name"</span>
+    </button>
   </header>
   match @open_panel {
     none => {}
+    some(:own_name) => <Popup title="Sign your own name"><NameForm on.done={close()}/></Popup>
     some(:copybook) => <Popup title="Copybook">
       <Copybook current={current} on.choose={close()}/>
     </Popup>

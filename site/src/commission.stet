@@ -1,0 +1,49 @@
+// A puzzle that's made to order for someone's own name. All of it fits in a link.
+import unicode
+import ./composer { StrokeCount }
+import ./lettering
+import ./plane { Point }
+import ./puzzle { Puzzle }
+
+const most_letters = 24
+
+// One letter can carry any number of accents, so the bytes need a limit too.
+const most_bytes = 200
+
+pub const usual_strokes: StrokeCount = 4
+
+pub data Commission { name: Text, strokes: StrokeCount, seed: Int }
+
+// Reads the parts of a link. A number that's missing or out of range gets its usual value.
+pub fn from_link(name: Str, strokes: Str, seed: Str) -> Commission {
+  Commission {
+    name: tidy(name),
+    strokes: StrokeCount.of(strokes.to_int() else 0) else usual_strokes,
+    seed: seed.to_int() else 0,
+  }
+}
+
+pub fn tidy(name: Str) -> Text { unicode.nfc(unicode.words(name).join(" ")) }
+
+// Says why this name can't be signed, or gives none if it can.
+pub fn objection(name: Str) -> Text? {
+  if name.size > most_bytes or unicode.grapheme_count(name) > most_letters {
+    return "The page has room for {most_letters} letters."
+  }
+
+  _ = lettering.write(name, Point { x: 0, y: 0 }) catch unknown {
+    return "The pen can't write “{unknown.letter}”. It knows A to Z, and the commoner accents."
+  }
+
+  if name.chars.list().any(unicode.is_letter) { none } else { "A name needs at least one letter." }
+}
+
+pub fn Commission.puzzle(self) -> Puzzle? {
+  if objection(@name) is not none { return none }
+  composer.compose(@name, @strokes, @seed) catch _ { panic("the name was found to be writable") }
+}
+
+// A sheet's key has no slash, so this is never the same as one of those.
+pub fn Commission.key(self) -> Text { "{@name}/{@strokes}/{@seed}" }
+
+pub fn Commission.link(self) -> Href { "?name={@name}&strokes={@strokes}&seed={@seed}" }

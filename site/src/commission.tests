@@ -1,0 +1,63 @@
+import test_tabs { css, open_tab }
+import ./helpers { line, open_ada, status, tray }
+
+expect from_link("  Mary \t Ann ", "5", "12")
+  == Commission { name: "Mary Ann", strokes: 5, seed: 12 }
+
+expect from_link("Al", "99", "x") == Commission { name: "Al", strokes: 4, seed: 0 }
+expect objection("François O’Neil-Müller") is none
+expect objection("...") == "A name needs at least one letter."
+expect objection("m".repeat(24)) is none
+expect objection("m".repeat(25)) == "The page has room for 24 letters."
+
+test "any link gives a puzzle or a reason" (name: Text, strokes: Text, seed: Int) {
+  order = from_link(name, strokes, "{seed}")
+  expect (order.puzzle() is none) == (objection(order.name) is not none)
+}
+
+test "a name is typed, played and signed, and its link sets the same puzzle" with test_tabs {
+  tab = open_ada()
+  tab.click("Your own name")
+  tab.type("Name", " Zoë  Marsh")
+  tab.click("5")
+  tab.press_in("Name", "enter")
+  expect tab.texts(css("hgroup h2")) == ["Zoë Marsh"] and tray(tab).size == 5
+  expect tab.count(css("dialog")) == 0
+
+  friend = open_tab(tab.address(), browser: "friend")
+  expect tray(friend) == tray(tab)
+  expect friend.attribute(css(".seal"), "transform") == tab.attribute(css(".seal"), "transform")
+
+  for _ in 0..5 { tab.click("Hint") }
+  expect status(tab) == "Signed and sealed." and tab.texts(css(".tally")) == ["0/12"]
+  tab.click("Another flourish")
+  expect line(tab) == [] and tray(tab).size == 5
+  tab.back()
+  expect status(tab) == "Signed and sealed."
+}
+
+test "a name that can't be written is explained, and keys in the form leave the line alone"
+    with test_tabs {
+  tab = open_ada()
+  tab.click("Your own name")
+  expect tab.is_disabled("Set me a flourish") and tab.count(css("form [role=alert]")) == 0
+  tab.press_in("3", "h")
+  tab.type("Name", "R2")
+  expect tab.texts(css("form [role=alert]"))
+    == ["The pen can't write “2”. It knows A to Z, and the commoner accents."]
+  tab.press_in("Name", "enter")
+  tab.press("escape")
+  expect tab.is_visible("3. Ada") and line(tab) == []
+
+  tab.click("Your own name")
+  expect tab.value("Name") == "R2"
+}
+
+test "a bad link says what's wrong with it, and offers a way on" with test_tabs {
+  tab = open_tab("/?name=")
+  expect tab.is_visible("A name needs at least one letter.")
+  tab.click("Choose a name")
+  tab.type("Name", "Bo")
+  tab.click("Set me a flourish")
+  expect tray(tab).size == 4
+}

@@ -1,0 +1,45 @@
+// The commands that act on the whole line, as buttons and as keys.
+import icons { Icon }
+import widgets/shortcuts { Command }
+import ./attempt { attempt }
+
+pub type Tool = undo | redo | clear | hint | reverse | mirror | take_back
+
+pub const commands: List<Command<Tool>> = [
+  Command { id: :reverse, label: "Reverse the stroke you point at, or else the last", keys: "r" },
+  Command { id: :mirror, label: "Mirror it", keys: "m" },
+  Command { id: :take_back, label: "Take back the last stroke", keys: "backspace" },
+  Command { id: :undo, label: "Undo", keys: "mod+z" },
+  Command { id: :redo, label: "Redo", keys: "mod+shift+z" },
+  Command { id: :hint, label: "Hint", keys: "h" },
+]
+
+pub view Tools(game: attempt) {
+  <div class="tools" role="group" aria-label="Tools">
+    <button
+      class="icon"
+      aria-label="Undo"
+      data-tip="Undo"
+      disabled={not game.history.can_undo()}
+      on.click={game.use(:undo)}
+    >
+      <Icon name={icons.undo_2}/>
+    </button>
+    <button
+      class="icon"
+      aria-label="Redo"
+      data-tip="Redo"
+      disabled={not game.history.can_redo()}
+      on.click={game.use(:redo)}
+    >
+      <Icon name={icons.redo_2}/>
+    </button>
+    <button disabled={game.arrangement.line.is_empty()} on.click={game.use(:clear)}>
+      <Icon name={icons.eraser}/>"Start over"
+    </button>
+    <button disabled={game.verdict.is_signed} on.click={game.use(:hint)}>
+      <Icon name={icons.lightbulb}/>"Hint"
+    </button>
+  </div>
+  <p class="advice" aria-live="polite">{game.advice else ""}</p>
+}
