@@ -37,7 +37,7 @@ view CopybookSheet(sheet: Sheet) {
         "Next sheet"<Icon name={icons.arrow_right}/>
       </a>
     } else {
-      <button class="primary" on.click={masthead.open(:own_name)}>"Now sign your own name"</button>
+      <button class="primary" on.click={masthead.open(:own_name)}>"Sign your own name"</button>
     }
   </Desk>
 }
@@ -50,7 +50,7 @@ view OwnSheet(order: Commission) {
       sheet={puzzle}
       save_as={order.key()}
       title={order.name}
-      lesson="A flourish of {order.strokes} strokes, made to order. This page's link sets it for a friend."
+      lesson="A flourish of {order.strokes} strokes, made to order. Send the address to a friend to share it."
     >
       <button class="primary" on.click={name_form.open_new_puzzle(order.name, order.strokes)}>
         "Another flourish"<Icon name={icons.arrow_right}/>

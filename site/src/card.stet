@@ -30,7 +30,11 @@ pub view Card(game: attempt, link: Link, pile: Pile) {
     on.focusin={game.point_at(@stroke)}
     on.focusout={game.point_at(none)}
   >
-    <div class="face" on.click={if pile == :tray { game.move_to_end(@stroke, :line) }}>
+    <div
+      class="face"
+      role="presentation"
+      on.click={if pile == :tray { game.move_to_end(@stroke, :line) }}
+    >
       <Sketch piece={@piece} heading={link.entry.heading}/>
       <div>
         <strong>{@stroke.title}</strong>

@@ -17,7 +17,7 @@ const lead_length = 54
 
 // `lead` is the tail that runs from the last letter to `start`, where the first stroke is joined.
 // It belongs to the flourish, so it isn't in `ink`.
-pub data Lettering { runs: List<List<Dab>>, ink: Ink, lead: List<Dab>, start: Nib }
+pub data Lettering { text: Text, runs: List<List<Dab>>, ink: Ink, lead: List<Dab>, start: Nib }
 
 pub data UnknownLetter { letter: Text }
 
@@ -99,6 +99,7 @@ pub fn write(text: Str, middle: Point) -> Lettering {
   runs = row.runs.map(run => frame.shade(run))
   exit = row.exit else Knot { at: Vector { x: row.width, y: 0.0 }, degrees: 20.0 }
   Lettering {
+    text,
     runs,
     ink: Ink(runs.flat_map(run => run)),
     lead: frame.swell([exit, end]),

@@ -17,7 +17,7 @@ test "every letter is unbroken, and leads to where the flourish starts" {
 }
 
 test "an accent adds ink, however it's encoded" {
-  expect write("Zoe\u{308}", middle) == write("Zo\u{eb}", middle)
+  expect write("Zoe\u{308}", middle).runs == write("Zo\u{eb}", middle).runs
   expect write("Zoë", middle).runs.size == write("Zoe", middle).runs.size + 2
 }
 
