@@ -19,12 +19,14 @@ test "each stroke is resized to match the one before" {
   tab.click("Add the Sweep")
   expect tab.texts(css(".growth")) == ["swells ×2", "swells ×4/3"]
   expect tab.texts(css(".scale")) == ["at scale 1", "at scale 2"]
+  expect tab.texts(css(".widths")) == ["width 3 → 6", "width 6 → 8"]
   expect tip(tab) == "translate(950 69) rotate(0)"
   expect start_of(tab, ".draft.tint-sweep path") == "M783 403"
 
   tab.click("Reverse the Curl")
   expect tab.texts(css(".growth")) == ["shrinks ×1/2", "swells ×4/3"]
   expect tab.texts(css(".scale")) == ["at scale 1/2", "at scale 1/2"]
+  expect tab.texts(css(".widths")) == ["width 3 → 3/2", "width 3/2 → 2"]
 }
 
 test "taking a stroke back closes up the line" {
@@ -93,4 +95,14 @@ test "the keys reorder the line, and Escape gives up a move" {
   tab.press("up")
   tab.press("space")
   expect line(tab) == ["Curl", "Sweep"]
+}
+
+test "the rules can be read in the middle of a line" {
+  tab = open_ada()
+  tab.click("Add the Curl")
+  tab.click("How to play")
+  expect tab.is_visible("Take back the last stroke")
+  tab.press("backspace")
+  tab.click("Close")
+  expect tab.count(css("dialog")) == 0 and line(tab) == ["Curl"]
 }

@@ -41,6 +41,9 @@ pub view Card(game: attempt, link: Link, pile: Pile) {
         <small class="growth">{describe_growth(@piece)}</small>
         if pile == :line {
           <small class="scale">"at scale {link.placement.scale.label()}"</small>
+          <small class="widths">
+            "width {link.entry.exact_width().label()} → {link.exit.exact_width().label()}"
+          </small>
         }
       </div>
     </div>

@@ -2,6 +2,7 @@
 import icons { Icon }
 import widgets/dialog
 import ./copybook { Copybook }
+import ./help { Help }
 import ./lettering
 import ./name_form { NameForm }
 import ./outline
@@ -9,7 +10,7 @@ import ./plane { Point }
 import ./progress
 import ./sheets { Sheet }
 
-pub type Panel = copybook | own_name
+pub type Panel = copybook | own_name | help
 
 var open_panel: Panel? = none
 
@@ -41,9 +42,14 @@ pub view Masthead(current: Sheet?) {
       <Icon name={icons.signature}/>
       <span class="wide-only">"Your own name"</span>
     </button>
+    <button class="ghost" aria-label="How to play" on.click={open(:help)}>
+      <Icon name={icons.circle_question_mark}/>
+      <span class="wide-only">"How to play"</span>
+    </button>
   </header>
   match @open_panel {
     none => {}
+    some(:help) => <Popup title="How to play"><Help/></Popup>
     some(:own_name) => <Popup title="Sign your own name"><NameForm on.done={close()}/></Popup>
     some(:copybook) => <Popup title="Copybook">
       <Copybook current={current} on.choose={close()}/>
