@@ -16,6 +16,8 @@
   --faint: #b4c6c0;
 }
 
+.dark { --border: #ffffff20 }
+
 body { background: radial-gradient(ellipse at 35% 40%, #234241, var(--leather) 75%) fixed var(--leather) }
 
 :where(button, a.button):where(:not(.ghost, .primary, li *)) { border: 1px solid #ffffff2b; background: #ffffff12 }
@@ -38,3 +40,7 @@ dialog:has(.copybook) { width: min(62rem, 94vw) }
 .tint-eight { --tint: #3b3fa0 }
 .tint-twirl { --tint: #857000 }
 .tint-scroll { --tint: #4a5866 }
+
+@media (max-width: 56rem) and (orientation: portrait) {
+  body { background: var(--leather) }
+}

@@ -7,9 +7,9 @@
 .sketch { flex: none; width: 4rem; height: 3.1rem; fill: var(--tint) }
 .sketch circle { fill: var(--cream); stroke: var(--tint); stroke-width: 1.5; vector-effect: non-scaling-stroke }
 
-button { border: 0; background: none; box-shadow: none; color: #4b4335 }
+button { flex: none; width: 2.1rem; min-width: 0; border: 0; background: none; box-shadow: none; color: #4b4335 }
 button:hover { background: #0000001a }
 button:focus-visible { outline: 2px solid var(--ink) }
 button[aria-pressed="true"] { background: var(--tint); color: var(--cream) }
-button.add { border-radius: 50%; background: var(--gold); color: var(--ink) }
+button.add { border-radius: 2rem; background: var(--gold); color: var(--ink) }
 button.add:hover { background: #f0c868 }

@@ -16,10 +16,11 @@ pub view Card(game: attempt, link: Link, pile: Pile) {
   live stroke = @piece.stroke
   live is_at_fault = game.verdict.piece_at_fault() == @piece
 
-  // The card is drawn afresh in the other pile, so the focus has to be sent after it.
-  fn change_pile() {
+  // The card is drawn afresh in the other pile, so the focus has to be sent after it. That would
+  // scroll the tray away from under a finger, which needs no focus.
+  fn change_pile(press: PointerEvent) {
     game.move_to_end(@stroke, if pile == :tray { :line } else { :tray })
-    Window.focus("move-{@stroke.name}")
+    if not press.touch { Window.focus("move-{@stroke.name}") }
   }
 
   <div
@@ -73,7 +74,7 @@ pub view Card(game: attempt, link: Link, pile: Pile) {
         if pile == :tray { "Add the {@stroke.title}" } else { "Take back the {@stroke.title}" }
       }
       data-tip={if pile == :tray { "Add to the line" } else { "Back to the tray" }}
-      on.click={change_pile()}
+      on.click={change_pile(event)}
     >
       <Icon name={if pile == :tray { icons.plus } else { icons.x }}/>
     </button>

@@ -1,0 +1,41 @@
+import test_tabs { css, open_blank_tab, open_tab }
+import ./helpers { line }
+
+with test_tabs
+
+test "on a phone the game fits, works by touch, and keeps the page in view" {
+  tab = open_blank_tab()
+  tab.add_touch_screen()
+  tab.visit("/?sheet=scheherazade")
+  tab.resize(360, 700)
+  tab.tap("Add the Hook")
+  tab.tap(css(".tint-whip .face"))
+  expect line(tab) == ["Hook", "Whip"]
+  expect not tab.overflows_horizontally(css("html"))
+
+  tab.tap("Hint")
+  paper = tab.bounding_box(css(".paper"))
+  expect paper.y >= 0.0 and not paper.overlaps(tab.bounding_box("Hint"))
+}
+
+test "on a short screen the way on is in view, even with seven cards" {
+  tab = open_tab("/?sheet=scheherazade")
+  tab.resize(1366, 600)
+  for _ in 0..7 { tab.press("h") }
+  button = tab.bounding_box("Sign your own name")
+  expect button.y + button.height <= 600.0
+}
+
+test "with reduced motion, the finished line appears at once" {
+  tab = open_tab("/?sheet=otto")
+  tab.set_reduced_motion(true)
+  tab.click("Add the Hook")
+  tab.click("Add the Twirl")
+  expect tab.count(css(".wax")) == 1 and tab.count(css(".pencil")) == 0
+}
+
+test "random clicks and keys break nothing" {
+  set_time_limit(120s)
+
+  open_tab(each("/?sheet=felix", "/?name=Bo&strokes=3")).run_random_steps(60)
+}
