@@ -83,14 +83,16 @@ test "cards are dragged into the line, and into order" {
   expect tip(tab) == "translate(950 69) rotate(0)"
 }
 
-test "the keys reorder the line, and Escape gives up a move" {
+test "the keys reorder the line, the page shows the move as it's tried, and Escape gives it up" {
   tab = open_ada()
   tab.click("Add the Sweep")
   tab.click("Add the Curl")
   tab.press_in("Move Curl", "space")
   tab.press("up")
+  expect tip(tab) == "translate(950 69) rotate(0)"
   tab.press("escape")
   expect line(tab) == ["Sweep", "Curl"]
+  expect tip(tab) == "translate(952 611.33) rotate(0)"
   tab.press_in("Move Curl", "space")
   tab.press("up")
   tab.press("space")
@@ -105,4 +107,25 @@ test "the rules can be read in the middle of a line" {
   tab.press("backspace")
   tab.click("Close")
   expect tab.count(css("dialog")) == 0 and line(tab) == ["Curl"]
+}
+
+test "a winning order that's only being tried isn't signed until it's dropped" {
+  tab = open_ada()
+  tab.click("Reverse the Sweep")
+  tab.click("Add the Sweep")
+  tab.click("Add the Curl")
+  tab.press_in("Move Curl", "space")
+  tab.press("up")
+  expect tab.count(css(".seal.reached")) == 1 and tab.texts(css(".tally")) == ["0/12"]
+  tab.press("space")
+  expect tab.count(css(".quill")) == 1 and tab.texts(css(".tally")) == ["1/12"]
+}
+
+test "a line that runs into the name is marked where it first touches" {
+  tab = test_tabs.open_tab("/?sheet=otto")
+  tab.click("Mirror the Hook")
+  tab.click("Add the Hook")
+  tab.click("Add the Twirl")
+  expect helpers.status(tab) == "The Twirl crosses the name."
+  expect tab.texts(css(".fault text")) == ["Crosses the name"]
 }

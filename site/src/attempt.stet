@@ -18,8 +18,12 @@ pub helper attempt(sheet: Puzzle, save_as: Str) {
   // What the latest hint said, until the next change.
   pub var advice: Text? = none
 
+  // What there would be if the card that's being dragged were dropped where it is.
+  var trial: Arrangement? = none
+
   pub live verdict = puzzle.judge(sheet, @arrangement)
-  pub live pen = chain.pen_after(sheet.name.start, @verdict.flourish.links)
+  pub live trial_verdict = @trial.map(trial => puzzle.judge(sheet, trial))
+  live pen = chain.pen_after(sheet.name.start, @verdict.flourish.links)
 
   // Where each stroke in the tray would lie if it came next.
   pub live offers = @arrangement.tray.map(piece => chain.attach(piece, @pen))
@@ -40,6 +44,14 @@ pub helper attempt(sheet: Puzzle, save_as: Str) {
     piece = @arrangement.piece(stroke) else return
     change(it => it.put(piece, pile, index))
   }
+
+  pub fn try_move(stroke: Stroke, pile: Pile, index: Size) {
+    var moved = @arrangement
+    if moved.piece(stroke) is some(piece) { moved.put(piece, pile, index) }
+    @trial = if moved == @arrangement { none } else { moved }
+  }
+
+  pub fn end_trial() { @trial = none }
 
   pub fn move_to_end(stroke: Stroke, pile: Pile) {
     move(stroke, pile, @arrangement.pile(pile).size)

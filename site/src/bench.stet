@@ -18,6 +18,15 @@ pub view Bench(game: attempt) {
     on.move: game.move(value.id, Pile.all[value.to.list], value.to.index),
   )
 
+  task show_the_drop {
+    restart on @board.planned, game.arrangement
+
+    match @board.planned {
+      some(move) => game.try_move(move.id, Pile.all[move.to.list], move.to.index)
+      none => game.end_trial()
+    }
+  }
+
   for pile in [Pile.tray, Pile.line] {
     <section class="pile {pile.name}">
       <h2>{title(pile)}</h2>

@@ -10,16 +10,17 @@ import ./shape
 import ./stroke { Stroke }
 
 pub view Plan(sheet: Puzzle, game: attempt) {
+  live verdict = game.trial_verdict else game.verdict
   live offer = game.offers.first_where(link => link.placement.piece.stroke == game.pointed_at)
 
-  <Seal at={sheet.seal} is_reached={game.verdict.is_at_seal}/>
-  for i, at in sheet.spots key i { <InkSpot at={at} state={game.verdict.spots[i]}/> }
+  <Seal at={sheet.seal} is_reached={@verdict.is_at_seal}/>
+  for i, at in sheet.spots key i { <InkSpot at={at} state={@verdict.spots[i]}/> }
   <path class="lead" d={outline.of_run(sheet.name.lead)}/>
-  if @offer is some(offer) { <Ghost link={offer}/> }
-  <Draft verdict={game.verdict} pointed_at={game.pointed_at}/>
-  <Tip pen={game.pen}/>
-  if game.verdict.fault is some(fault) {
-    <FaultMark fault={fault} dab={game.verdict.flourish.dabs[fault.at]}/>
+  if game.trial_verdict is none and @offer is some(offer) { <Ghost link={offer}/> }
+  <Draft verdict={@verdict} pointed_at={game.pointed_at}/>
+  <Tip pen={chain.pen_after(sheet.name.start, @verdict.flourish.links)}/>
+  if @verdict.fault is some(fault) {
+    <FaultMark fault={fault} dab={@verdict.flourish.dabs[fault.at]}/>
   }
 }
 
