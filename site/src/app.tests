@@ -128,4 +128,8 @@ test "a line that runs into the name is marked where it first touches" {
   tab.click("Add the Twirl")
   expect helpers.status(tab) == "The Twirl crosses the name."
   expect tab.texts(css(".fault text")) == ["Crosses the name"]
+
+  // The stem of the second t is at x = 672 there, and both it and the line are about 6 wide.
+  x = tab.attribute(css(".fault circle"), "cx")?.to_float() else panic("there's no mark")
+  expect 677.0 < x < 680.0
 }

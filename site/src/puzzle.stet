@@ -66,13 +66,27 @@ fn ends_at_seal(dabs: [Dab], seal: Point) -> Bool {
   disc(seal, seal_radius).touches(Dab { ..end, radius: 0 })
 }
 
+spec fn is_on_seal(dab: Dab, seal: Point) -> Bool {
+  (across, down) = (dab.x - seal.x * 100, dab.y - seal.y * 100)
+  across * across + down * down <= 2800 * 2800
+}
+
 pub fn judge(puzzle: Puzzle, arrangement: Arrangement) -> Verdict {
+  spec dabs = result.flourish.dabs
+  claim result.flourish == draw(puzzle.name, arrangement.line)
+  claim result.fault == fault.first_fault(dabs, puzzle.name.ink)
+  claim result.spots.size == puzzle.spots.size
+  claim every i, center in puzzle.spots {
+    (result.spots[i] is :circled(_))
+      == spot.is_circled(puzzle.name.lead + dabs, disc(center, spot_radius))
+  }
+
+  claim result.is_at_seal == (dabs.size > 0 and is_on_seal(dabs[dabs.size - 1], puzzle.seal))
   claim result.is_signed
     == (arrangement.tray.is_empty()
-      and (every dab in result.flourish.dabs { fault.is_clean(dab, puzzle.name.ink) })
-      and result.spots.all(state => state is :circled(_))
+      and (every dab in dabs { fault.is_clean(dab, puzzle.name.ink) })
+      and (every state in result.spots { state is :circled(_) })
       and result.is_at_seal)
-  claim result.spots.size == puzzle.spots.size
 
   // Nobody signs with a stroke left out, or with one used twice.
   claim if result.is_signed {
