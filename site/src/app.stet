@@ -1,12 +1,16 @@
 // Chooses the puzzle from the address.
 import icons { Icon }
 import router
+import site
 import ./commission { Commission }
 import ./desk { Desk }
 import ./masthead { Masthead }
 import ./name_form
 import ./progress
 import ./sheets { Sheet }
+
+// The built site then works from any folder.
+const config = site.Config { base: "./" }
 
 fn asked(name: Str) -> Text { router.query(name) else "" }
 

@@ -14,7 +14,7 @@ import ./stroke { Piece, Stroke }
 pub type StrokeCount = Int where 3 <= it <= 7
 
 const sketches_wanted = 60
-const most_tries = 2000
+const most_tries = 400
 const tries_for_a_stroke = 12
 
 // These are the room that's left round things, in page units.
