@@ -46,3 +46,28 @@ test "a fault is laid to the stroke that makes it" {
   fault = back.fault else panic("the sweep runs down through the name")
   expect fault.offense == :crosses_name and back.piece_at_fault() == sweep
 }
+
+test "a fault fails a line that meets every mark" {
+  // This name is far enough to the right that the Curl goes over the edge, and nothing else does.
+  shift = Point { x: 490, y: 0 }
+  moved = Puzzle {
+    ..sample(),
+    name: lettering.write("Ada", Point { x: 400, y: 400 }.plus(shift)),
+    spots: sample().spots.map(center => center.plus(shift)),
+    seal: sample().seal.plus(shift),
+  }
+
+  verdict = attempt(moved, [curl, sweep])
+  expect verdict.is_at_seal and verdict.circled_count() == 1
+  expect verdict.piece_at_fault() == curl and not verdict.is_signed
+}
+
+test "the largest and the smallest lines can be judged" {
+  is_reversed = each(false, true)
+  strokes: List<stroke.Stroke> = [:scroll, :hook, :curl, :swash, :twirl, :whip, :eight]
+  answer = strokes.map(stroke => Piece { stroke, is_reversed })
+  verdict = attempt(Puzzle { ..sample(), answer }, answer)
+  expect verdict.flourish.links[6].exit.exact_width().label()
+    == if is_reversed { "1/25" } else { "225" }
+  expect not verdict.is_signed
+}

@@ -1,5 +1,8 @@
 import test_tabs { css }
 import ./helpers { open_ada, sign_ada, status }
+import ./plane { Point }
+import ./puzzle { Puzzle }
+import ./sheets { Sheet }
 
 with test_tabs
 
@@ -28,4 +31,18 @@ test "the right line is signed" {
   sign_ada(tab)
   expect status(tab) == "Signed and sealed."
   expect tab.texts(css(".met")) == ["Strokes 2/2", "Spots 1/1", "Seal"]
+}
+
+// What's said of the Ada sheet's answer, if its spots were elsewhere.
+fn said_with_spots(spots: [Point]) -> Text {
+  sheet = Puzzle { ..Sheet.ada.puzzle(), spots }
+  arrangement = sheet.arranged(sheet.answer)
+  describe(arrangement, puzzle.judge(sheet, arrangement))
+}
+
+test "a spot that's missed or run over is reported" {
+  far_off = [Point { x: 100, y: 100 }, Point { x: 830, y: 495 }, Point { x: 100, y: 700 }]
+  expect said_with_spots(far_off) == "The line reaches the seal, but misses 2 spots."
+  expect said_with_spots([Point { x: 786, y: 403 }])
+    == "The line runs over a spot. It has to go round."
 }
