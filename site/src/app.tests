@@ -133,3 +133,31 @@ test "a line that runs into the name is marked where it first touches" {
   x = tab.attribute(css(".fault circle"), "cx")?.to_float() else panic("there's no mark")
   expect 677.0 < x < 680.0
 }
+
+test "each join is marked where it is" {
+  tab = open_ada()
+  tab.click("Add the Curl")
+  tab.click("Add the Sweep")
+  expect tab.count(css(".join")) == 2
+  expect tab.count(css(".join[transform='translate(725 448) rotate(0)']")) == 1
+  expect tab.count(css(".join[transform='translate(786 403) rotate(270)']")) == 1
+}
+
+test "a card shows its stroke the way that it would lie, and which ways it's turned" {
+  tab = open_ada()
+  expect start_of(tab, ".tint-sweep .sketch path").starts_with("M0 -2.")
+  tab.click("Add the Curl")
+  expect start_of(tab, ".tint-sweep .sketch path").starts_with("M-2.")
+
+  tab.click("Mirror the Sweep")
+  expect tab.attribute("Mirror the Sweep", "aria-pressed") == "true"
+  expect tab.attribute("Reverse the Sweep", "aria-pressed") == "false"
+}
+
+test "a spot that the line runs over turns red, and doesn't count" {
+  tab = test_tabs.open_tab("/?sheet=ivy")
+  tab.click("Mirror the Scroll")
+  tab.click("Add the Scroll")
+  expect tab.attribute(css(".spot.smudged"), "transform") == "translate(840 156)"
+  expect tab.is_visible("Spots 0/2")
+}

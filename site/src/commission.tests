@@ -1,5 +1,6 @@
 import test_tabs { css, open_tab }
 import ./helpers { line, open_ada, status, tray }
+import ./outline
 
 expect from_link("  Mary \t Ann ", "5", "12")
   == Commission { name: "Mary Ann", strokes: 5, seed: 12 }
@@ -19,6 +20,9 @@ test "a name is typed, played and signed, and its link sets the same puzzle" wit
   tab = open_ada()
   tab.click("Your own name")
   tab.type("Name", " Zoë  Marsh")
+  written = lettering.write("Zoë Marsh", Point { x: 0, y: 0 })
+  expect tab.attribute(css(".specimen path"), "d") == outline.of_runs(written.runs + [written.lead])
+
   tab.click("5")
   tab.press_in("Name", "enter")
   expect tab.texts(css("hgroup h2")) == ["Zoë Marsh"] and tray(tab).size == 5
