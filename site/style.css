@@ -16,7 +16,7 @@
   --faint: #b4c6c0;
 }
 
-.dark { --border: #ffffff20 }
+.dark { --border: #ffffff20; background: none }
 
 body { background: radial-gradient(ellipse at 35% 40%, #234241, var(--leather) 75%) fixed var(--leather) }
 

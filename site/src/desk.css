@@ -5,7 +5,6 @@
   height: 100dvh;
   max-width: max(64rem, (100dvh - 8.6rem) * 1.465 + 24.75rem);
   margin: auto;
-  background: none;
 }
 
 .desk {
