@@ -18,7 +18,10 @@
 
 .dark { --border: #ffffff20; background: none }
 
-body { background: radial-gradient(ellipse at 35% 40%, #234241, var(--leather) 75%) fixed var(--leather) }
+body {
+  min-height: 100dvh;
+  background: radial-gradient(ellipse at 35% 40%, #234241, var(--leather) 75%) fixed var(--leather);
+}
 
 :where(button, a.button):where(:not(.ghost, .primary, li *)) { border: 1px solid #ffffff2b; background: #ffffff12 }
 :where(button, a.button):where(:not(.ghost, .primary, li *, :disabled)):hover { background: #ffffff26 }
