@@ -7,6 +7,18 @@ pub spec fn uses(pieces: [Piece], stroke: Stroke) -> Int {
   pieces.count(piece => piece.stroke == stroke)
 }
 
+// All the other pieces, in their order and turned as they are.
+pub spec fn without(pieces: [Piece], stroke: Stroke) -> [Piece] {
+  pieces.filter(piece => piece.stroke != stroke)
+}
+
+// Whether `after` is `before`, with that one stroke turned as `piece` says if it's there.
+spec fn is_turned(before: [Piece], after: [Piece], piece: Piece) -> Bool {
+  after.size == before.size and every i, was in before {
+    after[i] == if was.stroke == piece.stroke { piece } else { was }
+  }
+}
+
 pub type Arrangement {
   pub readonly dealt: List<Stroke>,
   pub readonly line: List<Piece>,
@@ -20,6 +32,10 @@ pub type Arrangement {
 // The tray is always dealt in the same order, so that it doesn't give the answer away.
 pub fn Arrangement.new(dealt: [Stroke]) -> Arrangement {
   claim result.dealt == dealt and result.line.is_empty()
+  claim every piece in result.tray { not piece.is_reversed and not piece.is_mirrored }
+  claim every i in 1..result.tray.size {
+    Int(result.tray[i - 1].stroke) <= Int(result.tray[i].stroke)
+  }
 
   var tray = List<Piece>()
   for stroke in dealt {
@@ -44,6 +60,10 @@ pub fn Arrangement.put(edit self, piece: Piece, pile: Pile, index: Size) {
     identical(self, old self)
   }
 
+  // The other strokes keep their piles, their order and their turning.
+  claim without(@line, piece.stroke) == without(old @line, piece.stroke)
+  claim without(@tray, piece.stroke) == without(old @tray, piece.stroke)
+
   if not @dealt.has(piece.stroke) { return }
   @line.retain(other => other.stroke != piece.stroke)
   @tray.retain(other => other.stroke != piece.stroke)
@@ -54,18 +74,44 @@ pub fn Arrangement.put(edit self, piece: Piece, pile: Pile, index: Size) {
 }
 
 pub fn Arrangement.put_last(edit self, piece: Piece, pile: Pile) {
+  claim @dealt == old @dealt
+  spec line = without(old @line, piece.stroke)
+  spec tray = without(old @tray, piece.stroke)
+  claim if @dealt.has(piece.stroke) {
+    match pile {
+      :line => @line == line + [piece] and @tray == tray
+      :tray => @line == line and @tray == tray + [piece]
+    }
+  } else {
+    identical(self, old self)
+  }
+
   @put(piece, pile, @pile(pile).size)
 }
 
 pub fn Arrangement.piece(self, stroke: Stroke) -> Piece? {
+  claim (result is not none) == @dealt.has(stroke)
+  claim if result is some(found) {
+    found.stroke == stroke and (@line.has(found) or @tray.has(found))
+  }
+
   (@line + @tray).first_where(piece => piece.stroke == stroke)
 }
 
 // Turns a stroke as `piece` says, and leaves it where it is.
 pub fn Arrangement.turn(edit self, piece: Piece) {
-  for pile in Pile.all {
-    if @pile(pile).find_where(other => other.stroke == piece.stroke) is some(index) {
-      @put(piece, pile, index)
-    }
+  claim @dealt == old @dealt
+  claim is_turned(old @line, @line, piece) and is_turned(old @tray, @tray, piece)
+
+  turn_in(edit @line, piece)
+  turn_in(edit @tray, piece)
+}
+
+fn turn_in(edit pieces: List<Piece>, piece: Piece) {
+  claim is_turned(old pieces, pieces, piece)
+  claim every stroke: Stroke { uses(pieces, stroke) == uses(old pieces, stroke) }
+
+  for i in 0..pieces.size {
+    if pieces[i].stroke == piece.stroke { pieces[i] = piece }
   }
 }
