@@ -7,6 +7,13 @@ pub spec fn uses(pieces: [Piece], stroke: Stroke) -> Int {
   pieces.count(piece => piece.stroke == stroke)
 }
 
+// Whether every piece is one of these strokes, and no stroke comes twice.
+pub spec fn is_drawn_from(pieces: [Piece], dealt: [Stroke]) -> Bool {
+  every i, piece in pieces {
+    dealt.has(piece.stroke) and every j in 0..i { pieces[j].stroke != piece.stroke }
+  }
+}
+
 // All the other pieces, in their order and turned as they are.
 pub spec fn without(pieces: [Piece], stroke: Stroke) -> [Piece] {
   pieces.filter(piece => piece.stroke != stroke)
@@ -87,6 +94,16 @@ pub fn Arrangement.put_last(edit self, piece: Piece, pile: Pile) {
   }
 
   @put(piece, pile, @pile(pile).size)
+}
+
+// Sends the rest of the line back to the tray.
+pub fn Arrangement.keep_first(edit self, count: Size) {
+  require count <= @line.size
+  claim @dealt == old @dealt and @line == (old @line)[..count]
+  claim @tray == old @tray + (old @line)[count..]
+
+  @tray.extend(@line[count..])
+  @line.truncate(count)
 }
 
 pub fn Arrangement.piece(self, stroke: Stroke) -> Piece? {

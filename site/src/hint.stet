@@ -1,5 +1,5 @@
 // A hint keeps as much of the line as agrees with the puzzle's answer, and lays one more stroke.
-import ./arrangement { Arrangement }
+import ./arrangement { Arrangement, is_drawn_from }
 import ./stroke { Piece }
 
 // How many pieces at the start of the line are the same as the answer's.
@@ -14,10 +14,18 @@ fn agreed(line: [Piece], answer: [Piece]) -> Size {
 
 // Returns what to tell the player, or none if the line is already the whole answer.
 pub fn give(edit arrangement: Arrangement, answer: [Piece]) -> Text? {
+  spec right = agreed(old arrangement.line, answer)
+  claim arrangement.dealt == old arrangement.dealt
+  claim (result is none) == (right == answer.size)
+  claim if result is none { identical(arrangement, old arrangement) }
+  claim if result is not none and is_drawn_from(answer, arrangement.dealt) {
+    arrangement.line == answer[..right + 1]
+  }
+
   kept = agreed(arrangement.line, answer)
   next = try answer.get(kept)
   wrong = arrangement.line[kept..].filter(piece => piece.stroke != next.stroke)
-  for piece in wrong { arrangement.put_last(piece, :tray) }
+  arrangement.keep_first(kept)
   arrangement.put_last(next, :line)
 
   place = if kept == 0 { "comes first" } else { "follows the {answer[kept - 1].stroke.title}" }

@@ -1,3 +1,4 @@
+import ./puzzle
 import ./sheets { Sheet }
 
 const answer: List<Piece> = Sheet.scheherazade.puzzle().answer
@@ -21,4 +22,11 @@ test "a hint says what it did" {
   expect give(edit arrangement, answer)
     == "The Twirl, reversed, follows the Whip. 2 strokes went back to the tray."
   expect give(edit arrangement, answer) == "The Curl, mirrored, follows the Twirl."
+}
+
+test "hints sign every sheet, from a line that's all wrong" {
+  sheet = each(Sheet.all).puzzle()
+  var arrangement = sheet.arranged(sheet.answer.reversed().map(piece => piece.mirrored()))
+  for _ in sheet.answer { expect give(edit arrangement, sheet.answer) is not none }
+  expect arrangement.line == sheet.answer and puzzle.judge(sheet, arrangement).is_signed
 }

@@ -1,5 +1,5 @@
 // A puzzle, and the verdict on an attempt at it.
-import ./arrangement { Arrangement, uses }
+import ./arrangement { Arrangement, is_drawn_from, uses }
 import ./chain { Link }
 import ./dab { Dab, grains_in_unit }
 import ./fault { Fault }
@@ -8,7 +8,7 @@ import ./lettering { Lettering }
 import ./plane { Point }
 import ./shape
 import ./spot { SpotState }
-import ./stroke { Piece }
+import ./stroke { Piece, Stroke }
 
 pub const spot_radius = 8
 pub const seal_radius = 28
@@ -17,7 +17,12 @@ pub const seal_radius = 28
 // but any line that keeps the rules is as good.
 pub data Puzzle { name: Lettering, spots: List<Point>, seal: Point, answer: List<Piece> }
 
-pub fn Puzzle.deal(self) -> Arrangement { Arrangement(@answer.map(piece => piece.stroke)) }
+pub fn Puzzle.deal(self) -> Arrangement {
+  claim result.line.is_empty()
+  claim every stroke: Stroke { result.dealt.has(stroke) == (uses(@answer, stroke) > 0) }
+
+  Arrangement(@answer.map(piece => piece.stroke))
+}
 
 pub fn disc(center: Point, radius: Int) -> Dab {
   Dab {
@@ -107,6 +112,12 @@ pub fn judge(puzzle: Puzzle, arrangement: Arrangement) -> Verdict {
 
 // The puzzle's strokes, with these laid in order. Any that weren't dealt are left out.
 pub fn Puzzle.arranged(self, pieces: [Piece]) -> Arrangement {
+  claim result.dealt == @deal().dealt
+  claim every piece in result.line { pieces.has(piece) }
+
+  // A line that keeps the rules, as one that was saved does, is laid just as it is.
+  claim if is_drawn_from(pieces, result.dealt) { result.line == pieces }
+
   var arrangement = @deal()
   for piece in pieces { arrangement.put_last(piece, :line) }
   arrangement
