@@ -65,6 +65,38 @@ fn Placement.exit(self) -> Nib {
 // A placed piece, with where the pen enters it and leaves it.
 pub type Link { pub readonly placement: Placement, pub readonly entry: Nib, pub readonly exit: Nib }
   claim @entry == @placement.entry() and @exit == @placement.exit()
+  // A reversed piece is the same stroke, walked backward.
+  claim if @placement.piece.is_reversed {
+    has_shape(@placement, @exit, @entry, -1)
+  } else {
+    has_shape(@placement, @entry, @exit, 1)
+  }
+
+// One step in this direction. These rules share no turning or mirroring with the code.
+spec fn step(heading: Heading) -> (Int, Int) {
+  match heading {
+    :east => (1, 0)
+    :south => (0, 1)
+    :west => (-1, 0)
+    :north => (0, -1)
+  }
+}
+
+// Whether two nibs are the ends of the stroke as its table gives it, at the placement's scale, and
+// bent to the other side if it's mirrored. `way` is -1 if they both face back along it.
+spec fn has_shape(placement: Placement, thin: Nib, thick: Nib, way: Int) -> Bool {
+  (stroke, scale) = (placement.piece.stroke, placement.scale)
+  side = if placement.piece.is_mirrored { -1 } else { 1 }
+  (across, down) = step(thin.heading)
+  (x, y) = (way * stroke.x * scale.top, way * side * stroke.y * scale.top)
+  (onward, aside) = (step(stroke.turn).0, side * step(stroke.turn).1)
+  thin.parts == thick.parts == scale.bottom
+    and thin.width == stroke.thin * scale.top
+    and thick.width == stroke.thick * scale.top
+    and thick.at.x - thin.at.x == x * across - y * down
+    and thick.at.y - thin.at.y == x * down + y * across
+    and step(thick.heading) == (onward * across - aside * down, onward * down + aside * across)
+}
 
 // Scales, turns and moves a piece so that it carries on from the pen.
 fn place(piece: Piece, pen: Nib) -> Placement {
@@ -94,12 +126,17 @@ pub fn attach(piece: Piece, pen: Nib) -> Link {
   Link { placement, entry: placement.entry(), exit: placement.exit() }
 }
 
+// Whether the links are just these pieces, in order, and each starts where the pen was left.
+pub spec fn is_chain(links: [Link], start: Nib, pieces: [Piece]) -> Bool {
+  links.size == pieces.size
+    and (every i in 0..pieces.size { links[i].placement.piece == pieces[i] })
+    and (links.is_empty() or matches(start, links[0].entry))
+    and every i in 1..links.size { matches(links[i - 1].exit, links[i].entry) }
+}
+
 // Lays the pieces one after another, from where the pen leaves the name.
 pub fn lay(start: Nib, pieces: [Piece]) -> List<Link> {
-  claim result.size == pieces.size
-  claim every i in 0..pieces.size { result[i].placement.piece == pieces[i] }
-  claim if pieces.size > 0 { matches(start, result[0].entry) }
-  claim every i in 1..result.size { matches(result[i - 1].exit, result[i].entry) }
+  claim is_chain(result, start, pieces)
 
   var links = List<Link>()
   for piece in pieces { links.push(attach(piece, pen_after(start, links))) }

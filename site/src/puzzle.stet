@@ -33,16 +33,35 @@ pub fn disc(center: Point, radius: Int) -> Dab {
 }
 
 // Pieces that have been laid on the page. `inks` has each link's dabs, and `dabs` has them all.
-pub data Flourish { links: List<Link>, inks: List<List<Dab>>, dabs: List<Dab> }
+pub type Flourish {
+  pub readonly links: List<Link>,
+  pub readonly inks: List<List<Dab>>,
+  pub readonly dabs: List<Dab>,
+}
+  claim @inks.size == @links.size
+  claim every i, link in @links { @inks[i] == shape.dabs_of(link.placement) }
+  // The draft is drawn from `inks`, and the judge reads `dabs`.
+  claim @dabs == @inks.flat_map(dabs => dabs)
 
 pub fn draw(name: Lettering, pieces: [Piece]) -> Flourish {
+  claim result.links == chain.lay(name.start, pieces)
+  claim chain.is_chain(result.links, name.start, pieces)
+
   links = chain.lay(name.start, pieces)
   inks = links.map(link => shape.dabs_of(link.placement))
   Flourish { links, inks, dabs: inks.flat_map(dabs => dabs) }
 }
 
+spec fn Flourish.dabs_before(self, link: Int) -> Int {
+  @inks[..link.clamp(0, @inks.size)].sum(dabs => dabs.size)
+}
+
 // The piece that left the dab at this position.
 fn Flourish.piece_at(self, position: Size) -> Piece {
+  claim any i in 0..@links.size {
+    result == @links[i].placement.piece and @dabs_before(i) <= position < @dabs_before(i + 1)
+  }
+
   var passed = 0
   for i, dabs in @inks {
     passed += dabs.size
@@ -79,6 +98,7 @@ spec fn is_on_seal(dab: Dab, seal: Point) -> Bool {
 pub fn judge(puzzle: Puzzle, arrangement: Arrangement) -> Verdict {
   spec dabs = result.flourish.dabs
   claim result.flourish == draw(puzzle.name, arrangement.line)
+  claim chain.is_chain(result.flourish.links, puzzle.name.start, arrangement.line)
   claim result.fault == fault.first_fault(dabs, puzzle.name.ink)
   claim result.spots.size == puzzle.spots.size
   claim every i, center in puzzle.spots {
