@@ -54,11 +54,11 @@ fn Placement.thick_end(self) -> Nib {
   }
 }
 
-fn Placement.entry(self) -> Nib {
+pub fn Placement.entry(self) -> Nib {
   if @piece.is_reversed { @thick_end().about_face() } else { @thin_end() }
 }
 
-fn Placement.exit(self) -> Nib {
+pub fn Placement.exit(self) -> Nib {
   if @piece.is_reversed { @thin_end().about_face() } else { @thick_end() }
 }
 

@@ -47,8 +47,20 @@ pub fn draw(name: Lettering, pieces: [Piece]) -> Flourish {
   claim result.links == chain.lay(name.start, pieces)
   claim chain.is_chain(result.links, name.start, pieces)
 
+  // The ink has no gap or step: each stroke begins with the dab that the one before it ends with.
+  claim every i in 1..result.inks.size { result.inks[i].first() == result.inks[i - 1].last() }
+
   links = chain.lay(name.start, pieces)
   inks = links.map(link => shape.dabs_of(link.placement))
+  prove every i in 1..inks.size { inks[i].first() == inks[i - 1].last() } by {
+    shape.leave_one_dab(
+      links[i - 1].exit,
+      links[i].entry,
+      inks[i - 1][inks[i - 1].size - 1],
+      inks[i][0],
+    )
+  }
+
   Flourish { links, inks, dabs: inks.flat_map(dabs => dabs) }
 }
 

@@ -27,7 +27,7 @@ test "the ink has no gap, step or corner at a join" (a: Piece, b: Piece, c: Piec
 }
 
 test "every stroke swells steadily, and its dabs overlap by more than half" {
-  dabs = patterns[each(0..patterns.size)]
+  dabs = patterns[each(0..patterns.size)].dabs
   for i in 1..dabs.size {
     expect dabs[i].radius >= dabs[i - 1].radius
     expect dabs[i].touches(Dab { ..dabs[i - 1], radius: 0 })
