@@ -1,5 +1,8 @@
 import test_tabs { BrowserTab, css, open_tab }
 
+// Every letter that the pen knows, and one with each accent.
+pub const letters = "abcdefghijklmnopqrstuvwxyzABCDEFGHIJKLMNOPQRSTUVWXYZ-.'éèêñüåšçí"
+
 // On this sheet the pen starts at (725, 448), heading east at a width of 3. The tray has a Sweep
 // and a Curl, and the answer is the Curl and then the Sweep reversed.
 pub fn open_ada() -> BrowserTab { open_tab("/?sheet=ada") }
@@ -11,10 +14,7 @@ pub fn tray(tab: BrowserTab) -> List<Text> { tab.texts(css(".tray strong")) }
 pub fn tip(tab: BrowserTab) -> Text? { tab.attribute(css(".tip"), "transform") }
 
 // The point at which a path begins.
-pub fn start_of(tab: BrowserTab, selector: Str) -> Text {
-  path = tab.attribute(css(selector), "d") else panic("there's no such path")
-  path.cut('L').0
-}
+pub fn start_of(tab: BrowserTab, selector: Str) -> Text { path_of(tab, selector).cut('L').0 }
 
 pub fn status(tab: BrowserTab) -> Text { tab.texts(css(".stage [role=status]")).join("") }
 
@@ -22,4 +22,9 @@ pub fn sign_ada(tab: BrowserTab) {
   tab.click("Add the Curl")
   tab.click("Reverse the Sweep")
   tab.click("Add the Sweep")
+}
+
+// The outline that's drawn for an element.
+pub fn path_of(tab: BrowserTab, selector: Str) -> Text {
+  tab.attribute(css(selector), "d") else panic("there's no such path")
 }

@@ -17,7 +17,16 @@ const lead_length = 54
 
 // `lead` is the tail that runs from the last letter to `start`, where the first stroke is joined.
 // It belongs to the flourish, so it isn't in `ink`.
-pub data Lettering { text: Text, runs: List<List<Dab>>, ink: Ink, lead: List<Dab>, start: Nib }
+pub type Lettering {
+  pub readonly text: Text,
+  pub readonly runs: List<List<Dab>>,
+  pub readonly ink: Ink,
+  pub readonly lead: List<Dab>,
+  pub readonly start: Nib,
+}
+  // The page draws `runs`, and the judge reads `ink`. They're the same dabs, down to the dot of an
+  // i.
+  claim @ink.dabs == @runs.flat_map(run => run)
 
 pub data UnknownLetter { letter: Text }
 
@@ -85,6 +94,8 @@ fn Frame.swell(self, knots: [Knot]) -> List<Dab> {
 
 // Writes `text` with the middle of its baseline near `middle`. A long name is written smaller.
 pub fn write(text: Str, middle: Point) -> Lettering {
+  claim if succeeds { result.text == text }
+
   var row = Row {}
   for letter in unicode.graphemes(text) { row.add_accented(letter) }
   size = min(largest_size, widest_name / max(row.width, 1.0))

@@ -1,5 +1,6 @@
+import ./helpers { letters }
+
 const middle = Point { x: 600, y: 400 }
-const letters = "abcdefghijklmnopqrstuvwxyzABCDEFGHIJKLMNOPQRSTUVWXYZ-.'éèêñüåšçí"
 
 expect write("Ada", middle).start == Nib { at: Point { x: 765, y: 388 }, heading: :east, width: 3 }
 expect write("Ad4", middle) fails UnknownLetter { letter: "4" }
@@ -25,3 +26,5 @@ test "a long name is written smaller" {
   bounds = ink.bounds_of(write("Wilhelmina Montgomery", middle).ink.dabs)
   expect bounds.left > 34_000 and bounds.right < 86_000
 }
+
+expect write("Nguy\u{1ec5}n Th\u{1ecb}", middle) fails UnknownLetter { letter: "\u{1ecb}" }
