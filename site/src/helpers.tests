@@ -1,4 +1,6 @@
-import test_tabs { BrowserTab, css, open_tab }
+import json
+import test_tabs { BrowserTab, css, open_blank_tab, open_tab }
+import ./stroke { Piece }
 
 // Every letter that the pen knows, and one with each accent.
 pub const letters = "abcdefghijklmnopqrstuvwxyzABCDEFGHIJKLMNOPQRSTUVWXYZ-.'éèêñüåšçí"
@@ -6,6 +8,14 @@ pub const letters = "abcdefghijklmnopqrstuvwxyzABCDEFGHIJKLMNOPQRSTUVWXYZ-.'éè
 // On this sheet the pen starts at (725, 448), heading east at a width of 3. The tray has a Sweep
 // and a Curl, and the answer is the Curl and then the Sweep reversed.
 pub fn open_ada() -> BrowserTab { open_tab("/?sheet=ada") }
+
+// Opens a sheet with this line stored for it, among the "drafts" or the "signed".
+pub fn open_with(sheet: Str, among: Str, pieces: List<Piece>) -> BrowserTab {
+  tab = open_blank_tab()
+  tab.store(:local, "growing-flourish", "\{\"{among}\": \{\"{sheet}\": {json.encode(pieces)}}}")
+  tab.visit("/?sheet={sheet}")
+  tab
+}
 
 pub fn line(tab: BrowserTab) -> List<Text> { tab.texts(css(".line strong")) }
 pub fn tray(tab: BrowserTab) -> List<Text> { tab.texts(css(".tray strong")) }

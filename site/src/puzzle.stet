@@ -25,6 +25,8 @@ pub fn Puzzle.deal(self) -> Arrangement {
 }
 
 pub fn disc(center: Point, radius: Int) -> Dab {
+  claim result.x == center.x * 100 and result.y == center.y * 100 and result.radius == radius * 100
+
   Dab {
     x: center.x * grains_in_unit,
     y: center.y * grains_in_unit,
@@ -114,8 +116,7 @@ pub fn judge(puzzle: Puzzle, arrangement: Arrangement) -> Verdict {
   claim result.fault == fault.first_fault(dabs, puzzle.name.ink)
   claim result.spots.size == puzzle.spots.size
   claim every i, center in puzzle.spots {
-    (result.spots[i] is :circled(_))
-      == spot.is_circled(puzzle.name.lead + dabs, disc(center, spot_radius))
+    (result.spots[i] is :circled(_)) == spot.is_circled(puzzle.name.lead + dabs, disc(center, 8))
   }
 
   claim result.is_at_seal == (dabs.size > 0 and is_on_seal(dabs[dabs.size - 1], puzzle.seal))

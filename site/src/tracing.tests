@@ -36,7 +36,9 @@ fn fills(edge: [Vector], point: Vector) -> Bool {
     to = edge[(i + 1) % edge.size]
     if (from.y <= point.y) == (to.y <= point.y) { continue }
     x = from.x + (to.x - from.x) * (point.y - from.y) / (to.y - from.y)
-    if x > point.x { winding += if to.y > from.y { 1 } else { -1 } }
+    if x > point.x {
+      winding += if to.y > from.y { 1 } else { -1 }
+    }
   }
 
   winding != 0

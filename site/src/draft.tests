@@ -1,0 +1,83 @@
+import test_tabs { css, open_tab, wait }
+import ./helpers { line, open_with, path_of, status }
+import ./sheets { Sheet }
+import ./stroke { Piece }
+import ./tracing { mismatch }
+
+with test_tabs
+
+// The sheet's strokes in the order of `picks`, and turned as they say.
+fn picked(sheet: Puzzle, picks: [(u8, Bool, Bool)]) -> List<Piece> {
+  var left = sheet.answer, pieces = List<Piece>()
+  for (pick, is_reversed, is_mirrored) in picks {
+    if left.is_empty() { break }
+    pieces.push(Piece {
+      stroke: left.remove(Int(pick) % left.size).stroke,
+      is_reversed,
+      is_mirrored,
+    })
+  }
+
+  pieces
+}
+
+// An outline is within a fifteenth of the ink's radius, and is rounded to a grain.
+fn follows(path: Str, dabs: [Dab]) -> Bool {
+  mismatch(path, dabs, 2 + (dabs.map(dab => dab.radius).max() else 0) / 15) is none
+}
+
+test "any line is drawn as it's judged, and so is its first fault" (
+  which: Sheet,
+  picks: List<(u8, Bool, Bool)>,
+) {
+  set_time_limit(120s)
+
+  sheet = which.puzzle()
+  pieces = picked(sheet, picks)
+  verdict = puzzle.judge(sheet, sheet.arranged(pieces))
+  tab = open_with(which.name, "drafts", pieces)
+  expect line(tab) == pieces.map(piece => Text(piece.stroke.title))
+  expect (status(tab) == "Signed and sealed.") == verdict.is_signed
+  if verdict.is_signed { return }
+
+  for i, at in sheet.spots {
+    drawn = ".spot[transform='translate({at.x} {at.y})']"
+    expect tab.count(css(drawn)) == 1
+    expect tab.count(css("{drawn}.circled")) == Int(verdict.spots[i] is :circled(_))
+    expect tab.count(css("{drawn}.smudged")) == Int(verdict.spots[i] is :smudged(_))
+  }
+
+  expect tab.attribute(css(".seal"), "transform") == "translate({sheet.seal.x} {sheet.seal.y})"
+  expect tab.count(css(".seal.reached")) == Int(verdict.is_at_seal)
+
+  // The ink is solid up to the fault, and faint from there on.
+  var to_fault = verdict.fault?.at else verdict.flourish.dabs.size
+  for i, dabs in verdict.flourish.inks {
+    clean = min(to_fault, dabs.size)
+    for (class, part) in [("clean", dabs[..clean]), ("spoiled", dabs[clean..])] {
+      drawn = ".draft.tint-{pieces[i].stroke.name} .{class}"
+      expect tab.count(css(drawn)) == Int(not part.is_empty())
+      if not part.is_empty() { expect follows(path_of(tab, drawn), part) }
+    }
+
+    to_fault -= clean
+  }
+
+  expect tab.count(css(".fault")) == Int(verdict.fault is not none)
+  if verdict.fault is some(fault) {
+    dab = verdict.flourish.dabs[fault.at]
+    expect tab.attribute(css(".fault circle"), "cx")?.to_float() == F64(dab.x) / 100.0
+    expect tab.attribute(css(".fault circle"), "cy")?.to_float() == F64(dab.y) / 100.0
+  }
+}
+
+test "the pen draws all of the line that was judged" {
+  sheet = Sheet.theodora.puzzle()
+  tab = open_with("theodora", "drafts", sheet.answer)
+  tab.set_frame_rate(10)
+  wait(5s)
+  expect follows(
+    path_of(tab, ".inked"),
+    sheet.name.lead + puzzle.draw(sheet.name, sheet.answer).dabs,
+  )
+}
