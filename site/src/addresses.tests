@@ -1,0 +1,93 @@
+// Addresses that people have shared, and lines that they have saved, rely on each address always
+// setting the same puzzle. So if a test here fails, don't copy in the new answer: a change to the
+// composer, the strokes or the alphabet needs an address of a new kind.
+import crc
+import test_tabs { css, open_tab }
+import ./commission { from_link }
+import ./dab { Dab }
+import ./helpers { letters, path_of, status, tip }
+import ./lettering
+import ./outline
+import ./plane { Point }
+import ./puzzle { Puzzle }
+import ./sheets { Sheet }
+import ./stroke { Piece, Stroke }
+
+// The answer, and then where the pen starts, the spots and the seal. A stroke has < if it's
+// reversed, and ~ if it's mirrored.
+fn summary(made: Puzzle) -> Text {
+  answer = made.answer.map(piece => {
+    "{piece.stroke.name}{"<".repeat(Int(piece.is_reversed))}{"~".repeat(Int(piece.is_mirrored))}"
+  })
+
+  places = ([made.name.start.at] + made.spots + [made.seal]).map(at => "{at.x},{at.y}")
+  "{answer.join(" ")} | {places.join(" ")}"
+}
+
+// Each row has a name, strokes and a seed. The longest seed is more than a JavaScript number holds.
+const known = """
+  Ada/4/1: noose~ whip eight<~ scroll~ | 703,190 790,226 670,393 544,268 382,503 288,703
+  Ada/4/2: oval~ hook noose swash<~ | 787,316 866,371 753,517 60,580
+  Ada/4/3: hook oval sweep curl< | 988,448 853,636 151,141 338,225
+  Ada/4/4: curl whip sweep<~ oval~ | 721,269 826,316 423,581 223,707
+  Ada/4/5: oval<~ scroll curl~ twirl< | 644,194 710,152 864,269 1017,606 240,364 564,339 81,461
+  Ada/4/6: hook~ curl<~ scroll swash< | 843,379 774,257 719,488 218,381
+  Ada//: noose~ whip oval<~ twirl~ | 869,297 956,333 659,513 426,360 224,345 70,449
+  I/3/1: scroll~ curl noose<~ | 668,736 794,634 998,185 416,560 68,413
+  Bo/3/-7: whip eight~ oval<~ | 820,290 572,344 698,469 449,520 316,427
+  Bo/3/9007199254740993: whip noose<~ curl | 798,361 573,519 381,435 425,527
+  Zoë Marsh/5/482913: hook swash<~ twirl< oval~ scroll | 907,349 619,495 433,487 248,430 188,302
+  François O’Neil-Müller/6/999999: oval<~ hook swash~ noose~ eight<~ curl<~ | 917,205 983,163 536,311 390,598 180,390 110,472 169,603
+  Wilhelmina Montgomery/7/1: hook noose<~ swash<~ oval scroll curl< twirl | 948,409 869,568 526,638 321,484 183,195 445,212 637,198 783,297
+  """
+
+// The page runs as JavaScript, and the test natively, so this also compares the two.
+test "each address sets the puzzle that it always has" with test_tabs {
+  set_time_limit(120s)
+
+  (address, expected) = each(known.lines()).cut_text(": ")
+  [name, strokes, seed] = address.split('/').list() else panic("a row needs three parts")
+  made = from_link(name, strokes, seed).puzzle() else panic("none was made")
+  expect summary(made) == expected
+
+  tab = open_tab("/?name={name}&strokes={strokes}&seed={seed}")
+  expect path_of(tab, ".name") == outline.of_runs(made.name.runs)
+  expect tip(tab) == "translate({made.name.start.at.x} {made.name.start.at.y}) rotate(0)"
+  expect tab.attribute(css(".seal"), "transform") == "translate({made.seal.x} {made.seal.y})"
+  expect tab.count(css(".spot")) == made.spots.size
+  for at in made.spots {
+    expect tab.count(css(".spot[transform='translate({at.x} {at.y})']")) == 1
+  }
+
+  expect helpers.tray(tab) == made.deal().tray.map(piece => Text(piece.stroke.title))
+}
+
+fn checksum(parts: [Text]) -> Text { Int(crc.crc32(0, parts.join("\n"))).hex(8) }
+
+fn checksum_of_ink(dabs: [Dab]) -> Text {
+  checksum(dabs.map(dab => "{dab.x} {dab.y} {dab.radius}"))
+}
+
+test "the strokes and the letters have the shapes that they always had" {
+  name = lettering.write(letters, Point { x: 0, y: 0 })
+  expect checksum_of_ink(name.ink.dabs + name.lead) == "37551de4"
+
+  strokes = Stroke.all.flat_map(stroke => puzzle.draw(name, [Piece { stroke }]).dabs)
+  expect checksum_of_ink(strokes) == "620e5a8c"
+}
+
+test "the sheets have the addresses and the puzzles that they always had" {
+  expect checksum(Sheet.all.map(sheet => "{sheet.name} {sheet.title} {summary(sheet.puzzle())}"))
+    == "1ec20e67"
+}
+
+test "a line that was saved for an address is found there again" with test_tabs {
+  pieces = `[{"stroke": "whip"}, {"stroke": "eight", "is_mirrored": true}, `
+    + `{"stroke": "oval", "is_reversed": true, "is_mirrored": true}]`
+  tab = open_tab("/")
+  tab.store(:local, "growing-flourish", `{"drafts": {"Bo/3/-7": ` + pieces + "}}")
+  tab.visit("/?name=Bo&strokes=3&seed=-7")
+  expect status(tab) == "Signed and sealed."
+  tab.visit("/?name=Bo&strokes=3&seed=7")
+  expect helpers.line(tab) == []
+}
