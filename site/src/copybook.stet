@@ -3,7 +3,6 @@ import ./fault { page_height, page_width }
 import ./marks { InkSpot, Seal, Wax }
 import ./outline
 import ./progress
-import ./puzzle
 import ./sheets { Sheet }
 
 pub view Copybook(current: Sheet?, on.choose) {
@@ -30,8 +29,7 @@ view Thumbnail(sheet: Sheet) {
 
   <svg viewBox="0 0 {page_width} {page_height}" aria-hidden="true">
     <path d={outline.of_runs(@shown.name.runs + [@shown.name.lead])}/>
-    if progress.signature(sheet) is some(line) {
-      flourish = puzzle.draw(@shown.name, @shown.arranged(line).line)
+    if progress.signature(sheet) is some(flourish) {
       <path class="flourish" d={outline.of_run(flourish.dabs)}/>
       <Wax at={@shown.seal}/>
     } else {

@@ -1,5 +1,9 @@
+import json
 import test_tabs { css, open_tab, wait }
-import ./helpers { line, open_ada, sign_ada, status, tip, tray }
+import ./helpers { line, open_ada, open_with, path_of, sign_ada, status, tip, tray }
+import ./puzzle
+import ./stroke { Piece }
+import ./tracing { mismatch }
 
 with test_tabs
 
@@ -54,6 +58,62 @@ test "a saved line that breaks the rules is put right" {
   tab.store(:local, "growing-flourish", `{"drafts": {"ada": ` + pieces + "}}")
   tab.visit("/?sheet=ada")
   expect line(tab) == ["Curl"] and tray(tab) == ["Sweep"]
+}
+
+const hook = Piece { stroke: :hook }
+const twirl = Piece { stroke: :twirl }
+
+test "a stored signature that doesn't sign its sheet isn't counted" {
+  pieces: List<Piece> = each([twirl], [], [twirl, hook], [hook, twirl.mirrored()], [hook, hook])
+  tab = open_with("otto", "signed", pieces)
+  expect tab.texts(css(".tally")) == ["0/12"]
+  tab.click("Copybook")
+  expect tab.is_visible("Otto") and not tab.is_visible("Otto, signed")
+  expect tab.count(css(".copybook .wax")) == 0 and tab.count(css(".copybook .flourish")) == 0
+  tab.visit("/")
+  expect tab.is_visible("1. Otto")
+
+  tab.click("Add the Hook")
+  tab.click("Add the Twirl")
+  expect tab.texts(css(".tally")) == ["1/12"]
+}
+
+test "a stored signature counts for its own sheet alone, and is drawn as it's judged" {
+  expect open_with("ivy", "signed", [hook, twirl]).texts(css(".tally")) == ["0/12"]
+
+  tab = open_with("otto", "signed", [hook, twirl])
+  expect tab.texts(css(".tally")) == ["1/12"]
+  tab.click("Copybook")
+  expect tab.is_visible("Otto, signed") and tab.count(css(".copybook .wax")) == 1
+  expect tab.attribute(css(".copybook .wax"), "transform") == "translate(274 379)"
+  expect tab.count(css(".copybook svg[viewBox='0 0 1200 800']")) == 12
+  flourish = puzzle.draw(Sheet.otto.puzzle().name, [hook, twirl])
+  expect mismatch(path_of(tab, ".copybook .flourish"), flourish.dabs, 30) is none
+}
+
+test "a full copybook counts twelve, and loses one if another tab spoils it" {
+  var signed = Map.of(Sheet.all, sheet => (Text(sheet.name), sheet.puzzle().answer))
+  tab = open_tab("/")
+  tab.store(:local, "growing-flourish", `{"signed": ` + json.encode(signed) + "}")
+  expect tab.texts(css(".tally")) == ["12/12"]
+  tab.reload()
+  expect tab.is_visible("1. Otto")
+
+  signed["felix"].reverse()
+  tab.store(:local, "growing-flourish", `{"signed": ` + json.encode(signed) + "}")
+  expect tab.texts(css(".tally")) == ["11/12"]
+  tab.reload()
+  expect tab.is_visible("6. Felix")
+}
+
+test "progress that can't be read is a fresh start" {
+  tab = open_tab("/")
+  tab.store(:local, "growing-flourish", each("[", `{"signed": {"otto": [{"stroke": "blot"}]}}`))
+  tab.reload()
+  expect tab.texts(css(".tally")) == ["0/12"]
+  tab.click("Add the Hook")
+  tab.click("Add the Twirl")
+  expect tab.texts(css(".tally")) == ["1/12"]
 }
 
 test "an unknown sheet opens the first" { expect open_tab("/?sheet=nobody").is_visible("1. Otto") }

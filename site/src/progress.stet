@@ -1,21 +1,31 @@
 // What the browser remembers between visits.
 import json { Json }
 import storage
+import ./puzzle { Flourish }
 import ./sheets { Sheet }
 import ./stroke { Piece }
 
 // `drafts` has the line as it was left, and `signed` has the last one that worked. Both go by the
-// puzzle's key. What's read back is only ever laid by `Puzzle.arranged`, so it can't break a rule.
+// puzzle's key. What's read back is only ever laid by `Puzzle.arranged`, so it can't break a rule,
+// and it counts as a signature only if the judge agrees.
 data Progress { drafts: Map<Text, List<Piece>> = Map(), signed: Map<Text, List<Piece>> = Map() }
 Progress is Json
 
 live saved = storage.slot("growing-flourish", Progress {})
 
-pub live signed_count = Sheet.all.count(sheet => @saved.value.signed.has(sheet.name))
+// This stands between the storage and the judge, so that saving a draft judges nothing again.
+live stored_signatures = Sheet.all.map(sheet => @saved.value.signed.get(sheet.name) else [])
+
+live signatures = Sheet.all.map(sheet => {
+  line = @stored_signatures[Int(sheet)]
+  if line.is_empty() { none } else { sheet.puzzle().signed_with(line) }
+})
+
+pub live signed_count = @signatures.count(signature => signature is not none)
 
 pub fn draft(key: Str) -> List<Piece> { @saved.value.drafts.get(key) else [] }
 
-pub fn signature(sheet: Sheet) -> List<Piece>? { @saved.value.signed.get(sheet.name) }
+pub fn signature(sheet: Sheet) -> Flourish? { @signatures[Int(sheet)] }
 
 pub fn first_unsigned() -> Sheet? { Sheet.all.first_where(sheet => signature(sheet) is none) }
 

@@ -157,3 +157,12 @@ pub fn Puzzle.arranged(self, pieces: [Piece]) -> Arrangement {
 }
 
 pub fn Puzzle.is_solvable(self) -> Bool { judge(self, @arranged(@answer)).is_signed }
+
+// The flourish that these pieces make, if it signs the puzzle.
+pub fn Puzzle.signed_with(self, pieces: [Piece]) -> Flourish? {
+  spec verdict = judge(self, @arranged(pieces))
+  claim result == if verdict.is_signed { some(verdict.flourish) } else { none }
+
+  judged = judge(self, @arranged(pieces))
+  if judged.is_signed { judged.flourish } else { none }
+}
