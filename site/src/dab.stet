@@ -2,6 +2,8 @@
 // touch has one answer, on every machine.
 import ./plane { Point }
 
+part proofs/dab
+
 pub const grains_in_unit = 100
 
 // These limits keep a squared distance inside an Int. The page is 100,000 grains wide.
@@ -15,6 +17,32 @@ pub fn Dab.touches(self, other: Dab) -> Bool {
   down = @y - other.y
   reach = @radius + other.radius
   across * across + down * down <= reach * reach
+}
+
+// Whether the dab covers the point that's at (x, y) in `parts` of a grain.
+spec fn covers(dab: Dab, x: Int, y: Int, parts: Int) -> Bool {
+  (across, down, reach) = (x - dab.x * parts, y - dab.y * parts, dab.radius * parts)
+  across * across + down * down <= reach * reach
+}
+
+// Other claims share `touches` with the code, so these say what it means: two dabs touch just when
+// they have a point in common.
+pub proof fn a_shared_point_is_a_touch(a: Dab, b: Dab, x: Int, y: Int, parts: Int) {
+  require parts > 0 and covers(a, x, y, parts) and covers(b, x, y, parts)
+  claim a.touches(b)
+
+  (ax, ay, bx, by) = (x - a.x * parts, y - a.y * parts, x - b.x * parts, y - b.y * parts)
+  triangle_inequality(bx, by, b.radius * parts, ax, ay, a.radius * parts)
+  in_whole_grains(a.x - b.x, a.y - b.y, a.radius + b.radius, parts)
+}
+
+pub proof fn a_touch_is_a_shared_point(a: Dab, b: Dab) {
+  require a.touches(b)
+
+  spec parts = max(a.radius + b.radius, 1)
+  spec x = a.x * parts + (b.x - a.x) * a.radius
+  spec y = a.y * parts + (b.y - a.y) * a.radius
+  claim covers(a, x, y, parts) and covers(b, x, y, parts)
 }
 
 // The middle of the dab, rounded down to whole page units.

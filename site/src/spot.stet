@@ -19,6 +19,34 @@ fn crossing(from: Dab, to: Dab, spot: Dab) -> Int {
   0
 }
 
+// Above 0 if the spot is to one side of the way from one dab to the other, and below 0 on the
+// other.
+spec fn side(from: Dab, to: Dab, spot: Dab) -> Int {
+  (to.x - from.x) * (spot.y - from.y) - (to.y - from.y) * (spot.x - from.x)
+}
+
+// The claims below share `crossing` with the code, so this ties it to plain geometry. Any ring can
+// be cut into triangles, whose inner sides cancel.
+pub proof fn crossings_find_the_inside(a: Dab, b: Dab, c: Dab, spot: Dab) {
+  spec round = crossing(a, b, spot) + crossing(b, c, spot) + crossing(c, a, spot)
+  spec first = side(a, b, spot)
+  spec second = side(b, c, spot)
+  spec third = side(c, a, spot)
+  claim crossing(a, b, spot) == -crossing(b, a, spot)
+  claim if first != 0 and second != 0 and third != 0 {
+    round
+      == if min(first, min(second, third)) > 0 {
+        1
+      } else if max(first, max(second, third)) < 0 {
+        -1
+      } else {
+        0
+      }
+  }
+
+  prove first * (c.y - spot.y) + second * (a.y - spot.y) + third * (b.y - spot.y) == 0
+}
+
 // The total of the crossings, from the start of the line to the dab at `end`.
 spec fn crossings(line: [Dab], spot: Dab, end: Int) -> Int {
   if end <= 0 or end >= line.size { return 0 }
@@ -45,6 +73,9 @@ pub spec fn is_circled(line: [Dab], spot: Dab) -> Bool {
 pub fn state_of(spot: Dab, line: Ink) -> SpotState {
   claim (result is :circled(_)) == is_circled(line.dabs, spot)
   claim (result is :smudged(_)) == any dab in line.dabs { dab.touches(spot) }
+  claim if result is :circled(at) {
+    closes_ring(line.dabs, spot, at) and every i in 0..at { not closes_ring(line.dabs, spot, i) }
+  }
 
   if line.first_touched(spot) is some(at) { return :smudged(at) }
   totals = running_crossings(line.dabs, spot)
