@@ -1,8 +1,10 @@
 import random
 import ./chain { Nib }
+import ./lettering
 import ./plane { Point }
+import ./puzzle { Puzzle }
 import ./shape
-import ./stroke { Piece }
+import ./stroke { Piece, Stroke }
 
 // A line of straight runs between corners, which are in thousands of grains.
 fn line_through(corners: [(Int, Int)]) -> Ink {
@@ -81,7 +83,11 @@ test "a spot is circled just when water can't reach it" {
 
   var rng = random.new(each(0..12))
   pieces = [false, true, true, false].map(is_reversed => {
-    Piece { stroke: stroke.Stroke.all[rng.below(9)], is_reversed, is_mirrored: rng.chance(0.5) }
+    Piece {
+      stroke: Stroke.all[rng.below(Stroke.all.size)],
+      is_reversed,
+      is_mirrored: rng.chance(0.5),
+    }
   })
 
   start = Nib { at: Point { x: 0, y: 0 }, heading: :east, width: 3 }
@@ -95,4 +101,67 @@ test "a spot is circled just when water can't reach it" {
     (column, row) = square_of(spot, bounds)
     if state is not :smudged(_) { expect (state == :open) == is_wet[column][row] }
   }
+}
+
+fn is_wet_at(spot: Point, is_wet: [List<Bool>], bounds: ink.Bounds) -> Bool {
+  (column, row) = square_of(Dab { x: spot.x * 100, y: spot.y * 100, radius: 0 }, bounds)
+  is_wet[column][row]
+}
+
+// Expects the judge to agree with the water about a line with its tail, for spots in each loop, in
+// other dry places and in wet ones. Returns the spots that are circled.
+fn judged_like_water(pieces: [Piece]) -> List<Point> {
+  name = lettering.write("Ada", Point { x: 400, y: 400 })
+  flourish = puzzle.draw(name, pieces)
+  bounds = ink.bounds_of(name.lead + flourish.dabs)
+  is_wet = flood(name.lead + flourish.dabs, bounds)
+  var dry = List<Point>(), wet = List<Point>()
+  for x in bounds.left / 100 + 1..bounds.right / 100 by 10 {
+    for y in bounds.top / 100 + 1..bounds.bottom / 100 by 10 {
+      spot = Point { x, y }
+      if is_wet_at(spot, is_wet, bounds) { wet.push(spot) } else { dry.push(spot) }
+    }
+  }
+
+  var rng = random.new(1)
+  eyes = flourish.links.flat_map(link => shape.eyes_of(link.placement))
+  spots = eyes + rng.sample(dry, min(dry.size, 40)) + rng.sample(wet, 20)
+  sheet = Puzzle { name, spots, seal: Point { x: 0, y: 0 }, answer: pieces }
+  var circled = List<Point>()
+  for i, state in puzzle.judge(sheet, sheet.arranged(pieces)).spots {
+    if state is not :smudged(_) {
+      expect (state == :open) == is_wet_at(spots[i], is_wet, bounds)
+    }
+
+    if state is :circled(_) { circled.push(spots[i]) }
+  }
+
+  circled
+}
+
+test "the judge agrees with the water about every stroke, however it's turned" {
+  set_time_limit(120s)
+
+  stroke = each(Stroke.all)
+  circled = judged_like_water([
+    Piece { stroke, is_reversed: each(false, true), is_mirrored: each(false, true) },
+  ])
+  expect circled.is_empty() == (stroke is :sweep | :swash | :hook | :whip)
+}
+
+test "the tail can close a ring, and may be crossed" {
+  // Each of these lines runs back over the tail, and makes no other ring.
+  (first, second) = each(
+    (Piece { stroke: :whip, is_reversed: true, is_mirrored: true }, Piece { stroke: :swash }),
+    (Piece { stroke: :hook, is_reversed: true }, Piece { stroke: :sweep, is_reversed: true }),
+  )
+
+  name = lettering.write("Ada", Point { x: 400, y: 400 })
+  spots = judged_like_water([first, second])
+  sheet = Puzzle { name, spots, seal: Point { x: 0, y: 0 }, answer: [first, second] }
+  verdict = puzzle.judge(sheet, sheet.arranged(sheet.answer))
+  expect verdict.fault is none
+
+  tailless = Ink(verdict.flourish.dabs)
+  expect spots.size > 0 and spots.all(spot => state_of(puzzle.disc(spot, 8), tailless) == :open)
 }
