@@ -65,3 +65,17 @@ test "a bad link says what's wrong with it, and offers a way on" with test_tabs 
   tab.click("Set me a flourish")
   expect tray(tab).size == 4
 }
+
+test "a name's own address carries its spaces, accents and apostrophes" with test_tabs {
+  name = each("Siân O'Neil", "J.-P. d’Été")
+  tab = open_ada()
+  tab.click("Your own name")
+  tab.type("Name", name)
+  tab.click("3")
+  tab.click("Set me a flourish")
+
+  friend = open_tab(tab.address(), browser: "friend")
+  expect friend.texts(css("hgroup h2")) == [name] and tray(friend).size == 3
+  expect helpers.path_of(friend, ".name") == helpers.path_of(tab, ".name")
+  expect friend.attribute(css(".seal"), "transform") == tab.attribute(css(".seal"), "transform")
+}

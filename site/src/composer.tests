@@ -1,3 +1,5 @@
+import ./helpers { letters }
+
 test "names of every length get a puzzle of every size" {
   set_time_limit(120s)
 
@@ -13,3 +15,21 @@ test "a seed repeats its puzzle, and another gives a different one" {
 }
 
 expect compose("R2", 3, 1) fails lettering.UnknownLetter { letter: "2" }
+
+// Random text is nearly always refused, so this spells names from the letters that the pen knows.
+type Spelling = List<u8> where it.size <= 23
+
+test "any name gets a puzzle that lies on the page, and whose answer is laid as it stands" (
+  spelling: Spelling,
+  count: StrokeCount,
+  seed: Int,
+) {
+  set_time_limit(120s)
+
+  known = "{letters} ".chars.list()
+  text = "J" + spelling.map(pick => "{known[Int(pick) % known.size]}").join("")
+  made = compose(text, count, seed) else panic("none was made")
+  expect made.name.text == text and made.answer.size == count
+  expect made.arranged(made.answer).line == made.answer
+  expect helpers.is_well_set(made)
+}

@@ -1,5 +1,7 @@
 import json
 import test_tabs { BrowserTab, css, open_blank_tab, open_tab }
+import ./dab { Dab }
+import ./puzzle { Puzzle, disc }
 import ./stroke { Piece }
 
 // Every letter that the pen knows, and one with each accent.
@@ -37,4 +39,16 @@ pub fn sign_ada(tab: BrowserTab) {
 // The outline that's drawn for an element.
 pub fn path_of(tab: BrowserTab, selector: Str) -> Text {
   tab.attribute(css(selector), "d") else panic("there's no such path")
+}
+
+// The judge looks for faults only in the strokes. So this checks that the name, its tail and the
+// marks are on the page, and that the tail ends in the dab that the first stroke begins with.
+pub fn is_well_set(sheet: Puzzle) -> Bool {
+  marks = sheet.spots.map(spot => disc(spot, 8)) + [disc(sheet.seal, 28)]
+  (sheet.name.ink.dabs + sheet.name.lead + marks).all(dab => is_on_page(dab))
+    and sheet.name.lead.last() == puzzle.draw(sheet.name, sheet.answer).dabs.first()
+}
+
+fn is_on_page(dab: Dab) -> Bool {
+  dab.radius <= dab.x <= 120_000 - dab.radius and dab.radius <= dab.y <= 80_000 - dab.radius
 }

@@ -1,6 +1,9 @@
 import ./arrangement { Arrangement }
+import ./helpers
 
 test "every sheet can be signed" { expect each(Sheet.all).puzzle().is_solvable() }
+
+test "every sheet lies on the page" { expect helpers.is_well_set(each(Sheet.all).puzzle()) }
 
 // Tries every order and every turning of what's left in the tray.
 fn solutions(sheet: Puzzle, so_far: Arrangement) -> List<List<Piece>> {
