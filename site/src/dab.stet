@@ -33,7 +33,6 @@ pub proof fn a_shared_point_is_a_touch(a: Dab, b: Dab, x: Int, y: Int, parts: In
 
   (ax, ay, bx, by) = (x - a.x * parts, y - a.y * parts, x - b.x * parts, y - b.y * parts)
   triangle_inequality(bx, by, b.radius * parts, ax, ay, a.radius * parts)
-  in_whole_grains(a.x - b.x, a.y - b.y, a.radius + b.radius, parts)
 }
 
 pub proof fn a_touch_is_a_shared_point(a: Dab, b: Dab) {

@@ -92,9 +92,6 @@ proof fn round_alike(a: Int, a_parts: Int, a_whole: Int, b: Int, b_parts: Int, b
   require a_parts > 0 and b_parts > 0 and a * b_parts == b * a_parts
   require rounds_down_to(a, a_parts, a_whole) and rounds_down_to(b, b_parts, b_whole)
   claim a_whole == b_whole
-
-  prove rounds_down_to(a * b_parts, a_parts * b_parts, a_whole)
-  prove rounds_down_to(b * a_parts, a_parts * b_parts, b_whole)
 }
 
 pub spec fn runs_between(dabs: [Dab], entry: Nib, exit: Nib) -> Bool {

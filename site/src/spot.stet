@@ -19,8 +19,7 @@ fn crossing(from: Dab, to: Dab, spot: Dab) -> Int {
   0
 }
 
-// Above 0 if the spot is to one side of the way from one dab to the other, and below 0 on the
-// other.
+// Its sign says which side of the step the spot is on.
 spec fn side(from: Dab, to: Dab, spot: Dab) -> Int {
   (to.x - from.x) * (spot.y - from.y) - (to.y - from.y) * (spot.x - from.x)
 }
@@ -43,8 +42,6 @@ pub proof fn crossings_find_the_inside(a: Dab, b: Dab, c: Dab, spot: Dab) {
         0
       }
   }
-
-  prove first * (c.y - spot.y) + second * (a.y - spot.y) + third * (b.y - spot.y) == 0
 }
 
 // The total of the crossings, from the start of the line to the dab at `end`.

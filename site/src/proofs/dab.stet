@@ -11,6 +11,8 @@ proof fn triangle_inequality(ax: Int, ay: Int, a: Int, bx: Int, by: Int, b: Int)
 
   (dot, cross) = (ax * bx + ay * by, ax * by - ay * bx)
   smaller_product(ax * ax + ay * ay, a * a, bx * bx + by * by, b * b)
+
+  // This is Lagrange's identity, which bounds the dot product by the two lengths.
   prove dot * dot + cross * cross == (ax * ax + ay * ay) * (bx * bx + by * by)
   smaller_root(-dot, cross, a * b)
 }
@@ -23,9 +25,4 @@ proof fn smaller_product(a: Int, most_a: Int, b: Int, most_b: Int) {
 proof fn smaller_root(across: Int, down: Int, reach: Int) {
   require is_within(across, down, reach)
   claim across <= reach
-}
-
-proof fn in_whole_grains(across: Int, down: Int, reach: Int, parts: Int) {
-  require parts > 0 and is_within(across * parts, down * parts, reach * parts)
-  claim is_within(across, down, reach)
 }
