@@ -29,25 +29,35 @@ The brief left these open, so I decided them.
 - The short tail from the last letter to the first stroke is part of the line, and not of the name. It can be crossed, and can close a ring.
 - Strokes meet heading north, south, east or west, which is what lets a join be exact.
 - Any line that keeps the rules wins. Hints lead to one such line, and take back strokes that aren't part of it.
+- The Copybook counts a stored signature only if the judge finds that it signs its sheet.
+- An address always sets the same puzzle, since shared links and saved lines rely on that. So a change to the composer, the strokes or the alphabet needs an address of a new kind.
+
+One question is open. If a loop goes round a very short name, its spot can land on a letter, as at `?name=mo&strokes=3&seed=355742`. That happened in 4 of some 2,800 random puzzles. They can be signed, and moving the spot would change what those addresses set, so it's left.
 
 ## What's proved
 
 The judge sees ink as a row of overlapping round dabs, measured in hundredths of a page unit. These hold for every call that returns. A number that overflowed would stop the call, and a test tries the largest and smallest lines that a tray can make.
 
-- **Joins** (chain.stet). Each stroke starts at exactly the position, heading and width at which the one before it ends, or at which the name's tail does. It changes the width by exactly its own ratio, and narrows it only if it's reversed. Putting a fraction in lowest terms doesn't change its value.
-- **Each stroke once** (arrangement.stet). Whatever the player does, each stroke that was dealt is in exactly one place, the tray or the line, and there are no others.
-- **Faults** (fault.stet, ink.stet). A fault is reported exactly when some dab is partly off the page or touches a dab of the name. It's the first such dab, and the reason that's given is true.
-- **Spots** (spot.stet). A spot counts as circled exactly when no dab touches it, and some stretch of the line whose ends touch has a winding count round it that isn't zero.
-- **Winning** (puzzle.stet). A line is signed exactly when the tray is empty, there's no fault, every spot is circled and the last dab is on the seal.
+- **Joins** (chain.stet, puzzle.stet). The line that's judged has just the player's strokes, in their order. Each starts at exactly the position, heading and width at which the one before it ends, or for the first, at the name's starting point. Its two ends are those in the table of strokes, scaled, turned and mirrored. It changes the width by exactly its own ratio, and narrows it only if it's reversed. Putting a fraction in lowest terms doesn't change its value.
+- **The line's ink** (shape.stet, puzzle.stet). The dabs that are judged are all of those strokes' dabs, in order. Each stroke begins with the very dab that the one before it ends with. The proof starts from each stroke's dabs at a scale of 1, whose two ends are checked as the page is built.
+- **The name's ink** (lettering.stet). The dabs that the line mustn't touch are all of the dabs of the name's runs, which are what the page is given to draw.
+- **Each stroke once** (arrangement.stet). Whatever the player does, each stroke that was dealt is in exactly one place, the tray or the line, and there are no others. Moving a stroke leaves the others in their piles, in their order, and turned as they were. Turning one changes nothing else.
+- **Faults** (fault.stet, ink.stet, dab.stet). A fault is reported exactly when some dab of a stroke is partly off the 1200 by 800 page, or touches a dab of the name. It's the first such dab, and the reason that's given is true. Two dabs touch exactly when they have a point in common. The tail isn't searched for faults, since it starts on the name.
+- **Spots** (spot.stet). A spot, of radius 8, counts as circled exactly when no dab touches it, and some stretch of the line and its tail whose ends touch has a winding count round it that isn't zero. For a triangle, that count is proved to tell inside from outside, for any spot that isn't in line with a side.
+- **Winning** (puzzle.stet). A line is signed exactly when the tray is empty, there's no fault, every spot is circled and the middle of the last dab is within 28 of the seal's.
+- **Saved lines** (puzzle.stet). A line of dealt strokes, with none twice, is laid again just as it was. A stored line gives a signature exactly when the judge finds it signed.
+- **Hints** (hint.stet). If the answer's strokes were dealt and none comes twice, a hint leaves the line as the part that agreed with the answer, and the answer's next stroke.
 
 A puzzle that's made for your name is checked by the judge on every call, before it's set, so it always has an answer.
 
 ## What's only tested
 
-- That the curves are turned into the right dabs, with no gap or corner at a join, and that the outlines on the screen follow those dabs.
-- Two small formulas that the claims share with the code: whether two dabs touch, and how a step adds to the winding count. Circling is compared with a flood fill.
-- That every sheet can be signed, that the first five have one answer each, that a puzzle is found for a name, and that hints reach the answer.
-- Everything on the page: the cards and their figures, the marks, the pen, undo, saving, links, the keys and the phone's layout. Page tests read these back.
+- **That what's drawn is what's judged.** No claim covers a view. Tests read the SVG paths back and lay them over the dabs: letters are within half a unit, and strokes within a fifteenth of their radius. They do that for generated lines on the page too, with their spots, seal and first fault. In Chromium they measure where the name, the line, the seal and a spot lie on the leaf. A spot's blot is up to 1.2 units from its true edge, and its splashes are only ornament.
+- **That an address sets the same puzzle.** Thirteen addresses are held to known puzzles, both natively and as the page's JavaScript. Checksums hold the sheets, the strokes and the letters.
+- **That curves become the right dabs** between their ends, with no gap, and no corner at a join, and that the tail ends in the first stroke's first dab.
+- **That a winding count means being enclosed,** for rings of more than three dabs. It's compared with a flood fill, for every stroke and for rings that the tail closes.
+- **The puzzles.** Every sheet can be signed, also by hints alone, and the first five have one answer each. A puzzle is found for generated names. The name, its tail and the marks lie on the page.
+- **The rest of the page:** the cards and their figures, the pen, undo, saving, links, the keys, the phone's layout, and that the Copybook asks the judge about what's stored.
 
 ## The code
 
