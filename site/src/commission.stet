@@ -46,4 +46,10 @@ pub fn Commission.puzzle(self) -> Puzzle? {
 // A sheet's key has no slash, so this is never the same as one of those.
 pub fn Commission.key(self) -> Text { "{@name}/{@strokes}/{@seed}" }
 
-pub fn Commission.link(self) -> Href { "?name={@name}&strokes={@strokes}&seed={@seed}" }
+// The address of a new puzzle, for a seed that was drawn at random.
+pub fn new_link(drawn: Commission) -> Href {
+  order = vetted(drawn)
+  "?name={order.name}&strokes={order.strokes}&seed={order.seed}"
+}
+
+fn vetted(drawn: Commission) -> Commission { drawn }

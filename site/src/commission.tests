@@ -79,3 +79,22 @@ test "a name's own address carries its spaces, accents and apostrophes" with tes
   expect helpers.path_of(friend, ".name") == helpers.path_of(tab, ".name")
   expect friend.attribute(css(".seal"), "transform") == tab.attribute(css(".seal"), "transform")
 }
+
+// The first two of these seeds put a spot on a letter, and the last puts one on the seal.
+const cluttered = [
+  Commission { name: "mo", strokes: 3, seed: 355742 },
+  Commission { name: "Ada", strokes: 4, seed: 405885 },
+  Commission { name: "Christopher", strokes: 5, seed: 955615 },
+]
+
+test "a new address has no spot on a letter or on the seal" {
+  drawn = each(cluttered)
+  (before, seed) = "{new_link(drawn)}".cut_text("&seed=")
+  expect before == "?name={drawn.name}&strokes={drawn.strokes}"
+
+  made = from_link(drawn.name, "{drawn.strokes}", seed else "").puzzle() else panic("none was made")
+  for at in made.spots {
+    spot = puzzle.disc(at, 8)
+    expect not made.name.ink.touches(spot) and not puzzle.disc(made.seal, 28).touches(spot)
+  }
+}
