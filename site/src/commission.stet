@@ -52,4 +52,9 @@ pub fn new_link(drawn: Commission) -> Href {
   "?name={order.name}&strokes={order.strokes}&seed={order.seed}"
 }
 
-fn vetted(drawn: Commission) -> Commission { drawn }
+fn vetted(drawn: Commission) -> Commission {
+  claim result.name == drawn.name and result.strokes == drawn.strokes
+  claim if result.puzzle() is some(made) { made.has_clear_spots() }
+
+  drawn
+}

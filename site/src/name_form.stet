@@ -11,7 +11,11 @@ var typed = ""
 var strokes = commission.usual_strokes
 
 pub fn open_new_puzzle(name: Str, count: StrokeCount) {
-  router.push(commission.new_link(Commission { name, strokes: count, seed: Random.below(1_000_000) }))
+  router.push(commission.new_link(Commission {
+    name,
+    strokes: count,
+    seed: Random.below(1_000_000),
+  }))
 }
 
 fn preview(name: Str) -> Text {

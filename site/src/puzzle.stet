@@ -34,6 +34,22 @@ pub fn disc(center: Point, radius: Int) -> Dab {
   }
 }
 
+// The paper that has to show round a mark, in page units. It takes in a spot's splashes, and the
+// wax.
+const clearance = 6
+
+// Whether each spot stands apart from the name, its tail, the seal and the other spots.
+pub fn Puzzle.has_clear_spots(self) -> Bool {
+  var taken = @name.ink.dabs + @name.lead + [disc(@seal, seal_radius + clearance)]
+  for center in @spots {
+    room = disc(center, spot_radius + clearance)
+    if taken.any(dab => dab.touches(room)) { return false }
+    taken.push(room)
+  }
+
+  true
+}
+
 // Pieces that have been laid on the page. `inks` has each link's dabs, and `dabs` has them all.
 pub type Flourish {
   pub readonly links: List<Link>,

@@ -71,3 +71,17 @@ test "the largest and the smallest lines can be judged" {
     == if is_reversed { "1/25" } else { "225" }
   expect not verdict.is_signed
 }
+
+test "a spot isn't clear if it's on a letter, the tail, the seal or another spot" {
+  name = sample().name
+  taken = each(
+    name.ink.dabs[0].center(),
+    name.ink.dabs[name.ink.dabs.size - 1].center(),
+    name.start.at,
+    Point { x: 375, y: 260 },
+    Point { x: 690, y: 435 },
+  )
+
+  expect Puzzle { ..sample(), spots: sample().spots + [Point { x: 375, y: 270 }] }.has_clear_spots()
+  expect not Puzzle { ..sample(), spots: sample().spots + [taken] }.has_clear_spots()
+}

@@ -5,6 +5,8 @@ test "every sheet can be signed" { expect each(Sheet.all).puzzle().is_solvable()
 
 test "every sheet lies on the page" { expect helpers.is_well_set(each(Sheet.all).puzzle()) }
 
+test "every sheet's spots are clear" { expect each(Sheet.all).puzzle().has_clear_spots() }
+
 // Tries every order and every turning of what's left in the tray.
 fn solutions(sheet: Puzzle, so_far: Arrangement) -> List<List<Piece>> {
   if so_far.tray.is_empty() {
