@@ -52,9 +52,13 @@ pub fn new_link(drawn: Commission) -> Href {
   "?name={order.name}&strokes={order.strokes}&seed={order.seed}"
 }
 
+// An address has to go on setting the same puzzle, so a cluttered one isn't mended, but passed
+// over.
 fn vetted(drawn: Commission) -> Commission {
   claim result.name == drawn.name and result.strokes == drawn.strokes
   claim if result.puzzle() is some(made) { made.has_clear_spots() }
 
-  drawn
+  var order = drawn
+  while order.puzzle() is some(made) and not made.has_clear_spots() { order.seed += 1 }
+  order
 }

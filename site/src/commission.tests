@@ -98,3 +98,5 @@ test "a new address has no spot on a letter or on the seal" {
     expect not made.name.ink.touches(spot) and not puzzle.disc(made.seal, 28).touches(spot)
   }
 }
+
+expect vetted(Commission { name: "Ada", strokes: 4, seed: 1 }).seed == 1
