@@ -32,6 +32,13 @@ test "a line that's left half done is there after a reload" {
   expect tab.texts(css(".tally")) == ["0/12"]
 }
 
+test "a card that was turned in the tray is still turned after a reload" {
+  tab = open_ada()
+  tab.click("Mirror the Sweep")
+  tab.reload()
+  expect tab.attribute("Mirror the Sweep", "aria-pressed") == "true"
+}
+
 test "the copybook keeps a signature, even if the line is changed later" {
   tab = open_ada()
   sign_ada(tab)
