@@ -1,0 +1,41 @@
+// Generated play on the Hugo sheet, for tests of what has to hold after any moves.
+import test_tabs { BrowserTab, css, open_tab }
+import ./helpers { line, status, tray }
+
+pub table Card | title: Str {
+  whip | "Whip"
+  noose | "Loop"
+  twirl | "Twirl"
+}
+
+pub table Key | name_of_key: Str {
+  hint | "h"
+  take_back | "backspace"
+  undo | "ctrl+z"
+  redo | "ctrl+shift+z"
+}
+
+pub type Move = change_pile(Card) | reverse(Card) | mirror(Card) | press(Key) | start_over
+
+pub type Moves = List<Move> where it.size <= 12
+
+pub fn open_hugo() -> BrowserTab { open_tab("/?sheet=hugo") }
+
+pub fn play(tab: BrowserTab, move: Move) {
+  match move {
+    :change_pile(card) => {
+      tab.click("{if line(tab).has(card.title) { "Take back" } else { "Add" }} the {card.title}")
+    }
+    :reverse(card) => tab.click("Reverse the {card.title}")
+    :mirror(card) => tab.click("Mirror the {card.title}")
+    :press(key) => tab.press(key.name_of_key)
+    :start_over => if tab.is_enabled("Start over") { tab.click("Start over") }
+  }
+}
+
+// All that the player has made: both piles, in their order, and the ways that each card is turned.
+pub fn work(tab: BrowserTab) -> Text {
+  turns = Card.all.flat_map(card => ["Reverse the {card.title}", "Mirror the {card.title}"])
+  pressed = turns.filter(turn => tab.attribute(turn, "aria-pressed") == "true")
+  "line: {line(tab).join(" ")}; tray: {tray(tab).join(" ")}; {pressed.join(", ")}"
+}
