@@ -9,7 +9,7 @@ import ./stroke { Piece, Stroke }
 import ./tools { Tool }
 
 pub helper attempt(sheet: Puzzle, save_as: Str) {
-  pub var arrangement = sheet.arranged(progress.draft(save_as))
+  pub var arrangement = progress.draft(sheet, save_as)
   pub var history = undo.History<Arrangement>.new()
 
   // The stroke whose card has the pointer or the focus.
@@ -32,7 +32,7 @@ pub helper attempt(sheet: Puzzle, save_as: Str) {
 
   fn after_change() {
     @advice = none
-    progress.remember(save_as, @arrangement.line, @verdict.is_signed)
+    progress.remember(save_as, @arrangement, @verdict.is_signed)
   }
 
   fn change(make_change: fn(edit Arrangement)) {

@@ -1,14 +1,15 @@
 import test_tabs
-import ./playing { Moves, open_hugo, play, work }
+import ./playing { game, open_hugo, play, work }
 
 with test_tabs
 
-test "whatever was done, it's all there when the sheet is opened again" (moves: Moves) {
+test "whatever was done, it's all there when the sheet is opened again" {
   set_time_limit(120s)
 
-  tab = open_hugo()
-  for move in moves { play(tab, move) }
-  made = work(tab)
-  tab.reload()
-  expect work(tab) == made
+  (tab, later) = (open_hugo(), open_hugo())
+  for move in game(each(0..3)) {
+    play(tab, move)
+    later.reload()
+    expect work(later) == work(tab)
+  }
 }

@@ -1,23 +1,42 @@
 // Generated play on the Hugo sheet, for tests of what has to hold after any moves.
-import test_tabs { BrowserTab, css, open_tab }
-import ./helpers { line, status, tray }
+import random
+import test_tabs { BrowserTab, open_tab }
+import ./helpers { line, tray }
 
 pub table Card | title: Str {
-  whip | "Whip"
-  noose | "Loop"
-  twirl | "Twirl"
+  whip         | "Whip"
+  noose        | "Loop"
+  twirl        | "Twirl"
 }
 
 pub table Key | name_of_key: Str {
-  hint | "h"
-  take_back | "backspace"
-  undo | "ctrl+z"
-  redo | "ctrl+shift+z"
+  hint        | "h"
+  take_back   | "backspace"
+  undo        | "ctrl+z"
+  redo        | "ctrl+shift+z"
 }
 
 pub type Move = change_pile(Card) | reverse(Card) | mirror(Card) | press(Key) | start_over
 
-pub type Moves = List<Move> where it.size <= 12
+// Moves need Chromium, which is too slow for hundreds of short games, so a test plays a few long
+// ones.
+pub fn game(seed: Int) -> List<Move> {
+  var moves: List<Move> = [:start_over]
+  for key in Key.all { moves.extend([:press(key), :press(key)]) }
+  for card in Card.all {
+    moves.extend([
+      :change_pile(card),
+      :change_pile(card),
+      :change_pile(card),
+      :reverse(card),
+      :mirror(card),
+    ])
+  }
+
+  var rng = random.new(seed)
+  rng.shuffle(edit moves)
+  moves
+}
 
 pub fn open_hugo() -> BrowserTab { open_tab("/?sheet=hugo") }
 

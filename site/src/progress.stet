@@ -1,14 +1,20 @@
 // What the browser remembers between visits.
 import json { Json }
 import storage
-import ./puzzle { Flourish }
+import ./arrangement { Arrangement }
+import ./puzzle { Flourish, Puzzle }
 import ./sheets { Sheet }
 import ./stroke { Piece }
 
-// `drafts` has the line as it was left, and `signed` has the last one that worked. Both go by the
-// puzzle's key. What's read back is only ever laid by `Puzzle.arranged`, so it can't break a rule,
-// and it counts as a signature only if the judge agrees.
-data Progress { drafts: Map<Text, List<Piece>> = Map(), signed: Map<Text, List<Piece>> = Map() }
+// `drafts` and `trays` have the line and the tray as they were left, and `signed` has the last line
+// that worked. All go by the puzzle's key. What's read back is only ever laid by `Puzzle.arranged`,
+// so it can't break a rule, and it counts as a signature only if the judge agrees.
+data Progress {
+  drafts: Map<Text, List<Piece>> = Map(),
+  trays: Map<Text, List<Piece>> = Map(),
+  signed: Map<Text, List<Piece>> = Map(),
+}
+
 Progress is Json
 
 live saved = storage.slot("growing-flourish", Progress {})
@@ -23,15 +29,18 @@ live signatures = Sheet.all.map(sheet => {
 
 pub live signed_count = @signatures.count(signature => signature is not none)
 
-pub fn draft(key: Str) -> List<Piece> { @saved.value.drafts.get(key) else [] }
+pub fn draft(sheet: Puzzle, key: Str) -> Arrangement {
+  sheet.resumed(@saved.value.drafts.get(key) else [], @saved.value.trays.get(key) else [])
+}
 
 pub fn signature(sheet: Sheet) -> Flourish? { @signatures[Int(sheet)] }
 
 pub fn first_unsigned() -> Sheet? { Sheet.all.first_where(sheet => signature(sheet) is none) }
 
-pub fn remember(key: Str, line: [Piece], is_signed: Bool) {
+pub fn remember(key: Str, arrangement: Arrangement, is_signed: Bool) {
   @saved.change(it => {
-    it.drafts[key] = line
-    if is_signed { it.signed[key] = line }
+    it.drafts[key] = arrangement.line
+    it.trays[key] = arrangement.tray
+    if is_signed { it.signed[key] = arrangement.line }
   })
 }

@@ -172,6 +172,20 @@ pub fn Puzzle.arranged(self, pieces: [Piece]) -> Arrangement {
   arrangement
 }
 
+// The same, with the strokes that are left sorted and turned as they are in `tray`.
+pub fn Puzzle.resumed(self, line: [Piece], tray: [Piece]) -> Arrangement {
+  claim result.dealt == @deal().dealt and result.line == @arranged(line).line
+
+  var arrangement = @arranged(line)
+  for piece in tray {
+    if arrangement.line.all(laid => laid.stroke != piece.stroke) {
+      arrangement.put_last(piece, :tray)
+    }
+  }
+
+  arrangement
+}
+
 pub fn Puzzle.is_solvable(self) -> Bool { judge(self, @arranged(@answer)).is_signed }
 
 // The flourish that these pieces make, if it signs the puzzle.

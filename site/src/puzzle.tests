@@ -85,3 +85,11 @@ test "a spot isn't clear if it's on a letter, the tail, the seal or another spot
   expect Puzzle { ..sample(), spots: sample().spots + [Point { x: 375, y: 270 }] }.has_clear_spots()
   expect not Puzzle { ..sample(), spots: sample().spots + [taken] }.has_clear_spots()
 }
+
+test "a saved tray is put back in its order, and can't take a stroke from the line" {
+  turned = [curl.mirrored(), sweep]
+  expect sample().resumed([], turned).tray == turned
+
+  arrangement = sample().resumed([curl], turned[..] + [Piece { stroke: :oval }])
+  expect arrangement.line == [curl] and arrangement.tray == [sweep]
+}
