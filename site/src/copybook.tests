@@ -59,6 +59,16 @@ test "two tabs don't lose each other's signatures" {
   expect first.texts(css(".tally")) == ["2/12"]
 }
 
+test "a tab that was left open doesn't wipe out the line that was made in another" {
+  (forgotten, tab) = (open_tab("/?sheet=felix"), open_tab("/?sheet=felix"))
+  tab.click("Add the Hook")
+  tab.click("Add the Twirl")
+  tab.close()
+  forgotten.click("Mirror the Swash")
+  forgotten.reload()
+  expect line(forgotten) == ["Hook", "Twirl"]
+}
+
 test "a saved line that breaks the rules is put right" {
   tab = open_tab("/")
   pieces = `[{"stroke": "curl"}, {"stroke": "oval"}, {"stroke": "curl"}]`
