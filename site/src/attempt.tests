@@ -1,4 +1,5 @@
-import test_tabs
+import random
+import test_tabs { css }
 import ./playing { game, open_hugo, play, work }
 
 with test_tabs
@@ -11,5 +12,23 @@ test "whatever was done, it's all there when the sheet is opened again" {
     play(tab, move)
     later.reload()
     expect work(later) == work(tab)
+  }
+}
+
+test "two tabs play one line, and neither can undo its way past the other's move" {
+  set_time_limit(120s)
+
+  seed = each(3..6)
+  var rng = random.new(seed)
+  tabs = [open_hugo(), open_hugo()]
+  for move in game(seed) {
+    (tab, other) = if rng.chance(0.5) { (tabs[0], tabs[1]) } else { (tabs[1], tabs[0]) }
+    before = work(tab)
+    play(tab, move)
+    expect work(other) == work(tab)
+    if work(tab) != before {
+      expect other.is_disabled("Undo") and other.is_disabled("Redo")
+      expect other.texts(css(".advice")).join("") == ""
+    }
   }
 }
