@@ -9,6 +9,7 @@ import ./stroke { Piece, Stroke }
 import ./tools { Tool }
 
 pub helper attempt(sheet: Puzzle, save_as: Str) {
+  live saved = progress.draft(sheet, save_as)
   pub var arrangement = progress.draft(sheet, save_as)
   pub var history = undo.History<Arrangement>.new()
 
@@ -27,6 +28,17 @@ pub helper attempt(sheet: Puzzle, save_as: Str) {
 
   // Where each stroke in the tray would lie if it came next.
   pub live offers = @arrangement.tray.map(piece => chain.attach(piece, @pen))
+
+  // Another tab may have the same puzzle open. Its moves are taken up, or the next move here would
+  // erase them, as an Undo would too.
+  task follow_other_tabs {
+    restart on @saved
+
+    if @saved == @arrangement { return }
+    @arrangement = @saved
+    @history.clear()
+    @advice = none
+  }
 
   pub fn point_at(stroke: Stroke?) { @pointed_at = stroke }
 

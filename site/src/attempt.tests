@@ -1,5 +1,6 @@
 import random
 import test_tabs { css }
+import ./helpers
 import ./playing { game, open_hugo, play, work }
 
 with test_tabs
@@ -31,4 +32,18 @@ test "two tabs play one line, and neither can undo its way past the other's move
       expect other.texts(css(".advice")).join("") == ""
     }
   }
+}
+
+test "moves in another puzzle leave this one's line and its Undo alone, even if it can't be saved" {
+  tab = open_hugo()
+  tab.click("Add the Whip")
+  tab.set_storage_full(each(false, true))
+  tab.click("Add the Loop")
+  tab.hide()
+  tab.set_storage_full(false)
+  helpers.open_ada().click("Add the Curl")
+  tab.show()
+  expect helpers.line(tab) == ["Whip", "Loop"]
+  tab.click("Undo")
+  expect helpers.line(tab) == ["Whip"]
 }
