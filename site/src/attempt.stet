@@ -13,8 +13,9 @@ pub helper attempt(sheet: Puzzle, save_as: Str) {
   pub var arrangement = progress.draft(sheet, save_as)
   pub var history = undo.History<Arrangement>.new()
 
-  // The stroke whose card has the pointer or the focus.
-  pub var pointed_at: Stroke? = none
+  // The card that has the pointer or the focus. A stroke gets a new card when it changes pile.
+  var pointed_card: (Stroke, Pile)? = none
+  pub live pointed_at = @pointed_card.map(card => card.0)
 
   // What the latest hint said, until the next change.
   pub var advice: Text? = none
@@ -40,7 +41,11 @@ pub helper attempt(sheet: Puzzle, save_as: Str) {
     @advice = none
   }
 
-  pub fn point_at(stroke: Stroke?) { @pointed_at = stroke }
+  pub fn point_at(stroke: Stroke, pile: Pile) { @pointed_card = (stroke, pile) }
+
+  pub fn point_away(stroke: Stroke, pile: Pile) {
+    if @pointed_card == (stroke, pile) { @pointed_card = none }
+  }
 
   fn after_change() {
     @advice = none

@@ -1,4 +1,5 @@
 // A stroke's card, in the tray or in the line.
+import browser { HTMLElement }
 import icons { Icon }
 import ./arrangement { Pile }
 import ./attempt { attempt }
@@ -23,13 +24,26 @@ pub view Card(game: attempt, link: Link, pile: Pile) {
     if not press.touch { Window.focus("move-{@stroke.name}") }
   }
 
+  // The list draws the card's handle beside it, so it's the whole row that's pointed at.
+  fn watch_row(card: HTMLElement) {
+    row = card.parent_element else panic("a card is drawn in a row")
+    row.on_pointerenter(_ => game.point_at(@stroke, pile))
+    row.on_pointerleave(_ => game.point_away(@stroke, pile))
+    row.on_focusin(_ => game.point_at(@stroke, pile))
+    row.on_focusout(_ => game.point_away(@stroke, pile))
+  }
+
+  // A card that's removed isn't told that it has lost the pointer or the focus.
+  task let_go_when_removed {
+    gone = (@stroke, pile)
+    on_exit(() => game.point_away(gone.0, gone.1))
+    await until false
+  }
+
   <div
     class="stroke-card tint-{@stroke.name}"
     class.at-fault={@is_at_fault}
-    on.pointerenter={game.point_at(@stroke)}
-    on.pointerleave={game.point_at(none)}
-    on.focusin={game.point_at(@stroke)}
-    on.focusout={game.point_at(none)}
+    on.mount={watch_row(element)}
   >
     <div
       class="face"
