@@ -39,3 +39,16 @@ test "random clicks and keys break nothing" {
 
   open_tab(each("/?sheet=felix", "/?name=Bo&strokes=3")).run_random_steps(60)
 }
+
+test "a small phone shows the whole of a card, and of a long name" {
+  (address, width) = each(("/?sheet=ada", 320), ("/?name={"W".repeat(24)}&strokes=3", 360))
+  tab = open_tab(address)
+  tab.resize(width, 568)
+  expect not tab.overflows_horizontally(css("html"))
+}
+
+test "on a small phone on its side, the cards don't cover the page" {
+  tab = open_tab("/?sheet=ada")
+  tab.resize(568, 320)
+  expect not tab.bounding_box(css(".leaf")).overlaps(tab.bounding_box(css("aside")))
+}
