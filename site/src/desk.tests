@@ -52,3 +52,35 @@ test "on a small phone on its side, the cards don't cover the page" {
   tab.resize(568, 320)
   expect not tab.bounding_box(css(".leaf")).overlaps(tab.bounding_box(css("aside")))
 }
+
+// Each of these is just to one side of a change in the layout, or is a common phone.
+const windows = [
+  (320, 568),
+  (390, 800),
+  (896, 1000),
+  (900, 1000),
+  (568, 320),
+  (844, 390),
+  (600, 560),
+  (1366, 600),
+]
+
+test "in any window, all of the page shows, and nothing is cut off or runs under anything else" {
+  set_time_limit(120s)
+
+  tab = open_tab(each("/?sheet=scheherazade", "/?name={"W".repeat(24)}&strokes=7"))
+  tab.set_reduced_motion(true)
+  for hints in [0, 3, 4] {
+    for _ in 0..hints { tab.press("h") }
+    for (width, height) in windows {
+      tab.resize(width, height)
+      for part in ["html", "hgroup", ".stage", ".stage footer", "aside", ".face"] {
+        expect not tab.overflows_horizontally(css(part))
+      }
+
+      leaf = tab.bounding_box(css(".leaf"))
+      expect not leaf.overlaps(tab.bounding_box(css("aside")))
+      expect leaf.y >= 0.0 and leaf.y + leaf.height <= F64(height) and leaf.width >= 150.0
+    }
+  }
+}
