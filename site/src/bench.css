@@ -1,7 +1,7 @@
 h2 { margin: 0 0 0.3rem; color: var(--gold); font-size: 0.75rem; letter-spacing: 0.14em; text-transform: uppercase }
 
 .slots { position: relative }
-.slots :global(ul) { display: grid; align-content: start; gap: 4px; min-height: 2.6rem; margin: 0; padding: 0 }
+.slots :global(ul) { display: grid; grid-template-columns: minmax(0, 1fr); align-content: start; gap: 4px; min-height: 2.6rem; margin: 0; padding: 0 }
 .slots :global(li) {
   display: flex;
   align-items: center;

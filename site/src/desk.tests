@@ -79,7 +79,8 @@ test "in any window, all of the page shows, and nothing is cut off or runs under
       }
 
       leaf = tab.bounding_box(css(".leaf"))
-      expect not leaf.overlaps(tab.bounding_box(css("aside")))
+      aside = tab.bounding_box(css("aside"))
+      expect not leaf.overlaps(aside) and not tab.bounding_box(css(".stage footer")).overlaps(aside)
       expect leaf.y >= 0.0 and leaf.y + leaf.height <= F64(height) and leaf.width >= 150.0
     }
   }

@@ -1,4 +1,4 @@
-.goals { display: flex; gap: 1rem; margin: 0; padding: 0; list-style: none; color: var(--faint) }
+.goals { display: flex; flex-wrap: wrap; gap: 0 1rem; margin: 0; padding: 0; list-style: none; color: var(--faint) }
 .goals li { display: flex; align-items: center; gap: 0.3rem; margin: 0; white-space: nowrap }
 .goals .met { color: var(--gold) }
 

@@ -2,7 +2,7 @@
 
 footer { display: flex; flex-wrap: wrap; align-items: center; gap: 0 1.25rem; min-height: 2.4rem; padding: 0 2.4% }
 footer > :global([role="status"]) { margin-right: auto }
-.afterward { display: flex; gap: 0.4rem }
+.afterward { display: flex; flex-wrap: wrap; gap: 0.4rem }
 
 @media (max-width: 56rem) and (orientation: portrait) {
   .stage { position: sticky; top: 0; z-index: 2; max-height: 58dvh; background: var(--leather) }
