@@ -85,3 +85,11 @@ test "in any window, all of the page shows, and nothing is cut off or runs under
     }
   }
 }
+
+test "in a narrow window, Shift+Tab doesn't put the focus under the page" {
+  tab = open_tab("/?sheet=scheherazade")
+  tab.resize(600, 700)
+  tab.focus("Hint")
+  for _ in 0..20 { tab.press("shift+tab") }
+  expect not tab.bounding_box(css(":focus")).overlaps(tab.bounding_box(css(".stage")))
+}
