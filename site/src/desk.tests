@@ -1,4 +1,4 @@
-import test_tabs { css, open_blank_tab, open_tab }
+import test_tabs { BrowserTab, css, open_blank_tab, open_tab }
 import ./helpers { line }
 
 with test_tabs
@@ -92,4 +92,31 @@ test "in a narrow window, Shift+Tab doesn't put the focus under the page" {
   tab.focus("Hint")
   for _ in 0..20 { tab.press("shift+tab") }
   expect not tab.bounding_box(css(":focus")).overlaps(tab.bounding_box(css(".stage")))
+}
+
+fn shows_the_focus(tab: BrowserTab, height: Int) -> Bool {
+  focus = tab.bounding_box(css(":focus"))
+  middle = focus.y + focus.height / 2.0
+  0.0 < middle < F64(height) and not focus.overlaps(tab.bounding_box(css(".stage")))
+}
+
+test "in any window, the focus shows as it goes down the cards and back, and as it follows one" {
+  set_time_limit(120s)
+
+  (width, height) = each(windows)
+  tab = open_tab("/?sheet=scheherazade")
+  tab.resize(width, height)
+  tab.focus("Move Sweep")
+  for key in ["tab", "shift+tab"] {
+    for _ in 0..28 {
+      tab.press(key)
+      expect shows_the_focus(tab, height)
+    }
+  }
+
+  tab.focus("Add the Sweep")
+  for _ in 0..2 {
+    tab.press("enter")
+    expect shows_the_focus(tab, height)
+  }
 }
