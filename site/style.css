@@ -46,4 +46,7 @@ dialog:has(.copybook) { width: min(62rem, 94vw) }
 
 @media (max-width: 56rem) and (orientation: portrait) {
   body { background: var(--leather) }
+
+  /* The cards scroll under the stage, which takes up to 58dvh, so the focus is kept below it. */
+  html:has(aside :focus-visible) { scroll-padding-top: 60dvh }
 }
