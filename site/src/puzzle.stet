@@ -86,11 +86,15 @@ spec fn Flourish.dabs_before(self, link: Int) -> Int {
   @inks[..link.clamp(0, @inks.size)].sum(dabs => dabs.size)
 }
 
-// The piece that left the dab at this position.
-fn Flourish.piece_at(self, position: Size) -> Piece {
-  claim any i in 0..@links.size {
-    result == @links[i].placement.piece and @dabs_before(i) <= position < @dabs_before(i + 1)
+// Whether the dab at this position is one of that piece's.
+spec fn Flourish.was_left_by(self, position: Int, piece: Piece) -> Bool {
+  any i in 0..@links.size {
+    piece == @links[i].placement.piece and @dabs_before(i) <= position < @dabs_before(i + 1)
   }
+}
+
+fn Flourish.piece_at(self, position: Size) -> Piece {
+  claim @was_left_by(position, result)
 
   var passed = 0
   for i, dabs in @inks {
@@ -113,7 +117,15 @@ pub data Verdict {
 
 pub fn Verdict.circled_count(self) -> Int { @spots.count(state => state is :circled(_)) }
 
-pub fn Verdict.piece_at_fault(self) -> Piece? { @flourish.piece_at((try @fault).at) }
+pub fn Verdict.piece_at_fault(self) -> Piece? {
+  claim if @fault is some(fault) {
+    result is some(piece) and @flourish.was_left_by(fault.at, piece)
+  } else {
+    result is none
+  }
+
+  @flourish.piece_at((try @fault).at)
+}
 
 fn ends_at_seal(dabs: [Dab], seal: Point) -> Bool {
   end = dabs.last() else return false
@@ -186,7 +198,12 @@ pub fn Puzzle.resumed(self, line: [Piece], tray: [Piece]) -> Arrangement {
   arrangement
 }
 
-pub fn Puzzle.is_solvable(self) -> Bool { judge(self, @arranged(@answer)).is_signed }
+pub fn Puzzle.is_solvable(self) -> Bool {
+  // The composer's claim goes by this, so it mustn't settle for less than a signature.
+  claim result == (@signed_with(@answer) is not none)
+
+  judge(self, @arranged(@answer)).is_signed
+}
 
 // The flourish that these pieces make, if it signs the puzzle.
 pub fn Puzzle.signed_with(self, pieces: [Piece]) -> Flourish? {

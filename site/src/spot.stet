@@ -70,6 +70,7 @@ pub spec fn is_circled(line: [Dab], spot: Dab) -> Bool {
 pub fn state_of(spot: Dab, line: Ink) -> SpotState {
   claim (result is :circled(_)) == is_circled(line.dabs, spot)
   claim (result is :smudged(_)) == any dab in line.dabs { dab.touches(spot) }
+  claim if result is :smudged(at) { at == line.first_touched(spot) }
   claim if result is :circled(at) {
     closes_ring(line.dabs, spot, at) and every i in 0..at { not closes_ring(line.dabs, spot, i) }
   }
