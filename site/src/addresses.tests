@@ -88,6 +88,8 @@ test "a line that was saved for an address is found there again" with test_tabs 
   tab.store(:local, "growing-flourish", `{"drafts": {"Bo/3/-7": ` + pieces + "}}")
   tab.visit("/?name=Bo&strokes=3&seed=-7")
   expect status(tab) == "Signed and sealed."
-  tab.visit("/?name=Bo&strokes=3&seed=7")
-  expect helpers.line(tab) == []
+  for other in ["Bo&strokes=3&seed=7", "Bo&strokes=7&seed=-7", "bo&strokes=3&seed=-7"] {
+    tab.visit("/?name={other}")
+    expect helpers.line(tab) == []
+  }
 }

@@ -17,6 +17,14 @@ test "every letter is unbroken, and leads to where the flourish starts" {
   expect not name.ink.touches(start)
 }
 
+// The judge doesn't search the tail for faults, since it starts on the name.
+test "once the tail has left the name, it doesn't touch it again" {
+  name = write("{each("n", "Wilhelmina Montgomery ")}{each(letters.chars.list())}", middle)
+  touching = name.lead.map(dab => name.ink.touches(dab))
+  clear = touching.find(false) else panic("the tail never leaves the name")
+  expect not touching[clear..].has(true)
+}
+
 test "an accent adds ink, however it's encoded" {
   expect write("Zoe\u{308}", middle).runs == write("Zo\u{eb}", middle).runs
   expect write("Zoë", middle).runs.size == write("Zoe", middle).runs.size + 2

@@ -31,6 +31,13 @@ test "an undo is saved, and doesn't reach into another sheet" {
   expect line(tab) == ["Whip"]
 }
 
+test "a redo is saved" {
+  tab = open_ada()
+  for button in ["Add the Curl", "Undo", "Redo"] { tab.click(button) }
+  tab.reload()
+  expect line(tab) == ["Curl"]
+}
+
 test "hints put a wrong line right, a stroke at a time" {
   tab = open_ada()
   tab.click("Add the Sweep")
@@ -42,6 +49,15 @@ test "hints put a wrong line right, a stroke at a time" {
   expect tab.texts(css(".advice")) == ["The Sweep, reversed, follows the Curl."]
   tab.click("Undo")
   expect not tab.is_visible("The Sweep, reversed, follows the Curl.")
+}
+
+test "a line that isn't the hints' answer wins too, and H leaves it alone" {
+  tab = open_tab("/?name=Bo&strokes=4&seed=46")
+  for turn in ["Mirror the Twirl", "Reverse the Hook", "Mirror the Hook"] { tab.click(turn) }
+  for stroke in ["Twirl", "Whip", "Oval", "Hook"] { tab.click("Add the {stroke}") }
+  expect status(tab) == "Signed and sealed."
+  tab.press("h")
+  expect status(tab) == "Signed and sealed." and tab.texts(css(".advice")).join("") == ""
 }
 
 test "the keys work before anything has been clicked" {
