@@ -31,8 +31,15 @@ The brief left these open, so I decided them.
 - Any line that keeps the rules wins. Hints lead to one such line, and take back strokes that aren't part of it.
 - The Copybook counts a stored signature only if the judge finds that it signs its sheet.
 - An address always sets the same puzzle, since shared links and saved lines rely on that. So a change to the composer, the strokes or the alphabet needs an address of a new kind.
+- A new address is given out only if each of its spots is at least 6 units clear of the name and its tail, and 12 clear of the seal and the other spots.
+- The line and the tray are saved after every move. Tabs that have the same puzzle open share them, and a move in one clears Undo in the others.
 
-One question is open. If a loop goes round a very short name, its spot can land on a letter, as at `?name=mo&strokes=3&seed=355742`. That happened in 4 of some 2,800 random puzzles. They can be signed, and moving the spot would change what those addresses set, so it's left.
+## Open questions
+
+1. **Should older addresses be mended?** About 1 in 300 of all seeds puts a spot on a letter, as at `?name=Ada&strokes=4&seed=405885`, or more rarely on the seal. The page doesn't give those out, but one that was shared earlier, or typed by hand, still sets that puzzle, which can be signed. Dropping the spot would keep every saved signature good, but would change what the address sets.
+2. **Should crossing the tail be a fault?** It's drawn in the name's ink and looks like part of it, but the line may cross it. Forbidding that could spoil lines that are signed today.
+3. **Should a signature be reopened?** Once its line is changed and the tab is closed, a sheet's signature is only a picture in the Copybook, and can't be saved as a file until it's laid again. One for your own name is stored but shown nowhere, and only the browser's history leads back to its puzzle. The Copybook could list those, and lay a signature again.
+4. **Should some accents be redrawn, or refused?** Two on one letter are drawn over each other, as in Nguyễn, and one on a tall letter runs into its stem, as in ť and ĺ. Either change would alter those names' addresses.
 
 ## What's proved
 
@@ -42,22 +49,24 @@ The judge sees ink as a row of overlapping round dabs, measured in hundredths of
 - **The line's ink** (shape.stet, puzzle.stet). The dabs that are judged are all of those strokes' dabs, in order. Each stroke begins with the very dab that the one before it ends with. The proof starts from each stroke's dabs at a scale of 1, whose two ends are checked as the page is built.
 - **The name's ink** (lettering.stet). The dabs that the line mustn't touch are all of the dabs of the name's runs, which are what the page is given to draw.
 - **Each stroke once** (arrangement.stet). Whatever the player does, each stroke that was dealt is in exactly one place, the tray or the line, and there are no others. Moving a stroke leaves the others in their piles, in their order, and turned as they were. Turning one changes nothing else.
-- **Faults** (fault.stet, ink.stet, dab.stet). A fault is reported exactly when some dab of a stroke is partly off the 1200 by 800 page, or touches a dab of the name. It's the first such dab, and the reason that's given is true. Two dabs touch exactly when they have a point in common. The tail isn't searched for faults, since it starts on the name.
+- **Faults** (fault.stet, ink.stet, dab.stet). A fault is reported exactly when some dab of a stroke is partly off the 1200 by 800 page, or touches a dab of the name. It's the first such dab, and the reason that's given is true, as is the stroke that's blamed (puzzle.stet). Two dabs touch exactly when they have a point in common. The tail isn't searched for faults, since it starts on the name.
 - **Spots** (spot.stet). A spot, of radius 8, counts as circled exactly when no dab touches it, and some stretch of the line and its tail whose ends touch has a winding count round it that isn't zero. For a triangle, that count is proved to tell inside from outside, for any spot that isn't in line with a side.
 - **Winning** (puzzle.stet). A line is signed exactly when the tray is empty, there's no fault, every spot is circled and the middle of the last dab is within 28 of the seal's.
-- **Saved lines** (puzzle.stet). A line of dealt strokes, with none twice, is laid again just as it was. A stored line gives a signature exactly when the judge finds it signed.
+- **Saved lines** (puzzle.stet). A line of dealt strokes, with none twice, is laid again just as it was, whatever tray was saved with it. A stored line gives a signature exactly when the judge finds it signed.
 - **Hints** (hint.stet). If the answer's strokes were dealt and none comes twice, a hint leaves the line as the part that agreed with the answer, and the answer's next stroke.
 
-A puzzle that's made for your name is checked by the judge on every call, before it's set, so it always has an answer.
+A puzzle that's made for your name is checked by the judge on every call, before it's set, so it always has an answer. Likewise, a new address is checked for clear spots on every call. What that check counts as clear is only tested.
 
 ## What's only tested
 
 - **That what's drawn is what's judged.** No claim covers a view. Tests read the SVG paths back and lay them over the dabs: letters are within half a unit, and strokes within a fifteenth of their radius. They do that for generated lines on the page too, with their spots, seal and first fault. In Chromium they measure where the name, the line, the seal and a spot lie on the leaf. A spot's blot is up to 1.2 units from its true edge, and its splashes are only ornament.
 - **That an address sets the same puzzle.** Thirteen addresses are held to known puzzles, both natively and as the page's JavaScript. Checksums hold the sheets, the strokes and the letters.
-- **That curves become the right dabs** between their ends, with no gap, and no corner at a join, and that the tail ends in the first stroke's first dab.
+- **That curves become the right dabs** between their ends, with no gap, and no corner at a join, and that the tail ends in the first stroke's first dab, and doesn't touch the name again once it has left it.
 - **That a winding count means being enclosed,** for rings of more than three dabs. It's compared with a flood fill, for every stroke and for rings that the tail closes.
-- **The puzzles.** Every sheet can be signed, also by hints alone, and the first five have one answer each. A puzzle is found for generated names. The name, its tail and the marks lie on the page.
-- **The rest of the page:** the cards and their figures, the pen, undo, saving, links, the keys, the phone's layout, and that the Copybook asks the judge about what's stored.
+- **The puzzles.** Every sheet can be signed, also by hints alone, and the first five have one answer each. A puzzle is found for generated names. The name, its tail and the marks lie on the page, and the sheets' spots are clear.
+- **That work isn't lost.** Shuffled games of moves, hints and undos are read back after each move, from a reload and from a second tab. Two tabs that save within a few milliseconds of each other can still lose a move, since the browser's storage has no lock.
+- **The layout,** in eight windows from 320 pixels wide: nothing is cut off or covered, and the focus shows on every card.
+- **The rest of the page:** the cards and their figures, the pen, undo, links, the keys and which card they turn, and that the Copybook asks the judge about what's stored.
 
 ## The code
 
