@@ -36,7 +36,7 @@ The brief left these open, so I decided them.
 
 ## Open questions
 
-1. **Should older addresses be mended?** About 1 in 300 of all seeds puts a spot on a letter, as at `?name=Ada&strokes=4&seed=405885`, or more rarely on the seal. The page doesn't give those out, but one that was shared earlier, or typed by hand, still sets that puzzle, which can be signed. Dropping the spot would keep every saved signature good, but would change what the address sets.
+1. **Should older addresses be mended?** In a trial with mostly short names, about 1 seed in 300 put a spot on a letter, as at `?name=Ada&strokes=4&seed=405885`, or more rarely on the seal. The page doesn't give those out, but one that was shared earlier, or typed by hand, still sets that puzzle, which can be signed. Dropping the spot would keep every saved signature good, but would change what the address sets.
 2. **Should crossing the tail be a fault?** It's drawn in the name's ink and looks like part of it, but the line may cross it. Forbidding that could spoil lines that are signed today.
 3. **Should a signature be reopened?** Once its line is changed and the tab is closed, a sheet's signature is only a picture in the Copybook, and can't be saved as a file until it's laid again. One for your own name is stored but shown nowhere, and only the browser's history leads back to its puzzle. The Copybook could list those, and lay a signature again.
 4. **Should some accents be redrawn, or refused?** Two on one letter are drawn over each other, as in Nguyễn, and one on a tall letter runs into its stem, as in ť and ĺ. Either change would alter those names' addresses.
