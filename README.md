@@ -26,20 +26,18 @@ The brief left these open, so I decided them.
 - "Used once" means exactly once, so the tray has to be empty.
 - A spot is circled if the line closes a ring round it and doesn't touch it. A ring may be made of several strokes, but a spiral that never meets itself doesn't count. The line may cross itself freely.
 - The line finishes at the seal if the middle of its last point is inside the seal's ring.
-- The short tail from the last letter to the first stroke is part of the line, and not of the name. It can be crossed, and can close a ring.
+- The short tail from the last letter to the first stroke is part of the line, and not of the name. It can be crossed, and can close a ring. It's drawn in the name's ink, so **How to play** says that.
 - Strokes meet heading north, south, east or west, which is what lets a join be exact.
 - Any line that keeps the rules wins. Hints lead to one such line, and take back strokes that aren't part of it.
 - The Copybook counts a stored signature only if the judge finds that it signs its sheet.
 - An address always sets the same puzzle, since shared links and saved lines rely on that. So a change to the composer, the strokes or the alphabet needs an address of a new kind.
-- A new address is given out only if each of its spots is at least 6 units clear of the name and its tail, and 12 clear of the seal and the other spots.
+- A new address is given out only if each of its spots is at least 6 units clear of the name and its tail, and 12 clear of the seal and the other spots. An old address with a spot on a letter, such as `?name=Ada&strokes=4&seed=405885`, stays as it is.
 - The line and the tray are saved after every move. Tabs that have the same puzzle open share them, and a move in one clears Undo in the others.
 
 ## Open questions
 
-1. **Should older addresses be mended?** In a trial with mostly short names, about 1 seed in 300 put a spot on a letter, as at `?name=Ada&strokes=4&seed=405885`, or more rarely on the seal. The page doesn't give those out, but one that was shared earlier, or typed by hand, still sets that puzzle, which can be signed. Dropping the spot would keep every saved signature good, but would change what the address sets.
-2. **Should crossing the tail be a fault?** It's drawn in the name's ink and looks like part of it, but the line may cross it. Forbidding that could spoil lines that are signed today.
-3. **Should a signature be reopened?** Once its line is changed and the tab is closed, a sheet's signature is only a picture in the Copybook, and can't be saved as a file until it's laid again. One for your own name is stored but shown nowhere, and only the browser's history leads back to its puzzle. The Copybook could list those, and lay a signature again.
-4. **Should some accents be redrawn, or refused?** Two on one letter are drawn over each other, as in Nguyễn, and one on a tall letter runs into its stem, as in ť and ĺ. Either change would alter those names' addresses.
+1. **Should a signature be reopened?** Once its line is changed and the tab is closed, a sheet's signature is only a picture in the Copybook, and can't be saved as a file until it's laid again. One for your own name is stored but shown nowhere, and only the browser's history leads back to its puzzle. The Copybook could list those, and lay a signature again.
+2. **Should some accents be redrawn, or refused?** Two on one letter are drawn over each other, as in Nguyễn, and one on a tall letter runs into its stem, as in ť and ĺ. Either change would alter those names' addresses.
 
 ## What's proved
 

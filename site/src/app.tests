@@ -104,6 +104,7 @@ test "the rules can be read in the middle of a line" {
   tab.click("Add the Curl")
   tab.click("How to play")
   expect tab.is_visible("Take back the last stroke")
+  expect tab.has_text(css(".help"), "It may cross the tail")
   tab.press("backspace")
   tab.click("Close")
   expect tab.count(css("dialog")) == 0 and line(tab) == ["Curl"]

@@ -26,7 +26,10 @@ pub view Help() {
         "A spot is circled when the line closes a ring round it without touching it. "
         "The line may cross itself as often as you like."
       </li>
-      <li>"No part of the line may leave the page or touch the letters of the name."</li>
+      <li>
+        "No part of the line may leave the page or touch the letters of the name. "
+        "It may cross the tail that runs from the last letter to the first stroke."
+      </li>
     </ul>
     <shortcuts.Sheet commands={tools.commands} class="wide-only"/>
   </div>
