@@ -1,4 +1,5 @@
-import test_tabs { css, open_tab, wait }
+import random
+import test_tabs { BrowserTab, css, open_tab, wait }
 import ./helpers { line, status, tray }
 
 with test_tabs
@@ -24,4 +25,86 @@ test "a signature is laid again after a reload, as one move that Undo takes back
 
   tab.click("Undo")
   expect line(tab) == ["Twirl"] and tray(tab) == ["Hook"] and tab.is_disabled("Undo")
+}
+
+// Both piles, in their order, and the buttons that are pressed on their cards.
+fn work(tab: BrowserTab) -> (List<Text>, List<Text>, List<Text>) {
+  turns = (line(tab) + tray(tab)).flat_map(card => ["Reverse the {card}", "Mirror the {card}"])
+  (line(tab), tray(tab), turns.filter(turn => tab.attribute(turn, "aria-pressed") == "true"))
+}
+
+fn is_signed(tab: BrowserTab) -> Bool { status(tab) == "Signed and sealed." }
+
+// Hints lead to one answer to this puzzle, and `sign_another_way` lays a second.
+const two_answers = "/?name=Bo&strokes=4&seed=46"
+
+fn sign_another_way(tab: BrowserTab) {
+  tab.press("h")
+  tab.click("Start over")
+  for turn in ["Mirror the Twirl", "Reverse the Hook", "Mirror the Hook"] { tab.click(turn) }
+  for stroke in ["Twirl", "Whip", "Oval", "Hook"] { tab.click("Add the {stroke}") }
+}
+
+type Step = take_hints | sign_by_hand | take_back | mirror | undo | reload
+
+fn take_step(tab: BrowserTab, step: Step) {
+  match step {
+    :take_hints => for _ in 0..4 { tab.press("h") }
+    :sign_by_hand => sign_another_way(tab)
+    :take_back => tab.press("backspace")
+    :mirror => tab.press("m")
+    :undo => tab.press("ctrl+z")
+    :reload => tab.reload()
+  }
+}
+
+test "whatever was done, the last line that signed can be laid again, and that costs no work" {
+  set_time_limit(120s)
+
+  var steps = Step.all[..] + Step.all + [Step.take_back, Step.mirror]
+  var rng = random.new(each(0..3))
+  rng.shuffle(edit steps)
+
+  tab = open_tab(two_answers)
+  var signature: (List<Text>, List<Text>, List<Text>)? = none
+  for step in steps {
+    take_step(tab, step)
+    before = work(tab)
+    if is_signed(tab) { signature = before }
+    is_offered = tab.is_visible("Show my signature")
+    expect is_offered == (signature is not none and not is_signed(tab))
+    if not is_offered { continue }
+
+    tab.click("Show my signature")
+    expect work(tab) == signature and is_signed(tab)
+    tab.click("Undo")
+    expect work(tab) == before
+  }
+}
+
+test "the Copybook leads back to any puzzle that's been signed, with its line as it was left" {
+  set_time_limit(120s)
+
+  address = each(
+    "/?sheet=hugo",
+    "/?name=Jo&strokes=3&seed=1",
+    "/?name=Bo&strokes=3&seed=-7",
+    "/?name=Bo&strokes=3&seed=9007199254740993",
+    "/?name=J.-P. d’Été&strokes=4&seed=0",
+    "/?name=otto&strokes=99",
+  )
+  tab = open_tab(address)
+  for _ in 0..4 { tab.press("h") }
+  (signed, name) = (work(tab), helpers.path_of(tab, ".name"))
+  tab.press("backspace")
+  left = work(tab)
+
+  tab.visit("/?sheet=ivy")
+  tab.click("Copybook")
+  wait(1s)
+  expect tab.count(css("dialog a:has(.flourish)")) == 1
+  tab.click(css("dialog a:has(.flourish)"))
+  expect work(tab) == left and helpers.path_of(tab, ".name") == name
+  tab.click("Show my signature")
+  expect work(tab) == signed and is_signed(tab)
 }
