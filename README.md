@@ -29,7 +29,8 @@ The brief left these open, so I decided them.
 - The short tail from the last letter to the first stroke is part of the line, and not of the name. It can be crossed, and can close a ring. It's drawn in the name's ink, so **How to play** says that.
 - Strokes meet heading north, south, east or west, which is what lets a join be exact.
 - Any line that keeps the rules wins. Hints lead to one such line, and take back strokes that aren't part of it.
-- The Copybook counts a stored signature only if the judge finds that it signs its sheet.
+- A puzzle's signature is the last line that signed it. While the line isn't signed, **Show my signature** lays it again, as one move that Undo takes back.
+- A stored line is a signature only if the judge finds that it signs its puzzle.
 - An address always sets the same puzzle, since shared links and saved lines rely on that. So a change to the composer, the strokes or the alphabet needs an address of a new kind.
 - A new address is given out only if each of its spots is at least 6 units clear of the name and its tail, and 12 clear of the seal and the other spots. An old address with a spot on a letter, such as `?name=Ada&strokes=4&seed=405885`, stays as it is.
 - The line and the tray are saved after every move. Tabs that have the same puzzle open share them, and a move in one clears Undo in the others.

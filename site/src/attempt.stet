@@ -27,6 +27,11 @@ pub helper attempt(sheet: Puzzle, save_as: Str) {
   pub live trial_verdict = @trial.map(trial => puzzle.judge(sheet, trial))
   live pen = chain.pen_after(sheet.name.start, @verdict.flourish.links)
 
+  // This stands between the storage and the judge, so that a move doesn't judge the signature again.
+  live stored_signature = progress.stored_signature(save_as)
+  live has_signature = sheet.signed_with(@stored_signature) is not none
+  pub live can_show_signature = not @verdict.is_signed and @has_signature
+
   // Where each stroke in the tray would lie if it came next.
   pub live offers = @arrangement.tray.map(piece => chain.attach(piece, @pen))
 
@@ -84,6 +89,7 @@ pub helper attempt(sheet: Puzzle, save_as: Str) {
       :redo => if @history.redo(edit @arrangement) { after_change() }
       :clear => change(it => it = sheet.deal())
       :hint => if not @verdict.is_signed { give_hint() }
+      :show_signature => change(it => it = sheet.arranged(@stored_signature))
       :reverse => if chosen is some(piece) { turn(piece.reversed()) }
       :mirror => if chosen is some(piece) { turn(piece.mirrored()) }
       :take_back => if last is some(piece) { move_to_end(piece.stroke, :tray) }

@@ -83,7 +83,7 @@ const twirl = Piece { stroke: :twirl }
 test "a stored signature that doesn't sign its sheet isn't counted" {
   pieces: List<Piece> = each([twirl], [], [twirl, hook], [hook, twirl.mirrored()], [hook, hook])
   tab = open_with("otto", "signed", pieces)
-  expect tab.texts(css(".tally")) == ["0/12"]
+  expect tab.texts(css(".tally")) == ["0/12"] and not tab.is_visible("Show my signature")
   tab.click("Copybook")
   expect tab.is_visible("Otto") and not tab.is_visible("Otto, signed")
   expect tab.count(css(".copybook .wax")) == 0 and tab.count(css(".copybook .flourish")) == 0

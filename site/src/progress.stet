@@ -20,7 +20,7 @@ Progress is Json
 live saved = storage.slot("growing-flourish", Progress {})
 
 // This stands between the storage and the judge, so that saving a draft judges nothing again.
-live stored_signatures = Sheet.all.map(sheet => @saved.value.signed.get(sheet.name) else [])
+live stored_signatures = Sheet.all.map(sheet => stored_signature(sheet.name))
 
 live signatures = Sheet.all.map(sheet => {
   line = @stored_signatures[Int(sheet)]
@@ -32,6 +32,9 @@ pub live signed_count = @signatures.count(signature => signature is not none)
 pub fn draft(sheet: Puzzle, key: Str) -> Arrangement {
   sheet.resumed(@saved.value.drafts.get(key) else [], @saved.value.trays.get(key) else [])
 }
+
+// The judge hasn't seen this line. It's empty if none is stored.
+pub fn stored_signature(key: Str) -> List<Piece> { @saved.value.signed.get(key) else [] }
 
 pub fn signature(sheet: Sheet) -> Flourish? { @signatures[Int(sheet)] }
 

@@ -108,3 +108,24 @@ test "the Copybook leads back to any puzzle that's been signed, with its line as
   tab.click("Show my signature")
   expect work(tab) == signed and is_signed(tab)
 }
+
+test "the signature that's laid is the last one, even if another tab made it" {
+  (tab, other) = (open_tab(two_answers), open_tab(two_answers))
+  take_step(tab, :take_hints)
+  first = work(tab)
+  tab.click("Start over")
+  sign_another_way(other)
+  second = work(other)
+  other.click("Start over")
+  tab.click("Show my signature")
+  expect work(tab) == second and work(other) == second and second != first
+}
+
+test "the keys still work once the button has gone from under the focus" {
+  tab = open_tab("/?sheet=otto")
+  for key in ["h", "h", "backspace"] { tab.press(key) }
+  tab.press_in("Show my signature", "enter")
+  expect is_signed(tab)
+  tab.press("ctrl+z")
+  expect line(tab) == ["Hook"]
+}

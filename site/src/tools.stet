@@ -3,7 +3,7 @@ import icons { Icon }
 import widgets/shortcuts { Command }
 import ./attempt { attempt }
 
-pub type Tool = undo | redo | clear | hint | reverse | mirror | take_back
+pub type Tool = undo | redo | clear | hint | show_signature | reverse | mirror | take_back
 
 pub const commands: List<Command<Tool>> = [
   Command { id: :reverse, label: "Reverse the stroke you point at, or else the last", keys: "r" },
@@ -40,6 +40,11 @@ pub view Tools(game: attempt) {
     <button disabled={game.verdict.is_signed} on.click={game.use(:hint)}>
       <Icon name={icons.lightbulb}/>"Hint"
     </button>
+    if game.can_show_signature {
+      <button class="whole-row" on.click={game.use(:show_signature)}>
+        <Icon name={icons.signature}/>"Show my signature"
+      </button>
+    }
   </div>
   <p class="advice" aria-live="polite">{game.advice else ""}</p>
 }
