@@ -30,6 +30,7 @@ The brief left these open, so I decided them.
 - Strokes meet heading north, south, east or west, which is what lets a join be exact.
 - Any line that keeps the rules wins. Hints lead to one such line, and take back strokes that aren't part of it.
 - A puzzle's signature is the last line that signed it. While the line isn't signed, **Show my signature** lays it again, as one move that Undo takes back.
+- Below its sheets, the Copybook lists each puzzle that's been signed for your own name. They go by name, in the alphabet's order whatever the capitals and accents, and then by strokes and seed. An entry opens its puzzle with the line as it was left. The tally counts the sheets alone.
 - A stored line is a signature only if the judge finds that it signs its puzzle.
 - An address always sets the same puzzle, since shared links and saved lines rely on that. So a change to the composer, the strokes or the alphabet needs an address of a new kind.
 - A new address is given out only if each of its spots is at least 6 units clear of the name and its tail, and 12 clear of the seal and the other spots. An old address with a spot on a letter, such as `?name=Ada&strokes=4&seed=405885`, stays as it is.
@@ -37,8 +38,7 @@ The brief left these open, so I decided them.
 
 ## Open questions
 
-1. **Should a signature be reopened?** Once its line is changed and the tab is closed, a sheet's signature is only a picture in the Copybook, and can't be saved as a file until it's laid again. One for your own name is stored but shown nowhere, and only the browser's history leads back to its puzzle. The Copybook could list those, and lay a signature again.
-2. **Should some accents be redrawn, or refused?** Two on one letter are drawn over each other, as in Nguyễn, and one on a tall letter runs into its stem, as in ť and ĺ. Either change would alter those names' addresses.
+1. **Should some accents be redrawn, or refused?** Two on one letter are drawn over each other, as in Nguyễn, and one on a tall letter runs into its stem, as in ť and ĺ. Either change would alter those names' addresses.
 
 ## What's proved
 

@@ -32,6 +32,9 @@ body {
 dialog { width: min(36rem, 94vw); max-width: none; border: 1px solid #ffffff20; background: #1b3333 }
 dialog:has(.copybook) { width: min(62rem, 94vw) }
 
+/* A dialog that's centered would move the sheets under the pointer as the entries come. */
+dialog:has(.will-grow) { margin-top: 1.2rem }
+
 /* Each stroke has one color, on its card and on the page. */
 .tint-sweep { --tint: #1f62b8 }
 .tint-swash { --tint: #0b7a80 }

@@ -46,11 +46,19 @@ pub fn Commission.puzzle(self) -> Puzzle? {
 // A sheet's key has no slash, so this is never the same as one of those.
 pub fn Commission.key(self) -> Text { "{@name}/{@strokes}/{@seed}" }
 
-// The address of a new puzzle, for a seed that was drawn at random.
-pub fn new_link(drawn: Commission) -> Href {
-  order = vetted(drawn)
-  "?name={order.name}&strokes={order.strokes}&seed={order.seed}"
+// Gives none for a key that no address has, since no link could lead to what's saved under it.
+pub fn from_key(key: Str) -> Commission? {
+  claim if result is some(found) { found.key() == key }
+
+  [name, strokes, seed] = key.split('/').list() else return none
+  order = from_link(name, strokes, seed)
+  if order.key() == key { order } else { none }
 }
+
+pub fn Commission.link(self) -> Href { "?name={@name}&strokes={@strokes}&seed={@seed}" }
+
+// The address of a new puzzle, for a seed that was drawn at random.
+pub fn new_link(drawn: Commission) -> Href { vetted(drawn).link() }
 
 // An address has to go on setting the same puzzle, so a cluttered one isn't mended, but passed
 // over.

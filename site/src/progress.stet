@@ -2,6 +2,7 @@
 import json { Json }
 import storage
 import ./arrangement { Arrangement }
+import ./own_names
 import ./puzzle { Flourish, Puzzle }
 import ./sheets { Sheet }
 import ./stroke { Piece }
@@ -28,6 +29,8 @@ live signatures = Sheet.all.map(sheet => {
 })
 
 pub live signed_count = @signatures.count(signature => signature is not none)
+
+pub live own_candidates = own_names.candidates(@saved.value.signed)
 
 pub fn draft(sheet: Puzzle, key: Str) -> Arrangement {
   sheet.resumed(@saved.value.drafts.get(key) else [], @saved.value.trays.get(key) else [])

@@ -1,0 +1,154 @@
+import json
+import test_tabs { BrowserTab, css, open_blank_tab, open_tab, wait }
+import ./helpers { line, path_of, status }
+import ./puzzle
+import ./tracing { mismatch }
+
+with test_tabs
+
+const twirl = Piece { stroke: :twirl }
+const whip = Piece { stroke: :whip }
+const oval = Piece { stroke: :oval }
+
+// This signs Jo/3/1.
+const answer: List<Piece> = [twirl, whip, oval]
+
+fn keys_in_order(keys: [Str]) -> List<Text> {
+  candidates(Map.of(keys, key => (Text(key), answer))).map(candidate => candidate.order.key())
+}
+
+test "they go by name, then strokes, then seed" {
+  keys: List<Str> = [
+    "Ada/7/1",
+    "Emile/3/1",
+    "Émile/3/0",
+    "eve/3/1",
+    "Jo/3/-7",
+    "Jo/3/2",
+    "Jo/3/10",
+    "Jo/4/1",
+    "Jo Ann/3/1",
+    "Joe/3/1",
+    "Zoë/3/1",
+  ]
+  expect keys_in_order(keys.reversed()) == keys.map(key => Text(key))
+}
+
+expect keys_in_order(["otto", "", "Jo/3", "Jo/9/1", "Jo/3/01", " Jo/3/1", "Jo/3/1/1"]) == []
+
+fn sign(tab: BrowserTab, address: Str, turns: [Str], strokes: [Str]) {
+  tab.visit(address)
+  for turn in turns { tab.click(turn) }
+  for stroke in strokes { tab.click("Add the {stroke}") }
+  expect status(tab) == "Signed and sealed."
+}
+
+fn open_copybook(tab: BrowserTab) {
+  tab.click("Copybook")
+  wait(1s)
+}
+
+fn link(tab: BrowserTab, entry: Int) -> Text? {
+  tab.attribute(css(".own li:nth-child({entry}) a"), "href")
+}
+
+test "signatures are listed, and one is still whole after its line is changed" {
+  set_time_limit(120s)
+
+  tab = open_tab("/")
+  open_copybook(tab)
+  expect not tab.is_visible("Your own names")
+
+  all_three = ["Mirror the Loop", "Mirror the Whip", "Mirror the Scroll"]
+  sign(tab, "/?name=Jo&strokes=3&seed=2", all_three, ["Loop", "Whip", "Scroll"])
+  sign(tab, "/?name=Jo&strokes=3&seed=1", [], ["Twirl", "Whip", "Oval"])
+  turns = ["Mirror the Twirl", "Mirror the Whip", "Reverse the Sweep"]
+  sign(tab, "/?name=Ada&strokes=4&seed=405885", turns, ["Twirl", "Whip", "Oval", "Sweep"])
+  open_copybook(tab)
+  expect tab.is_visible("Your own names") and tab.texts(css(".tally")) == ["0/12"]
+  expect tab.texts(css(".own a")) == ["Ada, 4 strokes", "Jo, 3 strokes", "Jo, 3 strokes"]
+  expect link(tab, 1) == "?name=Ada&strokes=4&seed=405885"
+  expect link(tab, 2) == "?name=Jo&strokes=3&seed=1" and link(tab, 3) == "?name=Jo&strokes=3&seed=2"
+
+  tab.click(css(".own li:nth-child(2) a"))
+  tab.click("Take back the Oval")
+  tab.visit("/?sheet=otto")
+  open_copybook(tab)
+  made = Commission { name: "Jo", strokes: 3, seed: 1 }.puzzle() else panic("none was made")
+  flourish = puzzle.draw(made.name, answer).dabs
+  entry = ".own li:nth-child(2)"
+  expect mismatch(path_of(tab, "{entry} .flourish"), flourish, 40) is none
+  expect mismatch(path_of(tab, "{entry} .name"), made.name.ink.dabs + made.name.lead, 50) is none
+  expect tab.attribute(css("{entry} .wax"), "transform") == "translate({made.seal.x} {made.seal.y})"
+
+  tab.click(css("{entry} a"))
+  expect tab.count(css("dialog")) == 0 and line(tab) == ["Twirl", "Whip"]
+  tab.click("Show my signature")
+  expect line(tab) == ["Twirl", "Whip", "Oval"]
+}
+
+fn store_signed(tab: BrowserTab, keys: [Text], pieces: List<Piece>) {
+  signed = Map.of(keys, key => (Text(key), pieces))
+  tab.store(:local, "growing-flourish", `{"signed": ` + json.encode(signed) + "}")
+}
+
+test "a stored line that doesn't sign its puzzle has no entry and no button" {
+  pieces: List<Piece> = each([whip, twirl, oval], [twirl, whip], [])
+  tab = open_blank_tab()
+  store_signed(tab, ["Jo/3/1", "R2/3/1"], pieces)
+  tab.visit("/?name=Jo&strokes=3&seed=1")
+  expect not tab.is_visible("Show my signature")
+  open_copybook(tab)
+  expect not tab.is_visible("Your own names") and tab.count(css(".own")) == 0
+}
+
+test "an open Copybook follows what another tab stores" {
+  tab = open_tab("/")
+  open_copybook(tab)
+  store_signed(tab, ["Jo/3/1"], answer)
+  wait(1s)
+  expect tab.texts(css(".own a")) == ["Jo, 3 strokes"]
+  store_signed(tab, ["Jo/3/1"], [whip, twirl, oval])
+  wait(1s)
+  expect not tab.is_visible("Your own names")
+}
+
+test "the sheets show before any name is judged, and the entries are kept for next time" {
+  tab = open_blank_tab()
+  store_signed(tab, ["Jo/3/1"], answer)
+  tab.visit("/")
+  wait(1s)
+  tab.click("Copybook")
+  expect tab.count(css(".copybook svg")) == 12
+  wait(1s)
+  expect tab.count(css(".copybook svg")) == 13
+  tab.click("Close")
+  tab.click("Copybook")
+  expect tab.count(css(".copybook svg")) == 13
+}
+
+test "choosing the puzzle that's open keeps its line and its Undo" {
+  tab = open_blank_tab()
+  store_signed(tab, ["Jo/3/1"], answer)
+  tab.visit("/?name=Jo&strokes=3&seed=1")
+  tab.click("Add the Oval")
+  tab.click("Show my signature")
+  open_copybook(tab)
+  tab.click("Jo, 3 strokes")
+  tab.click("Undo")
+  expect line(tab) == ["Oval"]
+}
+
+test "the sheets stay where they are as the entries come, and a long name fits a phone" {
+  order = Commission { name: "W".repeat(24), strokes: 3, seed: 1 }
+  (width, height) = each((1280, 1000), (320, 568))
+  tab = open_tab("/")
+  tab.resize(width, height)
+  store_signed(tab, [order.key()], order.puzzle()?.answer else panic("none was made"))
+  tab.click("Copybook")
+  otto = tab.bounding_box("Otto")
+  expect tab.count(css(".own a")) == 0
+  wait(1s)
+  expect tab.count(css(".own a")) == 1 and tab.bounding_box("Otto") == otto
+  expect not tab.overflows_horizontally(css("dialog"))
+}
