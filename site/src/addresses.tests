@@ -38,6 +38,7 @@ const known = """
   Bo/3/9007199254740993: whip noose<~ curl | 798,361 573,519 381,435 425,527
   Zoë Marsh/5/482913: hook swash<~ twirl< oval~ scroll | 907,349 619,495 433,487 248,430 188,302
   François O’Neil-Müller/6/999999: oval<~ hook swash~ noose~ eight<~ curl<~ | 917,205 983,163 536,311 390,598 180,390 110,472 169,603
+  Nguyễn/3/1: hook swash~ noose~ | 999,274 324,417 69,620
   Wilhelmina Montgomery/7/1: hook noose<~ swash<~ oval scroll curl< twirl | 948,409 869,568 526,638 321,484 183,195 445,212 637,198 783,297
   """
 
@@ -92,4 +93,23 @@ test "a line that was saved for an address is found there again" with test_tabs 
     tab.visit("/?name={other}")
     expect helpers.line(tab) == []
   }
+}
+
+const marks = "\u{300}\u{301}\u{302}\u{303}\u{308}\u{30a}\u{30c}\u{327}"
+
+test "at an address of the first kind, accents lie where they always did, however badly" {
+  set_time_limit(120s)
+
+  var names: List<Text> = ["Šťastný Veľký", "Ae\u{302}\u{303}\u{301}", "{"M".repeat(21)}śřš"]
+  for mark in marks.chars {
+    names.push("bdfhijkltLeE".chars.list().map(base => "{base}{mark}").join(""))
+    names.push(marks.chars.list().map(second => "a{mark}{second}").join(""))
+  }
+
+  sums = names.map(name => {
+    made = from_link(name, "3", "1").puzzle() else panic("none was made")
+    "{checksum_of_ink(made.name.ink.dabs + made.name.lead)} {summary(made)}"
+  })
+
+  expect checksum(sums) == "201ab6d1"
 }
