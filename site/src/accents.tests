@@ -1,11 +1,14 @@
-import ./dab { Dab }
-import ./ink { Bounds, Ink }
+import unicode
+import ./ink { Bounds }
 import ./lettering
 import ./plane { Point }
 
 // The runs of a name, as they're written for a new puzzle.
 fn written(name: Str) -> List<List<Dab>> {
-  made = lettering.write(name, Point { x: 600, y: 400 }) catch _ { panic("it can't be written") }
+  made = lettering.write(name, Point { x: 600, y: 400 }, hand: :second) catch _ {
+    panic("it can't be written")
+  }
+
   made.runs
 }
 
@@ -30,8 +33,8 @@ const bases = "abcdefghijklmnopqrstuvwxyzıABCDEFGHIJKLMNOPQRSTUVWXYZ-.'"
 const marks = "\u{300}\u{301}\u{302}\u{303}\u{308}\u{30a}\u{30c}"
 
 // A hairline doesn't shrink with the name, so a long name is the hardest. These make a name that's
-// of the largest size, a middling one, and the smallest that leaves room for three more letters.
-const beginnings = ["", "Wilhelmina Montgomery", "M".repeat(21)]
+// of the largest size, a middling one, and as small as the longest name, or a little smaller.
+const beginnings = ["", "Wilhelmina Montgomery", "M".repeat(23)]
 
 fn is_tick(base: Char, mark: Char) -> Bool { mark == '\u{30c}' and base is 't' | 'd' | 'l' | 'L' }
 
@@ -55,7 +58,8 @@ test "any accent is over its letter without touching it, and wholly above a tall
     if is_tick(base, mark) { continue }
     runs = written("{before}{base}{mark}")[from..]
     (letter, accent) = (runs[..runs.size - run_count(mark)], runs[runs.size - run_count(mark)..])
-    expect not touch(accent, letter) and bounds(accent).top < bounds(letter).top
+    expect not touch(accent, letter)
+    if unicode.is_letter(base) { expect bounds(accent).top < bounds(letter).top }
     if base is 'b' | 'd' | 'f' | 'h' | 'k' | 'l' | 't' { expect is_above(accent, letter) }
   }
 }
@@ -100,4 +104,31 @@ test "an i or a j loses its dot to any accent" {
   mark = each("{marks}\u{327}".chars.list())
   (plain, accented) = (written(base), written("{base}{mark}"))
   expect accented.size == 1 + run_count(mark) and accented[0] == plain[1]
+}
+
+fn is_written_as_before(name: Str) -> Bool {
+  before = lettering.write(name, Point { x: 600, y: 400 }) catch _ { panic("it can't be written") }
+  before.runs == written(name)
+}
+
+test "a letter whose accent was clear of it is written as it was" {
+  before = each("", "Wilhelmina Montgomery")
+  for base in bases.chars {
+    expect is_written_as_before("{before}{base}")
+    if base != 'j' { expect is_written_as_before("{before}{base}\u{327}") }
+    if base is 'b' | 'd' | 'f' | 'h' | 'j' | 'k' | 'l' | 't' { continue }
+    for mark in marks.chars {
+      expect is_written_as_before("{before}{base}{mark}") != is_tick(base, mark)
+    }
+  }
+}
+
+test "a letter with more than two accents, or one that the first hand refuses, is refused" {
+  refused =
+    each("e\u{302}\u{303}\u{301}", "c\u{327}\u{301}\u{308}", "ȷ", "ȷ\u{302}", "t\u{315}", "ệ")
+  expect lettering.write(
+    "A{refused}",
+    Point { x: 0, y: 0 },
+    hand: :second,
+  ) fails lettering.UnknownLetter { letter: refused }
 }

@@ -215,6 +215,34 @@ pub fn glyph(letter: Char) -> Glyph? {
   }
 }
 
+// The dot of an i or a j is its first run.
+pub fn Glyph.undotted(self) -> Glyph { Glyph { ..self, runs: @runs[1..] } }
+
+// How far along the top of a tall small letter is.
+pub fn summit(letter: Char) -> Int? {
+  match letter {
+    'b' | 'f' | 'h' | 'k' | 'l' => 6
+    'd' => 14
+    't' => 1
+    else => none
+  }
+}
+
+// Czech and Slovak write a caron on these letters as a tick. The next letter stands `room` further
+// on, which is enough for the smallest writing.
+pub data Tick { run: Text, room: Int }
+
+pub fn tick(letter: Char) -> Tick? {
+  match letter {
+    'd' => Tick { run: "24 46 270, 22 37 245", room: 9 }
+    'l' => Tick { run: "19 51 270, 17.5 42 250", room: 11 }
+    't' => Tick { run: "12 43 270, 10.5 34 250", room: 9 }
+    'L' => Tick { run: "43 54 270, 41.5 45 250", room: 10 }
+    else => none
+  }
+}
+
+pub const caron: Char = '\u{30c}'
 pub const cedilla: Char = '\u{327}'
 
 // The runs of a combining accent, from the top of its letter, or for a cedilla from the bottom.

@@ -1,6 +1,7 @@
 // Writes a name in ink. It uses no font, so the letters that are drawn are the ones that are
 // judged.
 import unicode
+import ./accents { Spacing }
 import ./alphabet
 import ./chain { Nib }
 import ./curve { Knot, Vector }
@@ -14,6 +15,11 @@ const widest_name = 500.0
 const slant = 0.36
 const hairline = 1.6
 const lead_length = 54
+const most_accents = 2
+
+// The first hand lets accents run into each other and into their letters. It's kept just as it is,
+// since old addresses are written in it.
+pub type Hand = first | second
 
 // `lead` is the tail that runs from the last letter to `start`, where the first stroke is joined.
 // It belongs to the flourish, so it isn't in `ink`.
@@ -30,11 +36,24 @@ pub type Lettering {
 
 pub data UnknownLetter { letter: Text }
 
+// An accent above a letter is a row's runs `from..to`. Those from `letter_from` up to it are the
+// letter, with the join that leads to it and any earlier accent, and it ends at `letter_to`.
+type Accent { letter_from: Size, from: Size, to: Size, letter_to: Size = 0, may_stay: Bool }
+
 // Letters that have been set in a row, in the alphabet's own units.
-type Row { runs: List<List<Knot>> = [], width: F64 = 0.0, exit: Knot? = none }
+type Row {
+  runs: List<List<Knot>> = [],
+  accents: List<Accent> = [],
+  width: F64 = 0.0,
+  exit: Knot? = none,
+}
 
 fn shifted(knots: Str, by: Vector) -> List<Knot> {
   curve.parse_knots(knots).map(knot => Knot { ..knot, at: knot.at + by })
+}
+
+fn Row.add_runs(edit self, runs: [Text], at: Vector) {
+  for run in runs { @runs.push(shifted(run, at)) }
 }
 
 fn Row.add(edit self, glyph: alphabet.Glyph) {
@@ -45,25 +64,46 @@ fn Row.add(edit self, glyph: alphabet.Glyph) {
     @runs.push([exit] + if glyph.entry is some(entry) { shifted(entry, here) } else { [flick] })
   }
 
-  for run in glyph.runs { @runs.push(shifted(run, here)) }
+  @add_runs(glyph.runs, here)
   @exit = if glyph.leads_on { @runs.last()?.last() } else { none }
   @width += F64(glyph.width)
 }
 
 // Adds one letter, with any accents that follow it.
-fn Row.add_accented(edit self, letter: Str) {
+fn Row.add_accented(edit self, letter: Str, hand: Hand) {
   parts = unicode.nfd(letter).chars.list()
   (base, marks) = (parts[0], parts[1..])
-  is_dotless = base == 'i' and not marks.is_empty()
-  glyph = alphabet.glyph(if is_dotless { 'ı' } else { base }) else fail UnknownLetter { letter }
-  middle = @width + F64(glyph.width) / 2.0 - 5.0
+  is_careful = hand == :second
+  if is_careful and marks.size > most_accents { fail UnknownLetter { letter } }
+  glyph = alphabet.glyph(base) else fail UnknownLetter { letter }
+  is_dotless = not marks.is_empty() and (base == 'i' or (base == 'j' and is_careful))
+  (left, letter_from) = (@width, @runs.size)
+  @add(if is_dotless { glyph.undotted() } else { glyph })
+
+  middle = left + F64(glyph.width) / 2.0 - 5.0
   top = if unicode.is_upper(base) { 50.0 } else { 20.0 }
-  @add(glyph)
+  summit = if is_careful { alphabet.summit(base) } else { none }
+  var above = List<Accent>(), is_first_above = true
   for mark in marks {
     runs = alphabet.accent(mark) else fail UnknownLetter { letter }
-    anchor = Vector { x: middle, y: if mark == alphabet.cedilla { 0.0 } else { top } }
-    for run in runs { @runs.push(shifted(run, anchor)) }
+    if mark == alphabet.cedilla {
+      @add_runs(runs, Vector { x: middle, y: 0.0 })
+      continue
+    }
+
+    if is_careful and is_first_above and mark == alphabet.caron and alphabet.tick(base) is some(tick) {
+      @add_runs([tick.run], Vector { x: left, y: 0.0 })
+      @width += F64(tick.room)
+    } else {
+      from = @runs.size
+      @add_runs(runs, Vector { x: summit.map(x => left + F64(x)) else middle, y: top })
+      above.push(Accent { letter_from, from, to: @runs.size, may_stay: is_first_above and summit is none })
+    }
+
+    is_first_above = false
   }
+
+  for accent in above { @accents.push(Accent { ..accent, letter_to: @runs.size }) }
 }
 
 // Where the alphabet's units fall on the page.
@@ -92,12 +132,25 @@ fn Frame.swell(self, knots: [Knot]) -> List<Dab> {
   List.filled_by(points.size, i => @dab(points[i], hairline + gain * F64(i)))
 }
 
+fn ink_of(runs: [List<Dab>]) -> Ink { Ink(runs.flat_map(run => run)) }
+
+fn Frame.settle(self, accent: Accent, edit runs: List<List<Dab>>) {
+  settled = accents.settled(
+    runs[accent.from..accent.to],
+    accent.may_stay,
+    ink_of(runs[accent.letter_from..accent.from]),
+    ink_of(runs[..accent.letter_from] + runs[accent.letter_to..]),
+    Spacing { gap: to_grains(1.0 + 2.0 * @size), slant },
+  )
+  for i, run in settled { runs[accent.from + i] = run }
+}
+
 // Writes `text` with the middle of its baseline near `middle`. A long name is written smaller.
-pub fn write(text: Str, middle: Point) -> Lettering {
+pub fn write(text: Str, middle: Point, hand: Hand = :first) -> Lettering {
   claim if succeeds { result.text == text }
 
   var row = Row {}
-  for letter in unicode.graphemes(text) { row.add_accented(letter) }
+  for letter in unicode.graphemes(text) { row.add_accented(letter, hand) }
   size = min(largest_size, widest_name / max(row.width, 1.0))
 
   // The tail's end is fixed first, since the joins need it to be at whole numbers.
@@ -107,12 +160,16 @@ pub fn write(text: Str, middle: Point) -> Lettering {
   offset = Vector { x: end.at.x + end.at.y * slant, y: -end.at.y } * size
   frame = Frame { origin: Vector { x: F64(start.x), y: F64(start.y) } - offset, size }
 
-  runs = row.runs.map(run => frame.shade(run))
+  var runs = row.runs.map(run => frame.shade(run))
+  if hand == :second {
+    for accent in row.accents { frame.settle(accent, edit runs) }
+  }
+
   exit = row.exit else Knot { at: Vector { x: row.width, y: 0.0 }, degrees: 20.0 }
   Lettering {
     text,
     runs,
-    ink: Ink(runs.flat_map(run => run)),
+    ink: ink_of(runs),
     lead: frame.swell([exit, end]),
     start: Nib { at: start, heading: :east, width: starting_width },
   }
