@@ -36,9 +36,12 @@ The brief left these open, so I decided them.
 - A new address is given out only if each of its spots is at least 6 units clear of the name and its tail, and 12 clear of the seal and the other spots. An old address with a spot on a letter, such as `?name=Ada&strokes=4&seed=405885`, stays as it is.
 - The line and the tray are saved after every move. Tabs that have the same puzzle open share them, and a move in one clears Undo in the others.
 
-## Open questions
+### Accents
 
-1. **Should some accents be redrawn, or refused?** Two on one letter are drawn over each other, as in Nguyễn, and one on a tall letter runs into its stem, as in ť and ĺ. Either change would alter those names' addresses.
+- An accent above a letter touches neither that letter nor its other accent. A second goes above the first.
+- ť, ď, ľ and Ľ have a small tick at the upper right, which touches no letter. Any other accent on a tall letter goes above it, but a cedilla stays below. An i or a j loses its dot to any accent.
+- A letter in a new puzzle can have at most two accents, counting a cedilla or a tick. At an old address that has more, **Another flourish** opens the form, which says that the pen can't write that letter.
+- An old address keeps its puzzle, badly drawn accents and all. A name that these rules write differently gets an address that ends in `&hand=2`, with its own saved line and signature. That includes a very long name in which an accent would touch its letter, since a hairline doesn't shrink with the writing. Every other name is written as it always was, at an address without that ending.
 
 ## What's proved
 

@@ -19,7 +19,7 @@ view Page() {
   var resumed = progress.first_unsigned() else Sheet.all[0]
 
   if router.query("name") is some(name) {
-    order = commission.from_link(name, asked("strokes"), asked("seed"))
+    order = commission.from_link(name, asked("strokes"), asked("seed"), hand: asked("hand"))
     <OwnSheet key={order.key()} order={order}/>
   } else {
     sheet = Sheet.from_name(asked("sheet")) else @resumed
@@ -46,6 +46,16 @@ view CopybookSheet(sheet: Sheet) {
   </Desk>
 }
 
+// An old address may have a name that's refused for a new puzzle. The form then says why.
+fn open_another(order: Commission) {
+  if commission.objection(order.name) is none {
+    name_form.open_new_puzzle(order.name, order.strokes)
+  } else {
+    name_form.fill_in(order)
+    masthead.open(:own_name)
+  }
+}
+
 view OwnSheet(order: Commission) {
   live puzzle = order.puzzle()
 
@@ -56,7 +66,7 @@ view OwnSheet(order: Commission) {
       title={order.name}
       lesson="A flourish of {order.strokes} strokes, made to order. Send the address to a friend to share it."
     >
-      <button class="primary" on.click={name_form.open_new_puzzle(order.name, order.strokes)}>
+      <button class="primary" on.click={open_another(order)}>
         "Another flourish"<Icon name={icons.arrow_right}/>
       </button>
     </Desk>
@@ -65,7 +75,12 @@ view OwnSheet(order: Commission) {
       <Masthead current={none}/>
       <main class="flow narrow">
         <h2>"This link has no puzzle"</h2>
-        <p>{commission.objection(order.name) else "No flourish was found that fits the page."}</p>
+        <p>
+          {
+            commission.objection(order.name, hand: order.hand)
+              else "No flourish was found that fits the page."
+          }
+        </p>
         <button class="primary" on.click={masthead.open(:own_name)}>"Choose a name"</button>
       </main>
     </div>

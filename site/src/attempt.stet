@@ -27,7 +27,8 @@ pub helper attempt(sheet: Puzzle, save_as: Str) {
   pub live trial_verdict = @trial.map(trial => puzzle.judge(sheet, trial))
   live pen = chain.pen_after(sheet.name.start, @verdict.flourish.links)
 
-  // This stands between the storage and the judge, so that a move doesn't judge the signature again.
+  // This stands between the storage and the judge, so that a move doesn't judge the signature
+  // again.
   live stored_signature = progress.stored_signature(save_as)
   live has_signature = sheet.signed_with(@stored_signature) is not none
   pub live can_show_signature = not @verdict.is_signed and @has_signature

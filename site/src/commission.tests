@@ -11,9 +11,14 @@ expect objection("...") == "A name needs at least one letter."
 expect objection("m".repeat(24)) is none
 expect objection("m".repeat(25)) == "The page has room for 24 letters."
 
-test "any link gives a puzzle or a reason" (name: Text, strokes: Text, seed: Int) {
-  order = from_link(name, strokes, "{seed}")
-  expect (order.puzzle() is none) == (objection(order.name) is not none)
+test "any link gives a puzzle or a reason" (name: Text, strokes: Text, seed: Int, is_new: Bool) {
+  order = from_link(name, strokes, "{seed}", hand: if is_new { "2" } else { "" })
+  expect (order.puzzle() is none) == (objection(order.name, hand: order.hand) is not none)
+}
+
+test "a key leads back to its own puzzle" (strokes: StrokeCount, seed: Int, hand: Hand) {
+  order = Commission { name: each("Jo", "Nguyễn J.-P. d’Été"), strokes, seed, hand }
+  expect from_key(order.key()) == order
 }
 
 test "a name is typed, played and signed, and its link sets the same puzzle" with test_tabs {
@@ -100,3 +105,14 @@ test "a new address has no spot on a letter or on the seal" {
 }
 
 expect vetted(Commission { name: "Ada", strokes: 4, seed: 1 }).seed == 1
+
+expect ["Jo", "Zoë Marsh", "François", "Šárka Ďurová", "Kalniņš Ļaļa"].all(
+  name => hand_for(name) == :first
+)
+
+expect ["Nguyễn", "Trần", "Veľký", "Ľubo", "Naďa", "Vĺčko", "ĥ", "ĵ", "ǘ"].all(
+  name => hand_for(name) == :second
+)
+
+// An accent that's clear of its letter in a short name touches it in the smallest writing.
+expect hand_for("Mš") == :first and hand_for("{"M".repeat(23)}š") == :second

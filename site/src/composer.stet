@@ -5,7 +5,7 @@ import ./chain { Link }
 import ./dab { Dab, grains_in_unit }
 import ./fault { page_height, page_width }
 import ./ink { Bounds, Ink }
-import ./lettering { Lettering }
+import ./lettering { Hand, Lettering }
 import ./plane { Point }
 import ./puzzle { Puzzle, disc, seal_radius, spot_radius }
 import ./shape
@@ -27,10 +27,10 @@ const line_margin = 12
 type Sketch { links: List<Link> = [], ink: Ink = Ink([]), bounds: Bounds }
 
 // Gives none if no sketch was good enough. The same arguments always give the same puzzle.
-pub fn compose(text: Str, count: StrokeCount, seed: Int) -> Puzzle? {
+pub fn compose(text: Str, count: StrokeCount, seed: Int, hand: Hand = :first) -> Puzzle? {
   claim if succeeds and result is some(made) { made.is_solvable() }
 
-  name = lettering.write(text, Point { x: 0, y: 0 })
+  name = lettering.write(text, Point { x: 0, y: 0 }, hand: hand)
   var rng = random.stream(seed, text.bytes.sum(byte => Int(byte)))
   var sketches = List<Sketch>()
   for _ in 0..most_tries {
@@ -40,7 +40,7 @@ pub fn compose(text: Str, count: StrokeCount, seed: Int) -> Puzzle? {
   }
 
   for sketch in sketches.sorted_by(sketch => -sketch.beauty(name)) {
-    made = sketch.to_puzzle(text)
+    made = sketch.to_puzzle(text, hand)
     if made.is_solvable() { return made }
   }
 
@@ -121,10 +121,10 @@ fn Sketch.beauty(self, name: Lettering) -> Int {
   above + below + size + 40 * @spots().size - lopsidedness
 }
 
-fn Sketch.to_puzzle(self, text: Str) -> Puzzle {
+fn Sketch.to_puzzle(self, text: Str, hand: Hand) -> Puzzle {
   shift = Point { x: page_width / 2, y: page_height / 2 }.plus(@bounds.middle().times(-1))
   Puzzle {
-    name: lettering.write(text, shift),
+    name: lettering.write(text, shift, hand: hand),
     spots: @spots().map(spot => spot.plus(shift)),
     seal: @end().plus(shift),
     answer: @links.map(link => link.placement.piece),

@@ -23,12 +23,13 @@ test "any name gets a puzzle that lies on the page, and whose answer is laid as 
   spelling: Spelling,
   count: StrokeCount,
   seed: Int,
+  hand: Hand,
 ) {
   set_time_limit(120s)
 
-  known = "{letters} ".chars.list()
+  known = "{letters} ễẪťľĥĵ".chars.list()
   text = "J" + spelling.map(pick => "{known[Int(pick) % known.size]}").join("")
-  made = compose(text, count, seed) else panic("none was made")
+  made = compose(text, count, seed, hand: hand) else panic("none was made")
   expect made.name.text == text and made.answer.size == count
   expect made.arranged(made.answer).line == made.answer
   expect helpers.is_well_set(made)

@@ -6,3 +6,6 @@ a:hover, a[aria-current] { color: var(--gold) }
 a:hover svg, a[aria-current] svg { outline: 2px solid var(--gold); outline-offset: 2px }
 svg { width: 100%; border-radius: 2px; background: var(--cream) }
 svg > path { fill: var(--ink); stroke: var(--ink); stroke-width: 2 }
+
+/* An outline would close the gap under an accent. */
+.own .name { stroke: none }

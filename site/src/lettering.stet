@@ -91,13 +91,21 @@ fn Row.add_accented(edit self, letter: Str, hand: Hand) {
       continue
     }
 
-    if is_careful and is_first_above and mark == alphabet.caron and alphabet.tick(base) is some(tick) {
+    if is_careful
+        and is_first_above
+        and mark == alphabet.caron
+        and alphabet.tick(base) is some(tick) {
       @add_runs([tick.run], Vector { x: left, y: 0.0 })
       @width += F64(tick.room)
     } else {
       from = @runs.size
       @add_runs(runs, Vector { x: summit.map(x => left + F64(x)) else middle, y: top })
-      above.push(Accent { letter_from, from, to: @runs.size, may_stay: is_first_above and summit is none })
+      above.push(Accent {
+        letter_from,
+        from,
+        to: @runs.size,
+        may_stay: is_first_above and summit is none,
+      })
     }
 
     is_first_above = false

@@ -2,6 +2,8 @@
 import router
 import ./commission { Commission }
 import ./composer { StrokeCount }
+import ./dab { Dab, grains_in_unit }
+import ./ink
 import ./lettering
 import ./outline
 import ./plane { Point }
@@ -10,22 +12,33 @@ import ./plane { Point }
 var typed = ""
 var strokes = commission.usual_strokes
 
+pub fn fill_in(order: Commission) {
+  @typed = order.name
+  @strokes = order.strokes
+}
+
 pub fn open_new_puzzle(name: Str, count: StrokeCount) {
   router.push(commission.new_link(Commission {
     name,
     strokes: count,
     seed: Random.below(1_000_000),
+    hand: commission.hand_for(name),
   }))
 }
 
-fn preview(name: Str) -> Text {
-  written = lettering.write(name, Point { x: 0, y: 0 }) catch _ { return "" }
-  outline.of_runs(written.runs + [written.lead])
+// The name's runs and its tail.
+fn preview(name: Str) -> List<List<Dab>> {
+  written = lettering.write(name, Point { x: 0, y: 0 }, hand: :second) catch _ { return [] }
+  written.runs + [written.lead]
 }
 
 pub view NameForm(on.done) {
   live name = commission.tidy(@typed)
   live objection = commission.objection(@name)
+  live runs = if @objection is none { preview(@name) } else { [] }
+
+  // The picture draws back to show an accent that's stacked on a capital.
+  live top = min(-150, ink.bounds_of(@runs.flat_map(run => run)).top / grains_in_unit - 5)
 
   fn submit() {
     if @objection is not none { return }
@@ -34,9 +47,11 @@ pub view NameForm(on.done) {
   }
 
   <form on.submit={submit()}>
-    <svg class="specimen" viewBox="-290 -150 620 230" aria-hidden="true">
-      if @name.is_empty() { <path class="sample" d={preview("Your name")}/> }
-      if @objection is none { <path d={preview(@name)}/> }
+    <svg class="specimen" viewBox="-290 {@top} 620 {80 - @top}" aria-hidden="true">
+      if @name.is_empty() {
+        <path class="sample" d={outline.of_runs(preview("Your name"))}/>
+      }
+      if @objection is none { <path d={outline.of_runs(@runs)}/> }
     </svg>
     <label>
       "Name"

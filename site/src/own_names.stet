@@ -20,7 +20,7 @@ pub fn candidates(signed: Map<Text, List<Piece>>) -> List<Candidate> {
 
   found.sorted_by(candidate => {
     order = candidate.order
-    (alphabetical(order.name), Text(order.name), order.strokes, order.seed)
+    (alphabetical(order.name), Text(order.name), order.strokes, order.seed, Int(order.hand))
   })
 }
 
