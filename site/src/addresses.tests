@@ -24,7 +24,8 @@ fn summary(made: Puzzle) -> Text {
   "{answer.join(" ")} | {places.join(" ")}"
 }
 
-// Each row has a name, strokes and a seed. The longest seed is more than a JavaScript number holds.
+// Each row has a name, strokes, a seed and perhaps a hand. The longest seed is more than a
+// JavaScript number holds.
 const known = """
   Ada/4/1: noose~ whip eight<~ scroll~ | 703,190 790,226 670,393 544,268 382,503 288,703
   Ada/4/2: oval~ hook noose swash<~ | 787,316 866,371 753,517 60,580
@@ -40,6 +41,9 @@ const known = """
   François O’Neil-Müller/6/999999: oval<~ hook swash~ noose~ eight<~ curl<~ | 917,205 983,163 536,311 390,598 180,390 110,472 169,603
   Nguyễn/3/1: hook swash~ noose~ | 999,274 324,417 69,620
   Wilhelmina Montgomery/7/1: hook noose<~ swash<~ oval scroll curl< twirl | 948,409 869,568 526,638 321,484 183,195 445,212 637,198 783,297
+  Nguyễn/3/1/2: hook swash~ noose~ | 999,274 324,417 69,620
+  Šťastný Veľký/5/482913/2: sweep swash<~ scroll twirl~ eight< | 903,147 1063,493 815,457 527,435 356,440 132,662 180,516
+  Ľubomír Vĺčko-Lễ Ĵoĥaná/7/1/2: hook~ whip<~ sweep swash<~ curl~ eight twirl<~ | 754,350 952,580 713,594 346,581 576,598 233,512
   """
 
 // The page runs as JavaScript, and the test natively, so this also compares the two.
@@ -47,11 +51,15 @@ test "each address sets the puzzle that it always has" with test_tabs {
   set_time_limit(120s)
 
   (address, expected) = each(known.lines()).cut_text(": ")
-  [name, strokes, seed] = address.split('/').list() else panic("a row needs three parts")
-  made = from_link(name, strokes, seed).puzzle() else panic("none was made")
+  parts = address.split('/').list()
+  [name, strokes, seed, ..] = parts else panic("a row needs three parts")
+  hand = parts.get(3)
+  made = from_link(name, strokes, seed, hand: hand else "").puzzle() else panic("none was made")
   expect summary(made) == expected
 
-  tab = open_tab("/?name={name}&strokes={strokes}&seed={seed}")
+  tab = open_tab(
+    "/?name={name}&strokes={strokes}&seed={seed}" + (hand.map(it => "&hand={it}") else "")
+  )
   expect path_of(tab, ".name") == outline.of_runs(made.name.runs)
   expect tip(tab) == "translate({made.name.start.at.x} {made.name.start.at.y}) rotate(0)"
   expect tab.attribute(css(".seal"), "transform") == "translate({made.seal.x} {made.seal.y})"
@@ -97,19 +105,39 @@ test "a line that was saved for an address is found there again" with test_tabs 
 
 const marks = "\u{300}\u{301}\u{302}\u{303}\u{308}\u{30a}\u{30c}\u{327}"
 
-test "at an address of the first kind, accents lie where they always did, however badly" {
-  set_time_limit(120s)
-
-  var names: List<Text> = ["Šťastný Veľký", "Ae\u{302}\u{303}\u{301}", "{"M".repeat(21)}śřš"]
+// Stands for the ink and the puzzles of names that have each accent on each kind of letter.
+fn checksum_of_accented(hand: Str, first_names: List<Text>) -> Text {
+  var names = first_names
   for mark in marks.chars {
     names.push("bdfhijkltLeE".chars.list().map(base => "{base}{mark}").join(""))
     names.push(marks.chars.list().map(second => "a{mark}{second}").join(""))
   }
 
-  sums = names.map(name => {
-    made = from_link(name, "3", "1").puzzle() else panic("none was made")
+  checksum(names.map(name => {
+    made = from_link(name, "3", "1", hand: hand).puzzle() else panic("none was made")
     "{checksum_of_ink(made.name.ink.dabs + made.name.lead)} {summary(made)}"
-  })
+  }))
+}
 
-  expect checksum(sums) == "201ab6d1"
+test "at an address of the first kind, accents lie where they always did, however badly" {
+  set_time_limit(120s)
+
+  names: List<Text> = ["Šťastný Veľký", "Ae\u{302}\u{303}\u{301}", "{"M".repeat(21)}śřš"]
+  expect checksum_of_accented("", names) == "201ab6d1"
+}
+
+test "at an address of the second kind, accents lie where they always did" {
+  set_time_limit(120s)
+
+  names: List<Text> = ["Šťastný Veľký", "Lễ lễ Tấn", "{"M".repeat(21)}śřš"]
+  expect checksum_of_accented("2", names) == "c6186d1b"
+}
+
+test "a line that was saved for an address of the second kind is found there alone" with test_tabs {
+  tab = open_tab("/")
+  tab.store(:local, "growing-flourish", `{"drafts": {"Nguyễn/3/1/2": [{"stroke": "hook"}]}}`)
+  tab.visit("/?name=Nguyễn&strokes=3&seed=1&hand=2")
+  expect helpers.line(tab) == ["Hook"]
+  tab.visit("/?name=Nguyễn&strokes=3&seed=1")
+  expect helpers.line(tab) == []
 }
