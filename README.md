@@ -3,9 +3,9 @@
 A puzzle of tapering pen strokes. Each stroke is thicker at one end and is resized to match the one before it, so one swelling curve makes everything after it larger. Order, reverse and mirror the strokes until the line circles every ink spot and finishes at the seal. A pen then draws it in one movement.
 
 - Click a card in the tray to add it to the line, or drag it. Its buttons reverse and mirror it, and pointing at it shows where it would go. **How to play** lists the keys.
-- The **Copybook** has twelve sheets, of two to seven strokes, and keeps your signatures in the browser.
+- The **Copybook** has twelve sheets, of two to seven strokes, and keeps your signatures in the browser, with those of your own names.
 - **Your own name** makes up a puzzle for a name in Latin letters. Its address sets the same puzzle for a friend.
-- A finished signature can be saved as an SVG file.
+- A finished signature can be saved as an SVG file, and **Show my signature** brings it back after the line is changed.
 
 It's written in Stet, whose pages are experimental. It has been tried only in Chromium, and its tests need that and Node 22.15 or later.
 
@@ -21,7 +21,7 @@ It's written in Stet, whose pages are experimental. It has been tried only in Ch
 3. The line fails if any part of it, edges included, leaves the page or touches the name. The first such place is marked.
 4. The line has to circle every spot, and finish at the seal.
 
-The brief left these open, so I decided them.
+The brief left these open. The owner settled some of them, and I decided the rest.
 
 - "Used once" means exactly once, so the tray has to be empty.
 - A spot is circled if the line closes a ring round it and doesn't touch it. A ring may be made of several strokes, but a spiral that never meets itself doesn't count. The line may cross itself freely.
@@ -29,7 +29,7 @@ The brief left these open, so I decided them.
 - The short tail from the last letter to the first stroke is part of the line, and not of the name. It can be crossed, and can close a ring. It's drawn in the name's ink, so **How to play** says that.
 - Strokes meet heading north, south, east or west, which is what lets a join be exact.
 - Any line that keeps the rules wins. Hints lead to one such line, and take back strokes that aren't part of it.
-- A puzzle's signature is the last line that signed it. While the line isn't signed, **Show my signature** lays it again, as one move that Undo takes back.
+- A puzzle's signature is the last line that signed it. While the line isn't signed, **Show my signature** lays it again, as one move that Undo takes back. Like any move, that's saved, and Undo lasts only while the puzzle stays open.
 - Below its sheets, the Copybook lists each puzzle that's been signed for your own name. They go by name, in the alphabet's order whatever the capitals and accents, and then by strokes and seed. An entry opens its puzzle with the line as it was left. The tally counts the sheets alone.
 - A stored line is a signature only if the judge finds that it signs its puzzle.
 - An address always sets the same puzzle, since shared links and saved lines rely on that. So a change to the composer, the strokes or the alphabet needs an address of a new kind.
@@ -50,11 +50,12 @@ The judge sees ink as a row of overlapping round dabs, measured in hundredths of
 - **Joins** (chain.stet, puzzle.stet). The line that's judged has just the player's strokes, in their order. Each starts at exactly the position, heading and width at which the one before it ends, or for the first, at the name's starting point. Its two ends are those in the table of strokes, scaled, turned and mirrored. It changes the width by exactly its own ratio, and narrows it only if it's reversed. Putting a fraction in lowest terms doesn't change its value.
 - **The line's ink** (shape.stet, puzzle.stet). The dabs that are judged are all of those strokes' dabs, in order. Each stroke begins with the very dab that the one before it ends with. The proof starts from each stroke's dabs at a scale of 1, whose two ends are checked as the page is built.
 - **The name's ink** (lettering.stet). The dabs that the line mustn't touch are all of the dabs of the name's runs, which are what the page is given to draw.
+- **Placing an accent** (accents.stet). An accent that's been placed doesn't touch the ink that was given as its letter's. It's left just where it was if that's allowed and it's clear. Otherwise it doesn't touch the rest of the name either. Finding that ink, and choosing which accents may stay, are only tested.
 - **Each stroke once** (arrangement.stet). Whatever the player does, each stroke that was dealt is in exactly one place, the tray or the line, and there are no others. Moving a stroke leaves the others in their piles, in their order, and turned as they were. Turning one changes nothing else.
 - **Faults** (fault.stet, ink.stet, dab.stet). A fault is reported exactly when some dab of a stroke is partly off the 1200 by 800 page, or touches a dab of the name. It's the first such dab, and the reason that's given is true, as is the stroke that's blamed (puzzle.stet). Two dabs touch exactly when they have a point in common. The tail isn't searched for faults, since it starts on the name.
 - **Spots** (spot.stet). A spot, of radius 8, counts as circled exactly when no dab touches it, and some stretch of the line and its tail whose ends touch has a winding count round it that isn't zero. For a triangle, that count is proved to tell inside from outside, for any spot that isn't in line with a side.
 - **Winning** (puzzle.stet). A line is signed exactly when the tray is empty, there's no fault, every spot is circled and the middle of the last dab is within 28 of the seal's.
-- **Saved lines** (puzzle.stet). A line of dealt strokes, with none twice, is laid again just as it was, whatever tray was saved with it. A stored line gives a signature exactly when the judge finds it signed.
+- **Saved lines** (puzzle.stet). A line of dealt strokes, with none twice, is laid again just as it was, whatever tray was saved with it. A stored line gives a signature exactly when the judge finds it signed, and the same goes for the picture in an own name's entry (own_names.stet). The puzzle that's read from a stored key is one that's saved under that key (commission.stet).
 - **Hints** (hint.stet). If the answer's strokes were dealt and none comes twice, a hint leaves the line as the part that agreed with the answer, and the answer's next stroke.
 
 A puzzle that's made for your name is checked by the judge on every call, before it's set, so it always has an answer. Likewise, a new address is checked for clear spots on every call. What that check counts as clear is only tested.
@@ -62,11 +63,13 @@ A puzzle that's made for your name is checked by the judge on every call, before
 ## What's only tested
 
 - **That what's drawn is what's judged.** No claim covers a view. Tests read the SVG paths back and lay them over the dabs: letters are within half a unit, and strokes within a fifteenth of their radius. They do that for generated lines on the page too, with their spots, seal and first fault. In Chromium they measure where the name, the line, the seal and a spot lie on the leaf. A spot's blot is up to 1.2 units from its true edge, and its splashes are only ornament.
-- **That an address sets the same puzzle.** Thirteen addresses are held to known puzzles, both natively and as the page's JavaScript. Checksums hold the sheets, the strokes and the letters.
+- **That an address sets the same puzzle.** Seventeen addresses, of both kinds, are held to known puzzles, natively and as the page's JavaScript. Checksums hold the sheets, the strokes, the letters and the accents of both kinds of address.
+- **The rules for accents,** in the largest, a middling and the smallest writing: each accent on each letter, each pair of accents on seven letters, and each tick beside each letter. Also that other names keep their ink and their kind of address, and that the preview, the page, the Copybook and the saved file agree.
 - **That curves become the right dabs** between their ends, with no gap, and no corner at a join, and that the tail ends in the first stroke's first dab, and doesn't touch the name again once it has left it.
 - **That a winding count means being enclosed,** for rings of more than three dabs. It's compared with a flood fill, for every stroke and for rings that the tail closes.
 - **The puzzles.** Every sheet can be signed, also by hints alone, and the first five have one answer each. A puzzle is found for generated names. The name, its tail and the marks lie on the page, and the sheets' spots are clear.
 - **That work isn't lost.** Shuffled games of moves, hints and undos are read back after each move, from a reload and from a second tab. Two tabs that save within a few milliseconds of each other can still lose a move, since the browser's storage has no lock.
+- **That a signature can be had back.** After each step of shuffled games, the last line that signed is laid again and then undone. The Copybook leads back to each kind of puzzle, and lists them in order. Its speed was measured by hand: with 30 signatures of seven strokes, the sheets show in 0.1 s, and an entry follows about every half second, from a worker.
 - **The layout,** in eight windows from 320 pixels wide: nothing is cut off or covered, and the focus shows on every card.
 - **The rest of the page:** the cards and their figures, the pen, undo, links, the keys and which card they turn, and that the Copybook asks the judge about what's stored.
 
@@ -77,10 +80,10 @@ It's all in site/src.
 | Part | Files |
 |-|-|
 | Exact geometry | fraction, plane, stroke, chain |
-| Ink | curve, dab, ink, shape, alphabet, lettering |
+| Ink | curve, dab, ink, shape, alphabet, accents, lettering |
 | Judging | arrangement, fault, spot, puzzle |
 | Puzzles | sheets, composer, commission, hint |
-| State | attempt, progress |
+| State | attempt, progress, own_names |
 | Drawing | outline, paper, marks, draft, signing, keepsake |
 | Screens | app, desk, stage, report, bench, card, tools, masthead, copybook, name_form, help |
 
