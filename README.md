@@ -50,7 +50,7 @@ The judge sees ink as a row of overlapping round dabs, measured in hundredths of
 - **Joins** (chain.stet, puzzle.stet). The line that's judged has just the player's strokes, in their order. Each starts at exactly the position, heading and width at which the one before it ends, or for the first, at the name's starting point. Its two ends are those in the table of strokes, scaled, turned and mirrored. It changes the width by exactly its own ratio, and narrows it only if it's reversed. Putting a fraction in lowest terms doesn't change its value.
 - **The line's ink** (shape.stet, puzzle.stet). The dabs that are judged are all of those strokes' dabs, in order. Each stroke begins with the very dab that the one before it ends with. The proof starts from each stroke's dabs at a scale of 1, whose two ends are checked as the page is built.
 - **The name's ink** (lettering.stet). The dabs that the line mustn't touch are all of the dabs of the name's runs, which are what the page is given to draw.
-- **Placing an accent** (accents.stet). An accent that's been placed doesn't touch the ink that was given as its letter's. It's left just where it was if that's allowed and it's clear. Otherwise it doesn't touch the rest of the name either. Finding that ink, and choosing which accents may stay, are only tested.
+- **Placing an accent** (accents.stet). An accent that's been placed doesn't touch the ink that was given as its letter's. It's left just where it was if that's allowed and it's clear. Otherwise it doesn't touch the rest of the name either. Finding that ink, choosing which accents may stay, and that one that's moved is whole and above its letter, are only tested.
 - **Each stroke once** (arrangement.stet). Whatever the player does, each stroke that was dealt is in exactly one place, the tray or the line, and there are no others. Moving a stroke leaves the others in their piles, in their order, and turned as they were. Turning one changes nothing else.
 - **Faults** (fault.stet, ink.stet, dab.stet). A fault is reported exactly when some dab of a stroke is partly off the 1200 by 800 page, or touches a dab of the name. It's the first such dab, and the reason that's given is true, as is the stroke that's blamed (puzzle.stet). Two dabs touch exactly when they have a point in common. The tail isn't searched for faults, since it starts on the name.
 - **Spots** (spot.stet). A spot, of radius 8, counts as circled exactly when no dab touches it, and some stretch of the line and its tail whose ends touch has a winding count round it that isn't zero. For a triangle, that count is proved to tell inside from outside, for any spot that isn't in line with a side.

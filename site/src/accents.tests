@@ -132,3 +132,11 @@ test "a letter with more than two accents, or one that the first hand refuses, i
     hand: :second,
   ) fails lettering.UnknownLetter { letter: refused }
 }
+
+// A space has no ink for an accent to go above, but the form takes one that has accents.
+test "a space can have any two accents" {
+  (first, second) = (each("{marks}\u{327}".chars.list()), each(marks.chars.list()))
+  runs = written("N {first}{second}")
+  upper = runs.size - run_count(second)
+  expect not touch(runs[upper..], runs[written("N").size..upper])
+}
