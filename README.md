@@ -5,6 +5,7 @@ A puzzle of tapering pen strokes. Each stroke is thicker at one end and is resiz
 - Click a card in the tray to add it to the line, or drag it. Its buttons reverse and mirror it, and pointing at it shows where it would go. **How to play** lists the keys.
 - The **Copybook** has twelve sheets, of two to seven strokes, and keeps your signatures in the browser, with those of your own names.
 - **Your own name** makes up a puzzle for a name in Latin letters. Its address sets the same puzzle for a friend.
+- **Design my own**, on the same form, opens that name's free page. Draw any flourish there and save it, or set it as a puzzle for a friend.
 - A finished signature can be saved as an SVG file, and **Show my signature** brings it back after the line is changed.
 
 It's written in Stet, whose pages are experimental. It has been tried only in Chromium, and its tests need that and Node 22.15 or later.
@@ -30,7 +31,8 @@ The brief left these open. The owner settled some of them, and I decided the res
 - Strokes meet heading north, south, east or west, which is what lets a join be exact.
 - Any line that keeps the rules wins. Hints lead to one such line, and take back strokes that aren't part of it.
 - A puzzle's signature is the last line that signed it. While the line isn't signed, **Show my signature** lays it again, as one move that Undo takes back. Like any move, that's saved, and Undo lasts only while the puzzle stays open.
-- Below its sheets, the Copybook lists each puzzle that's been signed for your own name. They go by name, in the alphabet's order whatever the capitals and accents, and then by strokes and seed. An entry opens its puzzle with the line as it was left. The tally counts the sheets alone.
+- Below its sheets, the Copybook lists each puzzle that's been signed for your own name. They go by name, in the alphabet's order whatever the capitals and accents, and then by strokes and seed. Those that were "set by hand" follow that name's made-up ones, by strokes and then address. An entry opens its puzzle with the line as it was left. The tally counts the sheets alone.
+- Its last part, "Your designs", pictures and opens each free page that has a stroke laid, in the same order of names. It's left out when there are none.
 - A stored line is a signature only if the judge finds that it signs its puzzle.
 - An address always sets the same puzzle, since shared links and saved lines rely on that. So a change to the composer, the strokes or the alphabet needs an address of a new kind.
 - A new address is given out only if each of its spots is at least 6 units clear of the name and its tail, and 12 clear of the seal and the other spots. An old address with a spot on a letter, such as `?name=Ada&strokes=4&seed=405885`, stays as it is.
@@ -42,6 +44,36 @@ The brief left these open. The owner settled some of them, and I decided the res
 - ť, ď, ľ and Ľ have a small tick at the upper right, which touches no letter. Any other accent on a tall letter goes above it, but a cedilla stays below. An i or a j loses its dot to any accent.
 - A letter in a new puzzle can have at most two accents, counting a cedilla or a tick. At an old address that has more, **Another flourish** opens the form, which says that the pen can't write that letter.
 - An old address keeps its puzzle, badly drawn accents and all. A name that these rules write differently gets an address that ends in `&hand=2`, with its own saved line and signature. That includes a very long name in which an accent would touch its letter, since a hairline doesn't shrink with the writing. Every other name is written as it always was, at an address without that ending.
+
+### The free page
+
+A name's free page is at `?design=Otto`. Names are accepted and written as for a new puzzle.
+
+- The tray has all ten strokes, and any of them may be used, once at most. Cards, keys, joins and faults are as in a puzzle. There's no Hint.
+- The middle of the name's baseline starts at the middle of the page. Dragging the name moves it by whole units, with the line and the spots. It stops before the name, its tail or a spot would leave the page, and slides along that edge. The line doesn't stop it.
+- A click elsewhere places a spot at the nearest whole unit, if all of it fits on the page, up to twelve. A click on a spot removes it. Spots show whether they're circled or smudged.
+- A drag can start anywhere in the box round the name and its tail, but a click is on the name only if the spot would touch a letter. A click is on a spot within 14 units of its middle, and a finger's tap within 28.
+- By keyboard, Tab reaches the name and then a crosshair. The arrows move either by 10 units, or by 1 with Shift, and Enter or Space clicks at the crosshair.
+- The seal is at the line's end, rounded down to whole units. An empty line has none.
+- Each drag or spot is one move for Undo, and so is a run of arrow keys on the name. **Start over** clears the line and the spots, and centers the name.
+- The design is saved after every move, and shared between tabs as a puzzle's line is. A stored design that breaks a rule is put right as it's read.
+- With a stroke laid and no fault, **Draw it** has the pen draw the line, and the signature can be saved, whatever the spots.
+
+### Setting a puzzle
+
+**Set as a puzzle** needs five things, and otherwise says the first that's missing.
+
+1. Two strokes or more.
+2. No fault.
+3. At least one spot, and every spot circled.
+4. The seal wholly on the page, touching neither the name nor its tail.
+5. Clear spots, as for any new address.
+
+- It opens the puzzle at `?set=Otto&code=…`, which works in any browser and has its own saved line and signature. The tray has just the line's strokes, unturned and in the usual order. Hints lead to the designer's line, but any line that keeps the rules wins.
+- Once it's signed, **Design my own** takes the place of Another flourish, and opens the form.
+- The same design always gives the same address, in whatever order its spots were placed. The code is scrambled so that it doesn't show the answer at a glance, but it's no secret from someone who reads the program.
+- Setting a puzzle neither signs it nor changes the design, and later changes to the design don't reach it.
+- An address that can't be read, or whose design lacks one of the five things, shows "This link has no puzzle". It's never put right, as a stored design is.
 
 ## What's proved
 
