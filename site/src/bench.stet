@@ -1,29 +1,29 @@
 // The tray and the line, as two lists that cards move between.
 import extra/sortable
 import ./arrangement { Pile }
-import ./attempt { attempt }
+import ./handling { handling }
 import ./card { Card }
 import ./chain { Link }
 import ./stroke { Stroke }
 
 fn stroke_of(link: Link) -> Stroke { link.placement.piece.stroke }
 
-pub view Bench(game: attempt) {
+pub view Bench(cards: handling) {
   live piles =
-    Pile.all.map(pile => if pile == :line { game.verdict.flourish.links } else { game.offers })
+    Pile.all.map(pile => if pile == :line { cards.verdict.flourish.links } else { cards.offers })
   live board = sortable.board(
     @piles,
     link => stroke_of(link),
     link => stroke_of(link).title,
-    on.move: game.move(value.id, Pile.all[value.to.list], value.to.index),
+    on.move: cards.move(value.id, Pile.all[value.to.list], value.to.index),
   )
 
   task show_the_drop {
-    restart on @board.planned, game.arrangement
+    restart on @board.planned, cards.arrangement
 
     match @board.planned {
-      some(move) => game.try_move(move.id, Pile.all[move.to.list], move.to.index)
-      none => game.end_trial()
+      some(move) => cards.try_move(move.id, Pile.all[move.to.list], move.to.index)
+      none => cards.end_trial()
     }
   }
 
@@ -32,9 +32,9 @@ pub view Bench(game: attempt) {
       <h2>{title(pile)}</h2>
       <div class="slots">
         <sortable.Column board={@board} index={Int(pile)} label={title(pile)}>
-          view row(link) { <Card game={game} link={link} pile={pile}/> }
+          view row(link) { <Card cards={cards} link={link} pile={pile}/> }
         </sortable.Column>
-        if game.arrangement.pile(pile).is_empty() { <p class="vacant">{when_empty(pile)}</p> }
+        if cards.arrangement.pile(pile).is_empty() { <p class="vacant">{when_empty(pile)}</p> }
       </div>
     </section>
   }

@@ -2,7 +2,7 @@
 import browser { HTMLElement }
 import icons { Icon }
 import ./arrangement { Pile }
-import ./attempt { attempt }
+import ./handling { handling }
 import ./chain { Link, Nib }
 import ./dab { Dab, to_units }
 import ./ink
@@ -12,31 +12,31 @@ import ./shape
 import ./stroke { Piece }
 
 // `link` is where the stroke lies, or for one in the tray, where it would lie if it came next.
-pub view Card(game: attempt, link: Link, pile: Pile) {
+pub view Card(cards: handling, link: Link, pile: Pile) {
   live piece = link.placement.piece
   live stroke = @piece.stroke
-  live is_at_fault = game.verdict.piece_at_fault() == @piece
+  live is_at_fault = cards.verdict.piece_at_fault() == @piece
 
   // The card is drawn afresh in the other pile, so the focus has to be sent after it. That would
   // scroll the tray away from under a finger, which needs no focus.
   fn change_pile(press: PointerEvent) {
-    game.move_to_end(@stroke, if pile == :tray { :line } else { :tray })
+    cards.move_to_end(@stroke, if pile == :tray { :line } else { :tray })
     if not press.touch { Window.focus("move-{@stroke.name}") }
   }
 
   // The list draws the card's handle beside it, so it's the whole row that's pointed at.
   fn watch_row(card: HTMLElement) {
     row = card.parent_element else panic("a card is drawn in a row")
-    row.on_pointerenter(_ => game.point_at(@stroke, pile))
-    row.on_pointerleave(_ => game.point_away(@stroke, pile))
-    row.on_focusin(_ => game.point_at(@stroke, pile))
-    row.on_focusout(_ => game.point_away(@stroke, pile))
+    row.on_pointerenter(_ => cards.point_at(@stroke, pile))
+    row.on_pointerleave(_ => cards.point_away(@stroke, pile))
+    row.on_focusin(_ => cards.point_at(@stroke, pile))
+    row.on_focusout(_ => cards.point_away(@stroke, pile))
   }
 
   // A card that's removed isn't told that it has lost the pointer or the focus.
   task let_go_when_removed {
     gone = (@stroke, pile)
-    on_exit(() => game.point_away(gone.0, gone.1))
+    on_exit(() => cards.point_away(gone.0, gone.1))
     await until false
   }
 
@@ -48,7 +48,7 @@ pub view Card(game: attempt, link: Link, pile: Pile) {
     <div
       class="face"
       role="presentation"
-      on.click={if pile == :tray { game.move_to_end(@stroke, :line) }}
+      on.click={if pile == :tray { cards.move_to_end(@stroke, :line) }}
     >
       <Sketch piece={@piece} heading={link.entry.heading}/>
       <div>
@@ -67,7 +67,7 @@ pub view Card(game: attempt, link: Link, pile: Pile) {
       aria-label="Reverse the {@stroke.title}"
       aria-pressed={@piece.is_reversed}
       data-tip="Reverse"
-      on.click={game.turn(@piece.reversed())}
+      on.click={cards.turn(@piece.reversed())}
     >
       <Icon name={icons.arrow_left_right}/>
     </button>
@@ -76,7 +76,7 @@ pub view Card(game: attempt, link: Link, pile: Pile) {
       aria-label="Mirror the {@stroke.title}"
       aria-pressed={@piece.is_mirrored}
       data-tip="Mirror"
-      on.click={game.turn(@piece.mirrored())}
+      on.click={cards.turn(@piece.mirrored())}
     >
       <Icon name={icons.flip_vertical_2}/>
     </button>

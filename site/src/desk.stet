@@ -23,7 +23,7 @@ pub view Desk(sheet: Puzzle, save_as: Str, title: Str, lesson: Str, children: vi
       <hgroup><h2>{title}</h2><p>{lesson}</p></hgroup>
       <Stage sheet={sheet} game={@game}>children()</Stage>
       <aside aria-label="Strokes">
-        <Bench game={@game}/>
+        <Bench cards={@game.cards}/>
         <Tools game={@game}/>
       </aside>
     </main>

@@ -1,5 +1,5 @@
 // The line as it's being planned, with each stroke in its own color.
-import ./attempt { attempt }
+import ./handling { handling }
 import ./chain { Link, Nib }
 import ./dab { Dab }
 import ./fault { Fault, page_height, page_width }
@@ -9,15 +9,15 @@ import ./puzzle { Puzzle, Verdict }
 import ./shape
 import ./stroke { Stroke }
 
-pub view Plan(sheet: Puzzle, game: attempt) {
-  live verdict = game.trial_verdict else game.verdict
-  live offer = game.offers.first_where(link => link.placement.piece.stroke == game.pointed_at)
+pub view Plan(sheet: Puzzle, cards: handling) {
+  live verdict = cards.trial_verdict else cards.verdict
+  live offer = cards.offers.first_where(link => link.placement.piece.stroke == cards.pointed_at)
 
   <Seal at={sheet.seal} is_reached={@verdict.is_at_seal}/>
   for i, at in sheet.spots key i { <InkSpot at={at} state={@verdict.spots[i]}/> }
   <path class="lead" d={outline.of_run(sheet.name.lead)}/>
-  if game.trial_verdict is none and @offer is some(offer) { <Ghost link={offer}/> }
-  <Draft verdict={@verdict} pointed_at={game.pointed_at}/>
+  if cards.trial_verdict is none and @offer is some(offer) { <Ghost link={offer}/> }
+  <Draft verdict={@verdict} pointed_at={cards.pointed_at}/>
   <Tip pen={chain.pen_after(sheet.name.start, @verdict.flourish.links)}/>
   if @verdict.fault is some(fault) {
     <FaultMark fault={fault} dab={@verdict.flourish.dabs[fault.at]}/>

@@ -19,10 +19,10 @@ pub view Stage(sheet: Puzzle, game: attempt, children: view()) {
 
   <section class="stage">
     <Paper name={sheet.name} label="The name {sheet.name.text}, with its flourish">
-      if game.verdict.is_signed and game.trial_verdict is none {
+      if game.verdict.is_signed and game.cards.trial_verdict is none {
         <Signing key={(game.arrangement.line, @replays)} sheet={sheet} verdict={game.verdict}/>
       } else {
-        <Plan sheet={sheet} game={game}/>
+        <Plan sheet={sheet} cards={game.cards}/>
       }
     </Paper>
     <footer>
