@@ -53,6 +53,31 @@ pub fn Arrangement.new(dealt: [Stroke]) -> Arrangement {
   Arrangement { dealt, line: [], tray }
 }
 
+// These pieces, laid in order. Any that weren't dealt are left out.
+pub fn laid(dealt: [Stroke], pieces: [Piece]) -> Arrangement {
+  claim result.dealt == dealt
+  claim every piece in result.line { pieces.has(piece) }
+  claim if is_drawn_from(pieces, dealt) { result.line == pieces }
+
+  var arrangement = Arrangement(dealt)
+  for piece in pieces { arrangement.put_last(piece, :line) }
+  arrangement
+}
+
+// The same, with the strokes that are left sorted and turned as they are in `tray`.
+pub fn resumed(dealt: [Stroke], line: [Piece], tray: [Piece]) -> Arrangement {
+  claim result.dealt == dealt and result.line == laid(dealt, line).line
+
+  var arrangement = laid(dealt, line)
+  for piece in tray {
+    if arrangement.line.all(other => other.stroke != piece.stroke) {
+      arrangement.put_last(piece, :tray)
+    }
+  }
+
+  arrangement
+}
+
 pub fn Arrangement.pile(self, pile: Pile) -> read List<Piece> {
   if pile == :line { @line } else { @tray }
 }

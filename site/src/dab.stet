@@ -44,6 +44,11 @@ pub proof fn a_touch_is_a_shared_point(a: Dab, b: Dab) {
   claim covers(a, x, y, parts) and covers(b, x, y, parts)
 }
 
+// `by` is in page units.
+pub fn Dab.moved(self, by: Point) -> Dab {
+  Dab { ..self, x: @x + by.x * grains_in_unit, y: @y + by.y * grains_in_unit }
+}
+
 // The middle of the dab, rounded down to whole page units.
 pub fn Dab.center(self) -> Point {
   Point { x: @x.floor_div(grains_in_unit), y: @y.floor_div(grains_in_unit) }

@@ -5,7 +5,7 @@ import ./ink { Bounds, Ink }
 pub const page_width = 1200
 pub const page_height = 800
 
-const page = Bounds {
+pub const page = Bounds {
   left: 0,
   top: 0,
   right: page_width * grains_in_unit,
@@ -18,7 +18,7 @@ pub type Offense = leaves_page | crosses_name
 pub data Fault { offense: Offense, at: Size }
 
 // The whole of the dab has to be on the page, and not just its center.
-spec fn is_on_page(dab: Dab) -> Bool {
+pub spec fn is_on_page(dab: Dab) -> Bool {
   dab.radius <= dab.x <= 120_000 - dab.radius and dab.radius <= dab.y <= 80_000 - dab.radius
 }
 

@@ -1,8 +1,10 @@
 import json
 import test_tabs { BrowserTab, css, open_blank_tab, open_tab }
 import ./dab { Dab }
+import ./design { Design }
+import ./plane { Point }
 import ./puzzle { Puzzle, disc }
-import ./stroke { Piece }
+import ./stroke { Piece, Stroke }
 
 // Every letter that the pen knows, and one with each accent.
 pub const letters = "abcdefghijklmnopqrstuvwxyzABCDEFGHIJKLMNOPQRSTUVWXYZ-.'éèêñüåšçí"
@@ -45,10 +47,22 @@ pub fn path_of(tab: BrowserTab, selector: Str) -> Text {
 // marks are on the page, and that the tail ends in the dab that the first stroke begins with.
 pub fn is_well_set(sheet: Puzzle) -> Bool {
   marks = sheet.spots.map(spot => disc(spot, 8)) + [disc(sheet.seal, 28)]
-  (sheet.name.ink.dabs + sheet.name.lead + marks).all(dab => is_on_page(dab))
+  lies_on_page(sheet.name.ink.dabs + sheet.name.lead + marks)
     and sheet.name.lead.last() == puzzle.draw(sheet.name, sheet.answer).dabs.first()
 }
 
+pub fn lies_on_page(dabs: [Dab]) -> Bool { dabs.all(dab => is_on_page(dab)) }
+
 fn is_on_page(dab: Dab) -> Bool {
   dab.radius <= dab.x <= 120_000 - dab.radius and dab.radius <= dab.y <= 80_000 - dab.radius
+}
+
+pub fn all_ten() -> List<Piece> { Stroke.all.map(stroke => Piece { stroke }) }
+
+// Otto's design, with the pen at (760, 388). Any spot that's refused is left out.
+pub fn otto_with(pieces: [Piece], spots: [(Int, Int)]) -> Design {
+  var made = design.blank("Otto") else panic("Otto was refused")
+  made.arrange(pieces, [])
+  for (x, y) in spots { _ = made.place(Point { x, y }) }
+  made
 }

@@ -1,5 +1,5 @@
 // A body of ink that can quickly say where a dab touches it.
-import ./dab { Dab }
+import ./dab { Dab, grains_in_unit }
 import ./plane { Point }
 
 // A rectangle in grains, which includes its edges.
@@ -12,12 +12,25 @@ pub fn Bounds.holds(self, dab: Dab) -> Bool {
     and dab.y + dab.radius <= @bottom
 }
 
+pub fn Bounds.surrounds(self, other: Bounds) -> Bool { @joined(other) == self }
+
 pub fn Bounds.width(self) -> Int { @right - @left }
 pub fn Bounds.height(self) -> Int { @bottom - @top }
 
 // In page units.
 pub fn Bounds.middle(self) -> Point {
   Dab { x: (@left + @right) / 2, y: (@top + @bottom) / 2, radius: 0 }.center()
+}
+
+// `by` is in page units.
+pub fn Bounds.moved(self, by: Point) -> Bounds {
+  shift = by.times(grains_in_unit)
+  Bounds {
+    left: @left + shift.x,
+    top: @top + shift.y,
+    right: @right + shift.x,
+    bottom: @bottom + shift.y,
+  }
 }
 
 pub fn Bounds.joined(self, other: Bounds) -> Bounds {

@@ -34,6 +34,33 @@ pub type Lettering {
   // i.
   claim @ink.dabs == @runs.flat_map(run => run)
 
+pub fn Lettering.moved(self, by: Point) -> Lettering {
+  claim result.text == @text
+  claim result.ink.dabs == @ink.dabs.map(dab => dab.moved(by))
+  claim result.lead == @lead.map(dab => dab.moved(by))
+
+  runs = @runs.map(run => run.map(dab => dab.moved(by)))
+  proof moved_run_by_run(@runs, runs, by)
+  Lettering {
+    text: @text,
+    runs,
+    ink: ink_of(runs),
+    lead: @lead.map(dab => dab.moved(by)),
+    start: Nib { ..@start, at: @start.at.plus(by.times(@start.parts)) },
+  }
+}
+
+proof fn moved_run_by_run(before: [List<Dab>], after: [List<Dab>], by: Point) {
+  require after.size == before.size
+  require every i, run in before { after[i] == run.map(dab => dab.moved(by)) }
+  claim after.flat_map(run => run) == before.flat_map(run => run).map(dab => dab.moved(by))
+
+  if before.is_empty() { return }
+  last = before.size - 1
+  moved_run_by_run(before[..last], after[..last], by)
+  map_join(before[..last].flat_map(run => run), before[last], dab => dab.moved(by))
+}
+
 pub data UnknownLetter { letter: Text }
 
 // An accent above a letter is a row's runs `from..to`. Those from `letter_from` up to it are the

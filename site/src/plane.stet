@@ -1,6 +1,8 @@
 // Points and directions. As in SVG, x runs to the right and y runs down.
+import json { Json }
 
 pub data Point { x: Int, y: Int }
+pub Point is Json
 
 pub fn Point.plus(self, other: Point) -> Point { Point { x: @x + other.x, y: @y + other.y } }
 pub fn Point.times(self, factor: Int) -> Point { Point { x: @x * factor, y: @y * factor } }

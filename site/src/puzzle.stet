@@ -179,23 +179,14 @@ pub fn Puzzle.arranged(self, pieces: [Piece]) -> Arrangement {
   // A line that keeps the rules, as one that was saved does, is laid just as it is.
   claim if is_drawn_from(pieces, result.dealt) { result.line == pieces }
 
-  var arrangement = @deal()
-  for piece in pieces { arrangement.put_last(piece, :line) }
-  arrangement
+  arrangement.laid(@deal().dealt, pieces)
 }
 
 // The same, with the strokes that are left sorted and turned as they are in `tray`.
 pub fn Puzzle.resumed(self, line: [Piece], tray: [Piece]) -> Arrangement {
   claim result.dealt == @deal().dealt and result.line == @arranged(line).line
 
-  var arrangement = @arranged(line)
-  for piece in tray {
-    if arrangement.line.all(laid => laid.stroke != piece.stroke) {
-      arrangement.put_last(piece, :tray)
-    }
-  }
-
-  arrangement
+  arrangement.resumed(@deal().dealt, line, tray)
 }
 
 pub fn Puzzle.is_solvable(self) -> Bool {

@@ -1,0 +1,157 @@
+// A flourish of the player's own: where the name lies, the line and the spots.
+import json { Json }
+import ./arrangement { Arrangement, is_drawn_from }
+import ./chain { Nib }
+import ./commission
+import ./dab { grains_in_unit }
+import ./fault { is_on_page, page, page_height, page_width }
+import ./ink { Bounds }
+import ./lettering { Lettering }
+import ./plane { Point }
+import ./puzzle { Puzzle, disc, spot_radius }
+import ./stroke { Piece, Stroke }
+
+pub const most_spots = 12
+
+const page_middle = Point { x: page_width / 2, y: page_height / 2 }
+
+// A design as it's stored, which may break any rule.
+pub data Layout {
+  middle: Point,
+  spots: List<Point> = [],
+  line: List<Piece> = [],
+  tray: List<Piece> = [],
+}
+
+pub Layout is Json
+
+spec fn fits(spot: Point) -> Bool { 8 <= spot.x <= 1192 and 8 <= spot.y <= 792 }
+
+// The name is written once, about (0, 0), so that moving it can't change its ink. `extent` is the
+// box round that and its tail, and `middle` is where the middle of its baseline is on the page.
+pub type Design {
+  written: Frozen<Lettering>,
+  extent: Bounds,
+  pub readonly middle: Point,
+  pub readonly spots: List<Point>,
+  pub readonly arrangement: Arrangement,
+}
+  claim every dab in @written.ink.dabs { @extent.holds(dab) }
+  claim every dab in @written.lead { @extent.holds(dab) }
+  claim 0 <= @extent.left + @middle.x * 100 and @extent.right + @middle.x * 100 <= 120_000
+  claim 0 <= @extent.top + @middle.y * 100 and @extent.bottom + @middle.y * 100 <= 80_000
+  claim @spots.size <= 12 and every spot in @spots { fits(spot) }
+  claim @arrangement.dealt == Stroke.all
+
+// Gives none for a name that a new puzzle can't have.
+pub fn blank(name: Str) -> Design? {
+  claim (result is none) == (commission.objection(name) is not none)
+  claim if result is some(made) { made.text() == name and made.is_blank() }
+
+  if commission.objection(name) is not none { return none }
+  written = lettering.write(name, Point { x: 0, y: 0 }, hand: :second) catch _ {
+    panic("the name was found to be writable")
+  }
+
+  extent = ink.bounds_of(written.ink.dabs).joined(ink.bounds_of(written.lead))
+  if not page.surrounds(extent.moved(page_middle)) { panic("a name is larger than the page") }
+  Design {
+    written: Frozen.of(written),
+    extent,
+    middle: page_middle,
+    spots: [],
+    arrangement: Arrangement(Stroke.all),
+  }
+}
+
+pub fn Design.text(self) -> Text { @written.text }
+
+pub fn Design.is_blank(self) -> Bool {
+  @middle == page_middle and @spots.is_empty() and @arrangement.line.is_empty()
+}
+
+pub fn Design.name(self) -> Lettering {
+  claim every dab in result.ink.dabs { is_on_page(dab) }
+  claim every dab in result.lead { is_on_page(dab) }
+
+  @written.value.moved(@middle)
+}
+
+// The box round the name and its tail.
+pub fn Design.box(self) -> Bounds { @extent.moved(@middle) }
+
+// Takes the name toward `target`, as far on each axis as it, its tail and the spots can go.
+pub fn Design.move_to(edit self, target: Point) {
+  claim @spots.size == old @spots.size
+  claim every i, was in old @spots {
+    @spots[i].x - @middle.x == was.x - old @middle.x
+      and @spots[i].y - @middle.y == was.y - old @middle.y
+  }
+
+  claim @arrangement == old @arrangement and @text() == old @text()
+  claim min(old @middle.x, target.x) <= @middle.x <= max(old @middle.x, target.x)
+  claim min(old @middle.y, target.y) <= @middle.y <= max(old @middle.y, target.y)
+
+  taken = @box().joined(ink.bounds_of(@spots.map(spot => disc(spot, spot_radius))))
+  reached = Point {
+    x: target.x.clamp(
+      @middle.x - taken.left / grains_in_unit,
+      @middle.x + (page.right - taken.right) / grains_in_unit,
+    ),
+    y: target.y.clamp(
+      @middle.y - taken.top / grains_in_unit,
+      @middle.y + (page.bottom - taken.bottom) / grains_in_unit,
+    ),
+  }
+
+  shift = reached.plus(@middle.times(-1))
+  @spots = @spots.map(spot => spot.plus(shift))
+  @middle = reached
+}
+
+// Returns false if the spot doesn't fit on the page, or if there are too many.
+pub fn Design.place(edit self, spot: Point) -> Bool {
+  claim result == (fits(spot) and old @spots.size < 12)
+  claim @spots == if result { old @spots + [spot] } else { old @spots }
+  claim @middle == old @middle and @arrangement == old @arrangement and @text() == old @text()
+
+  is_inside = spot_radius <= spot.x <= page_width - spot_radius
+    and spot_radius <= spot.y <= page_height - spot_radius
+  if not is_inside or @spots.size == most_spots { return false }
+  @spots.push(spot)
+  true
+}
+
+// Strokes that come twice are laid once.
+pub fn Design.arrange(edit self, line: [Piece], tray: [Piece]) {
+  claim if is_drawn_from(line, Stroke.all) { @arrangement.line == line }
+  claim @middle == old @middle and @spots == old @spots and @text() == old @text()
+
+  @arrangement = arrangement.resumed(Stroke.all, line, tray)
+}
+
+pub fn Design.layout(self) -> Layout {
+  Layout { middle: @middle, spots: @spots, line: @arrangement.line, tray: @arrangement.tray }
+}
+
+// This name, with as much of the layout as keeps the rules.
+pub fn Design.resumed(self, layout: Layout) -> Design {
+  claim result.text() == @text()
+
+  var resumed = Design { ..self, spots: [] }
+  resumed.move_to(layout.middle)
+  for spot in layout.spots { _ = resumed.place(spot) }
+  resumed.arrange(layout.line, layout.tray)
+  resumed
+}
+
+pub fn seal_at(pen: Nib) -> Point {
+  Point { x: pen.at.x.floor_div(pen.parts), y: pen.at.y.floor_div(pen.parts) }
+}
+
+// The puzzle whose answer is this line, whether or not it's fit to be set.
+pub fn Design.puzzle(self) -> Puzzle {
+  name = @name()
+  end = chain.pen_after(name.start, chain.lay(name.start, @arrangement.line))
+  Puzzle { name, spots: @spots, seal: seal_at(end), answer: @arrangement.line }
+}
