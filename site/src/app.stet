@@ -1,9 +1,11 @@
-// Chooses the puzzle from the address.
+// Chooses the puzzle or the free page from the address.
 import icons { Icon }
 import router
 import site
 import ./commission { Commission }
+import ./design
 import ./desk { Desk }
+import ./free_page { FreePage }
 import ./masthead { Masthead }
 import ./name_form
 import ./progress
@@ -21,6 +23,8 @@ view Page() {
   if router.query("name") is some(name) {
     order = commission.from_link(name, asked("strokes"), asked("seed"), hand: asked("hand"))
     <OwnSheet key={order.key()} order={order}/>
+  } else if router.query("design") is some(name) {
+    <OwnDesign key={commission.tidy(name)} name={commission.tidy(name)}/>
   } else {
     sheet = Sheet.from_name(asked("sheet")) else @resumed
     <CopybookSheet key={sheet} sheet={sheet}/>
@@ -71,18 +75,32 @@ view OwnSheet(order: Commission) {
       </button>
     </Desk>
   } else {
-    <div class="dark">
-      <Masthead current={none}/>
-      <main class="flow narrow">
-        <h2>"This link has no puzzle"</h2>
-        <p>
-          {
-            commission.objection(order.name, hand: order.hand)
-              else "No flourish was found that fits the page."
-          }
-        </p>
-        <button class="primary" on.click={masthead.open(:own_name)}>"Choose a name"</button>
-      </main>
-    </div>
+    <NoPuzzle
+      reason={
+        commission.objection(order.name, hand: order.hand)
+          else "No flourish was found that fits the page."
+      }
+    />
   }
+}
+
+view OwnDesign(name: Str) {
+  live blank = design.blank(name)
+
+  if @blank is some(blank) {
+    <FreePage blank={blank}/>
+  } else {
+    <NoPuzzle reason={commission.objection(name) else panic("the name was refused")}/>
+  }
+}
+
+view NoPuzzle(reason: Str) {
+  <div class="dark">
+    <Masthead current={none}/>
+    <main class="flow narrow">
+      <h2>"This link has no puzzle"</h2>
+      <p>{reason}</p>
+      <button class="primary" on.click={masthead.open(:own_name)}>"Choose a name"</button>
+    </main>
+  </div>
 }

@@ -1,9 +1,9 @@
 // The tray and the line, as two lists that cards move between.
 import extra/sortable
 import ./arrangement { Pile }
-import ./handling { handling }
 import ./card { Card }
 import ./chain { Link }
+import ./handling { handling }
 import ./stroke { Stroke }
 
 fn stroke_of(link: Link) -> Stroke { link.placement.piece.stroke }

@@ -2,9 +2,9 @@
 import browser { HTMLElement }
 import icons { Icon }
 import ./arrangement { Pile }
-import ./handling { handling }
 import ./chain { Link, Nib }
 import ./dab { Dab, to_units }
+import ./handling { handling }
 import ./ink
 import ./outline
 import ./plane { Heading, Point }

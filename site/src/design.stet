@@ -1,7 +1,6 @@
 // A flourish of the player's own: where the name lies, the line and the spots.
 import json { Json }
 import ./arrangement { Arrangement, is_drawn_from }
-import ./chain { Nib }
 import ./commission
 import ./dab { grains_in_unit }
 import ./fault { is_on_page, page, page_height, page_width }
@@ -63,6 +62,8 @@ pub fn blank(name: Str) -> Design? {
     arrangement: Arrangement(Stroke.all),
   }
 }
+
+pub fn link(name: Str) -> Href { "?design={name}" }
 
 pub fn Design.text(self) -> Text { @written.text }
 
@@ -145,13 +146,9 @@ pub fn Design.resumed(self, layout: Layout) -> Design {
   resumed
 }
 
-pub fn seal_at(pen: Nib) -> Point {
-  Point { x: pen.at.x.floor_div(pen.parts), y: pen.at.y.floor_div(pen.parts) }
-}
-
 // The puzzle whose answer is this line, whether or not it's fit to be set.
 pub fn Design.puzzle(self) -> Puzzle {
   name = @name()
-  end = chain.pen_after(name.start, chain.lay(name.start, @arrangement.line))
-  Puzzle { name, spots: @spots, seal: seal_at(end), answer: @arrangement.line }
+  seal = puzzle.draw(name, @arrangement.line).end() else name.start.at
+  Puzzle { name, spots: @spots, seal, answer: @arrangement.line }
 }

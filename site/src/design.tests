@@ -23,8 +23,13 @@ test "a name is written as for a new puzzle, and the largest fit the page" {
 
 test "the seal is at the end of the line, rounded down" {
   expect otto_with([hook, twirl], []).puzzle().seal == Point { x: 243, y: 432 }
-  expect seal_at(Nib { at: Point { x: -1, y: 5 }, heading: :east, width: 1, parts: 3 })
-    == Point { x: -1, y: 1 }
+
+  // This line ends between two units, beyond the left edge.
+  var made = otto_with([hook, twirl.reversed(), Piece { stroke: :sweep }], [])
+  made.move_to(Point { x: 0, y: 400 })
+  end = puzzle.draw(made.name(), made.arrangement.line).links[2].exit
+  expect end.at.x < 0 and end.at.x % end.parts != 0
+  expect made.puzzle().seal.x == end.at.x / end.parts - 1
 }
 
 test "the name stops at the edge, and slides along it" {

@@ -7,25 +7,40 @@ import ./masthead { Masthead }
 import ./puzzle { Puzzle }
 import ./sheets { Sheet }
 import ./stage { Stage }
-import ./tools { Tools }
+import ./tools { Tool, Tools }
 
 // `children` says where to go next, and shows once the puzzle is signed.
 pub view Desk(sheet: Puzzle, save_as: Str, title: Str, lesson: Str, children: view()) {
   live game = attempt(sheet, save_as)
+
+  <Room current={Sheet.from_name(save_as)} title={title} lesson={lesson} on.use={@game.use(value)}>
+    view stage() { <Stage sheet={sheet} game={@game}>children()</Stage> }
+    <Bench cards={@game.cards}/>
+    <Tools game={@game}/>
+  </Room>
+}
+
+// The layout that a puzzle and a free page share. `children` goes beside the stage, and `on.use`
+// hears the keys.
+pub view Room(
+  current: Sheet?,
+  title: Str,
+  lesson: Str,
+  stage: view(),
+  children: view(),
+  on.use: Tool,
+) {
   var keys = shortcuts.Listener()
 
   <div
     class="room dark"
-    on.keydown={if @keys.press(event, tools.commands) is some(tool) { @game.use(tool) }}
+    on.keydown={if @keys.press(event, tools.commands) is some(tool) { on.use(tool) }}
   >
-    <Masthead current={Sheet.from_name(save_as)}/>
+    <Masthead current={current}/>
     <main class="desk">
       <hgroup><h2>{title}</h2><p>{lesson}</p></hgroup>
-      <Stage sheet={sheet} game={@game}>children()</Stage>
-      <aside aria-label="Strokes">
-        <Bench cards={@game.cards}/>
-        <Tools game={@game}/>
-      </aside>
+      stage()
+      <aside aria-label="Strokes">children()</aside>
     </main>
     <tooltips.Tooltips/>
   </div>

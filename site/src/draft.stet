@@ -1,19 +1,20 @@
 // The line as it's being planned, with each stroke in its own color.
-import ./handling { handling }
 import ./chain { Link, Nib }
 import ./dab { Dab }
 import ./fault { Fault, page_height, page_width }
+import ./handling { handling }
 import ./marks { InkSpot, Seal }
 import ./outline
+import ./plane { Point }
 import ./puzzle { Puzzle, Verdict }
 import ./shape
 import ./stroke { Stroke }
 
-pub view Plan(sheet: Puzzle, cards: handling) {
+pub view Plan(sheet: Puzzle, seal: Point?, cards: handling) {
   live verdict = cards.trial_verdict else cards.verdict
   live offer = cards.offers.first_where(link => link.placement.piece.stroke == cards.pointed_at)
 
-  <Seal at={sheet.seal} is_reached={@verdict.is_at_seal}/>
+  if seal is some(at) { <Seal at={at} is_reached={@verdict.is_at_seal}/> }
   for i, at in sheet.spots key i { <InkSpot at={at} state={@verdict.spots[i]}/> }
   <path class="lead" d={outline.of_run(sheet.name.lead)}/>
   if cards.trial_verdict is none and @offer is some(offer) { <Ghost link={offer}/> }

@@ -66,3 +66,22 @@ pub fn otto_with(pieces: [Piece], spots: [(Int, Int)]) -> Design {
   for (x, y) in spots { _ = made.place(Point { x, y }) }
   made
 }
+
+pub fn open_otto() -> BrowserTab { open_tab("/?design=Otto") }
+
+// Lays cards that are written as "Hook", "Hook reversed" or "Hook reversed mirrored".
+pub fn lay(tab: BrowserTab, cards: [Str]) {
+  for card in cards {
+    title = card.cut(' ').0
+    if card.contains("reversed") { tab.click("Reverse the {title}") }
+    if card.contains("mirrored") { tab.click("Mirror the {title}") }
+    tab.click("Add the {title}")
+  }
+}
+
+pub fn seal(tab: BrowserTab) -> Text? { tab.attribute(css(".seal"), "transform") }
+
+// Whether the first stroke starts here.
+pub fn has_pen_at(tab: BrowserTab, x: Int, y: Int) -> Bool {
+  tab.count(css(":is(.join, .tip)[transform='translate({x} {y}) rotate(0)']")) == 1
+}

@@ -3,6 +3,7 @@ import router
 import ./commission { Commission }
 import ./composer { StrokeCount }
 import ./dab { Dab, grains_in_unit }
+import ./design
 import ./ink
 import ./lettering
 import ./outline
@@ -46,6 +47,11 @@ pub view NameForm(on.done) {
     on.done()
   }
 
+  fn open_free_page() {
+    router.push(design.link(@name))
+    on.done()
+  }
+
   <form on.submit={submit()}>
     <svg class="specimen" viewBox="-290 {@top} 620 {80 - @top}" aria-hidden="true">
       if @name.is_empty() {
@@ -69,5 +75,8 @@ pub view NameForm(on.done) {
       </div>
     </div>
     <button class="primary" disabled={@objection is not none}>"Set me a flourish"</button>
+    <button type="button" disabled={@objection is not none} on.click={open_free_page()}>
+      "Design my own"
+    </button>
   </form>
 }

@@ -2,6 +2,7 @@
 import json { Json }
 import storage
 import ./arrangement { Arrangement }
+import ./design { Design, Layout }
 import ./own_names
 import ./puzzle { Flourish, Puzzle }
 import ./sheets { Sheet }
@@ -49,4 +50,19 @@ pub fn remember(key: Str, arrangement: Arrangement, is_signed: Bool) {
     it.trays[key] = arrangement.tray
     if is_signed { it.signed[key] = arrangement.line }
   })
+}
+
+// These go by name. They have a slot of their own, which a tab that's still running an older page
+// won't save over. What's read back is only ever laid by `Design.resumed`.
+data Designs { layouts: Map<Text, Layout> = Map() }
+Designs is Json
+
+live saved_designs = storage.slot("growing-flourish-designs", Designs {})
+
+pub fn design(blank: Design) -> Design {
+  @saved_designs.value.layouts.get(blank.text()).map(layout => blank.resumed(layout)) else blank
+}
+
+pub fn remember_design(made: Design) {
+  @saved_designs.change(it => it.layouts[made.text()] = made.layout())
 }

@@ -82,6 +82,9 @@ pub fn draw(name: Lettering, pieces: [Piece]) -> Flourish {
   Flourish { links, inks, dabs: inks.flat_map(dabs => dabs) }
 }
 
+// Where the line ends, rounded down to whole units. That's where a design's seal is.
+pub fn Flourish.end(self) -> Point? { @dabs.last()?.center() }
+
 spec fn Flourish.dabs_before(self, link: Int) -> Int {
   @inks[..link.clamp(0, @inks.size)].sum(dabs => dabs.size)
 }

@@ -17,15 +17,15 @@ pub view Stage(sheet: Puzzle, game: attempt, children: view()) {
     Files.download(Files.from_bytes("{sheet.name.text}.svg", "image/svg+xml", picture))
   }
 
-  <section class="stage">
+  <Stand>
     <Paper name={sheet.name} label="The name {sheet.name.text}, with its flourish">
       if game.verdict.is_signed and game.cards.trial_verdict is none {
         <Signing key={(game.arrangement.line, @replays)} sheet={sheet} verdict={game.verdict}/>
       } else {
-        <Plan sheet={sheet} cards={game.cards}/>
+        <Plan sheet={sheet} seal={sheet.seal} cards={game.cards}/>
       }
     </Paper>
-    <footer>
+    view footer() {
       <Status arrangement={game.arrangement} verdict={game.verdict}/>
       <Goals arrangement={game.arrangement} verdict={game.verdict}/>
       if game.verdict.is_signed {
@@ -49,6 +49,11 @@ pub view Stage(sheet: Puzzle, game: attempt, children: view()) {
           children()
         </div>
       }
-    </footer>
-  </section>
+    }
+  </Stand>
+}
+
+// `children` is the paper.
+pub view Stand(children: view(), footer: view()) {
+  <section class="stage">children()<footer>footer()</footer></section>
 }

@@ -15,28 +15,12 @@ pub const commands: List<Command<Tool>> = [
 ]
 
 pub view Tools(game: attempt) {
-  <div class="tools" role="group" aria-label="Tools">
-    <button
-      class="icon"
-      aria-label="Undo"
-      data-tip="Undo"
-      disabled={not game.history.can_undo()}
-      on.click={game.use(:undo)}
-    >
-      <Icon name={icons.undo_2}/>
-    </button>
-    <button
-      class="icon"
-      aria-label="Redo"
-      data-tip="Redo"
-      disabled={not game.history.can_redo()}
-      on.click={game.use(:redo)}
-    >
-      <Icon name={icons.redo_2}/>
-    </button>
-    <button disabled={game.arrangement.line.is_empty()} on.click={game.use(:clear)}>
-      <Icon name={icons.eraser}/>"Start over"
-    </button>
+  <Toolbar
+    can_undo={game.history.can_undo()}
+    can_redo={game.history.can_redo()}
+    can_clear={not game.arrangement.line.is_empty()}
+    on.use={game.use(value)}
+  >
     <button disabled={game.verdict.is_signed} on.click={game.use(:hint)}>
       <Icon name={icons.lightbulb}/>"Hint"
     </button>
@@ -45,6 +29,34 @@ pub view Tools(game: attempt) {
         <Icon name={icons.signature}/>"Show my signature"
       </button>
     }
-  </div>
+  </Toolbar>
   <p class="advice" aria-live="polite">{game.advice else ""}</p>
+}
+
+// The buttons that a puzzle and a free page share, and then `children`.
+pub view Toolbar(can_undo: Bool, can_redo: Bool, can_clear: Bool, children: view(), on.use: Tool) {
+  <div class="tools" role="group" aria-label="Tools">
+    <button
+      class="icon"
+      aria-label="Undo"
+      data-tip="Undo"
+      disabled={not can_undo}
+      on.click={on.use(:undo)}
+    >
+      <Icon name={icons.undo_2}/>
+    </button>
+    <button
+      class="icon"
+      aria-label="Redo"
+      data-tip="Redo"
+      disabled={not can_redo}
+      on.click={on.use(:redo)}
+    >
+      <Icon name={icons.redo_2}/>
+    </button>
+    <button class="clear" disabled={not can_clear} on.click={on.use(:clear)}>
+      <Icon name={icons.eraser}/>"Start over"
+    </button>
+    children()
+  </div>
 }
