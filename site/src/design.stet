@@ -123,6 +123,29 @@ pub fn Design.place(edit self, spot: Point) -> Bool {
   true
 }
 
+// Why a click did nothing.
+pub type Miss = on_name | off_page | too_many
+
+fn squared_distance(a: Point, b: Point) -> Int {
+  (a.x - b.x) * (a.x - b.x) + (a.y - b.y) * (a.y - b.y)
+}
+
+// Removes the nearest spot if there's one within `reach`, and otherwise places one.
+pub fn Design.click(edit self, at: Point, reach: Int) -> Miss? {
+  claim @middle == old @middle and @arrangement == old @arrangement and @text() == old @text()
+  claim if result is not none { @spots == old @spots }
+
+  nearest = @spots.min_by(spot => squared_distance(spot, at))
+  if nearest is some(spot) and squared_distance(spot, at) <= reach * reach {
+    @spots.retain(other => other != spot)
+    return none
+  }
+
+  if @name().ink.touches(disc(at, spot_radius)) { return :on_name }
+  if @place(at) { return none }
+  if @spots.size == most_spots { :too_many } else { :off_page }
+}
+
 // Strokes that come twice are laid once.
 pub fn Design.arrange(edit self, line: [Piece], tray: [Piece]) {
   claim if is_drawn_from(line, Stroke.all) { @arrangement.line == line }

@@ -91,3 +91,12 @@ test "the largest and the smallest lines of ten strokes can be judged" {
   expect verdict.flourish.links[9].exit.exact_width().label()
     == if is_reversed { "3/200" } else { "600" }
 }
+
+test "a click removes just the nearest spot that's within reach" {
+  var made = otto_with([], [(100, 100), (120, 100)])
+  expect made.click(Point { x: 111, y: 100 }, 14) is none
+  expect made.spots == [Point { x: 100, y: 100 }]
+  expect made.click(Point { x: 100, y: 115 }, 14) is none and made.spots.size == 2
+  expect made.click(Point { x: 100, y: 86 }, 14) is none
+  expect made.spots == [Point { x: 100, y: 115 }]
+}

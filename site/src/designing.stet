@@ -1,7 +1,8 @@
 // The state of one name's free page.
 import extra/undo
-import ./design { Design }
+import ./design { Design, Miss }
 import ./handling { handling }
+import ./plane { Point }
 import ./progress
 import ./tools { Tool }
 
@@ -10,7 +11,14 @@ pub helper designing(blank: Design) {
   pub var design = progress.design(blank)
   pub var history = undo.History<Design>.new()
 
-  pub live sheet = @design.puzzle()
+  // Why the latest request was refused, until the next change.
+  pub var advice: Text? = none
+
+  // How far the name is being dragged. That isn't a move until it's dropped.
+  var dragged: Point? = none
+  pub live shown = if @dragged is some(by) { moved(@design, by) } else { @design }
+
+  pub live sheet = @shown.puzzle()
   pub live cards = handling(
     @sheet,
     @design.arrangement,
@@ -24,13 +32,35 @@ pub helper designing(blank: Design) {
     if @saved == @design { return }
     @design = @saved
     @history.clear()
+    @advice = none
   }
 
-  fn after_change() { progress.remember_design(@design) }
+  fn after_change() {
+    @advice = none
+    progress.remember_design(@design)
+  }
 
   fn change(make_change: fn(edit Design)) {
     @history.change(edit @design, make_change)
     after_change()
+  }
+
+  pub fn drag(by: Point) {
+    @dragged = by
+    @advice = none
+  }
+
+  pub fn give_up_drag() { @dragged = none }
+
+  pub fn drop() {
+    by = @dragged.take() else return
+    change(it => it = moved(it, by))
+  }
+
+  pub fn click(at: Point, reach: Int) {
+    var miss: Miss? = none
+    change(it => miss = it.click(at, reach))
+    @advice = miss.map(why => Text(explain(why)))
   }
 
   pub fn use(tool: Tool) {
@@ -44,4 +74,15 @@ pub helper designing(blank: Design) {
       :hint | :show_signature => {}
     }
   }
+}
+
+fn moved(take made: Design, by: Point) -> Design {
+  made.move_to(made.middle.plus(by))
+  made
+}
+
+table explain(miss: Miss) -> Str {
+  :on_name  => "That's the name. Drag it to move it."
+  :off_page => "All of a spot has to be on the page."
+  :too_many => "The page has room for twelve spots."
 }

@@ -4,7 +4,7 @@ import ./design { Design }
 import ./designing { designing }
 import ./desk { Room }
 import ./draft { Plan }
-import ./paper { Paper }
+import ./pad { Pad }
 import ./report { DesignStatus }
 import ./stage { Stand }
 import ./tools { Toolbar }
@@ -21,10 +21,10 @@ pub view FreePage(blank: Design) {
   >
     view stage() {
       <Stand>
-        <Paper name={@work.sheet.name} label="The name {blank.text()}, with its flourish">
+        <Pad work={@work}>
           <Plan sheet={@work.sheet} seal={@verdict.flourish.end()} cards={@work.cards}/>
-        </Paper>
-        view footer() { <DesignStatus verdict={@work.cards.verdict}/> }
+        </Pad>
+        view footer() { <DesignStatus verdict={@work.cards.verdict} advice={@work.advice}/> }
       </Stand>
     }
 

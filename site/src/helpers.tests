@@ -85,3 +85,25 @@ pub fn seal(tab: BrowserTab) -> Text? { tab.attribute(css(".seal"), "transform")
 pub fn has_pen_at(tab: BrowserTab, x: Int, y: Int) -> Bool {
   tab.count(css(":is(.join, .tip)[transform='translate({x} {y}) rotate(0)']")) == 1
 }
+
+fn point_at(tab: BrowserTab, x: Int, y: Int) { tab.point_at(css(".paper"), F64(x), F64(y)) }
+
+pub fn click_at(tab: BrowserTab, x: Int, y: Int) {
+  point_at(tab, x, y)
+  tab.pointer_down()
+  tab.pointer_up()
+}
+
+pub fn drag_between(tab: BrowserTab, from: (Int, Int), to: (Int, Int)) {
+  point_at(tab, from.0, from.1)
+  tab.pointer_down()
+  point_at(tab, (from.0 + to.0) / 2, (from.1 + to.1) / 2)
+  point_at(tab, to.0, to.1)
+  tab.pointer_up()
+}
+
+// Whether the page has just these spots.
+pub fn has_spots(tab: BrowserTab, spots: [(Int, Int)]) -> Bool {
+  tab.count(css(".paper .spot")) == spots.size
+    and spots.all(((x, y)) => tab.count(css(".paper .spot[transform='translate({x} {y})']")) == 1)
+}

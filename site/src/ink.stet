@@ -33,6 +33,10 @@ pub fn Bounds.moved(self, by: Point) -> Bounds {
   }
 }
 
+pub fn Bounds.widened(self, units: Int) -> Bounds {
+  @moved(Point { x: -units, y: -units }).joined(@moved(Point { x: units, y: units }))
+}
+
 pub fn Bounds.joined(self, other: Bounds) -> Bounds {
   Bounds {
     left: min(@left, other.left),

@@ -6,7 +6,7 @@ import ./outline
 // This much desk shows on each side, so that a line can be seen to leave the page.
 const rim = 30
 
-pub view Paper(name: Lettering, label: Str, children: view()) {
+pub view Paper(name: Lettering, label: Str, children: view(), ...svg) {
   live letters = outline.of_runs(name.runs)
 
   <svg
@@ -14,6 +14,7 @@ pub view Paper(name: Lettering, label: Str, children: view()) {
     viewBox="{-rim} {-rim} {page_width + 2 * rim} {page_height + 2 * rim}"
     role="img"
     aria-label={label}
+    ...
   >
     <Leaf/>
     <path class="name" d={@letters}/>

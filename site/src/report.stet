@@ -55,9 +55,9 @@ fn trouble(verdict: Verdict) -> Text? {
   none
 }
 
-pub view DesignStatus(verdict: Verdict) {
-  <p role="status" class.wrong={verdict.fault is not none}>
-    {trouble(verdict) else describe_design(verdict)}
+pub view DesignStatus(verdict: Verdict, advice: Text?) {
+  <p role="status" class.wrong={verdict.fault is not none or advice is not none}>
+    {advice else trouble(verdict) else describe_design(verdict)}
   </p>
 }
 

@@ -1,0 +1,129 @@
+import test_tabs { BrowserTab, css, open_blank_tab }
+import ./helpers {
+  click_at, drag_between, has_pen_at, has_spots, lay, line, open_otto, seal, status,
+}
+
+with test_tabs
+
+test "the name is dragged with its line, as one move, and stops at the edge" {
+  tab = open_otto()
+  lay(tab, ["Twirl", "Hook"])
+  expect status(tab) == "The Hook leaves the page."
+  x = tab.attribute(css(".fault circle"), "cx")?.to_float() else panic("there's no mark")
+  y = tab.attribute(css(".fault circle"), "cy")?.to_float() else panic("there's no mark")
+  expect (x - 1197.0).abs() < 1.5 and (y - 390.0).abs() < 1.5
+
+  drag_between(tab, (600, 380), (500, 380))
+  expect has_pen_at(tab, 660, 388) and tab.count(css(".fault")) == 0
+  expect seal(tab) == "translate(968 535)" and has_spots(tab, [])
+  tab.click("Undo")
+  expect has_pen_at(tab, 760, 388) and status(tab) == "The Hook leaves the page."
+
+  other = open_otto()
+  drag_between(tab, (600, 380), (1220, 380))
+  expect has_pen_at(tab, 1198, 388) and has_pen_at(other, 1198, 388)
+  tab.reload()
+  expect has_pen_at(tab, 1198, 388)
+}
+
+test "a drag shows as it goes, comes back from the edge, and is saved only when it's dropped" {
+  (tab, other) = (open_otto(), open_otto())
+  click_at(tab, 100, 700)
+  tab.point_at(css(".paper"), 600.0, 380.0)
+  tab.pointer_down()
+  tab.point_at(css(".paper"), 300.0, 390.0)
+  expect has_pen_at(tab, 668, 398) and has_spots(tab, [(8, 710)]) and has_pen_at(other, 760, 388)
+  tab.point_at(css(".paper"), 601.0, 379.0)
+  tab.pointer_up()
+  expect has_pen_at(other, 761, 387) and has_spots(other, [(101, 699)])
+}
+
+test "a click places a spot or removes one, and each is a move" {
+  tab = open_otto()
+  lay(tab, ["Hook", "Twirl"])
+  tab.point_at(css(".paper"), 664.7, 538.3)
+  tab.pointer_down()
+  tab.pointer_up()
+  click_at(tab, 100, 100)
+  click_at(tab, 783, 466)
+  expect tab.attribute(css(".spot.circled"), "transform") == "translate(665 538)"
+  expect tab.attribute(css(".spot.smudged"), "transform") == "translate(783 466)"
+
+  click_at(tab, 786, 470)
+  expect has_spots(tab, [(665, 538), (100, 100)])
+  expect status(tab) == "2 strokes, and 1 of 2 spots circled."
+  tab.click("Undo")
+  expect has_spots(tab, [(665, 538), (100, 100), (783, 466)])
+  for _ in 0..2 { tab.click("Undo") }
+  expect has_spots(tab, [(665, 538)]) and line(tab) == ["Hook", "Twirl"]
+}
+
+test "a click on a letter, at the edge or for a thirteenth spot says why it does nothing" {
+  tab = open_otto()
+  letter = helpers.otto_with([], []).name().ink.dabs[0].center()
+  click_at(tab, letter.x, letter.y)
+  expect status(tab) == "That's the name. Drag it to move it."
+  click_at(tab, 7, 400)
+  expect status(tab) == "All of a spot has to be on the page."
+  drag_between(tab, (100, 100), (200, 200))
+  tab.right_click(css(".paper"))
+  expect has_spots(tab, []) and has_pen_at(tab, 760, 388) and tab.is_disabled("Undo")
+
+  for i in 0..13 { click_at(tab, 8 + 50 * i, 792) }
+  expect has_spots(tab, List.filled_by(12, i => (8 + 50 * i, 792)))
+  expect status(tab) == "The page has room for twelve spots."
+}
+
+test "Start over clears the line and the spots, and centers the name" {
+  tab = open_otto()
+  drag_between(tab, (600, 380), (500, 300))
+  expect tab.is_enabled("Start over")
+  lay(tab, ["Hook"])
+  click_at(tab, 100, 100)
+  tab.click("Start over")
+  expect has_pen_at(tab, 760, 388) and has_spots(tab, []) and line(tab) == []
+  tab.click("Undo")
+  expect has_pen_at(tab, 660, 308) and has_spots(tab, [(100, 100)]) and line(tab) == ["Hook"]
+}
+
+fn open_on_phone() -> BrowserTab {
+  tab = open_blank_tab()
+  tab.add_touch_screen()
+  tab.visit("/?design=Otto")
+  tab.resize(360, 700)
+  tab
+}
+
+fn tap_at(tab: BrowserTab, x: F64, y: F64) {
+  tab.finger_down(css(".paper"), x, y)
+  tab.finger_up()
+}
+
+test "a finger drags the name, and places and removes spots" {
+  tab = open_on_phone()
+  tab.tap("Add the Curl")
+  tap_at(tab, 865.0, 435.0)
+  tab.finger_down(css(".paper"), 600.0, 380.0)
+  tab.finger_move(css(".paper"), 600.0, 480.0)
+  tab.finger_up()
+  expect has_pen_at(tab, 760, 488) and has_spots(tab, [(865, 535)])
+  tap_at(tab, 885.0, 550.0)
+  expect has_spots(tab, [])
+}
+
+test "a drag that's interrupted, or joined by a second finger, moves nothing" {
+  tab = open_on_phone()
+  tab.finger_down(css(".paper"), 600.0, 380.0)
+  tab.finger_move(css(".paper"), 400.0, 380.0)
+  expect has_pen_at(tab, 560, 388)
+  if each(false, true) {
+    tab.cancel_touch()
+  } else {
+    tab.finger_down(css(".paper"), 900.0, 600.0, finger: 2)
+    tab.finger_up(finger: 2)
+    tab.finger_move(css(".paper"), 300.0, 380.0)
+    tab.finger_up()
+  }
+
+  expect has_pen_at(tab, 760, 388) and has_spots(tab, []) and tab.is_disabled("Undo")
+}
