@@ -18,6 +18,9 @@ pub helper designing(blank: Design) {
   var dragged: Point? = none
   pub live shown = if @dragged is some(by) { moved(@design, by) } else { @design }
 
+  // Whether the latest move was a run of arrow keys, which the next one would carry on.
+  var is_nudging = false
+
   pub live sheet = @shown.puzzle()
   pub live cards = handling(
     @sheet,
@@ -32,11 +35,16 @@ pub helper designing(blank: Design) {
     if @saved == @design { return }
     @design = @saved
     @history.clear()
+    forget_latest()
+  }
+
+  fn forget_latest() {
     @advice = none
+    @is_nudging = false
   }
 
   fn after_change() {
-    @advice = none
+    forget_latest()
     progress.remember_design(@design)
   }
 
@@ -56,6 +64,18 @@ pub helper designing(blank: Design) {
     by = @dragged.take() else return
     change(it => it = moved(it, by))
   }
+
+  // Each step is saved, but a run of them is one move for Undo, as a drag is.
+  pub fn nudge(by: Point) {
+    after = moved(@design, by)
+    if after == @design { return }
+    if not @is_nudging { @history.record(@design) }
+    @design = after
+    after_change()
+    @is_nudging = true
+  }
+
+  pub fn end_nudges() { @is_nudging = false }
 
   pub fn click(at: Point, reach: Int) {
     var miss: Miss? = none

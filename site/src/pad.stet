@@ -4,7 +4,7 @@ import extra/gestures
 import ./curve { Vector }
 import ./dab { Dab, to_grains, to_units }
 import ./designing { designing }
-import ./fault { page_width }
+import ./fault { page_height, page_width }
 import ./paper { Paper }
 import ./plane { Point }
 
@@ -27,10 +27,28 @@ fn nearest_unit(at: Vector) -> Point { Point { x: whole(at.x), y: whole(at.y) } 
 
 fn whole(units: F64) -> Int { units.round().to_int() else panic("the leaf has no width") }
 
+// The step that an arrow key asks for. The browser is kept from scrolling by it.
+fn arrow(key: KeyEvent) -> Point? {
+  if key.ctrl or key.alt or key.meta { return none }
+  way = match key.key {
+    "ArrowLeft" => Point { x: -1, y: 0 }
+    "ArrowRight" => Point { x: 1, y: 0 }
+    "ArrowUp" => Point { x: 0, y: -1 }
+    "ArrowDown" => Point { x: 0, y: 1 }
+    else => return none
+  }
+
+  key.prevent_default()
+  way.times(if key.shift { 1 } else { 10 })
+}
+
 pub view Pad(work: designing, children: view()) {
   var pointers = gestures.Pointers.new()
   var pressed_at = Vector { x: 0.0, y: 0.0 }
   var holds_name = false
+
+  // Where the keyboard clicks. It starts below the name.
+  var crosshair = Point { x: page_width / 2, y: page_height * 3 / 4 }
 
   live grip = work.shown.box().widened(grip_margin)
 
@@ -64,9 +82,20 @@ pub view Pad(work: designing, children: view()) {
     @holds_name = false
   }
 
+  fn aim(key: KeyEvent) {
+    if key.key == "Enter" or key.key == " " {
+      key.prevent_default()
+      if not key.repeat { work.click(@crosshair, reach) }
+    } else if arrow(key) is some(step) {
+      at = @crosshair.plus(step)
+      @crosshair = Point { x: at.x.clamp(0, page_width), y: at.y.clamp(0, page_height) }
+    }
+  }
+
   <Paper
     name={work.sheet.name}
     label="The name {work.sheet.name.text}, with its flourish"
+    role="application"
     class="pad"
     class.held={@holds_name}
     on.pointerdown={press(event)}
@@ -85,6 +114,28 @@ pub view Pad(work: designing, children: view()) {
       width={to_units(@grip.width())}
       height={to_units(@grip.height())}
       rx="8"
+      tabindex="0"
+      role="button"
+      aria-label="Move the name"
+      aria-describedby="grip-keys"
+      on.keydown={if arrow(event) is some(step) { work.nudge(step) }}
+      on.blur={work.end_nudges()}
     />
+    <text id="grip-keys" class="keys" x={page_width / 2} y="32">
+      "Arrows move the name by 10, or by 1 with Shift. It's at {work.shown.middle.x}, {work.shown.middle.y}."
+    </text>
+    <path
+      class="crosshair"
+      d="M-26 0H-10M10 0H26M0 -26V-10M0 10V26M-14 0A14 14 0 0 0 14 0A14 14 0 0 0 -14 0"
+      transform="translate({@crosshair.x} {@crosshair.y})"
+      tabindex="0"
+      role="button"
+      aria-label="Place or remove a spot"
+      aria-describedby="crosshair-keys"
+      on.keydown={aim(event)}
+    />
+    <text id="crosshair-keys" class="keys" x={page_width / 2} y="32">
+      "Arrows aim by 10, or by 1 with Shift. Enter places or removes a spot at {@crosshair.x}, {@crosshair.y}."
+    </text>
   </Paper>
 }

@@ -127,3 +127,48 @@ test "a drag that's interrupted, or joined by a second finger, moves nothing" {
 
   expect has_pen_at(tab, 760, 388) and has_spots(tab, []) and tab.is_disabled("Undo")
 }
+
+fn press_times(tab: BrowserTab, key: Str, times: Int) {
+  for _ in 0..times { tab.press(key) }
+}
+
+test "the keyboard alone moves the name, and places and removes a spot" {
+  tab = open_otto()
+  tab.press_in("Add the Curl", "enter")
+  tab.press_in("How to play", "tab")
+  expect tab.is_focused("Move the name")
+  tab.press("tab")
+  expect tab.is_focused("Place or remove a spot")
+  for (key, times) in [("right", 27), ("shift+left", 5), ("up", 17), ("shift+down", 5)] {
+    press_times(tab, key, times)
+  }
+
+  tab.press("enter")
+  expect tab.attribute(css(".spot.circled"), "transform") == "translate(865 435)"
+  tab.press("space")
+  expect has_spots(tab, [])
+  tab.press("ctrl+z")
+
+  tab.press("shift+tab")
+  press_times(tab, "down", 10)
+  tab.press("shift+left")
+  expect has_pen_at(tab, 759, 488) and has_spots(tab, [(864, 535)])
+  expect has_pen_at(open_otto(), 759, 488)
+}
+
+test "a run of arrows is one move, which ends with another move or when the focus leaves" {
+  tab = open_otto()
+  tab.focus("Move the name")
+  press_times(tab, "left", 3)
+  tab.focus("Place or remove a spot")
+  tab.focus("Move the name")
+  press_times(tab, "up", 2)
+  tab.press("ctrl+z")
+  expect has_pen_at(tab, 730, 388)
+  press_times(tab, "right", 50)
+  expect has_pen_at(tab, 1198, 388) and tab.is_disabled("Redo")
+  tab.press("ctrl+z")
+  expect has_pen_at(tab, 730, 388)
+  tab.press("ctrl+z")
+  expect has_pen_at(tab, 760, 388) and tab.is_disabled("Undo")
+}
