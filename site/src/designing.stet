@@ -21,12 +21,17 @@ pub helper designing(blank: Design) {
   // Whether the latest move was a run of arrow keys, which the next one would carry on.
   var is_nudging = false
 
+  // How many times the pen has been asked to draw the line as it is now.
+  pub var drawings = 0
+
   pub live sheet = @shown.puzzle()
   pub live cards = handling(
     @sheet,
     @design.arrangement,
     on.change: change(it => it.arrange(value.line, value.tray)),
   )
+
+  pub live can_draw = not @design.arrangement.line.is_empty() and @cards.verdict.fault is none
 
   // As in a puzzle, another tab's moves are taken up, and can't be undone here.
   task follow_other_tabs {
@@ -41,6 +46,7 @@ pub helper designing(blank: Design) {
   fn forget_latest() {
     @advice = none
     @is_nudging = false
+    @drawings = 0
   }
 
   fn after_change() {
@@ -55,7 +61,7 @@ pub helper designing(blank: Design) {
 
   pub fn drag(by: Point) {
     @dragged = by
-    @advice = none
+    forget_latest()
   }
 
   pub fn give_up_drag() { @dragged = none }
@@ -81,6 +87,11 @@ pub helper designing(blank: Design) {
     var miss: Miss? = none
     change(it => miss = it.click(at, reach))
     @advice = miss.map(why => Text(explain(why)))
+  }
+
+  pub fn draw() {
+    @advice = none
+    @drawings += 1
   }
 
   pub fn use(tool: Tool) {

@@ -12,12 +12,11 @@ import ./stroke { Stroke }
 
 pub view Plan(sheet: Puzzle, seal: Point?, cards: handling) {
   live verdict = cards.trial_verdict else cards.verdict
-  live offer = cards.offers.first_where(link => link.placement.piece.stroke == cards.pointed_at)
 
   if seal is some(at) { <Seal at={at} is_reached={@verdict.is_at_seal}/> }
   for i, at in sheet.spots key i { <InkSpot at={at} state={@verdict.spots[i]}/> }
   <path class="lead" d={outline.of_run(sheet.name.lead)}/>
-  if cards.trial_verdict is none and @offer is some(offer) { <Ghost link={offer}/> }
+  <Ghost cards={cards}/>
   <Draft verdict={@verdict} pointed_at={cards.pointed_at}/>
   <Tip pen={chain.pen_after(sheet.name.start, @verdict.flourish.links)}/>
   if @verdict.fault is some(fault) {
@@ -60,12 +59,16 @@ view DraftStroke(stroke: Stroke, dabs: [Dab], clean: Size, is_lit: Bool) {
   </g>
 }
 
-// Where a stroke from the tray would go.
-view Ghost(link: Link) {
-  <path
-    class="ghost tint-{link.placement.piece.stroke.name}"
-    d={outline.of_run(shape.dabs_of(link.placement))}
-  />
+// Where the stroke that's pointed at in the tray would go.
+pub view Ghost(cards: handling) {
+  live offer = cards.offers.first_where(link => link.placement.piece.stroke == cards.pointed_at)
+
+  if cards.trial_verdict is none and @offer is some(link) {
+    <path
+      class="ghost tint-{link.placement.piece.stroke.name}"
+      d={outline.of_run(shape.dabs_of(link.placement))}
+    />
+  }
 }
 
 // An arrowhead where the next stroke will be joined.

@@ -1,17 +1,18 @@
 // The whole screen, while a flourish is being designed.
+import icons { Icon }
 import ./bench { Bench }
 import ./design { Design }
 import ./designing { designing }
 import ./desk { Room }
-import ./draft { Plan }
+import ./draft { Ghost, Plan }
 import ./pad { Pad }
 import ./report { DesignStatus }
-import ./stage { Stand }
+import ./signing { Signing }
+import ./stage { SaveButton, Stand }
 import ./tools { Toolbar }
 
 pub view FreePage(blank: Design) {
   live work = designing(blank)
-  live verdict = @work.cards.trial_verdict else @work.cards.verdict
 
   <Room
     current={none}
@@ -19,15 +20,7 @@ pub view FreePage(blank: Design) {
     lesson="Your own design. Drag the name to move it, and click the page to place a spot."
     on.use={@work.use(value)}
   >
-    view stage() {
-      <Stand>
-        <Pad work={@work}>
-          <Plan sheet={@work.sheet} seal={@verdict.flourish.end()} cards={@work.cards}/>
-        </Pad>
-        view footer() { <DesignStatus verdict={@work.cards.verdict} advice={@work.advice}/> }
-      </Stand>
-    }
-
+    view stage() { <DesignStage work={@work}/> }
     <Bench cards={@work.cards}/>
     <Toolbar
       can_undo={@work.history.can_undo()}
@@ -36,4 +29,32 @@ pub view FreePage(blank: Design) {
       on.use={@work.use(value)}
     />
   </Room>
+}
+
+view DesignStage(work: designing) {
+  live seal = (work.cards.trial_verdict else work.cards.verdict).flourish.end()
+
+  <Stand>
+    <Pad work={work}>
+      if work.drawings > 0 and work.can_draw and work.cards.trial_verdict is none {
+        <Ghost cards={work.cards}/>
+        <Signing key={work.drawings} sheet={work.sheet} verdict={work.cards.verdict}/>
+      } else {
+        <Plan sheet={work.sheet} seal={@seal} cards={work.cards}/>
+      }
+    </Pad>
+    view footer() {
+      <DesignStatus verdict={work.cards.verdict} advice={work.advice}/>
+      <div class="actions">
+        <button disabled={not work.can_draw} on.click={work.draw()}>
+          <Icon name={icons.pen_tool}/>"Draw it"
+        </button>
+        <SaveButton
+          name={work.sheet.name}
+          flourish={work.cards.verdict.flourish}
+          disabled={not work.can_draw}
+        />
+      </div>
+    }
+  </Stand>
 }

@@ -1,7 +1,12 @@
-import test_tabs { css, open_blank_tab, open_tab }
-import ./helpers { has_pen_at, lay, line, open_otto, path_of, seal, status, tray }
+import test_tabs { css, open_blank_tab, open_tab, wait }
+import ./helpers {
+  click_at, drag_between, has_pen_at, lay, line, open_otto, path_of, seal, status, tray,
+}
+import ./keepsake
+import ./plane { Point }
+import ./puzzle
+import ./stroke { Piece }
 import ./tracing { mismatch }
-import ./plane
 
 with test_tabs
 
@@ -102,7 +107,7 @@ test "a stored design that breaks the rules is put right" {
   expect tab.attribute(css(".spot"), "transform") == "translate(50 60)"
 
   var made = helpers.otto_with([], [])
-  made.move_to(plane.Point { x: 1038, y: 400 })
+  made.move_to(Point { x: 1038, y: 400 })
   expect mismatch(path_of(tab, ".name"), made.name().ink.dabs, 50) is none
   expect mismatch(path_of(tab, ".lead"), made.name().lead, 10) is none
 }
@@ -115,4 +120,58 @@ test "designs that can't be read are a fresh start, and cost no signature" {
   lay(tab, ["Curl"])
   tab.reload()
   expect line(tab) == ["Curl"] and tab.texts(css(".tally")) == ["1/12"]
+}
+
+test "Draw it draws the line, whatever the spots, and the saved file has the name and that line" {
+  tab = open_otto()
+  tab.set_frame_rate(10)
+  lay(tab, ["Hook", "Twirl"])
+  for (x, y) in [(665, 538), (100, 100), (783, 466)] { click_at(tab, x, y) }
+  tab.click("Draw it")
+  expect tab.count(css(".quill")) == 1 and tab.count(css(".spot.smudged")) == 0
+  wait(3s)
+  expect tab.attribute(css(".wax"), "transform") == "translate(243 432)"
+  expect tab.count(css(".spot.circled")) == 1 and tab.count(css(".spot.smudged")) == 1
+
+  name = helpers.otto_with([], []).name()
+  drawn = puzzle.draw(name, [Piece { stroke: :hook }, Piece { stroke: :twirl }])
+  expect mismatch(path_of(tab, ".inked"), name.lead + drawn.dabs, 40) is none
+  tab.click("Save the signature")
+  [file] = tab.downloads() else panic("there should be one download")
+  expect file.text() == keepsake.svg(name, drawn.dabs)
+  expect tab.texts(css(".tally")) == ["0/12"]
+
+  tab.hover(css(".tint-sweep .face"))
+  expect tab.count(css(".ghost.tint-sweep")) == 1 and tab.count(css(".wax")) == 1
+  tab.click("Draw it")
+  expect tab.count(css(".wax")) == 0
+}
+
+test "an empty line, or one with a fault, can't be drawn or saved" {
+  tab = open_otto()
+  expect tab.is_disabled("Draw it") and tab.is_disabled("Save the signature")
+  lay(tab, ["Twirl"])
+  expect tab.is_enabled("Draw it") and tab.is_enabled("Save the signature")
+  lay(tab, ["Hook"])
+  expect tab.is_disabled("Draw it") and tab.is_disabled("Save the signature")
+  drag_between(tab, (600, 380), (500, 380))
+  expect tab.is_enabled("Draw it") and tab.is_enabled("Save the signature")
+}
+
+test "any move stops the pen, so that it never draws a line with a fault" {
+  tab = open_otto()
+  lay(tab, ["Twirl"])
+  tab.click("Draw it")
+  expect tab.count(css(".quill")) == 1
+  match each(0..3) {
+    0 => lay(tab, ["Hook"])
+    1 => lay(open_otto(), ["Hook"])
+    else => {
+      tab.point_at(css(".paper"), 600.0, 380.0)
+      tab.pointer_down()
+      tab.point_at(css(".paper"), 900.0, 380.0)
+    }
+  }
+
+  expect tab.count(css(".quill")) == 0 and tab.count(css(".fault")) == 1
 }

@@ -48,9 +48,12 @@ fn dabs_drawn(progress: F64, total: Size) -> Size {
   (eased * F64(total)).round().to_int_clamped(1, total)
 }
 
-// A spot turns gold at the moment that the pen closes its ring.
+// A spot turns gold at the moment that the pen closes its ring, or red as the pen runs over it.
 fn state_so_far(state: SpotState, drawn: Size) -> SpotState {
-  if state is :circled(at) and at < drawn { state } else { :open }
+  match state {
+    :circled(at) | :smudged(at) if at < drawn => state
+    else => :open
+  }
 }
 
 view Quill(tip: Dab, is_lifted: Bool) {

@@ -3,19 +3,15 @@ import icons { Icon }
 import ./attempt { attempt }
 import ./draft { Plan }
 import ./keepsake
+import ./lettering { Lettering }
 import ./paper { Paper }
-import ./puzzle { Puzzle }
+import ./puzzle { Flourish, Puzzle }
 import ./report { Goals, Status }
 import ./signing { Signing }
 
 // `children` shows once the puzzle is signed.
 pub view Stage(sheet: Puzzle, game: attempt, children: view()) {
   var replays = 0
-
-  fn download() {
-    picture = keepsake.svg(sheet.name, game.verdict.flourish.dabs)
-    Files.download(Files.from_bytes("{sheet.name.text}.svg", "image/svg+xml", picture))
-  }
 
   <Stand>
     <Paper name={sheet.name} label="The name {sheet.name.text}, with its flourish">
@@ -38,14 +34,7 @@ pub view Stage(sheet: Puzzle, game: attempt, children: view()) {
           >
             <Icon name={icons.pen_tool}/>
           </button>
-          <button
-            class="icon"
-            aria-label="Save the signature"
-            data-tip="Save the signature"
-            on.click={download()}
-          >
-            <Icon name={icons.download}/>
-          </button>
+          <SaveButton name={sheet.name} flourish={game.verdict.flourish}/>
           children()
         </div>
       }
@@ -56,4 +45,21 @@ pub view Stage(sheet: Puzzle, game: attempt, children: view()) {
 // `children` is the paper.
 pub view Stand(children: view(), footer: view()) {
   <section class="stage">children()<footer>footer()</footer></section>
+}
+
+pub view SaveButton(name: Lettering, flourish: Flourish, ...button) {
+  fn download() {
+    picture = keepsake.svg(name, flourish.dabs)
+    Files.download(Files.from_bytes("{name.text}.svg", "image/svg+xml", picture))
+  }
+
+  <button
+    class="icon"
+    aria-label="Save the signature"
+    data-tip="Save the signature"
+    on.click={download()}
+    ...
+  >
+    <Icon name={icons.download}/>
+  </button>
 }
