@@ -2,6 +2,7 @@ import json
 import test_tabs { BrowserTab, css, open_blank_tab, open_tab }
 import ./dab { Dab }
 import ./design { Design }
+import ./hint
 import ./plane { Point }
 import ./puzzle { Puzzle, disc }
 import ./stroke { Piece, Stroke }
@@ -106,4 +107,28 @@ pub fn drag_between(tab: BrowserTab, from: (Int, Int), to: (Int, Int)) {
 pub fn has_spots(tab: BrowserTab, spots: [(Int, Int)]) -> Bool {
   tab.count(css(".paper .spot")) == spots.size
     and spots.all(((x, y)) => tab.count(css(".paper .spot[transform='translate({x} {y})']")) == 1)
+}
+
+// A line of all ten strokes that has no fault on Otto's free page, and circles (1000, 500).
+pub fn ten_strokes() -> List<Piece> {
+  turned = [
+    (Stroke.twirl, false, false),
+    (Stroke.eight, true, true),
+    (Stroke.curl, true, true),
+    (Stroke.scroll, false, true),
+    (Stroke.sweep, true, false),
+    (Stroke.swash, true, true),
+    (Stroke.hook, false, false),
+    (Stroke.oval, false, true),
+    (Stroke.noose, true, false),
+    (Stroke.whip, false, true),
+  ]
+  turned.map(((stroke, is_reversed, is_mirrored)) => Piece { stroke, is_reversed, is_mirrored })
+}
+
+// Whether one hint for each stroke in the tray signs the puzzle.
+pub fn signs_by_hints(sheet: Puzzle) -> Bool {
+  var arrangement = sheet.deal()
+  for _ in 0..sheet.deal().tray.size { _ = hint.give(edit arrangement, sheet.answer) }
+  puzzle.judge(sheet, arrangement).is_signed
 }

@@ -1,0 +1,87 @@
+// A puzzle that's been set by hand. All of it fits in a link, as a name and a code.
+import ./commission
+import ./design { Design, Layout }
+import ./fitness
+import ./plane { Point }
+import ./puzzle { Puzzle }
+import ./stroke { Piece, Stroke }
+
+pub data Setting { name: Text, code: Text }
+
+pub fn from_link(name: Str, code: Str) -> Setting { Setting { name: commission.tidy(name), code } }
+
+// The tray isn't in the code, and nor is the order in which the spots were placed.
+pub fn of(made: Design) -> Setting {
+  places = [made.middle] + made.spots.sorted_by(spot => (spot.x, spot.y))
+  numbers =
+    [places.size] + places.flat_map(at => [at.x, at.y]) + made.arrangement.line.map(number_of)
+  Setting { name: made.text(), code: scrambled(numbers) }
+}
+
+pub fn Setting.link(self) -> Href { "?set={@name}&code={@code}" }
+
+// A sheet's key has no slash, and a made-up puzzle's has two or three.
+pub fn Setting.key(self) -> Text { "{@name}/{@code}" }
+
+// Gives none unless this is just the address of a design that has the five things.
+pub fn Setting.puzzle(self) -> Puzzle? {
+  claim if result is some(made) { fitness.is_fit(made) }
+
+  found = (try design.blank(@name)).resumed(try @layout())
+
+  // An address that had to be put right isn't this design's.
+  if of(found) != self or fitness.first_lack(found) is not none { return none }
+  found.puzzle()
+}
+
+// What the code says, which may break any rule.
+pub fn Setting.layout(self) -> Layout? {
+  numbers = try unscrambled(@code)
+  count = try numbers.first()
+  if count == 0 or numbers.size <= 2 * count { return none }
+
+  places = List.filled_by(count, i => Point { x: numbers[2 * i + 1], y: numbers[2 * i + 2] })
+  var line = List<Piece>()
+  for number in numbers[2 * count + 1..] { line.push(try piece_of(number)) }
+  Layout { middle: places[0], spots: places[1..], line }
+}
+
+fn number_of(piece: Piece) -> Int {
+  4 * Int(piece.stroke) + 2 * Int(piece.is_reversed) + Int(piece.is_mirrored)
+}
+
+fn piece_of(number: Int) -> Piece? {
+  Piece {
+    stroke: try Stroke.all.get(number / 4),
+    is_reversed: number / 2 % 2 == 1,
+    is_mirrored: number % 2 == 1,
+  }
+}
+
+// Each number takes three hex digits, and is masked by those before it. So a stroke doesn't look
+// the same from one address to the next.
+const digits = 3
+const numbers_in_code = 4096
+
+fn mask(before: Int) -> Int { before * 2531 + 1013 }
+
+fn scrambled(numbers: [Int]) -> Text {
+  var code = "", before = 0
+  for number in numbers {
+    before = (number + mask(before)).floor_mod(numbers_in_code)
+    code.add(before.hex(digits))
+  }
+
+  code
+}
+
+fn unscrambled(code: Str) -> List<Int>? {
+  var numbers = List<Int>(), before = 0
+  for chunk in code.bytes.chunks(digits) {
+    masked = try (try chunk.utf8()).parse_digits(16)
+    numbers.push((masked - mask(before)).floor_mod(numbers_in_code))
+    before = masked
+  }
+
+  numbers
+}
