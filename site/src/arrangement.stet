@@ -36,6 +36,15 @@ pub type Arrangement {
     uses(@line, stroke) + uses(@tray, stroke) == if @dealt.has(stroke) { 1 } else { 0 }
   }
 
+pub proof fn has_no_stroke_twice(arrangement: Arrangement) {
+  claim is_drawn_from(arrangement.line, arrangement.dealt)
+}
+
+pub proof fn has_empty_tray(arrangement: Arrangement) {
+  require every stroke in arrangement.dealt { uses(arrangement.line, stroke) > 0 }
+  claim arrangement.tray.is_empty()
+}
+
 // The tray is always dealt in the same order, so that it doesn't give the answer away.
 pub fn Arrangement.new(dealt: [Stroke]) -> Arrangement {
   claim result.dealt == dealt and result.line.is_empty()

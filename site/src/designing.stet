@@ -25,6 +25,7 @@ pub helper designing(blank: Design) {
   pub var drawings = 0
 
   pub live sheet = @shown.puzzle()
+
   pub live cards = handling(
     @sheet,
     @design.arrangement,

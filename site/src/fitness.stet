@@ -1,4 +1,5 @@
 // The five things that a design needs, to be set as a puzzle.
+import ./arrangement { Arrangement, is_drawn_from }
 import ./design { Design }
 import ./fault { is_clean, is_on_page, page }
 import ./puzzle { Puzzle, disc, seal_radius }
@@ -59,4 +60,42 @@ pub fn first_lack(of: Design) -> Lack? {
   if made.name.ink.touches(seal) { return :seal_on_name }
   if made.name.lead.any(dab => dab.touches(seal)) { return :seal_on_tail }
   if made.has_clear_spots() { none } else { :crowded }
+}
+
+// Hints lay all of such an answer, and the judge then finds it signed.
+pub spec fn is_won_by_hints(made: Puzzle) -> Bool {
+  is_drawn_from(made.answer, made.deal().dealt) and every laid: Arrangement {
+    if laid.dealt == made.deal().dealt and laid.line == made.answer {
+      if puzzle.judge(made, laid) returns verdict { verdict.is_signed }
+    }
+  }
+}
+
+// Nobody is set a puzzle that can't be won: the five things are enough for the judge.
+pub proof fn a_fit_design_is_won_by_hints(of: Design) {
+  require is_fit(of.puzzle())
+  claim is_won_by_hints(of.puzzle())
+
+  made = of.puzzle()
+  arrangement.has_no_stroke_twice(of.arrangement)
+  prove is_drawn_from(made.answer, made.deal().dealt)
+  prove every laid: Arrangement {
+    if laid.dealt == made.deal().dealt and laid.line == made.answer {
+      if puzzle.judge(made, laid) returns verdict { verdict.is_signed }
+    }
+  } by {
+    if laid.dealt == made.deal().dealt and laid.line == made.answer { the_answer_signs(made, laid) }
+  }
+}
+
+proof fn the_answer_signs(made: Puzzle, laid: Arrangement) {
+  require is_fit(made) and puzzle.draw(made.name, made.answer).end() == made.seal
+  require laid.dealt == made.deal().dealt and laid.line == made.answer
+  claim if puzzle.judge(made, laid) returns verdict { verdict.is_signed }
+
+  arrangement.has_empty_tray(laid)
+  if puzzle.judge(made, laid) returns verdict {
+    prove verdict.flourish == puzzle.draw(made.name, made.answer)
+    prove verdict.is_at_seal
+  }
 }

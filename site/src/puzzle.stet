@@ -58,6 +58,7 @@ pub type Flourish {
 }
   claim @inks.size == @links.size
   claim every i, link in @links { @inks[i] == shape.dabs_of(link.placement) }
+  claim every dabs in @inks { dabs.size > 1 }
   // The draft is drawn from `inks`, and the judge reads `dabs`.
   claim @dabs == @inks.flat_map(dabs => dabs)
 
@@ -83,7 +84,23 @@ pub fn draw(name: Lettering, pieces: [Piece]) -> Flourish {
 }
 
 // Where the line ends, rounded down to whole units. That's where a design's seal is.
-pub fn Flourish.end(self) -> Point? { @dabs.last()?.center() }
+pub fn Flourish.end(self) -> Point? {
+  claim (result is none) == @links.is_empty()
+  claim if result is some(at) {
+    @dabs.last() is some(dab)
+      and at.x * 100 <= dab.x < at.x * 100 + 100
+      and at.y * 100 <= dab.y < at.y * 100 + 100
+  }
+
+  claim if result is some(at) { is_on_seal(@dabs[@dabs.size - 1], at) }
+
+  proof if not @inks.is_empty() {
+    prove @inks[0].size > 0
+    flat_map_join(@inks[..1], @inks[1..], dabs => dabs)
+  }
+
+  @dabs.last()?.center()
+}
 
 spec fn Flourish.dabs_before(self, link: Int) -> Int {
   @inks[..link.clamp(0, @inks.size)].sum(dabs => dabs.size)

@@ -18,6 +18,12 @@ pub fn of(made: Design) -> Setting {
   Setting { name: made.text(), code: scrambled(numbers) }
 }
 
+pub proof fn the_order_of_spots_makes_no_difference(a: Design, b: Design) {
+  require a.text() == b.text() and a.middle == b.middle and a.arrangement.line == b.arrangement.line
+  require is_permutation(a.spots, b.spots)
+  claim of(a) == of(b)
+}
+
 pub fn Setting.link(self) -> Href { "?set={@name}&code={@code}" }
 
 // A sheet's key has no slash, and a made-up puzzle's has two or three.
@@ -25,12 +31,13 @@ pub fn Setting.key(self) -> Text { "{@name}/{@code}" }
 
 // Gives none unless this is just the address of a design that has the five things.
 pub fn Setting.puzzle(self) -> Puzzle? {
-  claim if result is some(made) { fitness.is_fit(made) }
+  claim if result is some(made) { fitness.is_fit(made) and fitness.is_won_by_hints(made) }
 
   found = (try design.blank(@name)).resumed(try @layout())
 
   // An address that had to be put right isn't this design's.
   if of(found) != self or fitness.first_lack(found) is not none { return none }
+  proof fitness.a_fit_design_is_won_by_hints(found)
   found.puzzle()
 }
 
