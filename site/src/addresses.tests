@@ -10,6 +10,7 @@ import ./lettering
 import ./outline
 import ./plane { Point }
 import ./puzzle { Puzzle }
+import ./setting
 import ./sheets { Sheet }
 import ./stroke { Piece, Stroke }
 
@@ -140,4 +141,25 @@ test "a line that was saved for an address of the second kind is found there alo
   expect helpers.line(tab) == ["Hook"]
   tab.visit("/?name=Nguyễn&strokes=3&seed=1")
   expect helpers.line(tab) == []
+}
+
+// Each row has a name and a code.
+const set_by_hand = """
+  Otto/3f7952b3bfb6a5fd32953394: sweep hook swash< | 760,388 880,520 973,174
+  Otto/3f7952b3b02ecb31cebbeb861ec43b74d244a5abd5ee1: twirl eight<~ curl<~ scroll~ sweep< swash<~ hook oval~ noose< whip~ | 760,388 1000,500 787,344
+  Šťastný Veľký/3f82f23a0ccb0a79f0564fa97f0: hook twirl | 837,265 502,433 742,415 320,309
+  """
+
+test "each hand-set address sets the puzzle that it always has, and finds its line" with test_tabs {
+  (key, expected) = each(set_by_hand.lines()).cut_text(": ")
+  (name, some(code)) = key.cut('/') else panic("a row needs two parts")
+  made = setting.from_link(name, code).puzzle() else panic("it was refused")
+  expect summary(made) == expected
+
+  tab = open_tab("/")
+  tab.store(:local, "growing-flourish", `{"drafts": {"` + key + `": [{"stroke": "hook"}]}}`)
+  tab.visit("/?set={name}&code={code}")
+  expect helpers.line(tab) == ["Hook"] and path_of(tab, ".name") == outline.of_runs(made.name.runs)
+  expect helpers.seal(tab) == "translate({made.seal.x} {made.seal.y})"
+  expect helpers.has_spots(tab, made.spots.map(at => (at.x, at.y)))
 }

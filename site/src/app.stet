@@ -9,6 +9,7 @@ import ./free_page { FreePage }
 import ./masthead { Masthead }
 import ./name_form
 import ./progress
+import ./setting { Setting }
 import ./sheets { Sheet }
 
 // The built site then works from any folder.
@@ -23,6 +24,9 @@ view Page() {
   if router.query("name") is some(name) {
     order = commission.from_link(name, asked("strokes"), asked("seed"), hand: asked("hand"))
     <OwnSheet key={order.key()} order={order}/>
+  } else if router.query("set") is not none or router.query("code") is not none {
+    order = setting.from_link(asked("set"), asked("code"))
+    <HandSetSheet key={order.key()} order={order}/>
   } else if router.query("design") is some(name) {
     <OwnDesign key={commission.tidy(name)} name={commission.tidy(name)}/>
   } else {
@@ -81,6 +85,25 @@ view OwnSheet(order: Commission) {
           else "No flourish was found that fits the page."
       }
     />
+  }
+}
+
+view HandSetSheet(order: Setting) {
+  live puzzle = order.puzzle()
+
+  if @puzzle is some(puzzle) {
+    <Desk
+      sheet={puzzle}
+      save_as={order.key()}
+      title={order.name}
+      lesson="A flourish of {puzzle.answer.size} strokes, set by hand. Send the address to a friend to share it."
+    >
+      <button class="primary" on.click={masthead.open(:own_name)}>
+        "Design my own"<Icon name={icons.arrow_right}/>
+      </button>
+    </Desk>
+  } else {
+    <NoPuzzle reason="Part of its address may have been lost or changed."/>
   }
 }
 

@@ -1,9 +1,12 @@
 // The state of one name's free page.
+import router
 import extra/undo
 import ./design { Design, Miss }
+import ./fitness
 import ./handling { handling }
 import ./plane { Point }
 import ./progress
+import ./setting
 import ./tools { Tool }
 
 pub helper designing(blank: Design) {
@@ -93,6 +96,13 @@ pub helper designing(blank: Design) {
   pub fn draw() {
     @advice = none
     @drawings += 1
+  }
+
+  pub fn set_puzzle() {
+    match fitness.first_lack(@design) {
+      some(lack) => @advice = lack.reason
+      none => router.push(setting.of(@design).link())
+    }
   }
 
   pub fn use(tool: Tool) {

@@ -54,6 +54,7 @@ view DesignStage(work: designing) {
           flourish={work.cards.verdict.flourish}
           disabled={not work.can_draw}
         />
+        <button class="primary" on.click={work.set_puzzle()}>"Set as a puzzle"</button>
       </div>
     }
   </Stand>

@@ -132,3 +132,12 @@ pub fn signs_by_hints(sheet: Puzzle) -> Bool {
   for _ in 0..sheet.deal().tray.size { _ = hint.give(edit arrangement, sheet.answer) }
   puzzle.judge(sheet, arrangement).is_signed
 }
+
+// Designs Otto's flourish on his free page, and presses Set as a puzzle.
+pub fn set_otto(cards: [Str], spots: [(Int, Int)]) -> BrowserTab {
+  tab = open_otto()
+  lay(tab, cards)
+  for (x, y) in spots { click_at(tab, x, y) }
+  tab.click("Set as a puzzle")
+  tab
+}
