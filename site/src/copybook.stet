@@ -73,7 +73,7 @@ view OwnNames(on.choose) {
               <path class="flourish" d={picture.flourish}/>
               <Wax at={picture.seal}/>
             </svg>
-            "{order.name}, {order.strokes} strokes"
+            {order.label()}
           </a>
         </li>
       }

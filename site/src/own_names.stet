@@ -3,30 +3,76 @@ import unicode
 import ./commission { Commission }
 import ./outline
 import ./plane { Point }
+import ./puzzle { Puzzle }
+import ./setting { Setting }
 import ./stroke { Piece }
 
+// What sets the puzzle for an own name.
+pub type Order = made_up(Commission) | hand_set(Setting, strokes: Int)
+
+fn order_of(key: Str) -> Order? {
+  if commission.from_key(key) is some(order) { return :made_up(order) }
+  order = try setting.from_key(key)
+  :hand_set(order, (try order.layout()).line.size)
+}
+
+pub fn Order.key(self) -> Text {
+  match self {
+    :made_up(order) => order.key()
+    :hand_set(order, _) => order.key()
+  }
+}
+
+pub fn Order.link(self) -> Href {
+  match self {
+    :made_up(order) => order.link()
+    :hand_set(order, _) => order.link()
+  }
+}
+
+pub fn Order.label(self) -> Text {
+  match self {
+    :made_up(order) => "{order.name}, {order.strokes} strokes"
+    :hand_set(order, strokes) => "{order.name}, {strokes} strokes, set by hand"
+  }
+}
+
+fn Order.puzzle(self) -> Puzzle? {
+  match self {
+    :made_up(order) => order.puzzle()
+    :hand_set(order, _) => order.puzzle()
+  }
+}
+
+// A name's made-up puzzles come first, by strokes and seed, and then those that were set by hand,
+// by strokes and address.
+fn Order.place(self) -> ((List<Char>, Text), Bool, Int, Int, Text) {
+  match self {
+    :made_up(order) => (by_name(order.name), false, order.strokes, order.seed, order.key())
+    :hand_set(order, strokes) => (by_name(order.name), true, strokes, 0, order.code)
+  }
+}
+
 // A line that was stored as a signature. The judge hasn't seen it yet.
-pub data Candidate { order: Commission, line: List<Piece> }
+pub data Candidate { order: Order, line: List<Piece> }
 
 // `name` and `flourish` are SVG paths.
 pub data Picture { name: Text, flourish: Text, seal: Point }
 
-// `signed` goes by the puzzle's key, and has the sheets too. They go by name, strokes and seed.
+// `signed` goes by the puzzle's key, and has the sheets too.
 pub fn candidates(signed: Map<Text, List<Piece>>) -> List<Candidate> {
   var found = List<Candidate>()
   for key, line in signed {
-    if commission.from_key(key) is some(order) { found.push(Candidate { order, line }) }
+    if order_of(key) is some(order) { found.push(Candidate { order, line }) }
   }
 
-  found.sorted_by(candidate => {
-    order = candidate.order
-    (alphabetical(order.name), Text(order.name), order.strokes, order.seed, Int(order.hand))
-  })
+  found.sorted_by(candidate => candidate.order.place())
 }
 
-// Leaves out capitals and accents, so that Émile and eve come before Zoë.
-fn alphabetical(name: Str) -> List<Char> {
-  unicode.nfd(unicode.lower(name)).chars.list().filter(part => unicode.mark_category(part) is none)
+// Capitals and accents only break ties, so that Émile and eve come before Zoë.
+fn by_name(name: Str) -> (List<Char>, Text) {
+  parts = unicode.nfd(unicode.lower(name)).chars.list()
+  (parts.filter(part => unicode.mark_category(part) is none), name)
 }
 
 // This composes the puzzle, which can take most of a second.

@@ -2,6 +2,7 @@ import json
 import test_tabs { BrowserTab, css, open_blank_tab, open_tab, wait }
 import ./helpers { line, path_of, status }
 import ./puzzle
+import ./setting
 import ./tracing { mismatch }
 
 with test_tabs
@@ -151,4 +152,51 @@ test "the sheets stay where they are as the entries come, and a long name fits a
   wait(1s)
   expect tab.count(css(".own a")) == 1 and tab.bounding_box("Otto") == otto
   expect not tab.overflows_horizontally(css("dialog"))
+}
+
+fn hand_set_key(line: [Piece], spots: [(Int, Int)]) -> Text {
+  setting.of(helpers.otto_with(line, spots)).key()
+}
+
+test "those that were set by hand follow that name's made-up ones, by strokes and then address" {
+  (short, other) = (hand_set_key([twirl, whip], [(50, 50)]), hand_set_key([whip, oval], [(60, 50)]))
+  keys: List<Text> = [
+    "Ada/7/1",
+    "Otto/3/9",
+    "Otto/7/1",
+    "Otto/7/1/2",
+    min(short, other),
+    max(short, other),
+    hand_set_key(answer, []),
+    hand_set_key(helpers.ten_strokes(), []),
+    "otto/3/1",
+  ]
+  expect keys_in_order(keys.reversed().map(key => key[..])) == keys
+}
+
+test "a hand-set puzzle is listed once it's signed, and its entry leads back to it" {
+  designer = helpers.set_otto(["Sweep", "Hook", "Swash reversed"], [(880, 520)])
+  address = designer.address()
+  open_copybook(designer)
+  expect not designer.is_visible("Your own names")
+
+  tab = open_tab(address, browser: "friend")
+  for _ in 0..3 { tab.press("h") }
+  tab.visit("/")
+  open_copybook(tab)
+  expect tab.is_visible("Your own names") and tab.texts(css(".tally")) == ["0/12"]
+  expect tab.texts(css(".own a")) == ["Otto, 3 strokes, set by hand"]
+  expect tab.attribute(css(".own .wax"), "transform") == "translate(973 174)"
+  tab.click(css(".own a"))
+  expect tab.address() == address and status(tab) == "Signed and sealed."
+}
+
+test "a stored signature has no entry if its hand-set puzzle doesn't open, or it doesn't sign" {
+  pieces: List<Piece> = [Piece { stroke: :hook }, twirl]
+  good = hand_set_key(pieces, [(665, 538)])
+  tab = open_tab("/")
+  others = [hand_set_key(pieces, []), hand_set_key(helpers.ten_strokes(), [(1000, 500)])]
+  store_signed(tab, [good, " {good}", "{good}0", "Otto/"] + others, pieces)
+  open_copybook(tab)
+  expect tab.texts(css(".own a")) == ["Otto, 2 strokes, set by hand"]
 }
