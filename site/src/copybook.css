@@ -8,4 +8,4 @@ svg { width: 100%; border-radius: 2px; background: var(--cream) }
 svg > path { fill: var(--ink); stroke: var(--ink); stroke-width: 2 }
 
 /* An outline would close the gap under an accent. */
-.own .name { stroke: none }
+.own .name, .designs .name { stroke: none }

@@ -1,19 +1,21 @@
 // All of the sheets, with the player's own flourish on each that has been signed, and then the
-// signatures of their own names.
+// signatures of their own names, and their designs.
 import worker
 import ./fault { page_height, page_width }
 import ./marks { InkSpot, Seal, Wax }
 import ./outline
-import ./own_names { Candidate, Picture }
+import ./own_names { Entry, Picture }
 import ./progress
 import ./sheets { Sheet }
 
-// A candidate that the judge turned down has none. These outlast the Copybook, since they're slow
+// An entry that the judge turned down has none. These outlast the Copybook, since they're slow
 // to make.
-var pictures = Map<Candidate, Picture?>()
+var pictures = Map<Entry, Picture?>()
+
+live all_entries = progress.own_signatures + progress.own_designs
 
 pub view Copybook(current: Sheet?, on.choose) {
-  <ol class="copybook" class.will-grow={not progress.own_candidates.is_empty()}>
+  <ol class="copybook" class.will-grow={not @all_entries.is_empty()}>
     for sheet in Sheet.all {
       is_signed = progress.signature(sheet) is not none
       <li>
@@ -29,7 +31,18 @@ pub view Copybook(current: Sheet?, on.choose) {
       </li>
     }
   </ol>
-  <OwnNames on.choose={on.choose()}/>
+  <Shelf
+    class="own"
+    title="Your own names"
+    entries={progress.own_signatures}
+    on.choose={on.choose()}
+  />
+  <Shelf
+    class="designs"
+    title="Your designs"
+    entries={progress.own_designs}
+    on.choose={on.choose()}
+  />
 }
 
 view Thumbnail(sheet: Sheet) {
@@ -47,33 +60,37 @@ view Thumbnail(sheet: Sheet) {
   </svg>
 }
 
-view OwnNames(on.choose) {
-  live entries = progress.own_candidates.filter_map(candidate => {
-    (candidate.order, try (try @pictures.get(candidate)))
-  })
+view Shelf(title: Str, entries: [Entry], on.choose, ...ol) {
+  live pictured = entries.filter_map(entry => (entry, try (try @pictures.get(entry))))
 
-  task judge_candidates {
-    restart on progress.own_candidates
+  task make_pictures {
+    restart on entries
 
-    for candidate in progress.own_candidates {
-      if @pictures.has(candidate) { continue }
-      picture = await picture_of(candidate)
-      @pictures[candidate] = picture
+    // Each move makes a design another entry, so those that have gone are forgotten.
+    @pictures.retain((entry, _) => @all_entries.has(entry))
+    for entry in entries {
+      if @pictures.has(entry) { continue }
+      picture = await picture_of(entry)
+      @pictures[entry] = picture
     }
   }
 
-  if not @entries.is_empty() {
-    <h3>"Your own names"</h3>
-    <ol class="copybook own">
-      for (order, picture) in @entries key order.key() {
+  if not @pictured.is_empty() {
+    <h3>{title}</h3>
+    <ol class="copybook" ...>
+      for (entry, picture) in @pictured key "{entry.link()}" {
         <li>
-          <a href={order.link()} on.click={on.choose()}>
+          <a href={entry.link()} on.click={on.choose()}>
             <svg viewBox="0 0 {page_width} {page_height}" aria-hidden="true">
               <path class="name" d={picture.name}/>
               <path class="flourish" d={picture.flourish}/>
-              <Wax at={picture.seal}/>
+              for i, at in picture.spots key i { <InkSpot at={at} state={:open}/> }
+              match entry {
+                :signature(_) => <Wax at={picture.seal}/>
+                :design(_, _) => <Seal at={picture.seal} is_reached={true}/>
+              }
             </svg>
-            {order.label()}
+            {entry.label()}
           </a>
         </li>
       }
@@ -83,8 +100,8 @@ view OwnNames(on.choose) {
 
 // A worker keeps the sheets answering meanwhile. If it can't be loaded, as when the network has
 // gone, the page does the work between frames.
-fn picture_of(candidate: Candidate) -> Picture? {
-  if await worker.run(() => candidate.picture()) is some(picture) { return picture }
+fn picture_of(entry: Entry) -> Picture? {
+  if await worker.run(() => entry.picture()) is some(picture) { return picture }
   _ = await Window.next_frame()
-  candidate.picture()
+  entry.picture()
 }

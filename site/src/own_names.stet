@@ -1,9 +1,11 @@
-// The signatures that were made for the player's own names, as the Copybook lists them.
+// The signatures and the designs that were made for the player's own names, as the Copybook lists
+// them.
 import unicode
 import ./commission { Commission }
+import ./design { Layout }
 import ./outline
 import ./plane { Point }
-import ./puzzle { Puzzle }
+import ./puzzle { Flourish, Puzzle }
 import ./setting { Setting }
 import ./stroke { Piece }
 
@@ -56,8 +58,8 @@ fn Order.place(self) -> ((List<Char>, Text), Bool, Int, Int, Text) {
 // A line that was stored as a signature. The judge hasn't seen it yet.
 pub data Candidate { order: Order, line: List<Piece> }
 
-// `name` and `flourish` are SVG paths.
-pub data Picture { name: Text, flourish: Text, seal: Point }
+// `name` and `flourish` are SVG paths. Only a design shows its spots.
+pub data Picture { name: Text, flourish: Text, seal: Point, spots: List<Point> = [] }
 
 // `signed` goes by the puzzle's key, and has the sheets too.
 pub fn candidates(signed: Map<Text, List<Piece>>) -> List<Candidate> {
@@ -81,10 +83,49 @@ pub fn Candidate.picture(self) -> Picture? {
     == (@order.puzzle() is some(made) and made.signed_with(@line) is not none)
 
   made = try @order.puzzle()
-  flourish = try made.signed_with(@line)
+  picture_of(made, try made.signed_with(@line))
+}
+
+fn picture_of(made: Puzzle, flourish: Flourish) -> Picture {
   Picture {
     name: outline.of_runs(made.name.runs + [made.name.lead]),
     flourish: outline.of_run(flourish.dabs),
     seal: made.seal,
+  }
+}
+
+// What may be listed. It's left out if it turns out to have no picture.
+pub type Entry = signature(Candidate) | design(name: Text, Layout)
+
+// The free pages that have a stroke laid, in order of name.
+pub fn designs(layouts: Map<Text, Layout>) -> List<Entry> {
+  layouts
+    .filter((name, layout) => name == commission.tidy(name) and not layout.line.is_empty())
+    .keys()
+    .sorted_by(name => by_name(name))
+    .map(name => Entry.design(name, layouts[name]))
+}
+
+pub fn Entry.link(self) -> Href {
+  match self {
+    :signature(candidate) => candidate.order.link()
+    :design(name, _) => design.link(name)
+  }
+}
+
+pub fn Entry.label(self) -> Text {
+  match self {
+    :signature(candidate) => candidate.order.label()
+    :design(name, _) => name
+  }
+}
+
+pub fn Entry.picture(self) -> Picture? {
+  match self {
+    :signature(candidate) => candidate.picture()
+    :design(name, layout) => {
+      made = (try design.blank(name)).resumed(layout).puzzle()
+      Picture { ..picture_of(made, puzzle.draw(made.name, made.answer)), spots: made.spots }
+    }
   }
 }

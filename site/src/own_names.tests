@@ -178,7 +178,7 @@ test "a hand-set puzzle is listed once it's signed, and its entry leads back to 
   designer = helpers.set_otto(["Sweep", "Hook", "Swash reversed"], [(880, 520)])
   address = designer.address()
   open_copybook(designer)
-  expect not designer.is_visible("Your own names")
+  expect not designer.is_visible("Your own names") and designer.texts(css(".designs a")) == ["Otto"]
 
   tab = open_tab(address, browser: "friend")
   for _ in 0..3 { tab.press("h") }
@@ -187,6 +187,7 @@ test "a hand-set puzzle is listed once it's signed, and its entry leads back to 
   expect tab.is_visible("Your own names") and tab.texts(css(".tally")) == ["0/12"]
   expect tab.texts(css(".own a")) == ["Otto, 3 strokes, set by hand"]
   expect tab.attribute(css(".own .wax"), "transform") == "translate(973 174)"
+  expect not tab.is_visible("Your designs")
   tab.click(css(".own a"))
   expect tab.address() == address and status(tab) == "Signed and sealed."
 }
@@ -199,4 +200,48 @@ test "a stored signature has no entry if its hand-set puzzle doesn't open, or it
   store_signed(tab, [good, " {good}", "{good}0", "Otto/"] + others, pieces)
   open_copybook(tab)
   expect tab.texts(css(".own a")) == ["Otto, 2 strokes, set by hand"]
+}
+
+test "a design is pictured as it's left, opens its free page, and goes with Start over" {
+  tab = helpers.open_otto()
+  helpers.click_at(tab, 665, 538)
+  open_copybook(tab)
+  expect not tab.is_visible("Your designs")
+  tab.click("Close")
+
+  helpers.lay(tab, ["Hook"])
+  open_copybook(tab)
+  tab.click("Close")
+  helpers.lay(tab, ["Twirl"])
+  tab.visit("/?sheet=ivy")
+  open_copybook(tab)
+  name = helpers.otto_with([], []).name()
+  flourish = puzzle.draw(name, [Piece { stroke: :hook }, twirl]).dabs
+  expect tab.is_visible("Your designs") and tab.texts(css(".tally")) == ["0/12"]
+  expect mismatch(path_of(tab, ".designs .flourish"), flourish, 40) is none
+  expect mismatch(path_of(tab, ".designs .name"), name.ink.dabs + name.lead, 50) is none
+  expect tab.attribute(css(".designs .spot"), "transform") == "translate(665 538)"
+  expect tab.attribute(css(".designs .seal"), "transform") == "translate(243 432)"
+
+  tab.click(css(".designs a"))
+  expect tab.address() == "/?design=Otto" and tab.count(css("dialog")) == 0
+  helpers.drag_between(tab, (600, 380), (650, 380))
+  open_copybook(tab)
+  expect tab.attribute(css(".designs .seal"), "transform") == "translate(293 432)"
+  tab.click("Close")
+  tab.click("Start over")
+  open_copybook(tab)
+  expect not tab.is_visible("Your designs")
+}
+
+test "designs come last, in order of name, and without any that has no free page" {
+  layout = Layout { middle: Point { x: 600, y: 400 }, line: [twirl, whip, oval] }
+  names: List<Text> = ["Zoë", "eve", "Søren", " Ada", "", "Émile", "Bo"]
+  layouts = Map.of(names, name => (Text(name), layout))
+  tab = open_tab("/")
+  store_signed(tab, ["Jo/3/1"], answer)
+  tab.store(:local, "growing-flourish-designs", `{"layouts": ` + json.encode(layouts) + "}")
+  open_copybook(tab)
+  expect tab.texts(css("dialog h3")) == ["Your own names", "Your designs"]
+  expect tab.texts(css(".designs a")) == ["Bo", "Émile", "eve", "Zoë"]
 }

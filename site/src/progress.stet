@@ -3,7 +3,7 @@ import json { Json }
 import storage
 import ./arrangement { Arrangement }
 import ./design { Design, Layout }
-import ./own_names
+import ./own_names { Entry }
 import ./puzzle { Flourish, Puzzle }
 import ./sheets { Sheet }
 import ./stroke { Piece }
@@ -31,7 +31,8 @@ live signatures = Sheet.all.map(sheet => {
 
 pub live signed_count = @signatures.count(signature => signature is not none)
 
-pub live own_candidates = own_names.candidates(@saved.value.signed)
+pub live own_signatures =
+  own_names.candidates(@saved.value.signed).map(candidate => Entry.signature(candidate))
 
 pub fn draft(sheet: Puzzle, key: Str) -> Arrangement {
   sheet.resumed(@saved.value.drafts.get(key) else [], @saved.value.trays.get(key) else [])
@@ -58,6 +59,8 @@ data Designs { layouts: Map<Text, Layout> = Map() }
 Designs is Json
 
 live saved_designs = storage.slot("growing-flourish-designs", Designs {})
+
+pub live own_designs = own_names.designs(@saved_designs.value.layouts)
 
 pub fn design(blank: Design) -> Design {
   @saved_designs.value.layouts.get(blank.text()).map(layout => blank.resumed(layout)) else blank
