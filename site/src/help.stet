@@ -32,5 +32,45 @@ pub view Help() {
       </li>
     </ul>
     <shortcuts.Sheet commands={tools.commands} class="wide-only"/>
+    <DesignHelp/>
   </div>
+}
+
+view DesignHelp() {
+  <h3>"Design your own"</h3>
+  <ul>
+    <li>
+      "Under Your own name, " <strong>"Design my own"</strong>
+      " opens a free page. Use any of the ten strokes, each once at most. "
+      "The seal follows the end of the line, and there's no Hint."
+    </li>
+    <li>
+      <strong>"Drag the name"</strong>
+      " to move it, with its line and spots. "
+      <strong>"Click or tap"</strong>
+      " elsewhere to place a spot, up to twelve, and on a spot to remove it. "
+      "Undo takes back each of those, and Start over centers the name again."
+    </li>
+    <li>
+      "By keyboard, Tab to the name, or on to the crosshair. The arrows move either by 10, "
+      "or by 1 with Shift, and Enter places or removes a spot."
+    </li>
+    <li>
+      "With a stroke laid and no fault, " <strong>"Draw it"</strong>
+      " has the pen draw the line, and you can save the signature."
+    </li>
+  </ul>
+  <p><strong>"Set as a puzzle"</strong> " needs five things:"</p>
+  <ol>
+    <li>"Two strokes or more."</li>
+    <li>"No fault."</li>
+    <li>"At least one spot, and every spot circled."</li>
+    <li>"The seal wholly on the page, touching neither the name nor its tail."</li>
+    <li>"Spots that are clear of each other, the seal, the name and its tail."</li>
+  </ol>
+  <p>
+    "Send its address to a friend. They get just your strokes, and hints lead to your line, "
+    "but any line that keeps the rules wins. Changing your design later doesn't change the puzzle. "
+    "The Copybook keeps your designs, and the hand-set puzzles that you've signed."
+  </p>
 }
