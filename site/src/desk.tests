@@ -37,7 +37,7 @@ test "with reduced motion, the finished line appears at once" {
 test "random clicks and keys break nothing" {
   set_time_limit(120s)
 
-  open_tab(each("/?sheet=felix", "/?name=Bo&strokes=3")).run_random_steps(60)
+  open_tab(each("/?sheet=felix", "/?name=Bo&strokes=3", "/?design=Bo")).run_random_steps(60)
 }
 
 test "a small phone shows the whole of a card, and of a long name" {
@@ -118,5 +118,33 @@ test "in any window, the focus shows as it goes down the cards and back, and as 
   for _ in 0..2 {
     tab.press("enter")
     expect shows_the_focus(tab, height)
+  }
+}
+
+test "in any window, all of the free page shows, and the leaf keeps its place whatever is said" {
+  set_time_limit(120s)
+
+  tab = helpers.open_otto()
+  helpers.lay(tab, ["Oval", "Sweep"])
+  for x in [839, 859] { helpers.click_at(tab, x, 333) }
+  for (width, height) in windows {
+    tab.resize(width, height)
+    tab.click("Draw it")
+    leaf = tab.bounding_box(css(".leaf"))
+    tab.click("Set as a puzzle")
+    expect helpers.status(tab).starts_with("A spot is too close")
+    expect tab.bounding_box(css(".leaf")) == leaf and leaf.width >= 150.0
+    for part in ["html", "hgroup", ".stage", ".stage footer", "aside", ".face"] {
+      expect not tab.overflows_horizontally(css(part))
+    }
+
+    (footer, aside) = (tab.bounding_box(css(".stage footer")), tab.bounding_box(css("aside")))
+    expect not leaf.overlaps(aside) and not footer.overlaps(aside)
+    expect leaf.y >= 0.0 and footer.y + footer.height <= F64(height)
+
+    // The leaf may have desk beside it or above it, and a click still lands where it's aimed.
+    helpers.click_at(tab, 1000, 700)
+    expect helpers.has_spots(tab, [(839, 333), (859, 333), (1000, 700)])
+    helpers.click_at(tab, 1000, 700)
   }
 }

@@ -44,7 +44,7 @@ view DesignStage(work: designing) {
       }
     </Pad>
     view footer() {
-      <DesignStatus verdict={work.cards.verdict} advice={work.advice}/>
+      <div class="note"><DesignStatus verdict={work.cards.verdict} advice={work.advice}/></div>
       <div class="actions">
         <button disabled={not work.can_draw} on.click={work.draw()}>
           <Icon name={icons.pen_tool}/>"Draw it"

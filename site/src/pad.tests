@@ -1,7 +1,9 @@
+import random
 import test_tabs { BrowserTab, css, open_blank_tab }
 import ./helpers {
   click_at, drag_between, has_pen_at, has_spots, lay, line, open_otto, seal, status,
 }
+import ./playing
 
 with test_tabs
 
@@ -171,4 +173,71 @@ test "a run of arrows is one move, which ends with another move or when the focu
   expect has_pen_at(tab, 730, 388)
   tab.press("ctrl+z")
   expect has_pen_at(tab, 760, 388) and tab.is_disabled("Undo")
+}
+
+type Move = card(playing.Move) | drag | click | nudge
+
+// The cards, and where the name and everything with it are drawn.
+fn work(tab: BrowserTab) -> (Text, Text, Text?, List<Text?>) {
+  spots = List.filled_by(tab.count(css(".spot")), i => {
+    tab.attribute(css(":nth-child({i + 1} of .spot)"), "transform")
+  })
+
+  (playing.work(tab), helpers.start_of(tab, ".name"), helpers.tip(tab), spots)
+}
+
+fn play(tab: BrowserTab, move: Move, edit rng: random.Rng) {
+  anywhere = (rng.below(1240) - 20, rng.below(840) - 20)
+  match move {
+    :card(card_move) => playing.play(tab, card_move)
+    :click => click_at(tab, anywhere.0, anywhere.1)
+    :nudge => tab.press_in("Move the name", "left")
+    :drag => {
+      tab.hover("Move the name")
+      tab.pointer_down()
+      tab.point_at(css(".paper"), F64(anywhere.0), F64(anywhere.1))
+      tab.pointer_up()
+    }
+  }
+}
+
+test "two tabs share every move, neither undoes the other's, and the name stays on the page" {
+  set_time_limit(120s)
+
+  seed = each(0..2)
+  var rng = random.new(seed)
+  var moves = playing.game(seed).map(move => Move.card(move))
+  for _ in 0..4 { moves.extend([:drag, :click, :nudge]) }
+  rng.shuffle(edit moves)
+
+  tabs = [open_otto(), open_otto()]
+  for move in moves {
+    (tab, other) = if rng.chance(0.7) { (tabs[0], tabs[1]) } else { (tabs[1], tabs[0]) }
+    before = work(tab)
+    play(tab, move, edit rng)
+    after = work(tab)
+    expect work(other) == after
+    if after != before {
+      expect other.is_disabled("Undo") and other.is_disabled("Redo")
+    }
+
+    leaf = tab.bounding_box(css(".leaf"))
+    for box in tab.bounding_boxes(css(".name, .lead")) {
+      expect leaf.x - 0.5 <= box.x and box.x + box.width <= leaf.x + leaf.width + 0.5
+      expect leaf.y - 0.5 <= box.y and box.y + box.height <= leaf.y + leaf.height + 0.5
+    }
+  }
+
+  expect work(open_otto()) == work(tabs[0])
+}
+
+test "a design that can't be saved is kept on the page, with its Undo" {
+  tab = open_otto()
+  lay(tab, ["Hook"])
+  tab.set_storage_full(true)
+  click_at(tab, 100, 100)
+  drag_between(tab, (600, 380), (650, 380))
+  expect has_spots(tab, [(150, 100)])
+  tab.press("ctrl+z")
+  expect has_spots(tab, [(100, 100)]) and line(tab) == ["Hook"]
 }
