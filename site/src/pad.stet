@@ -13,7 +13,7 @@ import ./plane { Point }
 const reach = 14
 const finger_reach = 28
 
-// How far outside the name's own box a drag can start.
+// How far outside the name's own box a drag can start. A finger has its reach as well.
 const grip_margin = 10
 
 // The leaf is measured afresh, since the layout may change while the pointer is down.
@@ -62,8 +62,9 @@ pub view Pad(work: designing, children: view()) {
     @pointers.press(pointer)
     if @pointers.count() > 1 { return let_go() }
     @pressed_at = on_leaf(pointer)
+    target = if pointer.touch { @grip.widened(finger_reach) } else { @grip }
     @holds_name =
-      @grip.holds(Dab { x: to_grains(@pressed_at.x), y: to_grains(@pressed_at.y), radius: 0 })
+      target.holds(Dab { x: to_grains(@pressed_at.x), y: to_grains(@pressed_at.y), radius: 0 })
   }
 
   fn move(pointer: PointerEvent) {

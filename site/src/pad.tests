@@ -113,6 +113,15 @@ test "a finger drags the name, and places and removes spots" {
   expect has_spots(tab, [])
 }
 
+test "a finger needn't land right on the smallest writing to drag it" {
+  tab = open_on_phone()
+  tab.visit("/?design={"W".repeat(24)}")
+  tab.finger_down(css(".paper"), 600.0, 425.0)
+  tab.finger_move(css(".paper"), 600.0, 525.0)
+  tab.finger_up()
+  expect has_pen_at(tab, 904, 488)
+}
+
 test "a drag that's interrupted, or joined by a second finger, moves nothing" {
   tab = open_on_phone()
   tab.finger_down(css(".paper"), 600.0, 380.0)
