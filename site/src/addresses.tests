@@ -163,3 +163,9 @@ test "each hand-set address sets the puzzle that it always has, and finds its li
   expect helpers.seal(tab) == "translate({made.seal.x} {made.seal.y})"
   expect helpers.has_spots(tab, made.spots.map(at => (at.x, at.y)))
 }
+
+test "an old address ignores the words that the new kinds use" with test_tabs {
+  extra = each("code=1", "set=Bo", "design=Bo")
+  expect open_tab("/?sheet=ada&{extra}").is_visible("3. Ada")
+  expect helpers.tray(open_tab("/?name=Jo&strokes=3&seed=1&{extra}")) == ["Whip", "Oval", "Twirl"]
+}

@@ -21,13 +21,16 @@ view Page() {
   // This is fixed when the page opens, so that signing a sheet doesn't turn to the next.
   var resumed = progress.first_unsigned() else Sheet.all[0]
 
+  // An address that names a sheet has always opened one, whatever else it has.
+  live is_sheet = router.query("sheet") is not none
+
   if router.query("name") is some(name) {
     order = commission.from_link(name, asked("strokes"), asked("seed"), hand: asked("hand"))
     <OwnSheet key={order.key()} order={order}/>
-  } else if router.query("set") is not none or router.query("code") is not none {
+  } else if not @is_sheet and (router.query("set") is not none or router.query("code") is not none) {
     order = setting.from_link(asked("set"), asked("code"))
     <HandSetSheet key={order.key()} order={order}/>
-  } else if router.query("design") is some(name) {
+  } else if not @is_sheet and router.query("design") is some(name) {
     <OwnDesign key={commission.tidy(name)} name={commission.tidy(name)}/>
   } else {
     sheet = Sheet.from_name(asked("sheet")) else @resumed
