@@ -58,7 +58,6 @@ proof fn moved_run_by_run(before: [List<Dab>], after: [List<Dab>], by: Point) {
   if before.is_empty() { return }
   last = before.size - 1
   moved_run_by_run(before[..last], after[..last], by)
-  map_join(before[..last].flat_map(run => run), before[last], dab => dab.moved(by))
 }
 
 pub data UnknownLetter { letter: Text }

@@ -94,11 +94,6 @@ pub fn Flourish.end(self) -> Point? {
 
   claim if result is some(at) { is_on_seal(@dabs[@dabs.size - 1], at) }
 
-  proof if not @inks.is_empty() {
-    prove @inks[0].size > 0
-    flat_map_join(@inks[..1], @inks[1..], dabs => dabs)
-  }
-
   @dabs.last()?.center()
 }
 
