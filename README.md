@@ -34,7 +34,7 @@ The brief left these open. The owner settled some of them, and I decided the res
 - Below its sheets, the Copybook lists each puzzle that's been signed for your own name. They go by name, in the alphabet's order whatever the capitals and accents, and then by strokes and seed. Those that were "set by hand" follow that name's made-up ones, by strokes and then address. An entry opens its puzzle with the line as it was left. The tally counts the sheets alone.
 - Its last part, "Your designs", pictures and opens each free page that has a stroke laid, in the same order of names. It's left out when there are none.
 - A stored line is a signature only if the judge finds that it signs its puzzle.
-- An address always sets the same puzzle, since shared links and saved lines rely on that. So a change to the composer, the strokes or the alphabet needs an address of a new kind.
+- An address always sets the same puzzle, since shared links and saved lines rely on that. So a change to the composer, the strokes, the alphabet, a hand-set puzzle's code or the five things that it needs takes an address of a new kind.
 - A new address is given out only if each of its spots is at least 6 units clear of the name and its tail, and 12 clear of the seal and the other spots. An old address with a spot on a letter, such as `?name=Ada&strokes=4&seed=405885`, stays as it is.
 - The line and the tray are saved after every move. Tabs that have the same puzzle open share them, and a move in one clears Undo in the others.
 
@@ -52,7 +52,7 @@ A name's free page is at `?design=Otto`. Names are accepted and written as for a
 - The tray has all ten strokes, and any of them may be used, once at most. Cards, keys, joins and faults are as in a puzzle. There's no Hint.
 - The middle of the name's baseline starts at the middle of the page. Dragging the name moves it by whole units, with the line and the spots. It stops before the name, its tail or a spot would leave the page, and slides along that edge. The line doesn't stop it.
 - A click elsewhere places a spot at the nearest whole unit, if all of it fits on the page, up to twelve. A click on a spot removes it. Spots show whether they're circled or smudged.
-- A drag can start anywhere in the box round the name and its tail, but a click is on the name only if the spot would touch a letter. A click is on a spot within 14 units of its middle, and a finger's tap within 28.
+- A drag can start anywhere in the box round the name and its tail, or near it for a finger, but a click is on the name only if the spot would touch a letter. A click is on a spot within 14 units of its middle, and a finger's tap within 28.
 - By keyboard, Tab reaches the name and then a crosshair. The arrows move either by 10 units, or by 1 with Shift, and Enter or Space clicks at the crosshair.
 - The seal is at the line's end, rounded down to whole units. An empty line has none.
 - Each drag or spot is one move for Undo, and so is a run of arrow keys on the name. **Start over** clears the line and the spots, and centers the name.
@@ -89,20 +89,25 @@ The judge sees ink as a row of overlapping round dabs, measured in hundredths of
 - **Winning** (puzzle.stet). A line is signed exactly when the tray is empty, there's no fault, every spot is circled and the middle of the last dab is within 28 of the seal's.
 - **Saved lines** (puzzle.stet). A line of dealt strokes, with none twice, is laid again just as it was, whatever tray was saved with it. A stored line gives a signature exactly when the judge finds it signed, and the same goes for the picture in an own name's entry (own_names.stet). The puzzle that's read from a stored key is one that's saved under that key (commission.stet).
 - **Hints** (hint.stet). If the answer's strokes were dealt and none comes twice, a hint leaves the line as the part that agreed with the answer, and the answer's next stroke.
+- **The free page** (design.stet). Whatever is done or stored, every dab of the name and its tail is on the page, as is each spot, of which there are at most twelve. The ten strokes are dealt, so the rules above for joins and for each stroke once hold there too. A drag moves the spots just as far as the name, and never past where it was taken. A spot can be added exactly when it fits and there's room. The seal is at the line's last dab, rounded down. That a drag goes as far as it can, and what a click lands on, are only tested.
+- **The five things** (fitness.stet). A design is refused exactly when it lacks one, and the reason that's given is for the first of those. Which of that thing's reasons is given, and what counts as clear, are only tested.
+- **Hand-set puzzles** (setting.stet, fitness.stet). Whatever the address, a puzzle that opens has the five things. Its answer's strokes are dealt and none comes twice, so hints lay it, and the judge finds that line signed. The order of a design's spots makes no difference to its address. That a fit design's address does open, and sets that design, is only tested.
 
 A puzzle that's made for your name is checked by the judge on every call, before it's set, so it always has an answer. Likewise, a new address is checked for clear spots on every call. What that check counts as clear is only tested.
 
 ## What's only tested
 
 - **That what's drawn is what's judged.** No claim covers a view. Tests read the SVG paths back and lay them over the dabs: letters are within half a unit, and strokes within a fifteenth of their radius. They do that for generated lines on the page too, with their spots, seal and first fault. In Chromium they measure where the name, the line, the seal and a spot lie on the leaf. A spot's blot is up to 1.2 units from its true edge, and its splashes are only ornament.
-- **That an address sets the same puzzle.** Seventeen addresses, of both kinds, are held to known puzzles, natively and as the page's JavaScript. Checksums hold the sheets, the strokes, the letters and the accents of both kinds of address.
+- **That an address sets the same puzzle.** Seventeen made-up addresses, of both kinds, and three hand-set ones are held to known puzzles, natively and as the page's JavaScript. Checksums hold the sheets, the strokes, the letters and the accents of both kinds of address.
 - **The rules for accents,** in the largest, a middling and the smallest writing: each accent on each letter, each pair of accents on seven letters, and each tick beside each letter. Also that other names keep their ink and their kind of address, and that the preview, the page, the Copybook and the saved file agree.
 - **That curves become the right dabs** between their ends, with no gap, and no corner at a join, and that the tail ends in the first stroke's first dab, and doesn't touch the name again once it has left it.
 - **That a winding count means being enclosed,** for rings of more than three dabs. It's compared with a flood fill, for every stroke and for rings that the tail closes.
 - **The puzzles.** Every sheet can be signed, also by hints alone, and the first five have one answer each. A puzzle is found for generated names. The name, its tail and the marks lie on the page, and the sheets' spots are clear.
 - **That work isn't lost.** Shuffled games of moves, hints and undos are read back after each move, from a reload and from a second tab. Two tabs that save within a few milliseconds of each other can still lose a move, since the browser's storage has no lock.
 - **That a signature can be had back.** After each step of shuffled games, the last line that signed is laid again and then undone. The Copybook leads back to each kind of puzzle, and lists them in order. Its speed was measured by hand: with 30 signatures of seven strokes, the sheets show in 0.1 s, and an entry follows about every half second, from a worker.
-- **The layout,** in eight windows from 320 pixels wide: nothing is cut off or covered, and the focus shows on every card.
+- **The free page,** by mouse, touch and keyboard, in shuffled games in two tabs, and from stored designs that break the rules. Its speed was measured by hand: the name is dragged at about 55 frames a second with two strokes and twelve spots, and at about 16 with ten strokes.
+- **Hand-set addresses.** Generated designs are read back from their codes, and one address is tried with each character dropped or changed. By hand, a Copybook with 30 hand-set signatures and 30 designs, all of ten strokes, filled in about a second.
+- **The layout,** in eight windows from 320 pixels wide: nothing is cut off or covered, and the focus shows on every card of a puzzle. The free page's leaf keeps its place whatever is said below it.
 - **The rest of the page:** the cards and their figures, the pen, undo, links, the keys and which card they turn, and that the Copybook asks the judge about what's stored.
 
 ## The code
@@ -115,10 +120,11 @@ It's all in site/src.
 | Ink | curve, dab, ink, shape, alphabet, accents, lettering |
 | Judging | arrangement, fault, spot, puzzle |
 | Puzzles | sheets, composer, commission, hint |
-| State | attempt, progress, own_names |
+| Designs | design, fitness, setting |
+| State | handling, attempt, designing, progress, own_names |
 | Drawing | outline, paper, marks, draft, signing, keepsake |
-| Screens | app, desk, stage, report, bench, card, tools, masthead, copybook, name_form, help |
+| Screens | app, desk, stage, free_page, pad, report, bench, card, tools, masthead, copybook, name_form, help |
 
 Names are written in an alphabet of the page's own and not in a font, so the letters that you see are the ones that the line mustn't touch.
 
-From Stet it uses the look, extra/sortable, extra/undo, icons, dialog, tooltips and shortcuts. It leaves out toasts, which I tried for hints: they piled up over the page, so a hint is now a line below the buttons.
+From Stet it uses the look, extra/sortable, extra/gestures, extra/undo, icons, dialog, tooltips and shortcuts. It leaves out toasts, which I tried for hints: they piled up over the page, so a hint is now a line below the buttons. The free page doesn't use extra/zoomable, whose drag and arrows pan a picture, since there they have to move the name.

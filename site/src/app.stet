@@ -27,7 +27,8 @@ view Page() {
   if router.query("name") is some(name) {
     order = commission.from_link(name, asked("strokes"), asked("seed"), hand: asked("hand"))
     <OwnSheet key={order.key()} order={order}/>
-  } else if not @is_sheet and (router.query("set") is not none or router.query("code") is not none) {
+  } else if not @is_sheet
+      and (router.query("set") is not none or router.query("code") is not none) {
     order = setting.from_link(asked("set"), asked("code"))
     <HandSetSheet key={order.key()} order={order}/>
   } else if not @is_sheet and router.query("design") is some(name) {

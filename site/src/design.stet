@@ -171,6 +171,9 @@ pub fn Design.resumed(self, layout: Layout) -> Design {
 
 // The puzzle whose answer is this line, whether or not it's fit to be set.
 pub fn Design.puzzle(self) -> Puzzle {
+  claim result.name == @name() and result.spots == @spots and result.answer == @arrangement.line
+  claim if puzzle.draw(result.name, result.answer).end() is some(end) { result.seal == end }
+
   name = @name()
   seal = puzzle.draw(name, @arrangement.line).end() else name.start.at
   Puzzle { name, spots: @spots, seal, answer: @arrangement.line }
