@@ -89,7 +89,7 @@ The judge sees ink as a row of overlapping round dabs, measured in hundredths of
 - **Winning** (puzzle.stet). A line is signed exactly when the tray is empty, there's no fault, every spot is circled and the middle of the last dab is within 28 of the seal's.
 - **Saved lines** (puzzle.stet). A line of dealt strokes, with none twice, is laid again just as it was, whatever tray was saved with it. A stored line gives a signature exactly when the judge finds it signed, and the same goes for the picture in an own name's entry (own_names.stet). The puzzle that's read from a stored key is one that's saved under that key (commission.stet).
 - **Hints** (hint.stet). If the answer's strokes were dealt and none comes twice, a hint leaves the line as the part that agreed with the answer, and the answer's next stroke.
-- **The free page** (design.stet). Whatever is done or stored, every dab of the name and its tail is on the page, as is each spot, of which there are at most twelve. The ten strokes are dealt, so the rules above for joins and for each stroke once hold there too. A drag moves the spots just as far as the name, and never past where it was taken. A spot can be added exactly when it fits and there's room. The seal is at the line's last dab, rounded down. That a drag goes as far as it can, and what a click lands on, are only tested.
+- **The free page** (design.stet). Whatever is done or stored, every dab of the name and its tail is on the page, as is each spot, of which there are at most twelve. The ten strokes are dealt, so the rules above for joins and for each stroke once hold there too. A drag moves the spots just as far as the name, and never past where it was taken. A spot can be added exactly when it fits and there's room. The seal is at the line's last dab, rounded down. That a name fits the page at all is checked on every call. That a drag goes as far as it can, and what a click lands on, are only tested.
 - **The five things** (fitness.stet). A design is refused exactly when it lacks one, and the reason that's given is for the first of those. Which of that thing's reasons is given, and what counts as clear, are only tested.
 - **Hand-set puzzles** (setting.stet, fitness.stet). Whatever the address, a puzzle that opens has the five things. Its answer's strokes are dealt and none comes twice, so hints lay it, and the judge finds that line signed. The order of a design's spots makes no difference to its address. That a fit design's address does open, and sets that design, is only tested.
 
