@@ -5,7 +5,7 @@ A puzzle of tapering pen strokes. Each stroke is thicker at one end and is resiz
 - Click a card in the tray to add it to the line, or drag it. Its buttons reverse and mirror it, and pointing at it shows where it would go. **How to play** lists the keys.
 - The **Copybook** has twelve sheets, of two to seven strokes, and keeps your signatures in the browser, with those of your own names.
 - **Your own name** makes up a puzzle for a name in Latin letters. Its address sets the same puzzle for a friend.
-- **Design my own**, on the same form, opens that name's free page. Draw any flourish there and save it, or set it as a puzzle for a friend.
+- **Design my own**, on the same form, opens that name's free page. Draw any flourish there, with a fine, medium or broad nib, and save it, or set it as a puzzle for a friend.
 - A finished signature can be saved as an SVG file, and **Show my signature** brings it back after the line is changed.
 
 It's written in Stet, whose pages are experimental. It has been tried only in Chromium, and its tests need that and Node 22.15 or later.
@@ -55,9 +55,18 @@ A name's free page is at `?design=Otto`. Names are accepted and written as for a
 - A drag can start anywhere in the box round the name and its tail, or near it for a finger, but a click is on the name only if the spot would touch a letter. A click is on a spot within 14 units of its middle, and a finger's tap within 28.
 - By keyboard, Tab reaches the name and then a crosshair. The arrows move either by 10 units, or by 1 with Shift, and Enter or Space clicks at the crosshair.
 - The seal is at the line's end, rounded down to whole units. An empty line has none.
-- Each drag or spot is one move for Undo, and so is a run of arrow keys on the name. **Start over** clears the line and the spots, and centers the name.
+- Each drag, spot or change of nib is one move for Undo, and so is a run of arrow keys on the name. **Start over** clears the line and the spots, centers the name, and goes back to Medium.
 - The design is saved after every move, and shared between tabs as a puzzle's line is. A stored design that breaks a rule is put right as it's read.
 - With a stroke laid and no fault, **Draw it** has the pen draw the line, and the signature can be saved, whatever the spots.
+
+### The nib
+
+**Fine**, **Medium** and **Broad** start a design's line at a width of 2, 3 and 5. Only the free page has these buttons. The sheets and the made-up puzzles start at 3.
+
+- The first stroke is scaled to the nib, and the rest follow as usual, in their order and turned as they were. A nib may be chosen even if the line then has a fault. Pressing the one in use does nothing.
+- The tail keeps its path, and swells evenly to the nib's width. The letters are written as before.
+- The nib is part of the design. It's saved, shared between tabs, and used by **Draw it**, the saved file and the Copybook's picture. A new design starts on Medium, as does one that was saved without a nib.
+- The ticket didn't say what happens at the page's edge, so I decided. If a wider tail would leave the page, the name steps back just far enough to keep it on, which is one or two units. The spots never move. Undo takes back the step with the nib.
 
 ### Setting a puzzle
 
@@ -70,6 +79,7 @@ A name's free page is at `?design=Otto`. Names are accepted and written as for a
 5. Clear spots, as for any new address.
 
 - It opens the puzzle at `?set=Otto&code=…`, which works in any browser and has its own saved line and signature. The tray has just the line's strokes, unturned and in the usual order. Hints lead to the designer's line, but any line that keeps the rules wins.
+- The puzzle starts at the design's nib, which the player can't change. The ticket didn't say so, but with another nib the designer's line wouldn't win. Fine and Broad have codes of a new kind, which no puzzle had before, and a Medium design has the address that it always had.
 - Once it's signed, **Design my own** takes the place of Another flourish, and opens the form.
 - The same design always gives the same address, in whatever order its spots were placed. The code is scrambled so that it doesn't show the answer at a glance, but it's no secret from someone who reads the program.
 - Setting a puzzle neither signs it nor changes the design, and later changes to the design don't reach it.
