@@ -7,9 +7,9 @@ import ./chain { Nib }
 import ./curve { Knot, Vector }
 import ./dab { Dab, to_grains }
 import ./ink { Ink }
+import ./nib_size { NibSize }
 import ./plane { Point }
 
-const starting_width = 3
 const largest_size = 2.2
 const widest_name = 500.0
 const slant = 0.36
@@ -48,6 +48,21 @@ pub fn Lettering.moved(self, by: Point) -> Lettering {
     lead: @lead.map(dab => dab.moved(by)),
     start: Nib { ..@start, at: @start.at.plus(by.times(@start.parts)) },
   }
+}
+
+// The same letters, with a tail that swells to this nib along the same path.
+pub fn Lettering.with_nib(self, nib: NibSize) -> Lettering {
+  start = Nib { ..@start, width: nib.width }
+  Lettering { ..self, lead: tail(@lead, start), start }
+}
+
+// Swells evenly along `path`, from a hairline to the pen's width.
+fn tail(path: [Dab], pen: Nib) -> List<Dab> {
+  gain = (F64(pen.width) - hairline) / F64(path.size - 1)
+  List.filled_by(path.size, i => Dab {
+    ..path[i],
+    radius: to_grains((hairline + gain * F64(i)) / 2.0),
+  })
 }
 
 proof fn moved_run_by_run(before: [List<Dab>], after: [List<Dab>], by: Point) {
@@ -160,12 +175,6 @@ fn Frame.shade(self, knots: [Knot]) -> List<Dab> {
   })
 }
 
-fn Frame.swell(self, knots: [Knot]) -> List<Dab> {
-  points = @follow(knots)
-  gain = (F64(starting_width) - hairline) / F64(points.size - 1)
-  List.filled_by(points.size, i => @dab(points[i], hairline + gain * F64(i)))
-}
-
 fn ink_of(runs: [List<Dab>]) -> Ink { Ink(runs.flat_map(run => run)) }
 
 fn Frame.settle(self, accent: Accent, edit runs: List<List<Dab>>) {
@@ -200,11 +209,7 @@ pub fn write(text: Str, middle: Point, hand: Hand = :first) -> Lettering {
   }
 
   exit = row.exit else Knot { at: Vector { x: row.width, y: 0.0 }, degrees: 20.0 }
-  Lettering {
-    text,
-    runs,
-    ink: ink_of(runs),
-    lead: frame.swell([exit, end]),
-    start: Nib { at: start, heading: :east, width: starting_width },
-  }
+  path = frame.follow([exit, end]).map(point => frame.dab(point, hairline))
+  pen = Nib { at: start, heading: :east, width: NibSize.medium.width }
+  Lettering { text, runs, ink: ink_of(runs), lead: tail(path, pen), start: pen }
 }

@@ -20,9 +20,27 @@ test "every letter is unbroken, and leads to where the flourish starts" {
 // The judge doesn't search the tail for faults, since it starts on the name.
 test "once the tail has left the name, it doesn't touch it again" {
   name = write("{each("n", "Wilhelmina Montgomery ")}{each(letters.chars.list())}", middle)
-  touching = name.lead.map(dab => name.ink.touches(dab))
-  clear = touching.find(false) else panic("the tail never leaves the name")
-  expect not touching[clear..].has(true)
+  for nib in NibSize.all {
+    touching = name.with_nib(nib).lead.map(dab => name.ink.touches(dab))
+    clear = touching.find(false) else panic("the tail never leaves the name")
+    expect not touching[clear..].has(true)
+  }
+}
+
+test "with any nib, the letters stay, and the tail keeps its path and swells evenly" {
+  (nib, width) = each((NibSize.fine, 2), (NibSize.medium, 3), (NibSize.broad, 5))
+  usual = write(each("Otto", "I", "Nguyễn.", "W".repeat(24)), middle, hand: :second)
+  name = usual.with_nib(nib)
+  expect name.runs == usual.runs and name.start == Nib { ..usual.start, width }
+  expect name.lead.map(dab => (dab.x, dab.y)) == usual.lead.map(dab => (dab.x, dab.y))
+
+  // Each radius is within half a grain of a straight rise from the hairline's 80.
+  steps = name.lead.size - 1
+  for i, dab in name.lead {
+    expect ((dab.radius - 80) * steps - (width * 50 - 80) * i).abs() * 2 <= steps
+  }
+
+  expect name.with_nib(:medium) == usual
 }
 
 test "an accent adds ink, however it's encoded" {
