@@ -1,4 +1,4 @@
-// A flourish of the player's own: where the name lies, the line and the spots.
+// A flourish of the player's own: where the name lies, the nib, the line and the spots.
 import json { Json }
 import ./arrangement { Arrangement, is_drawn_from }
 import ./commission
@@ -6,6 +6,7 @@ import ./dab { grains_in_unit }
 import ./fault { is_on_page, page, page_height, page_width }
 import ./ink { Bounds }
 import ./lettering { Lettering }
+import ./nib_size { NibSize }
 import ./plane { Point }
 import ./puzzle { Puzzle, disc, spot_radius }
 import ./stroke { Piece, Stroke }
@@ -20,6 +21,7 @@ pub data Layout {
   spots: List<Point> = [],
   line: List<Piece> = [],
   tray: List<Piece> = [],
+  nib: NibSize = :medium,
 }
 
 pub Layout is Json
@@ -34,6 +36,7 @@ pub type Design {
   pub readonly middle: Point,
   pub readonly spots: List<Point>,
   pub readonly arrangement: Arrangement,
+  pub readonly nib: NibSize,
 }
   claim every dab in @written.ink.dabs { @extent.holds(dab) }
   claim every dab in @written.lead { @extent.holds(dab) }
@@ -52,14 +55,34 @@ pub fn blank(name: Str) -> Design? {
     panic("the name was found to be writable")
   }
 
-  extent = ink.bounds_of(written.ink.dabs).joined(ink.bounds_of(written.lead))
-  if not page.surrounds(extent.moved(page_middle)) { panic("a name is larger than the page") }
+  extent = extent_of(written)
   Design {
     written: Frozen.of(written),
     extent,
     middle: page_middle,
     spots: [],
     arrangement: Arrangement(Stroke.all),
+    nib: :medium,
+  }
+}
+
+fn extent_of(written: Lettering) -> Bounds {
+  extent = ink.bounds_of(written.ink.dabs).joined(ink.bounds_of(written.lead))
+  if not page.surrounds(extent.moved(page_middle)) { panic("a name is larger than the page") }
+  extent
+}
+
+// The nearest place to `target` at which a box that lies about (0, 0) is wholly on the page.
+fn nearest_fit(target: Point, box: Bounds) -> Point {
+  Point {
+    x: target.x.clamp(
+      (-box.left).ceil_div(grains_in_unit),
+      (page.right - box.right).floor_div(grains_in_unit),
+    ),
+    y: target.y.clamp(
+      (-box.top).ceil_div(grains_in_unit),
+      (page.bottom - box.bottom).floor_div(grains_in_unit),
+    ),
   }
 }
 
@@ -68,7 +91,7 @@ pub fn link(name: Str) -> Href { "?design={name}" }
 pub fn Design.text(self) -> Text { @written.text }
 
 pub fn Design.is_blank(self) -> Bool {
-  @middle == page_middle and @spots.is_empty() and @arrangement.line.is_empty()
+  @middle == page_middle and @spots.is_empty() and @arrangement.line.is_empty() and @nib == :medium
 }
 
 pub fn Design.name(self) -> Lettering {
@@ -94,20 +117,20 @@ pub fn Design.move_to(edit self, target: Point) {
   claim min(old @middle.y, target.y) <= @middle.y <= max(old @middle.y, target.y)
 
   taken = @box().joined(ink.bounds_of(@spots.map(spot => disc(spot, spot_radius))))
-  reached = Point {
-    x: target.x.clamp(
-      @middle.x - taken.left / grains_in_unit,
-      @middle.x + (page.right - taken.right) / grains_in_unit,
-    ),
-    y: target.y.clamp(
-      @middle.y - taken.top / grains_in_unit,
-      @middle.y + (page.bottom - taken.bottom) / grains_in_unit,
-    ),
-  }
-
+  reached = nearest_fit(target, taken.moved(@middle.times(-1)))
   shift = reached.plus(@middle.times(-1))
   @spots = @spots.map(spot => spot.plus(shift))
   @middle = reached
+}
+
+// If the wider tail would leave the page, the name steps back. The spots don't go with it, since
+// one of them may be at the opposite edge.
+pub fn Design.choose_nib(edit self, nib: NibSize) {
+  if nib == @nib { return }
+  @nib = nib
+  @written = Frozen.of(@written.value.with_nib(nib))
+  @extent = extent_of(@written.value)
+  @middle = nearest_fit(@middle, @extent)
 }
 
 // Returns false if the spot doesn't fit on the page, or if there are too many.
@@ -155,7 +178,13 @@ pub fn Design.arrange(edit self, line: [Piece], tray: [Piece]) {
 }
 
 pub fn Design.layout(self) -> Layout {
-  Layout { middle: @middle, spots: @spots, line: @arrangement.line, tray: @arrangement.tray }
+  Layout {
+    middle: @middle,
+    spots: @spots,
+    line: @arrangement.line,
+    tray: @arrangement.tray,
+    nib: @nib,
+  }
 }
 
 // This name, with as much of the layout as keeps the rules.
@@ -163,6 +192,9 @@ pub fn Design.resumed(self, layout: Layout) -> Design {
   claim result.text() == @text()
 
   var resumed = Design { ..self, spots: [] }
+
+  // The nib comes first, since it says how near the edge the name may lie.
+  resumed.choose_nib(layout.nib)
   resumed.move_to(layout.middle)
   for spot in layout.spots { _ = resumed.place(spot) }
   resumed.arrange(layout.line, layout.tray)

@@ -18,7 +18,10 @@ test "a name is written as for a new puzzle, and the largest fit the page" {
   made = blank(name) else panic("it was refused")
   preview = lettering.write(name, Point { x: 0, y: 0 }, hand: :second)
   expect made.name().moved(Point { x: -600, y: -400 }) == preview
-  expect lies_on_page(made.name().ink.dabs + made.name().lead)
+  for nib in NibSize.all {
+    written = made.resumed(Layout { ..made.layout(), nib }).name()
+    expect lies_on_page(written.ink.dabs + written.lead)
+  }
 }
 
 test "the seal is at the end of the line, rounded down" {
@@ -54,8 +57,10 @@ test "the name stops short only if one more unit would take something off the pa
   x: i16,
   y: i16,
   spots: List<(u8, u8)>,
+  nib: NibSize,
 ) {
-  var made = otto_with([], spots.map(((across, down)) => (Int(across) * 5, Int(down) * 3)))
+  var made =
+    otto_with([], spots.map(((across, down)) => (Int(across) * 5, Int(down) * 3)), nib: nib)
   made.move_to(Point { x, y })
   expect all_fits(made, Point { x: 0, y: 0 })
   (across, down) = ((x - made.middle.x).clamp(-1, 1), (y - made.middle.y).clamp(-1, 1))
@@ -85,11 +90,16 @@ test "the ends of the numbers' range are put right too" {
 
 test "the largest and the smallest lines of ten strokes can be judged" {
   is_reversed = each(false, true)
+  (nib, largest, smallest) = each(
+    (NibSize.fine, "400", "1/100"),
+    (NibSize.medium, "600", "3/200"),
+    (NibSize.broad, "1000", "1/40"),
+  )
   line = all_ten().map(piece => Piece { ..piece, is_reversed })
-  made = otto_with(each(line, line.reversed()), [(8, 8), (1192, 792)])
+  made = otto_with(each(line, line.reversed()), [(8, 8), (1192, 792)], nib: nib)
   verdict = puzzle.judge(made.puzzle(), made.arrangement)
   expect verdict.flourish.links[9].exit.exact_width().label()
-    == if is_reversed { "3/200" } else { "600" }
+    == if is_reversed { smallest } else { largest }
 }
 
 test "a click removes just the nearest spot that's within reach" {
@@ -99,4 +109,43 @@ test "a click removes just the nearest spot that's within reach" {
   expect made.click(Point { x: 100, y: 115 }, 14) is none and made.spots.size == 2
   expect made.click(Point { x: 100, y: 86 }, 14) is none
   expect made.spots == [Point { x: 100, y: 115 }]
+}
+
+test "with any nib, the first stroke begins with the tail's last dab" {
+  (nib, radius) = each((NibSize.fine, 100), (NibSize.medium, 150), (NibSize.broad, 250))
+  first = Piece { stroke: each(Stroke.all), is_reversed: each(false, true) }
+  name = otto_with([], [], nib: nib).name()
+  expect name.lead.last() == dab.Dab { x: 76_000, y: 38_800, radius }
+  expect puzzle.draw(name, [first]).dabs.first() == name.lead.last()
+}
+
+test "at the edge, the name steps back for a wider tail, and the spots stay" {
+  var made = otto_with([hook], [], nib: :fine)
+  made.move_to(Point { x: 5000, y: 400 })
+  expect pen(made) == (1199, 388)
+  for x in [8, 1192] { expect made.place(Point { x, y: 100 }) }
+  for (nib, x) in [(NibSize.medium, 1198), (NibSize.broad, 1197), (NibSize.fine, 1197)] {
+    made.choose_nib(nib)
+    expect pen(made) == (x, 388)
+    expect made.spots == [Point { x: 8, y: 100 }, Point { x: 1192, y: 100 }]
+  }
+}
+
+test "in any corner, a change of nib moves the name no further than it has to, and is read back" {
+  set_time_limit(120s)
+
+  fresh = blank(each("Otto", "I".repeat(24))) else panic("it was refused")
+  corner = Point { x: each(0, 1200), y: each(0, 800) }
+  before =
+    fresh.resumed(Layout { middle: corner, line: [twirl.reversed()], nib: each(NibSize.all) })
+  for nib in NibSize.all {
+    var made = copy before
+    made.choose_nib(nib)
+    expect all_fits(made, Point { x: 0, y: 0 })
+    back = before.middle.plus(made.middle.times(-1))
+    expect back.x.abs() <= 2 and back.y.abs() <= 2
+    expect back.x == 0 or not all_fits(made, Point { x: back.x.clamp(-1, 1), y: 0 })
+    expect back.y == 0 or not all_fits(made, Point { x: 0, y: back.y.clamp(-1, 1) })
+    expect made.arrangement == before.arrangement and fresh.resumed(made.layout()) == made
+  }
 }

@@ -3,6 +3,7 @@ import test_tabs { BrowserTab, css, open_blank_tab, open_tab }
 import ./dab { Dab }
 import ./design { Design }
 import ./hint
+import ./nib_size { NibSize }
 import ./plane { Point }
 import ./puzzle { Puzzle, disc }
 import ./stroke { Piece, Stroke }
@@ -61,8 +62,9 @@ fn is_on_page(dab: Dab) -> Bool {
 pub fn all_ten() -> List<Piece> { Stroke.all.map(stroke => Piece { stroke }) }
 
 // Otto's design, with the pen at (760, 388). Any spot that's refused is left out.
-pub fn otto_with(pieces: [Piece], spots: [(Int, Int)]) -> Design {
+pub fn otto_with(pieces: [Piece], spots: [(Int, Int)], nib: NibSize = :medium) -> Design {
   var made = design.blank("Otto") else panic("Otto was refused")
+  made.choose_nib(nib)
   made.arrange(pieces, [])
   for (x, y) in spots { _ = made.place(Point { x, y }) }
   made

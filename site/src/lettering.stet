@@ -53,7 +53,7 @@ pub fn Lettering.moved(self, by: Point) -> Lettering {
 // The same letters, with a tail that swells to this nib along the same path.
 pub fn Lettering.with_nib(self, nib: NibSize) -> Lettering {
   start = Nib { ..@start, width: nib.width }
-  Lettering { ..self, lead: tail(@lead, start), start }
+  Lettering { ..copy self, lead: tail(@lead, start), start }
 }
 
 // Swells evenly along `path`, from a hairline to the pen's width.
