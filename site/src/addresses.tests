@@ -143,11 +143,13 @@ test "a line that was saved for an address of the second kind is found there alo
   expect helpers.line(tab) == []
 }
 
-// Each row has a name and a code.
+// Each row has a name and a code. The last two were drawn with the Fine nib and the Broad.
 const set_by_hand = """
   Otto/3f7952b3bfb6a5fd32953394: sweep hook swash< | 760,388 880,520 973,174
   Otto/3f7952b3b02ecb31cebbeb861ec43b74d244a5abd5ee1: twirl eight<~ curl<~ scroll~ sweep< swash<~ hook oval~ noose< whip~ | 760,388 1000,500 787,344
   Šťastný Veľký/3f82f23a0ccb0a79f0564fa97f0: hook twirl | 837,265 502,433 742,415 320,309
+  Otto/407782fcbaaf60a8db146: hook twirl | 760,388 697,488 415,417
+  Otto/4175b245b722a43876aa1: oval hook< | 760,388 892,296 1014,303
   """
 
 test "each hand-set address sets the puzzle that it always has, and finds its line" with test_tabs {
@@ -160,6 +162,7 @@ test "each hand-set address sets the puzzle that it always has, and finds its li
   tab.store(:local, "growing-flourish", `{"drafts": {"` + key + `": [{"stroke": "hook"}]}}`)
   tab.visit("/?set={name}&code={code}")
   expect helpers.line(tab) == ["Hook"] and path_of(tab, ".name") == outline.of_runs(made.name.runs)
+  expect path_of(tab, ".lead") == outline.of_run(made.name.lead)
   expect helpers.seal(tab) == "translate({made.seal.x} {made.seal.y})"
   expect helpers.has_spots(tab, made.spots.map(at => (at.x, at.y)))
 }

@@ -2,6 +2,7 @@
 import ./commission
 import ./design { Design, Layout }
 import ./fitness
+import ./nib_size { NibSize }
 import ./plane { Point }
 import ./puzzle { Puzzle }
 import ./stroke { Piece, Stroke }
@@ -10,17 +11,26 @@ pub data Setting { name: Text, code: Text }
 
 pub fn from_link(name: Str, code: Str) -> Setting { Setting { name: commission.tidy(name), code } }
 
+// A code's first number counts its places, and has this added to it. There are at most 13 places,
+// so the codes that were given out before there were nibs are just those of Medium.
+table mark_of(nib: NibSize) -> Int {
+  :medium => 0
+  :fine   => 16
+  :broad  => 32
+}
+
 // The tray isn't in the code, and nor is the order in which the spots were placed.
 pub fn of(made: Design) -> Setting {
   places = [made.middle] + made.spots.sorted_by(spot => (spot.x, spot.y))
-  numbers =
-    [places.size] + places.flat_map(at => [at.x, at.y]) + made.arrangement.line.map(number_of)
+  numbers = [mark_of(made.nib) + places.size]
+    + places.flat_map(at => [at.x, at.y])
+    + made.arrangement.line.map(number_of)
   Setting { name: made.text(), code: scrambled(numbers) }
 }
 
 pub proof fn the_order_of_spots_makes_no_difference(a: Design, b: Design) {
   require a.text() == b.text() and a.middle == b.middle and a.arrangement.line == b.arrangement.line
-  require is_permutation(a.spots, b.spots)
+  require a.nib == b.nib and is_permutation(a.spots, b.spots)
   claim of(a) == of(b)
 }
 
@@ -53,13 +63,15 @@ pub fn Setting.puzzle(self) -> Puzzle? {
 // What the code says, which may break any rule.
 pub fn Setting.layout(self) -> Layout? {
   numbers = try unscrambled(@code)
-  count = try numbers.first()
+  first = try numbers.first()
+  count = first % 16
+  nib = try NibSize.all.first_where(size => mark_of(size) + count == first)
   if count == 0 or numbers.size <= 2 * count { return none }
 
   places = List.filled_by(count, i => Point { x: numbers[2 * i + 1], y: numbers[2 * i + 2] })
   var line = List<Piece>()
   for number in numbers[2 * count + 1..] { line.push(try piece_of(number)) }
-  Layout { middle: places[0], spots: places[1..], line }
+  Layout { middle: places[0], spots: places[1..], line, nib }
 }
 
 fn number_of(piece: Piece) -> Int {

@@ -12,6 +12,24 @@ test "an address sets its design's puzzle, with the spots in order" {
   expect of(made).puzzle() == Puzzle { ..made.puzzle(), spots }
 }
 
+test "a puzzle starts at its design's nib, and is signed by hints" {
+  (nib, width, eye) = each(
+    (NibSize.fine, 2, (813, 351)),
+    (NibSize.medium, 3, (839, 333)),
+    (NibSize.broad, 5, (892, 296)),
+  )
+  made = otto_with([Piece { stroke: :oval }, hook.reversed()], [eye], nib: nib)
+  opened = of(made).puzzle() else panic("it was refused")
+  expect opened == made.puzzle() and opened.name.start.width == width
+  expect signs_by_hints(opened) and helpers.is_well_set(opened)
+}
+
+test "designs that differ only in their nib have different addresses, however many spots they have" {
+  spots = List.filled_by(each(0..=12), i => (50 + 50 * i, 100))
+  settings = NibSize.all.map(nib => of(otto_with([hook, twirl], spots, nib: nib)))
+  expect settings.map(setting => setting.layout()?.nib) == NibSize.all.map(nib => some(nib))
+}
+
 test "the order of the spots, and the tray, make no difference to the address" {
   var other = otto_with([], [(425, 556), (665, 538)])
   other.arrange([hook, twirl], [Piece { stroke: :sweep, is_mirrored: true }])
@@ -25,6 +43,7 @@ test "any design is read back from its code" (layout: Layout, x: u8, y: u8) {
 
   found = of(made).layout() else panic("it can't be read")
   expect found.middle == made.middle and found.line == made.arrangement.line
+  expect found.nib == layout.nib
   expect found.spots == made.spots.sorted_by(spot => (spot.x, spot.y))
 }
 
@@ -59,6 +78,11 @@ test "a code isn't put right, as a stored design is" {
   expect puzzle_of([3, 600, 400, 665, 538, 1300, 5, 8, 32]) is none
   expect puzzle_of([3, 600, 400, 665, 538, 425, 556, 8, 32]) is none
 
+  // A line that's fit with Fine but not with Broad, and a nib that isn't one.
+  expect puzzle_of([18, 600, 400, 697, 488, 8, 32]) is not none
+  expect puzzle_of([34, 600, 400, 697, 488, 8, 32]) is none
+  expect puzzle_of([50, 600, 400, 665, 538, 8, 32]) is none
+
   // Counts that are wrong, and a name that's off the page.
   expect puzzle_of([]) is none and puzzle_of([0]) is none and puzzle_of([4095, 1, 1]) is none
   expect puzzle_of([2, 600, 20, 665, 158, 8, 32]) is none
@@ -84,7 +108,7 @@ fn damaged(text: Str, others: Str) -> List<Text> {
 test "with any one character changed or dropped, an address has no puzzle or one that hints sign" {
   set_time_limit(120s)
 
-  whole = of(sample())
+  whole = of(each(sample(), otto_with([hook, twirl], [(697, 488)], nib: :fine)))
   tried = damaged(whole.code, "0123456789abcdefAg-é ").map(code => from_link("Otto", code))
     + damaged("Otto", "OQaeiltuøé ./").map(name => from_link(name, whole.code))
   var opened = 0
