@@ -4,6 +4,7 @@ import extra/undo
 import ./design { Design, Miss }
 import ./fitness
 import ./handling { handling }
+import ./nib_size { NibSize }
 import ./plane { Point }
 import ./progress
 import ./setting
@@ -91,6 +92,11 @@ pub helper designing(blank: Design) {
     var miss: Miss? = none
     change(it => miss = it.click(at, reach))
     @advice = miss.map(why => Text(explain(why)))
+  }
+
+  // The nib that's in use isn't a move, so it doesn't stop the pen either.
+  pub fn choose_nib(nib: NibSize) {
+    if nib != @design.nib { change(it => it.choose_nib(nib)) }
   }
 
   pub fn draw() {

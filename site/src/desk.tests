@@ -148,3 +148,29 @@ test "in any window, all of the free page shows, and the leaf keeps its place wh
     helpers.click_at(tab, 1000, 700)
   }
 }
+
+test "in any window, the nibs fit, and work by touch and by keyboard" {
+  set_time_limit(120s)
+
+  tab = open_blank_tab()
+  tab.add_touch_screen()
+  tab.visit("/?design=Otto")
+  for (width, height) in windows {
+    tab.resize(width, height)
+    for title in ["Medium", "Broad", "Fine"] {
+      tab.tap(title)
+      expect helpers.marked_nibs(tab) == [title] and not tab.overflows_horizontally(title)
+      box = tab.bounding_box(title)
+      expect box.x + box.width <= F64(width) and box.width >= 44.0 and box.height >= 32.0
+    }
+
+    tab.focus("Set as a puzzle")
+    tab.press("tab")
+    for (title, key) in [("Medium", "enter"), ("Broad", "space")] {
+      tab.press("tab")
+      tab.press(key)
+      expect helpers.marked_nibs(tab) == [title] and tab.is_focused(title)
+      expect shows_the_focus(tab, height)
+    }
+  }
+}

@@ -5,6 +5,7 @@ import ./design { Design }
 import ./designing { designing }
 import ./desk { Room }
 import ./draft { Ghost, Plan }
+import ./nib_size { NibSize }
 import ./pad { Pad }
 import ./report { DesignStatus }
 import ./signing { Signing }
@@ -21,6 +22,7 @@ pub view FreePage(blank: Design) {
     on.use={@work.use(value)}
   >
     view stage() { <DesignStage work={@work}/> }
+    <Nibs chosen={@work.design.nib} on.choose={@work.choose_nib(value)}/>
     <Bench cards={@work.cards}/>
     <Toolbar
       can_undo={@work.history.can_undo()}
@@ -29,6 +31,19 @@ pub view FreePage(blank: Design) {
       on.use={@work.use(value)}
     />
   </Room>
+}
+
+view Nibs(chosen: NibSize, on.choose: NibSize) {
+  <div class="nibs">
+    <h2 id="nibs-title">"Nib"</h2>
+    <div class="segmented" role="group" aria-labelledby="nibs-title">
+      for nib in NibSize.all {
+        <button aria-pressed={nib == chosen} on.click={on.choose(nib)}>
+          <span class="sample" style.height="{nib.width}px"></span>{nib.title}
+        </button>
+      }
+    </div>
+  </div>
 }
 
 view DesignStage(work: designing) {

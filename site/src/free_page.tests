@@ -76,7 +76,7 @@ test "the keys, Undo and Start over work as in a puzzle" {
   tab.press("backspace")
   expect line(tab) == ["Hook"]
   tab.click("Start over")
-  expect line(tab) == [] and tab.count(css("[aria-pressed=true]")) == 0
+  expect line(tab) == [] and tab.texts(css("[aria-pressed=true]")) == ["Medium"]
   for _ in 0..3 { tab.press("ctrl+z") }
   expect seal(tab) == "translate(243 432)"
   tab.click("Redo")

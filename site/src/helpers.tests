@@ -82,6 +82,9 @@ pub fn lay(tab: BrowserTab, cards: [Str]) {
   }
 }
 
+// The nibs that are marked as in use.
+pub fn marked_nibs(tab: BrowserTab) -> List<Text> { tab.texts(css(".nibs [aria-pressed=true]")) }
+
 pub fn seal(tab: BrowserTab) -> Text? { tab.attribute(css(".seal"), "transform") }
 
 // Whether the first stroke starts here.

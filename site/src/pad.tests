@@ -184,15 +184,21 @@ test "a run of arrows is one move, which ends with another move or when the focu
   expect has_pen_at(tab, 760, 388) and tab.is_disabled("Undo")
 }
 
-type Move = card(playing.Move) | drag | click | nudge
+type Move = card(playing.Move) | drag | click | nudge | nib(Text)
 
-// The cards, and where the name and everything with it are drawn.
-fn work(tab: BrowserTab) -> (Text, Text, Text?, List<Text?>) {
+// The cards, the nib, and where the name and everything with it are drawn.
+fn work(tab: BrowserTab) -> (Text, List<Text>, Text, Text?, List<Text?>) {
   spots = List.filled_by(tab.count(css(".spot")), i => {
     tab.attribute(css(":nth-child({i + 1} of .spot)"), "transform")
   })
 
-  (playing.work(tab), helpers.start_of(tab, ".name"), helpers.tip(tab), spots)
+  (
+    playing.work(tab),
+    helpers.marked_nibs(tab),
+    helpers.start_of(tab, ".name"),
+    helpers.tip(tab),
+    spots,
+  )
 }
 
 fn play(tab: BrowserTab, move: Move, edit rng: random.Rng) {
@@ -201,6 +207,7 @@ fn play(tab: BrowserTab, move: Move, edit rng: random.Rng) {
     :card(card_move) => playing.play(tab, card_move)
     :click => click_at(tab, anywhere.0, anywhere.1)
     :nudge => tab.press_in("Move the name", "left")
+    :nib(title) => tab.click(title)
     :drag => {
       tab.hover("Move the name")
       tab.pointer_down()
@@ -217,6 +224,7 @@ test "two tabs share every move, neither undoes the other's, and the name stays 
   var rng = random.new(seed)
   var moves = playing.game(seed).map(move => Move.card(move))
   for _ in 0..4 { moves.extend([:drag, :click, :nudge]) }
+  moves.extend([:nib("Fine"), :nib("Medium"), :nib("Broad"), :nib("Broad")])
   rng.shuffle(edit moves)
 
   tabs = [open_otto(), open_otto()]
