@@ -180,4 +180,5 @@ test "How to play explains the free page, and the five things" {
   tab = open_otto()
   tab.click("How to play")
   expect tab.is_visible("Design your own") and tab.count(css(".help ol li")) == 5
+  expect tab.has_text(css(".help"), "Fine, Medium and Broad start it at a width of 2, 3 and 5.")
 }

@@ -52,6 +52,12 @@ view DesignHelp() {
       "Undo takes back each of those, and Start over centers the name again."
     </li>
     <li>
+      "Choose a " <strong>"nib"</strong>
+      " to make the whole line smaller or larger. Fine, Medium and Broad start it at a width of 2, 3 and 5. "
+      "The nib is saved with the design. Undo takes back a change of nib, and Start over goes back to Medium. "
+      "The sheets and the made-up puzzles always start at 3."
+    </li>
+    <li>
       "By keyboard, Tab to the name, or on to the crosshair. The arrows move either by 10, "
       "or by 1 with Shift, and Enter places or removes a spot."
     </li>
@@ -69,7 +75,7 @@ view DesignHelp() {
     <li>"Spots that are clear of each other, the seal, the name and its tail."</li>
   </ol>
   <p>
-    "Send its address to a friend. They get just your strokes, and hints lead to your line, "
+    "Send its address to a friend. They get just your strokes and your nib, and hints lead to your line, "
     "but any line that keeps the rules wins. Changing your design later doesn't change the puzzle. "
     "The Copybook keeps your designs, and the hand-set puzzles that you've signed."
   </p>
