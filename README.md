@@ -5,7 +5,7 @@ A puzzle of tapering pen strokes. Each stroke is thicker at one end and is resiz
 - Click a card in the tray to add it to the line, or drag it. Its buttons reverse and mirror it, and pointing at it shows where it would go. **How to play** lists the keys.
 - The **Copybook** has twelve sheets, of two to seven strokes, and keeps your signatures in the browser, with those of your own names.
 - **Your own name** makes up a puzzle for a name in Latin letters. Its address sets the same puzzle for a friend.
-- **Design my own**, on the same form, opens that name's free page. Draw any flourish there, with a fine, medium or broad nib, and save it, or set it as a puzzle for a friend.
+- **Design my own**, on the same form, opens that name's free page. Draw any flourish there with a fine, medium or broad nib. Save it, or set it as a puzzle for a friend.
 - A finished signature can be saved as an SVG file, and **Show my signature** brings it back after the line is changed.
 
 It's written in Stet, whose pages are experimental. It has been tried only in Chromium, and its tests need that and Node 22.15 or later.
@@ -90,7 +90,7 @@ A name's free page is at `?design=Otto`. Names are accepted and written as for a
 The judge sees ink as a row of overlapping round dabs, measured in hundredths of a page unit. These hold for every call that returns. A number that overflowed would stop the call, and a test tries the largest and smallest lines that a tray can make.
 
 - **Joins** (chain.stet, puzzle.stet). The line that's judged has just the player's strokes, in their order. Each starts at exactly the position, heading and width at which the one before it ends, or for the first, at the name's starting point. Its two ends are those in the table of strokes, scaled, turned and mirrored. It changes the width by exactly its own ratio, and narrows it only if it's reversed. Putting a fraction in lowest terms doesn't change its value.
-- **The line's ink** (shape.stet, puzzle.stet). The dabs that are judged are all of those strokes' dabs, in order. Each stroke begins with the very dab that the one before it ends with. The proof starts from each stroke's dabs at a scale of 1, whose two ends are checked as the page is built.
+- **The line's ink** (shape.stet, puzzle.stet). The dabs that are judged are all of those strokes' dabs, in order. Each stroke begins with the very dab that the one before it ends with, or for the first, that the name's tail ends with, whatever the nib. The proof starts from each stroke's dabs at a scale of 1, whose two ends are checked as the page is built.
 - **The name's ink** (lettering.stet). The dabs that the line mustn't touch are all of the dabs of the name's runs, which are what the page is given to draw.
 - **Placing an accent** (accents.stet). An accent that's been placed doesn't touch the ink that was given as its letter's. It's left just where it was if that's allowed and it's clear. Otherwise it doesn't touch the rest of the name either. Finding that ink, choosing which accents may stay, and that one that's moved is whole and above its letter, are only tested.
 - **Each stroke once** (arrangement.stet). Whatever the player does, each stroke that was dealt is in exactly one place, the tray or the line, and there are no others. Moving a stroke leaves the others in their piles, in their order, and turned as they were. Turning one changes nothing else.
@@ -100,23 +100,25 @@ The judge sees ink as a row of overlapping round dabs, measured in hundredths of
 - **Saved lines** (puzzle.stet). A line of dealt strokes, with none twice, is laid again just as it was, whatever tray was saved with it. A stored line gives a signature exactly when the judge finds it signed, and the same goes for the picture in an own name's entry (own_names.stet). The puzzle that's read from a stored key is one that's saved under that key (commission.stet).
 - **Hints** (hint.stet). If the answer's strokes were dealt and none comes twice, a hint leaves the line as the part that agreed with the answer, and the answer's next stroke.
 - **The free page** (design.stet). Whatever is done or stored, every dab of the name and its tail is on the page, as is each spot, of which there are at most twelve. The ten strokes are dealt, so the rules above for joins and for each stroke once hold there too. A drag moves the spots just as far as the name, and never past where it was taken. A spot can be added exactly when it fits and there's room. The seal is at the line's last dab, rounded down. That a name fits the page at all is checked on every call. That a drag goes as far as it can, and what a click lands on, are only tested.
+- **The nib** (design.stet, lettering.stet). A design's line starts at a width of 2, 3 or 5, as its nib says, and a stored layout is laid with its own nib. A change of nib leaves the letters' shapes, the tail's path, the spots and the cards as they were. It moves the name only if the box round it and its tail would otherwise leave the page. No other move changes the nib, apart from Undo, Redo and Start over, which put a whole design in its place and are only tested. So are that the tail swells evenly, and that the name steps back no further than it has to.
 - **The five things** (fitness.stet). A design is refused exactly when it lacks one, and the reason that's given is for the first of those. Which of that thing's reasons is given, and what counts as clear, are only tested.
-- **Hand-set puzzles** (setting.stet, fitness.stet). Whatever the address, a puzzle that opens has the five things. Its answer's strokes are dealt and none comes twice, so hints lay it, and the judge finds that line signed. The order of a design's spots makes no difference to its address. That a fit design's address does open, and sets that design, is only tested.
+- **Hand-set puzzles** (setting.stet, fitness.stet). Whatever the address, a puzzle that opens has the five things. Its answer's strokes are dealt and none comes twice, so hints lay it, and the judge finds that line signed. The order of a design's spots makes no difference to its address. That a fit design's address does open, and sets that design with its nib, is only tested.
 
 A puzzle that's made for your name is checked by the judge on every call, before it's set, so it always has an answer. Likewise, a new address is checked for clear spots on every call. What that check counts as clear is only tested.
 
 ## What's only tested
 
 - **That what's drawn is what's judged.** No claim covers a view. Tests read the SVG paths back and lay them over the dabs: letters are within half a unit, and strokes within a fifteenth of their radius. They do that for generated lines on the page too, with their spots, seal and first fault. In Chromium they measure where the name, the line, the seal and a spot lie on the leaf. A spot's blot is up to 1.2 units from its true edge, and its splashes are only ornament.
-- **That an address sets the same puzzle.** Seventeen made-up addresses, of both kinds, and three hand-set ones are held to known puzzles, natively and as the page's JavaScript. Checksums hold the sheets, the strokes, the letters and the accents of both kinds of address.
+- **That an address sets the same puzzle.** Seventeen made-up addresses, of both kinds, and five hand-set ones, with each nib among them, are held to known puzzles, natively and as the page's JavaScript. Checksums hold the sheets, the strokes, the letters and the accents of both kinds of address.
 - **The rules for accents,** in the largest, a middling and the smallest writing: each accent on each letter, each pair of accents on seven letters, and each tick beside each letter. Also that other names keep their ink and their kind of address, and that the preview, the page, the Copybook and the saved file agree.
-- **That curves become the right dabs** between their ends, with no gap, and no corner at a join, and that the tail ends in the first stroke's first dab, and doesn't touch the name again once it has left it.
+- **That curves become the right dabs** between their ends, with no gap, and no corner at a join, and that with any nib, the tail has no gap and doesn't touch the name again once it has left it.
 - **That a winding count means being enclosed,** for rings of more than three dabs. It's compared with a flood fill, for every stroke and for rings that the tail closes.
 - **The puzzles.** Every sheet can be signed, also by hints alone, and the first five have one answer each. A puzzle is found for generated names. The name, its tail and the marks lie on the page, and the sheets' spots are clear.
 - **That work isn't lost.** Shuffled games of moves, hints and undos are read back after each move, from a reload and from a second tab. Two tabs that save within a few milliseconds of each other can still lose a move, since the browser's storage has no lock.
 - **That a signature can be had back.** After each step of shuffled games, the last line that signed is laid again and then undone. The Copybook leads back to each kind of puzzle, and lists them in order. Its speed was measured by hand: with 30 signatures of seven strokes, the sheets show in 0.1 s, and an entry follows about every half second, from a worker.
 - **The free page,** by mouse, touch and keyboard, in shuffled games in two tabs, and from stored designs that break the rules. Its speed was measured by hand: the name is dragged at about 55 frames a second with two strokes and twelve spots, and at about 16 with ten strokes.
-- **Hand-set addresses.** Generated designs are read back from their codes, and one address is tried with each character dropped or changed. By hand, a Copybook with 30 hand-set signatures and 30 designs, all of ten strokes, filled in about a second.
+- **The nib's buttons,** by mouse, touch and keyboard. One Undo gives the design back, also at the page's edge. The cards, the previews, the spots, the pen, the saved file, other tabs and the Copybook follow the nib, and a design that was saved without one opens on Medium.
+- **Hand-set addresses.** Generated designs are read back from their codes, and two addresses are tried with each character dropped or changed. By hand, a Copybook with 30 hand-set signatures and 30 designs, all of ten strokes, filled in about a second.
 - **The layout,** in eight windows from 320 pixels wide: nothing is cut off or covered, and the focus shows on every card of a puzzle. The free page's leaf keeps its place whatever is said below it.
 - **The rest of the page:** the cards and their figures, the pen, undo, links, the keys and which card they turn, and that the Copybook asks the judge about what's stored.
 
@@ -130,7 +132,7 @@ It's all in site/src.
 | Ink | curve, dab, ink, shape, alphabet, accents, lettering |
 | Judging | arrangement, fault, spot, puzzle |
 | Puzzles | sheets, composer, commission, hint |
-| Designs | design, fitness, setting |
+| Designs | nib_size, design, fitness, setting |
 | State | handling, attempt, designing, progress, own_names |
 | Drawing | outline, paper, marks, draft, signing, keepsake |
 | Screens | app, desk, stage, free_page, pad, report, bench, card, tools, masthead, copybook, name_form, help |

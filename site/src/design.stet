@@ -44,6 +44,7 @@ pub type Design {
   claim 0 <= @extent.top + @middle.y * 100 and @extent.bottom + @middle.y * 100 <= 80_000
   claim @spots.size <= 12 and every spot in @spots { fits(spot) }
   claim @arrangement.dealt == Stroke.all
+  claim @written.start.width == @nib.width
 
 // Gives none for a name that a new puzzle can't have.
 pub fn blank(name: Str) -> Design? {
@@ -97,6 +98,11 @@ pub fn Design.is_blank(self) -> Bool {
 pub fn Design.name(self) -> Lettering {
   claim every dab in result.ink.dabs { is_on_page(dab) }
   claim every dab in result.lead { is_on_page(dab) }
+  claim result.start.width == match @nib {
+    :fine => 2
+    :medium => 3
+    :broad => 5
+  }
 
   @written.value.moved(@middle)
 }
@@ -113,6 +119,7 @@ pub fn Design.move_to(edit self, target: Point) {
   }
 
   claim @arrangement == old @arrangement and @text() == old @text()
+  claim @nib == old @nib
   claim min(old @middle.x, target.x) <= @middle.x <= max(old @middle.x, target.x)
   claim min(old @middle.y, target.y) <= @middle.y <= max(old @middle.y, target.y)
 
@@ -126,6 +133,11 @@ pub fn Design.move_to(edit self, target: Point) {
 // If the wider tail would leave the page, the name steps back. The spots don't go with it, since
 // one of them may be at the opposite edge.
 pub fn Design.choose_nib(edit self, nib: NibSize) {
+  claim @nib == nib and @spots == old @spots and @arrangement == old @arrangement
+  claim @text() == old @text() and @written.runs == old @written.runs
+  claim if nib == old @nib { identical(self, old self) }
+  claim if page.surrounds(@extent.moved(old @middle)) { @middle == old @middle }
+
   if nib == @nib { return }
   @nib = nib
   @written = Frozen.of(@written.value.with_nib(nib))
@@ -138,6 +150,7 @@ pub fn Design.place(edit self, spot: Point) -> Bool {
   claim result == (fits(spot) and old @spots.size < 12)
   claim @spots == if result { old @spots + [spot] } else { old @spots }
   claim @middle == old @middle and @arrangement == old @arrangement and @text() == old @text()
+  claim @nib == old @nib
 
   is_inside = spot_radius <= spot.x <= page_width - spot_radius
     and spot_radius <= spot.y <= page_height - spot_radius
@@ -156,6 +169,7 @@ fn squared_distance(a: Point, b: Point) -> Int {
 // Removes the nearest spot if there's one within `reach`, and otherwise places one.
 pub fn Design.click(edit self, at: Point, reach: Int) -> Miss? {
   claim @middle == old @middle and @arrangement == old @arrangement and @text() == old @text()
+  claim @nib == old @nib
   claim if result is not none { @spots == old @spots }
 
   nearest = @spots.min_by(spot => squared_distance(spot, at))
@@ -173,6 +187,7 @@ pub fn Design.click(edit self, at: Point, reach: Int) -> Miss? {
 pub fn Design.arrange(edit self, line: [Piece], tray: [Piece]) {
   claim if is_drawn_from(line, Stroke.all) { @arrangement.line == line }
   claim @middle == old @middle and @spots == old @spots and @text() == old @text()
+  claim @nib == old @nib
 
   @arrangement = arrangement.resumed(Stroke.all, line, tray)
 }
@@ -189,7 +204,7 @@ pub fn Design.layout(self) -> Layout {
 
 // This name, with as much of the layout as keeps the rules.
 pub fn Design.resumed(self, layout: Layout) -> Design {
-  claim result.text() == @text()
+  claim result.text() == @text() and result.nib == layout.nib
 
   var resumed = Design { ..self, spots: [] }
 

@@ -5,10 +5,11 @@ import ./accents { Spacing }
 import ./alphabet
 import ./chain { Nib }
 import ./curve { Knot, Vector }
-import ./dab { Dab, to_grains }
+import ./dab { Dab, grains_in_unit, to_grains }
 import ./ink { Ink }
 import ./nib_size { NibSize }
 import ./plane { Point }
+import ./shape
 
 const largest_size = 2.2
 const widest_name = 500.0
@@ -33,11 +34,14 @@ pub type Lettering {
   // The page draws `runs`, and the judge reads `ink`. They're the same dabs, down to the dot of an
   // i.
   claim @ink.dabs == @runs.flat_map(run => run)
+  // The tail ends at just the place and the width at which the line starts.
+  claim @start.parts == 1 and @lead.last() is some(end) and shape.is_left_by(end, @start)
 
 pub fn Lettering.moved(self, by: Point) -> Lettering {
   claim result.text == @text
   claim result.ink.dabs == @ink.dabs.map(dab => dab.moved(by))
   claim result.lead == @lead.map(dab => dab.moved(by))
+  claim result.start.width == @start.width
 
   runs = @runs.map(run => run.map(dab => dab.moved(by)))
   proof moved_run_by_run(@runs, runs, by)
@@ -52,17 +56,25 @@ pub fn Lettering.moved(self, by: Point) -> Lettering {
 
 // The same letters, with a tail that swells to this nib along the same path.
 pub fn Lettering.with_nib(self, nib: NibSize) -> Lettering {
+  claim result.text == @text and result.runs == @runs and result.ink == @ink
+  claim result.start == Nib { ..@start, width: nib.width }
+  claim result.lead.size == @lead.size
+  claim every i, was in @lead { result.lead[i].x == was.x and result.lead[i].y == was.y }
+
   start = Nib { ..@start, width: nib.width }
   Lettering { ..copy self, lead: tail(@lead, start), start }
 }
 
-// Swells evenly along `path`, from a hairline to the pen's width.
+// Swells evenly along `path`, from a hairline to the pen's width. The last dab comes from the pen's
+// whole numbers, so that the join doesn't depend on rounding.
 fn tail(path: [Dab], pen: Nib) -> List<Dab> {
   gain = (F64(pen.width) - hairline) / F64(path.size - 1)
-  List.filled_by(path.size, i => Dab {
-    ..path[i],
-    radius: to_grains((hairline + gain * F64(i)) / 2.0),
+  swelling = List.filled_by(path.size - 1, i => {
+    Dab { ..path[i], radius: to_grains((hairline + gain * F64(i)) / 2.0) }
   })
+
+  end = pen.at.times(grains_in_unit)
+  swelling + [Dab { x: end.x, y: end.y, radius: pen.width * grains_in_unit / 2 }]
 }
 
 proof fn moved_run_by_run(before: [List<Dab>], after: [List<Dab>], by: Point) {
@@ -190,7 +202,7 @@ fn Frame.settle(self, accent: Accent, edit runs: List<List<Dab>>) {
 
 // Writes `text` with the middle of its baseline near `middle`. A long name is written smaller.
 pub fn write(text: Str, middle: Point, hand: Hand = :first) -> Lettering {
-  claim if succeeds { result.text == text }
+  claim if succeeds { result.text == text and result.start.width == 3 }
 
   var row = Row {}
   for letter in unicode.graphemes(text) { row.add_accented(letter, hand) }

@@ -8,7 +8,7 @@ expect write("Аня", middle) fails UnknownLetter { letter: "А" }
 
 test "every letter is unbroken, and leads to where the flourish starts" {
   name = write("n{each(letters.chars.list())}", middle)
-  for run in name.runs + [name.lead] {
+  for run in name.runs + NibSize.all.map(nib => name.with_nib(nib).lead) {
     for i in 1..run.size { expect run[i].touches(Dab { ..run[i - 1], radius: 0 }) }
   }
 

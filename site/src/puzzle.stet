@@ -69,6 +69,9 @@ pub fn draw(name: Lettering, pieces: [Piece]) -> Flourish {
   // The ink has no gap or step: each stroke begins with the dab that the one before it ends with.
   claim every i in 1..result.inks.size { result.inks[i].first() == result.inks[i - 1].last() }
 
+  // So does the first, with the dab that the name's tail ends with.
+  claim if not pieces.is_empty() { result.inks[0].first() == name.lead.last() }
+
   links = chain.lay(name.start, pieces)
   inks = links.map(link => shape.dabs_of(link.placement))
   prove every i in 1..inks.size { inks[i].first() == inks[i - 1].last() } by {
@@ -78,6 +81,10 @@ pub fn draw(name: Lettering, pieces: [Piece]) -> Flourish {
       inks[i - 1][inks[i - 1].size - 1],
       inks[i][0],
     )
+  }
+
+  if not pieces.is_empty() {
+    proof shape.leave_one_dab(name.start, links[0].entry, name.lead[name.lead.size - 1], inks[0][0])
   }
 
   Flourish { links, inks, dabs: inks.flat_map(dabs => dabs) }
