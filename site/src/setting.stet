@@ -55,7 +55,13 @@ pub fn Setting.puzzle(self) -> Puzzle? {
   found = (try design.blank(@name)).resumed(try @layout())
 
   // An address that had to be put right isn't this design's.
-  if of(found) != self or fitness.first_lack(found) is not none { return none }
+  if of(found) == self { puzzle_if_fit(found) } else { none }
+}
+
+fn puzzle_if_fit(found: Design) -> Puzzle? {
+  claim if result is some(made) { fitness.is_fit(made) and fitness.is_won_by_hints(made) }
+
+  if fitness.first_lack(found) is not none { return none }
   proof fitness.a_fit_design_is_won_by_hints(found)
   found.puzzle()
 }
