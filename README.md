@@ -87,24 +87,25 @@ A name's free page is at `?design=Otto`. Names are accepted and written as for a
 
 ## What's proved
 
-The judge sees ink as a row of overlapping round dabs, measured in hundredths of a page unit. These hold for every call that returns. A number that overflowed would stop the call, and a test tries the largest and smallest lines that a tray can make.
+The judge is the code that decides whether a line keeps the rules. It sees ink as a row of overlapping round dabs, measured in hundredths of a page unit.
 
-- **Joins** (chain.stet, puzzle.stet). The line that's judged has just the player's strokes, in their order. Each starts at exactly the position, heading and width at which the one before it ends, or for the first, at the name's starting point. Its two ends are those in the table of strokes, scaled, turned and mirrored. It changes the width by exactly its own ratio, and narrows it only if it's reversed. Putting a fraction in lowest terms doesn't change its value.
-- **The line's ink** (shape.stet, puzzle.stet). The dabs that are judged are all of those strokes' dabs, in order. Each stroke begins with the very dab that the one before it ends with, or for the first, that the name's tail ends with, whatever the nib. The proof starts from each stroke's dabs at a scale of 1, whose two ends are checked as the page is built.
-- **The name's ink** (lettering.stet). The dabs that the line mustn't touch are all of the dabs of the name's runs, which are what the page is given to draw.
-- **Placing an accent** (accents.stet). An accent that's been placed doesn't touch the ink that was given as its letter's. It's left just where it was if that's allowed and it's clear. Otherwise it doesn't touch the rest of the name either. Finding that ink, choosing which accents may stay, and that one that's moved is whole and above its letter, are only tested.
-- **Each stroke once** (arrangement.stet). Whatever the player does, each stroke that was dealt is in exactly one place, the tray or the line, and there are no others. Moving a stroke leaves the others in their piles, in their order, and turned as they were. Turning one changes nothing else.
-- **Faults** (fault.stet, ink.stet, dab.stet). A fault is reported exactly when some dab of a stroke is partly off the 1200 by 800 page, or touches a dab of the name. It's the first such dab, and the reason that's given is true, as is the stroke that's blamed (puzzle.stet). Two dabs touch exactly when they have a point in common. The tail isn't searched for faults, since it starts on the name.
-- **Spots** (spot.stet). A spot, of radius 8, counts as circled exactly when no dab touches it, and some stretch of the line and its tail whose ends touch has a winding count round it that isn't zero. For a triangle, that count is proved to tell inside from outside, for any spot that isn't in line with a side.
-- **Winning** (puzzle.stet). A line is signed exactly when the tray is empty, there's no fault, every spot is circled and the middle of the last dab is within 28 of the seal's.
-- **Saved lines** (puzzle.stet). A line of dealt strokes, with none twice, is laid again just as it was, whatever tray was saved with it. A stored line gives a signature exactly when the judge finds it signed, and the same goes for the picture in an own name's entry (own_names.stet). The puzzle that's read from a stored key is one that's saved under that key (commission.stet).
-- **Hints** (hint.stet). If the answer's strokes were dealt and none comes twice, a hint leaves the line as the part that agreed with the answer, and the answer's next stroke.
-- **The free page** (design.stet). Whatever is done or stored, every dab of the name and its tail is on the page, as is each spot, of which there are at most twelve. The ten strokes are dealt, so the rules above for joins and for each stroke once hold there too. A drag moves the spots just as far as the name, and never past where it was taken. A spot can be added exactly when it fits and there's room. The seal is at the line's last dab, rounded down. That a name fits the page at all is checked on every call. That a drag goes as far as it can, and what a click lands on, are only tested.
-- **The nib** (design.stet, lettering.stet). A design's line starts at a width of 2, 3 or 5, as its nib says, and a stored layout is laid with its own nib. A change of nib leaves the letters' shapes, the tail's path, the spots and the cards as they were. It moves the name only if the box round it and its tail would otherwise leave the page. No other move changes the nib, apart from Undo, Redo and Start over, which put a whole design in its place and are only tested. So are that the tail swells evenly, and that the name steps back no further than it has to.
-- **The five things** (fitness.stet). A design is refused exactly when it lacks one, and the reason that's given is for the first of those. Which of that thing's reasons is given, and what counts as clear, are only tested.
-- **Hand-set puzzles** (setting.stet, fitness.stet). Whatever the address, a puzzle that opens has the five things. Its answer's strokes are dealt and none comes twice, so hints lay it, and the judge finds that line signed. The order of a design's spots makes no difference to its address. That a fit design's address does open, and sets that design with its nib, is only tested.
+The proofs are about the judge and the moves. Three things that they all rely on are only tested: that the dabs follow each curve between its ends, that the screen shows what's judged and makes the move that you asked for, and that the browser gets back what you saved. A number that overflowed would stop the call, and a test tries the largest and smallest lines that a tray can make.
 
-A puzzle that's made for your name is checked by the judge on every call, before it's set, so it always has an answer. Likewise, a new address is checked for clear spots on every call. What that check counts as clear is only tested.
+- **Joins** (chain.stet, puzzle.stet). The line has just your strokes, in your order. Each starts at exactly the position, heading and width at which the one before it ends, or for the first, the name's tail. Its ends are those in the table of strokes, scaled, turned and mirrored. It changes the width by exactly its own ratio, and narrows it only if it's reversed. Putting a fraction in lowest terms doesn't change its value.
+- **Ink** (shape.stet, puzzle.stet, lettering.stet). The judge is given every dab of the strokes and of the letters. There's no gap or step at a join: each stroke begins with the very dab that ends the one before it, or the tail, whatever the nib.
+- **Each stroke once** (arrangement.stet). Whatever you do, each stroke that was dealt is in exactly one place, the tray or the line, and there are no others. Moving or turning a stroke leaves the others as they were.
+- **Faults** (fault.stet, ink.stet, dab.stet, puzzle.stet). A fault is reported exactly when a dab of a stroke is partly off the 1200 by 800 page, or has a point in common with a letter. It's the first such dab, with the right reason and the right stroke. The tail isn't searched for faults, since it starts on the name.
+- **Spots** (spot.stet). A spot, of radius 8, is circled exactly when the line and its tail don't touch it, and close a ring that winds round it. That winding round a spot means enclosing it is proved only for a ring of three dabs, and tested for real ones.
+- **Winning** (puzzle.stet). A line is signed exactly when the tray is empty, there's no fault, every spot is circled, and the line's end is within 28 units of the seal's middle.
+- **Saved lines** (puzzle.stet, own_names.stet, commission.stet). A puzzle's stored line is laid again just as it was, if it has only that puzzle's strokes and none twice. It counts as a signature, and gets an own name's picture in the Copybook, exactly when the judge finds it signed. That the Copybook finds every signature, and leads to the right puzzle, is only tested.
+- **Hints** (hint.stet). A hint keeps the start of your line as far as it agrees with the answer, and adds the answer's next stroke. The proof assumes that the answer has only dealt strokes, and none twice.
+- **Accents** (accents.stet). In a new puzzle or a design, an accent above a letter doesn't touch that letter. One that has to be moved is clear of the rest of the name too, but one that stays may touch a neighbor. Which ink is the letter's, which accents have to move, and that a moved one is whole and above its letter, are only tested. So are ticks.
+- **The free page** (design.stet). Whatever is done or stored, the name, its tail and the spots are wholly on the page, and there are at most twelve spots. A drag moves the spots just as far as the name, and never past where it was taken. The seal is at the line's end, rounded down. That a name fits the page at all is checked on every call. That a drag goes as far as it can, and whether a click places a spot, removes one or is refused, are only tested.
+- **The nib** (design.stet, lettering.stet). A design's line starts at a width of 2, 3 or 5, as its nib says. A change of nib keeps the letters' shapes, the spots' places, and the strokes' order and turning. Giving the tail another width doesn't change its path. Dragging the name, clicking the page and moving a card never change the nib. Undo, Redo, Start over, that the tail swells evenly, and that the name steps back from the edge no further than it has to, are only tested.
+- **The five things** (fitness.stet). A design is refused as a puzzle exactly when it lacks one of them, and the reason is for the first that it lacks. Where that thing has several reasons, the choice among them is only tested.
+- **Hand-set puzzles** (setting.stet, fitness.stet). Whatever the address, a puzzle that opens has the five things, and hints win it. The order in which the spots were placed makes no difference to the address. That a design's address opens, and sets that very design with its nib, is only tested. A damaged address may open a different puzzle.
+
+A puzzle that's made up for your name is checked by the judge on every call, before it's set, so it always has an answer. Likewise, a new address is checked for clear spots on every call. What counts as clear is only tested, there and in the five things.
 
 ## What's only tested
 
