@@ -1,5 +1,5 @@
-import test_tabs { css, open_tab }
-import ./helpers { line, open_ada, sign_ada, status, tip, tray }
+import test_tabs { BoundingBox, BrowserTab, css, open_blank_tab, open_tab, wait }
+import ./helpers { lay, line, open_ada, sign_ada, status, tip, tray }
 
 with test_tabs
 
@@ -112,4 +112,87 @@ test "a card that has the focus stays chosen when the pointer leaves another" {
   tab.focus("Add the Sweep")
   tab.hover(css(".paper"))
   expect tab.count(css(".ghost.tint-sweep")) == 1
+}
+
+// A desk with a mouse, or a phone with a finger.
+fn open_on(address: Str, is_phone: Bool) -> BrowserTab {
+  tab = open_blank_tab()
+  if is_phone { tab.add_touch_screen() }
+  tab.visit(address)
+  if is_phone { tab.resize(390, 844) } else { tab.resize(1366, 768) }
+  tab.set_frame_rate(10)
+  tab
+}
+
+// Presses one place in the window, whatever is there, and waits a second.
+fn press_at(tab: BrowserTab, place: BoundingBox, is_phone: Bool) {
+  body = tab.bounding_box(css("body"))
+  (x, y) = (place.x + place.width / 2.0 - body.x, place.y + place.height / 2.0 - body.y)
+  if is_phone {
+    tab.finger_down(css("body"), x, y)
+    tab.finger_up()
+  } else {
+    tab.point_at(css("body"), x, y)
+    tab.pointer_down()
+    tab.pointer_up()
+  }
+
+  wait(1s)
+}
+
+// The line after each of several presses in the place where the button was at first.
+fn press_again(tab: BrowserTab, button: Str, times: Int, is_phone: Bool) -> List<Text> {
+  tab.hover(button)
+  place = tab.bounding_box(button)
+  var lines = List<Text>()
+  for _ in 0..times {
+    press_at(tab, place, is_phone)
+    lines.push(line(tab).join(" "))
+  }
+
+  lines
+}
+
+test "Undo, Redo and Show my signature can be pressed again in the same place" {
+  set_time_limit(120s)
+
+  is_phone = each(false, true)
+  tab = open_on("/?sheet=otto", is_phone)
+  lay(tab, ["Hook", "Twirl"])
+  expect press_again(tab, "Undo", 3, is_phone) == ["Hook", "", ""]
+  expect press_again(tab, "Redo", 2, is_phone) == ["Hook", "Hook Twirl"]
+  expect status(tab) == "Signed and sealed."
+
+  tab.click("Take back the Twirl")
+  expect press_again(tab, "Show my signature", 2, is_phone) == ["Hook Twirl", "Hook Twirl"]
+  expect status(tab) == "Signed and sealed."
+  tab.click("Undo")
+  expect line(tab) == ["Hook"]
+}
+
+test "Hint can be pressed again in the same place, and once too often" {
+  set_time_limit(120s)
+
+  is_phone = each(false, true)
+  tab = open_on("/?sheet=felix", is_phone)
+  whole = "Swash Eight Hook Twirl"
+  expect press_again(tab, "Hint", 5, is_phone)
+    == ["Swash", "Swash Eight", "Swash Eight Hook", whole, whole]
+  expect status(tab) == "Signed and sealed." and tab.count(css("[aria-pressed=true]")) == 4
+  for turn in ["Mirror the Swash", "Mirror the Eight", "Reverse the Twirl", "Mirror the Twirl"] {
+    expect tab.attribute(turn, "aria-pressed") == "true"
+  }
+}
+
+test "the free page's buttons can be pressed again in the same place" {
+  set_time_limit(120s)
+
+  is_phone = each(false, true)
+  tab = open_on("/?design=Otto", is_phone)
+  lay(tab, ["Hook", "Twirl", "Curl"])
+  expect press_again(tab, "Undo", 3, is_phone) == ["Hook Twirl", "Hook", ""]
+  expect press_again(tab, "Redo", 3, is_phone) == ["Hook", "Hook Twirl", "Hook Twirl Curl"]
+  expect press_again(tab, "Start over", 2, is_phone) == ["", ""]
+  tab.click("Undo")
+  expect line(tab) == ["Hook", "Twirl", "Curl"]
 }
