@@ -1,5 +1,5 @@
 import test_tabs { BrowserTab, css, open_blank_tab, open_tab }
-import ./helpers { line }
+import ./helpers { line, windows }
 
 with test_tabs
 
@@ -52,18 +52,6 @@ test "on a small phone on its side, the cards don't cover the page" {
   tab.resize(568, 320)
   expect not tab.bounding_box(css(".leaf")).overlaps(tab.bounding_box(css("aside")))
 }
-
-// Each of these is just to one side of a change in the layout, or is a common phone.
-const windows = [
-  (320, 568),
-  (390, 800),
-  (896, 1000),
-  (900, 1000),
-  (568, 320),
-  (844, 390),
-  (600, 560),
-  (1366, 600),
-]
 
 test "in any window, all of the page shows, and nothing is cut off or runs under anything else" {
   set_time_limit(120s)

@@ -11,6 +11,18 @@ import ./stroke { Piece, Stroke }
 // Every letter that the pen knows, and one with each accent.
 pub const letters = "abcdefghijklmnopqrstuvwxyzABCDEFGHIJKLMNOPQRSTUVWXYZ-.'éèêñüåšçí"
 
+// Each of these is just to one side of a change in the layout, or is a common phone.
+pub const windows = [
+  (320, 568),
+  (390, 800),
+  (896, 1000),
+  (900, 1000),
+  (568, 320),
+  (844, 390),
+  (600, 560),
+  (1366, 600),
+]
+
 // On this sheet the pen starts at (725, 448), heading east at a width of 3. The tray has a Sweep
 // and a Curl, and the answer is the Curl and then the Sweep reversed.
 pub fn open_ada() -> BrowserTab { open_tab("/?sheet=ada") }

@@ -1,5 +1,6 @@
+import random
 import test_tabs { BoundingBox, BrowserTab, css, open_blank_tab, open_tab, wait }
-import ./helpers { lay, line, open_ada, sign_ada, status, tip, tray }
+import ./helpers { lay, line, open_ada, sign_ada, status, tip, tray, windows }
 
 with test_tabs
 
@@ -195,4 +196,50 @@ test "the free page's buttons can be pressed again in the same place" {
   expect press_again(tab, "Start over", 2, is_phone) == ["", ""]
   tab.click("Undo")
   expect line(tab) == ["Hook", "Twirl", "Curl"]
+}
+
+const buttons: List<Str> = ["Undo", "Redo", "Start over", "Hint", "Show my signature"]
+
+// The button is first scrolled as far up the window as it will go, since a page that gets shorter
+// may then scroll back by itself.
+fn expect_to_stay(tab: BrowserTab, button: Str) {
+  tab.hover(button)
+  tab.scroll_by(button, 0.0, tab.bounding_box(button).y.floor())
+  place = tab.bounding_box(button)
+  press_at(tab, place, false)
+  if tab.is_visible(button) {
+    expect tab.bounding_box(button) == place and tab.count(css("button:hover")) == 1
+    expect tab.name_of(css("button:hover")) == button
+  } else {
+    before = tab.screen()
+    press_at(tab, place, false)
+    expect tab.screen() == before and tab.count(css(":is(button, a, li, .paper):hover")) == 0
+  }
+}
+
+// With full storage, a press also brings up a notice.
+test "in any window, and whatever a button changes, it stays under the pointer" {
+  set_time_limit(120s)
+
+  (width, height) = each(windows)
+  tab = open_tab("/?sheet=ada")
+  tab.resize(width, height)
+  tab.set_reduced_motion(true)
+  tab.set_frame_rate(4)
+  for button in ["Hint", "Hint", "Undo", "Show my signature"] { expect_to_stay(tab, button) }
+
+  var rng = random.new(width)
+  for address in ["/?sheet=ada", "/?design=Otto"] {
+    tab.set_storage_full(false)
+    tab.visit(address)
+    if address == "/?design=Otto" { lay(tab, ["Hook", "Twirl", "Scroll reversed"]) }
+    for is_full in [false, true] {
+      tab.set_storage_full(is_full)
+      var presses = buttons
+      rng.shuffle(edit presses)
+      for button in presses {
+        if tab.is_visible(button) { expect_to_stay(tab, button) }
+      }
+    }
+  }
 }
