@@ -36,6 +36,7 @@ The brief left these open. The owner settled some of them, and I decided the res
 - A stored line is a signature only if the judge finds that it signs its puzzle.
 - An address always sets the same puzzle, since shared links and saved lines rely on that. So a change to the composer, the strokes, the alphabet, a hand-set puzzle's code or the five things that it needs takes an address of a new kind.
 - A new address is given out only if each of its spots is at least 6 units clear of the name and its tail, and 12 clear of the seal and the other spots. An old address with a spot on a letter, such as `?name=Ada&strokes=4&seed=405885`, stays as it is.
+- Undo, Redo, Start over, Hint and Show my signature keep their places whatever they change, so each can be pressed again without aiming. They're at the foot of the window, and the cards scroll apart from them. Where Show my signature has gone, its place stays empty.
 - The line and the tray are saved after every move. Tabs that have the same puzzle open share them, and a move in one clears Undo in the others.
 
 ### Accents
@@ -121,6 +122,7 @@ A puzzle that's made up for your name is checked by the judge on every call, bef
 - **The nib's buttons,** by mouse, touch and keyboard. One Undo gives the design back, also at the page's edge. The cards, the previews, the spots, the pen, the saved file, other tabs and the Copybook follow the nib, and a design that was saved without one opens on Medium.
 - **Hand-set addresses.** Generated designs are read back from their codes, and two addresses are tried with each character dropped or changed. By hand, a Copybook with 30 hand-set signatures and 30 designs, all of ten strokes, filled in about a second.
 - **The layout,** in eight windows from 320 pixels wide: nothing is cut off or covered, and the focus shows on every card of a puzzle. The free page's leaf keeps its place whatever is said below it.
+- **That a button stays under the pointer,** in each of those windows, also when storage is full. The second press is tried by mouse and by touch.
 - **The rest of the page:** the cards and their figures, the pen, undo, links, the keys and which card they turn, and that the Copybook asks the judge about what's stored.
 
 ## The code
@@ -140,4 +142,4 @@ It's all in site/src.
 
 Names are written in an alphabet of the page's own and not in a font, so the letters that you see are the ones that the line mustn't touch.
 
-From Stet it uses the look, extra/sortable, extra/gestures, extra/undo, icons, dialog, tooltips and shortcuts. It leaves out toasts, which I tried for hints: they piled up over the page, so a hint is now a line below the buttons. The free page doesn't use extra/zoomable, whose drag and arrows pan a picture, since there they have to move the name.
+From Stet it uses the look, extra/sortable, extra/gestures, extra/undo, icons, dialog, tooltips and shortcuts. It leaves out toasts, which I tried for hints: they piled up over the page, so a hint is now a line above the buttons. The free page doesn't use extra/zoomable, whose drag and arrows pan a picture, since there they have to move the name.

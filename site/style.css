@@ -50,6 +50,10 @@ dialog:has(.will-grow) { margin-top: 1.2rem }
 @media (max-width: 56rem) and (orientation: portrait) {
   body { background: var(--leather) }
 
-  /* The cards scroll under the stage, which takes up to 58dvh, so the focus is kept below it. */
-  html:has(aside :focus-visible) { scroll-padding-top: 60dvh }
+  /* A scroll bar that came and went with the cards would shift the buttons sideways. */
+  html:not(:has(dialog)) { overflow-y: scroll }
+
+  /* The cards scroll under the stage, which takes up to 58dvh, and under the buttons. The focus is
+     kept between them. */
+  html:has(aside :focus-visible) { scroll-padding-block: 60dvh 8.5rem }
 }

@@ -21,7 +21,7 @@ pub helper attempt(sheet: Puzzle, save_as: Str) {
   // This stands between the storage and the judge, so that a move doesn't judge the signature
   // again.
   live stored_signature = progress.stored_signature(save_as)
-  live has_signature = sheet.signed_with(@stored_signature) is not none
+  pub live has_signature = sheet.signed_with(@stored_signature) is not none
   pub live can_show_signature = not @verdict.is_signed and @has_signature
 
   // Another tab may have the same puzzle open. Its moves are taken up, or the next move here would

@@ -1,4 +1,5 @@
 // The whole screen, while one puzzle is being played.
+import notices
 import widgets/shortcuts
 import widgets/tooltips
 import ./attempt { attempt }
@@ -16,18 +17,19 @@ pub view Desk(sheet: Puzzle, save_as: Str, title: Str, lesson: Str, children: vi
   <Room current={Sheet.from_name(save_as)} title={title} lesson={lesson} on.use={@game.use(value)}>
     view stage() { <Stage sheet={sheet} game={@game}>children()</Stage> }
     <Bench cards={@game.cards}/>
-    <Tools game={@game}/>
+    view toolbar() { <Tools game={@game}/> }
   </Room>
 }
 
-// The layout that a puzzle and a free page share. `children` goes beside the stage, and `on.use`
-// hears the keys.
+// The layout that a puzzle and a free page share. `children` goes beside the stage, and scrolls.
+// `toolbar` is kept apart from it, so that no move shifts a button. `on.use` hears the keys.
 pub view Room(
   current: Sheet?,
   title: Str,
   lesson: Str,
   stage: view(),
   children: view(),
+  toolbar: view(),
   on.use: Tool,
 ) {
   var keys = shortcuts.Listener()
@@ -41,7 +43,17 @@ pub view Room(
       <hgroup><h2>{title}</h2><p>{lesson}</p></hgroup>
       stage()
       <aside aria-label="Strokes">children()</aside>
+      <div class="dock"><StorageNotice/>toolbar()</div>
     </main>
     <tooltips.Tooltips/>
   </div>
+}
+
+// Says that a move couldn't be saved. Left to itself, that would appear over the buttons.
+view StorageNotice() {
+  <notices.Notices status>
+    view show(notice) {
+      <div class="notice">{notice.text}<notices.Buttons notice={notice}/></div>
+    }
+  </notices.Notices>
 }

@@ -85,7 +85,8 @@ test "in a narrow window, Shift+Tab doesn't put the focus under the page" {
 fn shows_the_focus(tab: BrowserTab, height: Int) -> Bool {
   focus = tab.bounding_box(css(":focus"))
   middle = focus.y + focus.height / 2.0
-  0.0 < middle < F64(height) and not focus.overlaps(tab.bounding_box(css(".stage")))
+  covers = tab.bounding_boxes(css(".stage, .dock:not(:focus-within)"))
+  0.0 < middle < F64(height) and not covers.any(cover => focus.overlaps(cover))
 }
 
 test "in any window, the focus shows as it goes down the cards and back, and as it follows one" {

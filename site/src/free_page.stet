@@ -24,12 +24,14 @@ pub view FreePage(blank: Design) {
     view stage() { <DesignStage work={@work}/> }
     <Nibs chosen={@work.design.nib} on.choose={@work.choose_nib(value)}/>
     <Bench cards={@work.cards}/>
-    <Toolbar
-      can_undo={@work.history.can_undo()}
-      can_redo={@work.history.can_redo()}
-      can_clear={not @work.design.is_blank()}
-      on.use={@work.use(value)}
-    />
+    view toolbar() {
+      <Toolbar
+        can_undo={@work.history.can_undo()}
+        can_redo={@work.history.can_redo()}
+        can_clear={not @work.design.is_blank()}
+        on.use={@work.use(value)}
+      />
+    }
   </Room>
 }
 

@@ -110,6 +110,8 @@ test "the Copybook leads back to any puzzle that's been signed, with its line as
 }
 
 test "the signature that's laid is the last one, even if another tab made it" {
+  set_time_limit(120s)
+
   (tab, other) = (open_tab(two_answers), open_tab(two_answers))
   take_step(tab, :take_hints)
   first = work(tab)

@@ -15,7 +15,9 @@ pub const commands: List<Command<Tool>> = [
 ]
 
 pub view Tools(game: attempt) {
+  <p class="advice" aria-live="polite">{game.advice else ""}</p>
   <Toolbar
+    class.has-signature={game.has_signature}
     can_undo={game.history.can_undo()}
     can_redo={game.history.can_redo()}
     can_clear={not game.arrangement.line.is_empty()}
@@ -25,17 +27,23 @@ pub view Tools(game: attempt) {
       <Icon name={icons.lightbulb}/>"Hint"
     </button>
     if game.can_show_signature {
-      <button class="whole-row" on.click={game.use(:show_signature)}>
+      <button class="signature" on.click={game.use(:show_signature)}>
         <Icon name={icons.signature}/>"Show my signature"
       </button>
     }
   </Toolbar>
-  <p class="advice" aria-live="polite">{game.advice else ""}</p>
 }
 
 // The buttons that a puzzle and a free page share, and then `children`.
-pub view Toolbar(can_undo: Bool, can_redo: Bool, can_clear: Bool, children: view(), on.use: Tool) {
-  <div class="tools" role="group" aria-label="Tools">
+pub view Toolbar(
+  can_undo: Bool,
+  can_redo: Bool,
+  can_clear: Bool,
+  children: view(),
+  on.use: Tool,
+  ...div,
+) {
+  <div class="tools" role="group" aria-label="Tools" ...>
     <button
       class="icon"
       aria-label="Undo"

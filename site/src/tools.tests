@@ -1,5 +1,5 @@
 import random
-import test_tabs { BoundingBox, BrowserTab, css, open_blank_tab, open_tab, wait }
+import test_tabs { BoundingBox, BrowserTab, css, open_blank_tab, open_tab, role, wait }
 import ./helpers { lay, line, open_ada, sign_ada, status, tip, tray, windows }
 
 with test_tabs
@@ -202,14 +202,15 @@ const buttons: List<Str> = ["Undo", "Redo", "Start over", "Hint", "Show my signa
 
 // The button is first scrolled as far up the window as it will go, since a page that gets shorter
 // may then scroll back by itself.
-fn expect_to_stay(tab: BrowserTab, button: Str) {
+fn expect_to_stay(tab: BrowserTab, name: Str) {
+  button = role(:button, name)
   tab.hover(button)
   tab.scroll_by(button, 0.0, tab.bounding_box(button).y.floor())
   place = tab.bounding_box(button)
   press_at(tab, place, false)
   if tab.is_visible(button) {
     expect tab.bounding_box(button) == place and tab.count(css("button:hover")) == 1
-    expect tab.name_of(css("button:hover")) == button
+    expect tab.name_of(css("button:hover")) == name
   } else {
     before = tab.screen()
     press_at(tab, place, false)
@@ -226,20 +227,27 @@ test "in any window, and whatever a button changes, it stays under the pointer" 
   tab.resize(width, height)
   tab.set_reduced_motion(true)
   tab.set_frame_rate(4)
-  for button in ["Hint", "Hint", "Undo", "Show my signature"] { expect_to_stay(tab, button) }
+  for name in ["Hint", "Hint", "Undo", "Show my signature"] { expect_to_stay(tab, name) }
 
-  var rng = random.new(width)
+  var rng = random.new(width), has_seen_notice = false
   for address in ["/?sheet=ada", "/?design=Otto"] {
     tab.set_storage_full(false)
     tab.visit(address)
-    if address == "/?design=Otto" { lay(tab, ["Hook", "Twirl", "Scroll reversed"]) }
+    if address == "/?design=Otto" {
+      for title in ["Hook", "Twirl", "Scroll"] { tab.press_in("Add the {title}", "enter") }
+    }
+
     for is_full in [false, true] {
       tab.set_storage_full(is_full)
       var presses = buttons
       rng.shuffle(edit presses)
-      for button in presses {
-        if tab.is_visible(button) { expect_to_stay(tab, button) }
+      for name in presses {
+        button = role(:button, name)
+        if tab.is_visible(button) and tab.is_enabled(button) { expect_to_stay(tab, name) }
+        if tab.is_visible("Dismiss") { has_seen_notice = true }
       }
     }
   }
+
+  expect has_seen_notice
 }
