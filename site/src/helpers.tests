@@ -1,5 +1,5 @@
 import json
-import test_tabs { BrowserTab, css, open_blank_tab, open_tab }
+import test_tabs { BrowserTab, css, open_blank_tab, open_tab, wait }
 import ./dab { Dab }
 import ./design { Design }
 import ./hint
@@ -157,4 +157,13 @@ pub fn set_otto(cards: [Str], spots: [(Int, Int)]) -> BrowserTab {
   for (x, y) in spots { click_at(tab, x, y) }
   tab.click("Set as a puzzle")
   tab
+}
+
+// The entries in one part of the Copybook, which is ".own" or ".designs".
+pub fn listed(tab: BrowserTab, shelf: Str) -> List<Text> {
+  tab.click("Copybook")
+  wait(1s)
+  entries = tab.texts(css("{shelf} a"))
+  tab.click("Close")
+  entries
 }

@@ -1,6 +1,6 @@
 import random
-import test_tabs { BrowserTab, css, open_tab, wait }
-import ./helpers { line, status, tray }
+import test_tabs { BrowserTab, css, open_blank_tab, open_tab, wait }
+import ./helpers { line, listed, status, tray }
 
 with test_tabs
 
@@ -130,4 +130,42 @@ test "the keys still work once the button has gone from under the focus" {
   expect is_signed(tab)
   tab.press("ctrl+z")
   expect line(tab) == ["Hook"]
+}
+
+test "a design that can't be read doesn't take another with it" {
+  middle = `"middle": {"x": 600, "y": 400}`
+  damage = each(`"line": [{"stroke": "oval"}], "nib": "huge"`, `"line": [{"stroke": "nope"}]`)
+  (ada, otto) = (middle + `, "line": [{"stroke": "hook"}], "nib": "medium"`, "{middle}, {damage}")
+  tab = open_blank_tab()
+  layouts = `{"layouts": {"Ada": {` + ada + `}, "Otto": {` + otto + "}}}"
+  tab.store(:local, "growing-flourish-designs", layouts)
+  tab.visit("/?design=Ada")
+  expect line(tab) == ["Hook"]
+  tab.visit("/?design=Otto")
+  expect line(tab) == [] and helpers.marked_nibs(tab) == ["Medium"]
+  expect listed(tab, ".designs") == ["Ada"]
+
+  tab.click("Add the Curl")
+  tab.reload()
+  expect line(tab) == ["Curl"]
+  tab.visit("/?design=Ada")
+  expect line(tab) == ["Hook"] and listed(tab, ".designs") == ["Ada", "Otto"]
+}
+
+test "a line that can't be read doesn't take a signature with it" {
+  tab = open_blank_tab()
+  stored = `{"signed": {"otto": [{"stroke": "hook"}, {"stroke": "twirl"}]}, `
+    + `"drafts": {"ada": [{"stroke": "nope"}], "otto": [{"stroke": "nope"}]}}`
+  tab.store(:local, "growing-flourish", stored)
+  tab.visit("/?sheet=ada")
+  expect tab.texts(css(".tally")) == ["1/12"] and line(tab) == []
+
+  tab.visit("/?sheet=ivy")
+  tab.click("Hint")
+  tab.reload()
+  expect tab.texts(css(".tally")) == ["1/12"]
+  tab.visit("/?sheet=otto")
+  expect line(tab) == []
+  tab.click("Show my signature")
+  expect line(tab) == ["Hook", "Twirl"]
 }
