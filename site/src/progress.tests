@@ -169,3 +169,87 @@ test "a line that can't be read doesn't take a signature with it" {
   tab.click("Show my signature")
   expect line(tab) == ["Hook", "Twirl"]
 }
+
+// Sound work of every kind, by the member that it's stored in and its key there.
+const sound_work: List<(Str, Str, Str)> = [
+  ("drafts", "otto", `[{"stroke": "twirl"}]`),
+  ("drafts", "hugo", `[{"stroke": "whip", "is_reversed": true}]`),
+  ("trays", "otto", `[{"stroke": "hook", "is_mirrored": true}]`),
+  ("trays", "hugo", `[{"stroke": "twirl"}, {"stroke": "noose"}]`),
+  ("signed", "otto", `[{"stroke": "hook"}, {"stroke": "twirl"}]`),
+  ("signed", "Jo/3/1", `[{"stroke": "twirl"}, {"stroke": "whip"}, {"stroke": "oval"}]`),
+  ("layouts", "Ada", `{"middle": {"x": 500, "y": 300}, "line": [{"stroke": "hook"}]}`),
+  (
+    "layouts",
+    "Bo",
+    `{"middle": {"x": 600, "y": 400}, "line": [{"stroke": "oval"}], "nib": "fine"}`,
+  ),
+]
+
+// JSON that's neither a line nor a design.
+fn unreadables() -> List<Text> {
+  [
+    "null",
+    "5",
+    `"\ud800"`,
+    `[{"stroke": "hook"}, {"stroke": "nope"}]`,
+    `[{"stroke": "hook", "is_reversed": 1}]`,
+    `[{"stroke": "hook", "stroke": "twirl"}]`,
+    `{"middle": {"x": 1e400, "y": 400}, "line": [{"stroke": "hook"}]}`,
+    `{"middle": {"x": 600, "y": 400}, "spots": [[1, 2]], "line": [{"stroke": "hook"}]}`,
+    "[".repeat(20_000) + "]".repeat(20_000),
+  ]
+}
+
+// Stores the sound work. Each part in `spoiled`, such as "signed" or "signed otto", is replaced by
+// `damage`, or left out if there's none.
+fn open_spoiled(browser: Str, spoiled: [Text], damage: Text?) -> BrowserTab {
+  tab = open_blank_tab(browser: browser)
+  for (slot, members) in [
+    ("growing-flourish", ["drafts", "trays", "signed"][..]),
+    ("growing-flourish-designs", ["layouts"][..]),
+  ] {
+    stored = members.filter_map(member => {
+      items = sound_work.filter(item => item.0 == member).filter_map(((_, key, sound)) => {
+        "\"{key}\": {if spoiled.has("{member} {key}") { try damage } else { sound }}"
+      })
+
+      "\"{member}\": {if spoiled.has(member) { try damage } else { "\{{items.join(", ")}}" }}"
+    })
+
+    tab.store(:local, slot, "\{{stored.join(", ")}}")
+  }
+
+  tab
+}
+
+// All that shows of that work, before a move is saved in each slot and afterward.
+fn shown_around_moves(tab: BrowserTab) -> List<Text> {
+  var shown = List<Text>()
+  for _ in 0..2 {
+    for query in ["sheet=otto", "sheet=hugo", "design=Ada", "design=Bo"] {
+      tab.visit("/?{query}")
+      shown.push(tab.screen())
+    }
+
+    shown.extend(listed(tab, ".copybook"))
+    tab.visit("/?sheet=ivy")
+    tab.click("Mirror the Curl")
+    tab.visit("/?design=Eve")
+    tab.click("Mirror the Curl")
+  }
+
+  shown
+}
+
+test "whatever can't be read, the page is just as if that had never been saved" {
+  set_time_limit(120s)
+
+  turn = each(0..unreadables().size)
+  var rng = random.new(turn)
+  items = sound_work.map(((member, key, _)) => "{member} {key}")
+  member = ["drafts", "trays", "signed", "layouts"][turn % 4]
+  spoiled = items.filter(_ => rng.chance(0.4)) + if turn < 4 { [Text(member)] } else { [] }
+  expect shown_around_moves(open_spoiled("damaged", spoiled, unreadables()[turn]))
+    == shown_around_moves(open_spoiled("sound", spoiled, none))
+}
