@@ -38,6 +38,7 @@ The brief left these open. The owner settled some of them, and I decided the res
 - A new address is given out only if each of its spots is at least 6 units clear of the name and its tail, and 12 clear of the seal and the other spots. An old address with a spot on a letter, such as `?name=Ada&strokes=4&seed=405885`, stays as it is.
 - Undo, Redo, Start over, Hint and Show my signature keep their places whatever they change, so each can be pressed again without aiming. They're at the foot of the window, and the cards scroll apart from them. Where Show my signature has gone, its place stays empty.
 - The line and the tray are saved after every move. Tabs that have the same puzzle open share them, and a move in one clears Undo in the others.
+- A stored line, tray, signature or design that can't be read counts as never saved, and the next save drops it. All the others are kept. A design is one thing, with its nib, spots, line and tray. Storage that can't be read at all starts afresh.
 
 ### Accents
 
@@ -116,7 +117,7 @@ A puzzle that's made up for your name is checked by the judge on every call, bef
 - **That curves become the right dabs** between their ends, with no gap, and no corner at a join, and that with any nib, the tail has no gap and doesn't touch the name again once it has left it.
 - **That a winding count means being enclosed,** for rings of more than three dabs. It's compared with a flood fill, for every stroke and for rings that the tail closes.
 - **The puzzles.** Every sheet can be signed, also by hints alone, and the first five have one answer each. A puzzle is found for generated names. The name, its tail and the marks lie on the page, and the sheets' spots are clear.
-- **That work isn't lost.** Shuffled games of moves, hints and undos are read back after each move, from a reload and from a second tab. Two tabs that save within a few milliseconds of each other can still lose a move, since the browser's storage has no lock.
+- **That work isn't lost.** Shuffled games of moves, hints and undos are read back after each move, from a reload and from a second tab. Stored things of each kind are damaged at random, and the page is compared with one where they were never saved.
 - **That a signature can be had back.** After each step of shuffled games, the last line that signed is laid again and then undone. The Copybook leads back to each kind of puzzle, and lists them in order. Its speed was measured by hand: with 30 signatures of seven strokes, the sheets show in 0.1 s, and an entry follows about every half second, from a worker.
 - **The free page,** by mouse, touch and keyboard, in shuffled games in two tabs, and from stored designs that break the rules. Its speed was measured by hand: the name is dragged at about 55 frames a second with two strokes and twelve spots, and at about 16 with ten strokes.
 - **The nib's buttons,** by mouse, touch and keyboard. One Undo gives the design back, also at the page's edge. The cards, the previews, the spots, the pen, the saved file, other tabs and the Copybook follow the nib, and a design that was saved without one opens on Medium.
@@ -136,7 +137,7 @@ It's all in site/src.
 | Judging | arrangement, fault, spot, puzzle |
 | Puzzles | sheets, composer, commission, hint |
 | Designs | nib_size, design, fitness, setting |
-| State | handling, attempt, designing, progress, own_names |
+| State | handling, attempt, designing, progress, salvage, own_names |
 | Drawing | outline, paper, marks, draft, signing, keepsake |
 | Screens | app, desk, stage, free_page, pad, report, bench, card, tools, masthead, copybook, name_form, help |
 

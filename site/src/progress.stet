@@ -5,6 +5,7 @@ import ./arrangement { Arrangement }
 import ./design { Design, Layout }
 import ./own_names { Entry }
 import ./puzzle { Flourish, Puzzle }
+import ./salvage
 import ./sheets { Sheet }
 import ./stroke { Piece }
 
@@ -19,7 +20,7 @@ data Progress {
 
 Progress is Json
 
-live saved = storage.slot("growing-flourish", Progress {})
+live saved = storage.slot("growing-flourish", Progress {}, from_text: salvage.readable<Progress>)
 
 // This stands between the storage and the judge, so that saving a draft judges nothing again.
 live stored_signatures = Sheet.all.map(sheet => stored_signature(sheet.name))
@@ -58,7 +59,8 @@ pub fn remember(key: Str, arrangement: Arrangement, is_signed: Bool) {
 data Designs { layouts: Map<Text, Layout> = Map() }
 Designs is Json
 
-live saved_designs = storage.slot("growing-flourish-designs", Designs {})
+live saved_designs =
+  storage.slot("growing-flourish-designs", Designs {}, from_text: salvage.readable<Designs>)
 
 pub live own_designs = own_names.designs(@saved_designs.value.layouts)
 

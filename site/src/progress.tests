@@ -233,10 +233,10 @@ fn shown_around_moves(tab: BrowserTab) -> List<Text> {
     }
 
     shown.extend(listed(tab, ".copybook"))
-    tab.visit("/?sheet=ivy")
-    tab.click("Mirror the Curl")
-    tab.visit("/?design=Eve")
-    tab.click("Mirror the Curl")
+    for query in ["sheet=ivy", "design=Eve"] {
+      tab.visit("/?{query}")
+      tab.press_in("Mirror the Curl", "enter")
+    }
   }
 
   shown
