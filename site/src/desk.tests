@@ -163,3 +163,53 @@ test "in any window, the nibs fit, and work by touch and by keyboard" {
     }
   }
 }
+
+// Scrolls the leaf to the top of the window, or as near as it goes, and says if all of it shows.
+fn shows_a_whole_leaf(tab: BrowserTab, width: Int, height: Int) -> Bool {
+  tab.hover(css(".paper"))
+  tab.scroll_by(css(".paper"), 0.0, tab.bounding_box(css(".leaf")).y.floor())
+  leaf = tab.bounding_box(css(".leaf"))
+  others = tab.bounding_boxes(css("header, hgroup, .stage footer, aside, .tools"))
+  leaf.width >= 180.0
+    and 0.0 <= leaf.x
+    and leaf.x + leaf.width <= F64(width)
+    and 0.0 <= leaf.y
+    and leaf.y + leaf.height <= F64(height)
+    and not others.any(other => other.overlaps(leaf))
+}
+
+fn has_clear_words(tab: BrowserTab) -> Bool {
+  words = tab.bounding_boxes(css(".face :is(strong, small)"))
+  not tab.overflows_horizontally(css("html, hgroup, .stage, .stage footer, aside, .face"))
+    and tab.bounding_boxes(css("button"))
+      .all(button => not words.any(word => word.overlaps(button)))
+}
+
+test "zoomed in to 400%, the leaf is large enough to play on" {
+  set_time_limit(120s)
+
+  (width, height) = each((546, 272), (455, 227), (342, 170), (320, 170))
+  tab = open_tab("/?sheet=otto")
+  tab.set_reduced_motion(true)
+  tab.resize(width, height)
+  expect shows_a_whole_leaf(tab, width, height) and has_clear_words(tab)
+  helpers.lay(tab, ["Hook", "Twirl"])
+  expect helpers.status(tab) == "Signed and sealed."
+  tab.click("Save the signature")
+  expect tab.downloads().size == 1
+
+  tab.visit("/?sheet=scheherazade")
+  for _ in 0..7 { tab.click("Hint") }
+  expect line(tab).size == 7 and shows_a_whole_leaf(tab, width, height)
+
+  tab.visit("/?design=Otto")
+  expect shows_a_whole_leaf(tab, width, height)
+  helpers.click_at(tab, 1000, 700)
+  expect helpers.has_spots(tab, [(1000, 700)])
+}
+
+test "a laptop's leaf is large" {
+  tab = open_tab("/?sheet=otto")
+  tab.resize(1366, 680)
+  expect tab.bounding_box(css(".leaf")).width >= 750.0
+}
