@@ -1,5 +1,6 @@
+import random
 import test_tabs { BrowserTab, css, open_blank_tab, open_tab }
-import ./helpers { line, windows }
+import ./helpers { cramped_windows, line, windows }
 
 with test_tabs
 
@@ -69,7 +70,7 @@ test "in any window, all of the page shows, and nothing is cut off or runs under
       leaf = tab.bounding_box(css(".leaf"))
       aside = tab.bounding_box(css("aside"))
       expect not leaf.overlaps(aside) and not tab.bounding_box(css(".stage footer")).overlaps(aside)
-      expect leaf.y >= 0.0 and leaf.y + leaf.height <= F64(height) and leaf.width >= 150.0
+      expect leaf.y >= 0.0 and leaf.y + leaf.height <= F64(height) and leaf.width >= 180.0
     }
   }
 }
@@ -122,7 +123,7 @@ test "in any window, all of the free page shows, and the leaf keeps its place wh
     leaf = tab.bounding_box(css(".leaf"))
     tab.click("Set as a puzzle")
     expect helpers.status(tab).starts_with("A spot is too close")
-    expect tab.bounding_box(css(".leaf")) == leaf and leaf.width >= 150.0
+    expect tab.bounding_box(css(".leaf")) == leaf and leaf.width >= 180.0
     for part in ["html", "hgroup", ".stage", ".stage footer", "aside", ".face"] {
       expect not tab.overflows_horizontally(css(part))
     }
@@ -212,4 +213,63 @@ test "a laptop's leaf is large" {
   tab = open_tab("/?sheet=otto")
   tab.resize(1366, 680)
   expect tab.bounding_box(css(".leaf")).width >= 750.0
+}
+
+// The Tab key is what scrolls to each, so this follows it from the first control to the last.
+fn expect_all_in_reach(tab: BrowserTab, width: Int, height: Int) {
+  expect shows_a_whole_leaf(tab, width, height) and has_clear_words(tab)
+  tab.focus("Copybook")
+  for _ in 1..tab.count(css(".room :is(a, button:enabled, .pad [tabindex])")) {
+    tab.press("tab")
+    focus = tab.bounding_box(css(":focus"))
+    expect 0.0 <= focus.x and focus.x + focus.width <= F64(width)
+    expect 0.0 < focus.y + focus.height / 2.0 < F64(height)
+    covers = tab.bounding_boxes(css(":is(.stage, .dock):not(:focus-within)"))
+    expect not covers.any(cover => cover.overlaps(focus))
+  }
+
+  expect tab.count(css(".tools :focus")) == 1
+}
+
+// Those, and a few that are drawn from all the sizes that zooming gives.
+fn zoomed_windows() -> List<(Int, Int)> {
+  var rng = random.new(1)
+  cramped_windows[..] + List.filled_by(3, _ => (320 + rng.below(480), 170 + rng.below(400)))
+}
+
+test "at any zoom, a puzzle's whole leaf can be seen, and every control reached" {
+  set_time_limit(120s)
+
+  (width, height) = each(zoomed_windows())
+  tab = open_tab("/?name={"W".repeat(24)}&strokes=7")
+  tab.set_reduced_motion(true)
+  tab.resize(width, height)
+  for _ in 0..7 { tab.press("h") }
+  expect_all_in_reach(tab, width, height)
+
+  // The buttons take the most room when there's a signature to show, and a hint.
+  for key in ["backspace", "backspace", "m", "h"] { tab.press(key) }
+  expect tab.is_visible("Show my signature")
+  expect_all_in_reach(tab, width, height)
+}
+
+test "at any zoom, so can the free page's, and the dialogs fit" {
+  set_time_limit(120s)
+
+  (width, height) = each(zoomed_windows())
+  tab = helpers.open_otto()
+  helpers.lay(tab, ["Scroll reversed", "Hook reversed", "Twirl reversed", "Sweep reversed"])
+  tab.resize(width, height)
+  expect_all_in_reach(tab, width, height)
+
+  for (opener, last) in [
+    ("Copybook", "a[href='?sheet=scheherazade']"),
+    ("Your own name", ".segmented > :last-child"),
+    ("How to play", ".help > :last-child"),
+  ] {
+    tab.click(opener)
+    expect not tab.overflows_horizontally(css("html, dialog"))
+    tab.hover(css("dialog {last}"))
+    tab.click("Close")
+  }
 }

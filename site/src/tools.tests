@@ -1,6 +1,6 @@
 import random
 import test_tabs { BoundingBox, BrowserTab, css, open_blank_tab, open_tab, role, wait }
-import ./helpers { lay, line, open_ada, sign_ada, status, tip, tray, windows }
+import ./helpers { cramped_windows, lay, line, open_ada, sign_ada, status, tip, tray, windows }
 
 with test_tabs
 
@@ -222,7 +222,7 @@ fn expect_to_stay(tab: BrowserTab, name: Str) {
 test "in any window, and whatever a button changes, it stays under the pointer" {
   set_time_limit(120s)
 
-  (width, height) = each(windows)
+  (width, height) = each(windows[..] + cramped_windows)
   tab = open_tab("/?sheet=ada")
   tab.resize(width, height)
   tab.set_reduced_motion(true)
