@@ -37,6 +37,7 @@ The brief left these open. The owner settled some of them, and I decided the res
 - An address always sets the same puzzle, since shared links and saved lines rely on that. So a change to the composer, the strokes, the alphabet, a hand-set puzzle's code or the five things that it needs takes an address of a new kind.
 - A new address is given out only if each of its spots is at least 6 units clear of the name and its tail, and 12 clear of the seal and the other spots. An old address with a spot on a letter, such as `?name=Ada&strokes=4&seed=405885`, stays as it is.
 - Undo, Redo, Start over, Hint and Show my signature keep their places whatever they change, so each can be pressed again without aiming. They're at the foot of the window, and the cards scroll apart from them. Where Show my signature has gone, its place stays empty.
+- In any window from 320 by 170 up, the leaf is at least 180 pixels wide, and nothing scrolls sideways. In a very small one, as at a zoom of 250% or more on a laptop, the whole page scrolls as one column, and those five buttons come above the paper.
 - The line and the tray are saved after every move. Tabs that have the same puzzle open share them, and a move in one clears Undo in the others.
 - A stored line, tray, signature or design that can't be read counts as never saved, and the next save drops it. All the others are kept. A design is one thing, with its nib, spots, line and tray. Storage that can't be read at all starts afresh.
 
@@ -122,8 +123,8 @@ A puzzle that's made up for your name is checked by the judge on every call, bef
 - **The free page,** by mouse, touch and keyboard, in shuffled games in two tabs, and from stored designs that break the rules. Its speed was measured by hand: the name is dragged at about 55 frames a second with two strokes and twelve spots, and at about 16 with ten strokes.
 - **The nib's buttons,** by mouse, touch and keyboard. One Undo gives the design back, also at the page's edge. The cards, the previews, the spots, the pen, the saved file, other tabs and the Copybook follow the nib, and a design that was saved without one opens on Medium.
 - **Hand-set addresses.** Generated designs are read back from their codes, and two addresses are tried with each character dropped or changed. By hand, a Copybook with 30 hand-set signatures and 30 designs, all of ten strokes, filled in about a second.
-- **The layout,** in eight windows from 320 pixels wide: nothing is cut off or covered, and the focus shows on every card of a puzzle. The free page's leaf keeps its place whatever is said below it.
-- **That a button stays under the pointer,** in each of those windows, also when storage is full. The second press is tried by mouse and by touch.
+- **The layout,** in twenty windows from 320 by 170 up: the whole leaf can be seen, nothing is cut off or covered, and the focus shows on every card of a puzzle. In eight of the tightest, Tab reaches every control of a puzzle and of the free page. The free page's leaf keeps its place whatever is said below it.
+- **That a button stays under the pointer,** in thirteen of those windows, also when storage is full. The second press is tried by mouse and by touch.
 - **The rest of the page:** the cards and their figures, the pen, undo, links, the keys and which card they turn, and that the Copybook asks the judge about what's stored.
 
 ## The code

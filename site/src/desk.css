@@ -26,7 +26,7 @@ aside { grid-area: 1 / 2 / 3; display: flex; flex-direction: column; gap: 0.7rem
 .notice { display: flex; justify-content: space-between; align-items: center; gap: 0.5rem; color: #ffab9e; font-size: 0.9rem; line-height: 1.2 }
 
 /* On a narrow screen the cards scroll under the page, which stays in view. */
-@media (max-width: 56rem) and (orientation: portrait) {
+@media (max-width: 56rem) and (orientation: portrait), (max-width: 35rem), (max-height: 18rem) {
   .room, .desk { display: flex; flex: 1; flex-direction: column; gap: 0; padding: 0 }
   .room { height: auto; min-height: 100dvh }
   hgroup { padding: 0 0.75rem }
@@ -38,7 +38,18 @@ aside { grid-area: 1 / 2 / 3; display: flex; flex-direction: column; gap: 0.7rem
 }
 
 /* A phone on its side has no height to spare. */
-@media (max-height: 30rem) and (orientation: landscape) {
+@media (width > 35rem) and (18rem < height <= 30rem) {
   .desk { grid-template-columns: minmax(0, 1fr) min(21rem, 55%); padding: 0 0.5rem 0.25rem }
   hgroup h2, hgroup p { font-size: 0.8rem; line-height: 1.2 }
+}
+
+/* A window that's zoomed far in has no room to hold anything in view, so all of it scrolls. The
+   buttons then come first, where nothing above them changes its height. */
+@media (max-width: 35rem) and (max-height: 30rem), (max-height: 18rem) {
+  .room { max-width: 35rem }
+  hgroup { order: -2 }
+  .dock { position: static; order: -1; flex-direction: column-reverse }
+
+  /* A page that got too short for where it's scrolled to would scroll back, and move the buttons. */
+  aside { min-height: calc(100dvh - var(--least-paper)) }
 }

@@ -165,12 +165,19 @@ test "in any window, the nibs fit, and work by touch and by keyboard" {
   }
 }
 
-// Scrolls the leaf to the top of the window, or as near as it goes, and says if all of it shows.
+// Scrolls the stage to the top of the window, or as near as it goes, and then looks at the leaf.
 fn shows_a_whole_leaf(tab: BrowserTab, width: Int, height: Int) -> Bool {
-  tab.hover(css(".paper"))
-  tab.scroll_by(css(".paper"), 0.0, tab.bounding_box(css(".leaf")).y.floor())
+  tab.scroll_by(css(".paper"), 0.0, -5000.0)
+  tab.hover(css("hgroup"))
+  tab.scroll_by(css("hgroup"), 0.0, tab.bounding_box(css(".stage")).y.floor())
   leaf = tab.bounding_box(css(".leaf"))
-  others = tab.bounding_boxes(css("header, hgroup, .stage footer, aside, .tools"))
+  others = tab.bounding_boxes(css("header, hgroup, .stage footer, .dock"))
+
+  // The cards may pass under the leaf. Pointing at a corner fails if one is over it.
+  for x in [1.0, 1199.0] {
+    for y in [1.0, 799.0] { tab.point_at(css(".paper"), x, y) }
+  }
+
   leaf.width >= 180.0
     and 0.0 <= leaf.x
     and leaf.x + leaf.width <= F64(width)
@@ -181,8 +188,8 @@ fn shows_a_whole_leaf(tab: BrowserTab, width: Int, height: Int) -> Bool {
 
 fn has_clear_words(tab: BrowserTab) -> Bool {
   words = tab.bounding_boxes(css(".face :is(strong, small)"))
-  not tab.overflows_horizontally(css("html, hgroup, .stage, .stage footer, aside, .face"))
-    and tab.bounding_boxes(css("button"))
+  not tab.overflows_horizontally(css("html, hgroup, .stage, .stage footer, aside, .face, .tools"))
+    and tab.bounding_boxes(css("aside button"))
       .all(button => not words.any(word => word.overlaps(button)))
 }
 
@@ -241,13 +248,15 @@ test "at any zoom, a puzzle's whole leaf can be seen, and every control reached"
   set_time_limit(120s)
 
   (width, height) = each(zoomed_windows())
-  tab = open_tab("/?name={"W".repeat(24)}&strokes=7")
+  tab = open_blank_tab()
+  tab.add_touch_screen()
+  tab.visit("/?name={"W".repeat(24)}&strokes=7")
   tab.set_reduced_motion(true)
   tab.resize(width, height)
   for _ in 0..7 { tab.press("h") }
   expect_all_in_reach(tab, width, height)
 
-  // The buttons take the most room when there's a signature to show, and a hint.
+  // The buttons take the most room on a touch screen, with a signature to show and a hint.
   for key in ["backspace", "backspace", "m", "h"] { tab.press(key) }
   expect tab.is_visible("Show my signature")
   expect_all_in_reach(tab, width, height)

@@ -14,7 +14,7 @@
 }
 
 /* A phone on its side needs the buttons in one row. */
-@media (max-height: 30rem) and (orientation: landscape) {
+@media (width > 35rem) and (18rem < height <= 30rem) {
   .actions button { padding-inline: 0.4rem; font-size: 0.85rem }
   .actions button :global(svg) { display: none }
 }

@@ -1,4 +1,5 @@
 .tools { display: grid; grid-template-columns: auto auto 1fr 1fr; gap: 0.4rem }
+button:not(.icon) { padding-inline: 0.3rem }
 .clear:last-child { grid-column: span 2 }
 
 /* The row is kept while its button has gone, so that nothing else can take that place. */
@@ -8,3 +9,9 @@
 
 .advice { margin: 0; color: var(--gold); font-style: italic; line-height: 1.2 }
 .advice:empty { position: absolute }
+
+/* Here the buttons are held by their top, so the row that comes and goes is below them. */
+@media (max-width: 35rem) and (max-height: 30rem), (max-height: 18rem) {
+  .signature { grid-row: 2 }
+  .has-signature > :not(.signature) { grid-row: 1 }
+}
