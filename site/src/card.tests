@@ -1,5 +1,5 @@
-import test_tabs { BrowserTab, css }
-import ./helpers { line }
+import test_tabs { BrowserTab, css, open_tab }
+import ./helpers { lay, line }
 import ./playing { game, open_hugo, play }
 
 with test_tabs
@@ -54,4 +54,38 @@ test "every part of a card chooses it, for the pointer and for the focus" {
     tab.focus("Hint")
     expect turned_by_key(tab) == ["Loop"]
   }
+}
+
+// The card that the browser says is in this state. Measuring the page has that be Chromium.
+fn card_at(tab: BrowserTab, state: Str) -> Text? {
+  _ = tab.bounding_box(css("aside"))
+  tab.texts(css(".slots li{state} strong")).first()
+}
+
+fn pressed(tab: BrowserTab, title: Str) -> List<Text> {
+  turns: List<Text> = ["Reverse", "Mirror"]
+  turns.filter(turn => tab.attribute("{turn} the {title}", "aria-pressed") == "true")
+}
+
+test "R and M turn the card under the pointer, after a click has taken the focus from it" {
+  tab = open_tab("/?sheet=felix")
+  lay(tab, ["Swash", "Hook", "Eight"])
+  tab.click("Mirror the Hook")
+  tab.click(css(".tint-hook strong"))
+  tab.press("r")
+  expect pressed(tab, "Hook") == ["Reverse", "Mirror"]
+  tab.press("m")
+  expect pressed(tab, "Hook") == ["Reverse"] and pressed(tab, "Eight") == []
+  tab.hover(css(".paper"))
+  tab.press("r")
+  expect pressed(tab, "Eight") == ["Reverse"]
+}
+
+test "R turns the card that the keyboard has moved, though another has slid under the pointer" {
+  tab = open_tab("/?sheet=felix")
+  tab.hover(css(".tint-hook .face"))
+  tab.press_in("Add the Swash", "enter")
+  expect card_at(tab, ":hover") == "Eight"
+  tab.press("r")
+  expect pressed(tab, "Swash") == ["Reverse"] and pressed(tab, "Eight") == []
 }
