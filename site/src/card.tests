@@ -1,3 +1,4 @@
+import random
 import test_tabs { BrowserTab, css, open_tab }
 import ./helpers { lay, line }
 import ./playing { game, open_hugo, play }
@@ -88,4 +89,47 @@ test "R turns the card that the keyboard has moved, though another has slid unde
   expect card_at(tab, ":hover") == "Eight"
   tab.press("r")
   expect pressed(tab, "Swash") == ["Reverse"] and pressed(tab, "Eight") == []
+}
+
+type Step = point(Text) | click(Text) | focus(Text) | press(Text)
+
+fn steps(seed: Int) -> List<Step> {
+  var all: List<Step> = [:point(css(".paper")), :focus("Hint"), :press("backspace"), :press("h")]
+  for card in playing.Card.all {
+    face = css(".tint-{card.name} strong")
+    (mirror, move) = ("Mirror the {card.title}", css("#move-{card.name}"))
+    all.extend([:point(face), :point(mirror), :click(face), :click(mirror), :click(move)])
+    all.extend([:focus(mirror), :focus(move), :press("tab"), :press("shift+tab")])
+  }
+
+  var rng = random.new(seed)
+  rng.shuffle(edit all)
+  all
+}
+
+test "M turns the card under the pointer, unless the keyboard has since gone to another" {
+  set_time_limit(120s)
+
+  tab = open_hugo()
+  var keyed: Text? = none
+  for step in steps(each(0..4)) {
+    (was_under, was_focused) = (card_at(tab, ":hover"), tab.bounding_boxes(css("body, :focus")))
+    match step {
+      :point(target) => tab.hover(target)
+      :click(target) => tab.click(target)
+      :focus(target) => tab.focus(target)
+      :press(key) => tab.press(key)
+    }
+
+    (under, focused) = (card_at(tab, ":hover"), card_at(tab, ":focus-within"))
+    has_focus_moved = tab.bounding_boxes(css("body, :focus")) != was_focused
+    match step {
+      :point(_) | :click(_) => if under != was_under { keyed = none }
+      :focus(_) | :press("tab") | :press("shift+tab") => if has_focus_moved { keyed = focused }
+      :press(_) => {}
+    }
+
+    if keyed != focused { keyed = none }
+    if under is some(card) { expect turned_by_key(tab) == [keyed else card] }
+  }
 }
