@@ -37,6 +37,7 @@ The brief left these open. The owner settled some of them, and I decided the res
 - An address always sets the same puzzle, since shared links and saved lines rely on that. So a change to the composer, the strokes, the alphabet, a hand-set puzzle's code or the five things that it needs takes an address of a new kind.
 - A new address is given out only if each of its spots is at least 6 units clear of the name and its tail, and 12 clear of the seal and the other spots. An old address with a spot on a letter, such as `?name=Ada&strokes=4&seed=405885`, stays as it is.
 - Undo, Redo, Start over, Hint and Show my signature keep their places whatever they change, so each can be pressed again without aiming. They're at the foot of the window, and the cards scroll apart from them. Where Show my signature has gone, its place stays empty.
+- R and M turn the card under the pointer, unless the keyboard has since taken the focus to another card and it's still there. A card that slides under a resting pointer doesn't take over from the keyboard until the pointer moves. With the pointer on no card, they turn the last stroke, unless a card has taken the focus since the pointer was last on one, or while it was on another.
 - In any window from 320 by 170 up, the leaf is at least 180 pixels wide, and nothing scrolls sideways. In a very small one, as at a zoom of 250% or more on a laptop, the whole page scrolls as one column, and those five buttons come above the paper.
 - The line and the tray are saved after every move. Tabs that have the same puzzle open share them, and a move in one clears Undo in the others.
 - A stored line, tray, signature or design that can't be read counts as never saved, and the next save drops it. All the others are kept. A design is one thing, with its nib, spots, line and tray. Storage that can't be read at all starts afresh.

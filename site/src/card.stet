@@ -20,23 +20,27 @@ pub view Card(cards: handling, link: Link, pile: Pile) {
   // The card is drawn afresh in the other pile, so the focus has to be sent after it. That would
   // scroll the tray away from under a finger, which needs no focus.
   fn change_pile(press: PointerEvent) {
-    cards.move_to_end(@stroke, if pile == :tray { :line } else { :tray })
-    if not press.touch { Window.focus("move-{@stroke.name}") }
+    other: Pile = if pile == :tray { :line } else { :tray }
+    cards.move_to_end(@stroke, other)
+    if press.touch { return }
+    if press.click_count > 0 { cards.note_sent(@stroke, other) }
+    Window.focus("move-{@stroke.name}")
   }
 
   // The list draws the card's handle beside it, so it's the whole row that's pointed at.
   fn watch_row(card: HTMLElement) {
     row = card.parent_element else panic("a card is drawn in a row")
-    row.on_pointerenter(_ => cards.point_at(@stroke, pile))
-    row.on_pointerleave(_ => cards.point_away(@stroke, pile))
-    row.on_focusin(_ => cards.point_at(@stroke, pile))
-    row.on_focusout(_ => cards.point_away(@stroke, pile))
+    row.on_pointerenter(_ => cards.hover(@stroke, pile))
+    row.on_pointermove(_ => cards.pointer_moved())
+    row.on_pointerleave(_ => cards.leave(@stroke, pile))
+    row.on_focusin(_ => cards.focus(@stroke, pile))
+    row.on_focusout(_ => cards.blur(@stroke, pile))
   }
 
   // A card that's removed isn't told that it has lost the pointer or the focus.
   task let_go_when_removed {
     gone = (@stroke, pile)
-    on_exit(() => cards.point_away(gone.0, gone.1))
+    on_exit(() => cards.leave(gone.0, gone.1))
     await until false
   }
 
