@@ -245,3 +245,23 @@ test "designs come last, in order of name, and without any that has no free page
   expect tab.texts(css("dialog h3")) == ["Your own names", "Your designs"]
   expect tab.texts(css(".designs a")) == ["Bo", "Émile", "eve", "Zoë"]
 }
+
+test "a curly apostrophe sorts as a straight one, and ı as i" {
+  set_time_limit(120s)
+
+  tab = open_blank_tab()
+  for name in ["Yusuf", "Yıldız", "Otto", "O’Brien", "O'Brien"] {
+    tab.visit("/?name={name}&strokes=3&seed=1")
+    for _ in 0..3 { tab.press("h") }
+  }
+
+  for name in ["Aydos", "Aydın", "Aydin", "Aydemir", "O'Neil", "O’Brien"] {
+    tab.visit("/?design={name}")
+    tab.press_in("Add the Hook", "enter")
+  }
+
+  expect helpers.listed(tab, ".own").map(label => label.replace(", 3 strokes", ""))
+    == ["O'Brien", "O’Brien", "Otto", "Yıldız", "Yusuf"]
+  expect helpers.listed(tab, ".designs")
+    == ["Aydemir", "Aydin", "Aydın", "Aydos", "O’Brien", "O'Neil"]
+}
