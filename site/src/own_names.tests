@@ -1,5 +1,6 @@
 import json
 import test_tabs { BrowserTab, css, open_blank_tab, open_tab, wait }
+import unicode
 import ./helpers { line, path_of, status }
 import ./puzzle
 import ./setting
@@ -264,4 +265,35 @@ test "a curly apostrophe sorts as a straight one, and ı as i" {
     == ["O'Brien", "O’Brien", "Otto", "Yıldız", "Yusuf"]
   expect helpers.listed(tab, ".designs")
     == ["Aydemir", "Aydin", "Aydın", "Aydos", "O’Brien", "O'Neil"]
+}
+
+// Whether both parts of the Copybook put these names back in this order.
+fn are_in_order(names: List<Text>) -> Bool {
+  keys = names.map(name => "{name}/3/1")
+  layout = Layout { middle: Point { x: 600, y: 400 }, line: answer }
+  entries = designs(Map.of(names.reversed(), name => (Text(name), layout)))
+  keys_in_order(keys.reversed().map(key => key[..])) == keys
+    and entries.map(entry => entry.label()) == names
+}
+
+test "every character that a name can have sorts as one on a plain keyboard" {
+  set_time_limit(120s)
+
+  plains = "abcdefghijklmnopqrstuvwxyz-.'".chars.list()
+  var tried = 0
+  for code in 0x80..0x3000 {
+    letter = Char.of(code) else continue
+    name = "A{letter}b"
+    if unicode.mark_category(letter) is not none or commission.tidy(name) != name { continue }
+    if commission.objection(name) is not none { continue }
+    expect plains.any(plain => are_in_order(["A{plain}a", name, "A{plain}c"]))
+    tried += 1
+  }
+
+  expect tried > 200
+}
+
+test "of names that then tie, the one with ' or i comes first, whatever the capitals" {
+  (plain, other) = each(("'", "’"), ("i", "ı"))
+  expect are_in_order(["A{plain}b", "a{plain}b", "A{other}b", "a{other}b"])
 }
