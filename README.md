@@ -31,7 +31,7 @@ The brief left these open. The owner settled some of them, and I decided the res
 - Strokes meet heading north, south, east or west, which is what lets a join be exact.
 - Any line that keeps the rules wins. Hints lead to one such line, and take back strokes that aren't part of it.
 - A puzzle's signature is the last line that signed it. While the line isn't signed, **Show my signature** lays it again, as one move that Undo takes back. Like any move, that's saved, and Undo lasts only while the puzzle stays open.
-- Below its sheets, the Copybook lists each puzzle that's been signed for your own name. They go by name, in the alphabet's order whatever the capitals and accents, and then by strokes and seed. Those that were "set by hand" follow that name's made-up ones, by strokes and then address. An entry opens its puzzle with the line as it was left. The tally counts the sheets alone.
+- Below its sheets, the Copybook lists each puzzle that's been signed for your own name. They go by name, in the alphabet's order whatever the capitals and accents, and then by strokes and seed. ’ sorts as ', and ı as i, and where names then tie, the one with ' or i comes first. Those that were "set by hand" follow that name's made-up ones, by strokes and then address. An entry opens its puzzle with the line as it was left. The tally counts the sheets alone.
 - Its last part, "Your designs", pictures and opens each free page that has a stroke laid, in the same order of names. It's left out when there are none.
 - A stored line is a signature only if the judge finds that it signs its puzzle.
 - An address always sets the same puzzle, since shared links and saved lines rely on that. So a change to the composer, the strokes, the alphabet, a hand-set puzzle's code or the five things that it needs takes an address of a new kind.

@@ -48,7 +48,7 @@ fn Order.puzzle(self) -> Puzzle? {
 
 // A name's made-up puzzles come first, by strokes and seed, and then those that were set by hand,
 // by strokes and address.
-fn Order.place(self) -> ((List<Char>, Text), Bool, Int, Int, Text) {
+fn Order.place(self) -> (NamePlace, Bool, Int, Int, Text) {
   match self {
     :made_up(order) => (by_name(order.name), false, order.strokes, order.seed, order.key())
     :hand_set(order, strokes) => (by_name(order.name), true, strokes, 0, order.code)
@@ -71,10 +71,22 @@ pub fn candidates(signed: Map<Text, List<Piece>>) -> List<Candidate> {
   found.sorted_by(candidate => candidate.order.place())
 }
 
-// Capitals and accents only break ties, so that Émile and eve come before Zoë.
-fn by_name(name: Str) -> (List<Char>, Text) {
+type NamePlace = (List<Char>, List<Char>, Text)
+
+// Capitals and accents only break ties, so that Émile and eve come before Zoë. So do ’ and ı, which
+// otherwise sort as ' and i.
+fn by_name(name: Str) -> NamePlace {
   parts = unicode.nfd(unicode.lower(name)).chars.list()
-  (parts.filter(part => unicode.mark_category(part) is none), name)
+  letters = parts.filter(part => unicode.mark_category(part) is none)
+  (letters.map(sorts_as), letters, name)
+}
+
+fn sorts_as(letter: Char) -> Char {
+  match letter {
+    '’' => '\''
+    'ı' => 'i'
+    else => letter
+  }
 }
 
 // This composes the puzzle, which can take most of a second.
