@@ -36,8 +36,8 @@ The brief left these open. The owner settled some of them, and I decided the res
 - A stored line is a signature only if the judge finds that it signs its puzzle.
 - An address always sets the same puzzle, since shared links and saved lines rely on that. So a change to the composer, the strokes, the alphabet, a hand-set puzzle's code or the five things that it needs takes an address of a new kind.
 - A new address is given out only if each of its spots is at least 6 units clear of the name and its tail, and 12 clear of the seal and the other spots. An old address with a spot on a letter, such as `?name=Ada&strokes=4&seed=405885`, stays as it is.
-- Undo, Redo, Start over, Hint and Show my signature keep their places whatever they change, so each can be pressed again without aiming. They're at the foot of the window, and the cards scroll apart from them. Where Show my signature has gone, its place stays empty.
-- R and M turn the card under the pointer, unless the keyboard has since taken the focus to another card and it's still there. A card that slides under a resting pointer doesn't take over from the keyboard until the pointer moves. With the pointer on no card, they turn the last stroke, unless a card has taken the focus since the pointer was last on one, or while it was on another.
+- Undo, Redo, Start over, Hint and Show my signature keep their places whatever they change, so each can be pressed again without aiming. They're at the foot of the window, below a hint's words and any notice that a move wasn't saved. Where Show my signature has gone, its place stays empty.
+- R and M turn the card under the pointer, unless the keyboard has since taken the focus to another card and it's still there. A card that slides under a resting pointer doesn't take over from the keyboard until the pointer moves. With the pointer on no card, they turn the card that has the focus, unless the pointer has since left it or come to another, and otherwise the last stroke.
 - In any window from 320 by 170 up, the leaf is at least 180 pixels wide, and nothing scrolls sideways. In a very small one, as at a zoom of 250% or more on a laptop, the whole page scrolls as one column, and those five buttons come above the paper.
 - The line and the tray are saved after every move. Tabs that have the same puzzle open share them, and a move in one clears Undo in the others.
 - A stored line, tray, signature or design that can't be read counts as never saved, and the next save drops it. All the others are kept. A design is one thing, with its nib, spots, line and tray. Storage that can't be read at all starts afresh.
@@ -89,6 +89,15 @@ A name's free page is at `?design=Otto`. Names are accepted and written as for a
 - Setting a puzzle neither signs it nor changes the design, and later changes to the design don't reach it.
 - An address that can't be read, or whose design lacks one of the five things, shows "This link has no puzzle". It's never put right, as a stored design is.
 
+## Limits
+
+The owner has decided that these stay as they are. No address changes its puzzle.
+
+- A damaged hand-set link may open another puzzle.
+- Two tabs that save at the same instant may lose a move, since the browser's storage has no lock.
+- An accent may touch a neighbor, as in Fî.
+- The mark of ģ is drawn below, across its loop.
+
 ## What's proved
 
 The judge is the code that decides whether a line keeps the rules. It sees ink as a row of overlapping round dabs, measured in hundredths of a page unit.
@@ -120,11 +129,11 @@ A puzzle that's made up for your name is checked by the judge on every call, bef
 - **That a winding count means being enclosed,** for rings of more than three dabs. It's compared with a flood fill, for every stroke and for rings that the tail closes.
 - **The puzzles.** Every sheet can be signed, also by hints alone, and the first five have one answer each. A puzzle is found for generated names. The name, its tail and the marks lie on the page, and the sheets' spots are clear.
 - **That work isn't lost.** Shuffled games of moves, hints and undos are read back after each move, from a reload and from a second tab. Stored things of each kind are damaged at random, and the page is compared with one where they were never saved.
-- **That a signature can be had back.** After each step of shuffled games, the last line that signed is laid again and then undone. The Copybook leads back to each kind of puzzle, and lists them in order. Its speed was measured by hand: with 30 signatures of seven strokes, the sheets show in 0.1 s, and an entry follows about every half second, from a worker.
+- **That a signature can be had back.** After each step of shuffled games, the last line that signed is laid again and then undone. The Copybook leads back to each kind of puzzle, and lists them in order, with any character that a name can have. Its speed was measured by hand: with 30 signatures of seven strokes, the sheets show in 0.1 s, and an entry follows about every half second, from a worker.
 - **The free page,** by mouse, touch and keyboard, in shuffled games in two tabs, and from stored designs that break the rules. Its speed was measured by hand: the name is dragged at about 55 frames a second with two strokes and twelve spots, and at about 16 with ten strokes.
 - **The nib's buttons,** by mouse, touch and keyboard. One Undo gives the design back, also at the page's edge. The cards, the previews, the spots, the pen, the saved file, other tabs and the Copybook follow the nib, and a design that was saved without one opens on Medium.
 - **Hand-set addresses.** Generated designs are read back from their codes, and two addresses are tried with each character dropped or changed. By hand, a Copybook with 30 hand-set signatures and 30 designs, all of ten strokes, filled in about a second.
-- **The layout,** in twenty windows from 320 by 170 up: the whole leaf can be seen, nothing is cut off or covered, and the focus shows on every card of a puzzle. In eight of the tightest, Tab reaches every control of a puzzle and of the free page. The free page's leaf keeps its place whatever is said below it.
+- **The layout,** in twenty windows from 320 by 170 up: the whole leaf can be seen, and nothing is cut off or covered. In eight common ones the focus shows on every card of a puzzle, and in eight tight ones Tab reaches every control, on the free page too. The free page's leaf keeps its place whatever is said below it.
 - **That a button stays under the pointer,** in thirteen of those windows, also when storage is full. The second press is tried by mouse and by touch.
 - **The rest of the page:** the cards and their figures, the pen, undo, links, the keys and which card they turn, and that the Copybook asks the judge about what's stored.
 
