@@ -46,7 +46,7 @@ aside { grid-area: 1 / 2 / 3; display: flex; flex-direction: column; gap: 0.7rem
 /* A window that's zoomed far in has no room to hold anything in view, so all of it scrolls. The
    buttons then come first, where nothing above them changes its height. */
 @media (max-width: 35rem) and (max-height: 30rem), (max-height: 18rem) {
-  .room { max-width: 35rem }
+  .desk { width: min(100%, 35rem); margin-inline: auto }
   hgroup { order: -2 }
   .dock { position: static; order: -1; flex-direction: column-reverse }
 

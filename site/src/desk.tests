@@ -1,5 +1,5 @@
 import random
-import test_tabs { BrowserTab, css, open_blank_tab, open_tab }
+import test_tabs { BrowserTab, css, open_blank_tab, open_tab, role }
 import ./helpers { cramped_windows, line, windows }
 
 with test_tabs
@@ -225,6 +225,7 @@ test "a laptop's leaf is large" {
 // The Tab key is what scrolls to each, so this follows it from the first control to the last.
 fn expect_all_in_reach(tab: BrowserTab, width: Int, height: Int) {
   expect shows_a_whole_leaf(tab, width, height) and has_clear_words(tab)
+  expect not tab.bounding_box(css("h1 svg")).overlaps(tab.bounding_box(role(:button, "Copybook")))
   tab.focus("Copybook")
   for _ in 1..tab.count(css(".room :is(a, button:enabled, .pad [tabindex])")) {
     tab.press("tab")

@@ -18,7 +18,12 @@ pub helper handling(sheet: Puzzle, laid: Arrangement, on.change: Arrangement) {
   // keyboard, so the pointer still comes first.
   var sent: (Stroke, Pile)? = none
 
-  live pointed_card = if @focused == @sent { @hovered else @focused } else { @focused else @hovered }
+  live pointed_card = if @focused == @sent {
+    @hovered else @focused
+  } else {
+    @focused else @hovered
+  }
+
   pub live pointed_at = @pointed_card.map(card => card.0)
 
   // What there would be if the card that's being dragged were dropped where it is.
@@ -48,7 +53,8 @@ pub helper handling(sheet: Puzzle, laid: Arrangement, on.change: Arrangement) {
     @is_hover_newer = false
   }
 
-  // A key can slide or scroll a card under a resting pointer, so that takes over only once it moves.
+  // A key can slide or scroll a card under a resting pointer, so that takes over only once it
+  // moves.
   pub fn pointer_moved() {
     if @is_hover_newer { @focused = none }
   }

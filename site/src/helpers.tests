@@ -23,8 +23,8 @@ pub const windows = [
   (1366, 600),
 ]
 
-// The smallest window, and the tightest to each side of a change in the layout. The leaf may have to
-// be scrolled to in these.
+// The smallest window, and the tightest to each side of a change in the layout. The leaf may have
+// to be scrolled to in these.
 pub const cramped_windows = [(320, 170), (560, 480), (320, 481), (561, 289), (1366, 288)]
 
 // On this sheet the pen starts at (725, 448), heading east at a width of 3. The tray has a Sweep

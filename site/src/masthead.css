@@ -13,5 +13,5 @@ h2 { margin: 0; color: var(--gold); font-size: 1.5rem; font-style: italic; font-
 
 @media (max-height: 30rem) {
   header { padding-block: 0 }
-  h1 svg { width: 12rem }
+  h1 svg { width: min(100%, 12rem) }
 }
