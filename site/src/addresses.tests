@@ -172,3 +172,21 @@ test "an old address ignores the words that the new kinds use" with test_tabs {
   expect open_tab("/?sheet=ada&{extra}").is_visible("3. Ada")
   expect helpers.tray(open_tab("/?name=Jo&strokes=3&seed=1&{extra}")) == ["Whip", "Oval", "Twirl"]
 }
+
+test "spaces round a hand-set name make no difference, but capitals in its code do" with test_tabs {
+  tab = open_tab("/?set=Otto&code=407782fcbaaf60a8db146")
+  tab.click("Add the Hook")
+  tab.visit("/?set=%20Otto%20&code=407782fcbaaf60a8db146")
+  expect helpers.line(tab) == ["Hook"] and helpers.seal(tab) == "translate(415 417)"
+  tab.visit("/?set=Otto&code=407782FCBAAF60A8DB146")
+  expect tab.is_visible("This link has no puzzle")
+}
+
+test "an unknown hand is the first, and the second has a line of its own" with test_tabs {
+  tab = open_tab("/?name=Jo&strokes=3&seed=1")
+  tab.click("Add the Twirl")
+  tab.visit("/?name=Jo&strokes=3&seed=1&hand=3")
+  expect helpers.line(tab) == ["Twirl"] and helpers.seal(tab) == "translate(212 403)"
+  tab.visit("/?name=Jo&strokes=3&seed=1&hand=2")
+  expect helpers.line(tab) == [] and helpers.seal(tab) == "translate(212 403)"
+}

@@ -1,4 +1,4 @@
-import test_tabs { css }
+import test_tabs { css, open_tab }
 import ./helpers { line, open_ada, start_of, tip, tray }
 
 with test_tabs
@@ -123,7 +123,7 @@ test "a winning order that's only being tried isn't signed until it's dropped" {
 }
 
 test "a line that runs into the name is marked where it first touches" {
-  tab = test_tabs.open_tab("/?sheet=otto")
+  tab = open_tab("/?sheet=otto")
   tab.click("Mirror the Hook")
   tab.click("Add the Hook")
   tab.click("Add the Twirl")
@@ -156,9 +156,27 @@ test "a card shows its stroke the way that it would lie, and which ways it's tur
 }
 
 test "a spot that the line runs over turns red, and doesn't count" {
-  tab = test_tabs.open_tab("/?sheet=ivy")
+  tab = open_tab("/?sheet=ivy")
   tab.click("Mirror the Scroll")
   tab.click("Add the Scroll")
   expect tab.attribute(css(".spot.smudged"), "transform") == "translate(840 156)"
   expect tab.is_visible("Spots 0/2")
+}
+
+test "of the words in an address, name wins, then sheet, then set, and then design" {
+  tab = open_tab("/?sheet=ada&name=Jo&strokes=3&seed=1")
+  expect tab.texts(css("hgroup h2")) == ["Jo"] and tray(tab) == ["Whip", "Oval", "Twirl"]
+  tab.visit("/?design=Ada&set=Otto&code=407782fcbaaf60a8db146")
+  expect tab.texts(css("hgroup h2")) == ["Otto"] and tray(tab) == ["Hook", "Twirl"]
+  tab.visit("/?sheet=nobody&design=Ada")
+  expect tab.texts(css("hgroup h2")) == ["1. Otto"]
+}
+
+test "an address that has no puzzle says why" {
+  (address, reason) = each(
+    ("/?design=Ada&code=1", "Part of its address may have been lost or changed."),
+    ("/?design=", "A name needs at least one letter."),
+  )
+  tab = open_tab(address)
+  expect tab.is_visible("This link has no puzzle") and tab.is_visible(reason)
 }

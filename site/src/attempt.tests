@@ -47,3 +47,16 @@ test "moves in another puzzle leave this one's line and its Undo alone, even if 
   tab.click("Undo")
   expect helpers.line(tab) == ["Whip"]
 }
+
+test "a move that can't be saved is laid with a notice, and the next save takes it in" {
+  notice = "Your changes couldn't be saved on this device."
+  tab = open_hugo()
+  tab.set_storage_full(true)
+  tab.click("Add the Whip")
+  expect helpers.line(tab) == ["Whip"] and tab.has_text(css(".dock"), notice)
+  tab.set_storage_full(false)
+  tab.click("Add the Loop")
+  expect not tab.has_text(css("body"), notice)
+  tab.reload()
+  expect helpers.line(tab) == ["Whip", "Loop"]
+}

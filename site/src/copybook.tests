@@ -134,3 +134,23 @@ test "progress that can't be read is a fresh start" {
 }
 
 test "an unknown sheet opens the first" { expect open_tab("/?sheet=nobody").is_visible("1. Otto") }
+
+test "the sheet that's open is marked, but not for an own name that's spelled like it" {
+  tab = open_ada()
+  tab.click("Copybook")
+  expect tab.texts(css(".copybook [aria-current=page]")) == ["3. Ada"]
+  for address in ["/?name=ada&strokes=3&seed=1", "/?design=ada"] {
+    tab.visit(address)
+    tab.click("Copybook")
+    expect tab.count(css(".copybook a")) == 12 and tab.count(css("[aria-current]")) == 0
+  }
+}
+
+test "the last sheet leads on to the form for an own name" {
+  tab = open_tab("/?sheet=scheherazade")
+  for _ in 0..7 { tab.click("Hint") }
+  expect status(tab) == "Signed and sealed." and not tab.is_visible("Next sheet")
+  tab.click("Sign your own name")
+  expect tab.texts(css("form [aria-pressed=true]")) == ["4"]
+  expect tab.is_disabled("Set me a flourish") and tab.is_disabled("Design my own")
+}

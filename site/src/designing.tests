@@ -161,3 +161,24 @@ test "accents stand clear on the free page, in the saved file and in a puzzle th
   friend = open_tab(tab.address(), browser: "friend")
   expect friend.is_visible("Hint") and path_of(friend, ".name") == outline.of_runs(clear.runs)
 }
+
+test "a refused click, a drag that goes nowhere and a refused puzzle aren't moves" {
+  tab = open_otto()
+  lay(tab, ["Hook", "Twirl"])
+  tab.click("Undo")
+  click_at(tab, 3, 400)
+  expect status(tab) == "All of a spot has to be on the page."
+
+  tab.point_at(css(".paper"), 600.0, 380.0)
+  tab.pointer_down()
+  tab.point_at(css(".paper"), 500.0, 300.0)
+  expect has_pen_at(tab, 660, 308)
+  tab.point_at(css(".paper"), 600.0, 380.0)
+  tab.pointer_up()
+  expect status(tab) == "1 stroke, and no spots."
+
+  tab.click("Set as a puzzle")
+  expect status(tab) == "A puzzle needs two strokes or more."
+  tab.click("Redo")
+  expect line(tab) == ["Hook", "Twirl"]
+}

@@ -222,6 +222,14 @@ test "a laptop's leaf is large" {
   expect tab.bounding_box(css(".leaf")).width >= 750.0
 }
 
+test "the leaf has its known width in each layout" {
+  (width, height, leaf) =
+    each((390, 800, 371.0), (600, 560, 238.0), (455, 227, 250.0), (320, 170, 184.0))
+  tab = open_tab("/?sheet=otto")
+  tab.resize(width, height)
+  expect (tab.bounding_box(css(".leaf")).width - leaf).abs() <= 1.0
+}
+
 // The Tab key is what scrolls to each, so this follows it from the first control to the last.
 fn expect_all_in_reach(tab: BrowserTab, width: Int, height: Int) {
   expect shows_a_whole_leaf(tab, width, height) and has_clear_words(tab)

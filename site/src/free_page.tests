@@ -147,6 +147,19 @@ test "Draw it draws the line, whatever the spots, and the saved file has the nam
   expect tab.count(css(".wax")) == 0
 }
 
+test "the status follows the spots and the nib, and the saved file has the design's name" {
+  tab = open_otto()
+  lay(tab, ["Curl"])
+  click_at(tab, 100, 100)
+  expect status(tab) == "1 stroke, and 0 of 1 spot circled."
+  click_at(tab, 865, 435)
+  expect status(tab) == "1 stroke, and 1 of 2 spots circled."
+  tab.click("Fine")
+  expect status(tab) == "The line runs over a spot. It has to go round."
+  tab.click("Save the signature")
+  expect tab.downloads().map(file => file.name) == ["Otto.svg"]
+}
+
 test "an empty line, or one with a fault, can't be drawn or saved" {
   tab = open_otto()
   expect tab.is_disabled("Draw it") and tab.is_disabled("Save the signature")

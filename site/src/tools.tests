@@ -52,6 +52,27 @@ test "hints put a wrong line right, a stroke at a time" {
   expect not tab.is_visible("The Sweep, reversed, follows the Curl.")
 }
 
+test "turning a card in the tray can be undone, but leaves nothing to start over from" {
+  tab = open_tab(each("/?sheet=ada", "/?design=Ada"))
+  tab.click("Mirror the Curl")
+  expect tab.is_enabled("Undo") and tab.is_disabled("Start over")
+}
+
+test "a hint that only turns a stroke is one move, and Redo doesn't bring its words back" {
+  tab = open_ada()
+  lay(tab, ["Curl mirrored"])
+  for (button, is_mirrored, advice) in [
+    ("Hint", "false", "The Curl comes first."),
+    ("Undo", "true", ""),
+    ("Redo", "false", ""),
+  ] {
+    tab.click(button)
+    expect line(tab) == ["Curl"] and tab.texts(css(".advice")).join("") == advice
+    expect tab.attribute("Mirror the Curl", "aria-pressed") == is_mirrored
+    expect tab.attribute("Reverse the Curl", "aria-pressed") == "false"
+  }
+}
+
 test "a line that isn't the hints' answer wins too, and H leaves it alone" {
   tab = open_tab("/?name=Bo&strokes=4&seed=46")
   for turn in ["Mirror the Twirl", "Reverse the Hook", "Mirror the Hook"] { tab.click(turn) }
