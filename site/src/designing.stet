@@ -1,22 +1,22 @@
 // The state of one name's free page.
 import router
-import extra/undo
 import ./design { Design, Miss }
+import ./editing { editing }
 import ./fitness
 import ./handling { handling }
 import ./nib_size { NibSize }
 import ./plane { Point }
 import ./progress
 import ./setting
-import ./tools { Tool }
 
 pub helper designing(blank: Design) {
-  live saved = progress.design(blank)
-  pub var design = progress.design(blank)
-  pub var history = undo.History<Design>.new()
+  pub live edits = editing(
+    progress.design(blank),
+    on.save: progress.remember_design(value),
+    on.change: interrupt(),
+  )
 
-  // Why the latest request was refused, until the next change.
-  pub var advice: Text? = none
+  pub live design = @edits.current
 
   // How far the name is being dragged. That isn't a move until it's dropped.
   var dragged: Point? = none
@@ -33,56 +33,35 @@ pub helper designing(blank: Design) {
   pub live cards = handling(
     @sheet,
     @design.arrangement,
-    on.change: change(it => it.arrange(value.line, value.tray)),
+    on.change: @edits.change(it => it.arrange(value.line, value.tray)),
   )
 
   pub live can_draw = not @design.arrangement.line.is_empty() and @cards.verdict.fault is none
 
-  // As in a puzzle, another tab's moves are taken up, and can't be undone here.
-  task follow_other_tabs {
-    restart on @saved
-
-    if @saved == @design { return }
-    @design = @saved
-    @history.clear()
-    forget_latest()
-  }
-
-  fn forget_latest() {
-    @advice = none
-    @is_nudging = false
+  // Stops the pen, and ends a run of arrow keys.
+  fn interrupt() {
     @drawings = 0
-  }
-
-  fn after_change() {
-    forget_latest()
-    progress.remember_design(@design)
-  }
-
-  fn change(make_change: fn(edit Design)) {
-    @history.change(edit @design, make_change)
-    after_change()
+    @is_nudging = false
   }
 
   pub fn drag(by: Point) {
     @dragged = by
-    forget_latest()
+    @edits.advise(none)
+    interrupt()
   }
 
   pub fn give_up_drag() { @dragged = none }
 
   pub fn drop() {
     by = @dragged.take() else return
-    change(it => it = moved(it, by))
+    @edits.change(it => it = moved(it, by))
   }
 
   // Each step is saved, but a run of them is one move for Undo, as a drag is.
   pub fn nudge(by: Point) {
     after = moved(@design, by)
     if after == @design { return }
-    if not @is_nudging { @history.record(@design) }
-    @design = after
-    after_change()
+    if @is_nudging { @edits.carry_on(it => it = after) } else { @edits.change(it => it = after) }
     @is_nudging = true
   }
 
@@ -90,38 +69,28 @@ pub helper designing(blank: Design) {
 
   pub fn click(at: Point, reach: Int) {
     var miss: Miss? = none
-    change(it => miss = it.click(at, reach))
-    @advice = miss.map(why => Text(explain(why)))
+    @edits.change(it => miss = it.click(at, reach))
+    @edits.advise(miss.map(why => Text(explain(why))))
   }
 
   // The nib that's in use isn't a move, so it doesn't stop the pen either.
   pub fn choose_nib(nib: NibSize) {
-    if nib != @design.nib { change(it => it.choose_nib(nib)) }
+    if nib != @design.nib { @edits.change(it => it.choose_nib(nib)) }
   }
 
   pub fn draw() {
-    @advice = none
+    @edits.advise(none)
     @drawings += 1
   }
 
   pub fn set_puzzle() {
     match fitness.first_lack(@design) {
-      some(lack) => @advice = lack.reason
+      some(lack) => @edits.advise(lack.reason)
       none => router.push(setting.of(@design).link())
     }
   }
 
-  pub fn use(tool: Tool) {
-    match tool {
-      :undo => if @history.undo(edit @design) { after_change() }
-      :redo => if @history.redo(edit @design) { after_change() }
-      :clear => change(it => it = blank)
-      :reverse => @cards.reverse_chosen()
-      :mirror => @cards.mirror_chosen()
-      :take_back => @cards.take_back_last()
-      :hint | :show_signature => {}
-    }
-  }
+  pub fn start_over() { @edits.change(it => it = blank) }
 }
 
 fn moved(take made: Design, by: Point) -> Design {

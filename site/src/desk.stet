@@ -4,17 +4,26 @@ import widgets/shortcuts
 import widgets/tooltips
 import ./attempt { attempt }
 import ./bench { Bench }
+import ./editing { editing }
+import ./handling { handling }
 import ./masthead { Masthead }
 import ./puzzle { Puzzle }
 import ./sheets { Sheet }
 import ./stage { Stage }
-import ./tools { Tool, Tools }
+import ./tools { Shortcut, Tools }
 
 // `children` says where to go next, and shows once the puzzle is signed.
 pub view Desk(sheet: Puzzle, save_as: Str, title: Str, lesson: Str, children: view()) {
   live game = attempt(sheet, save_as)
 
-  <Room current={Sheet.from_name(save_as)} title={title} lesson={lesson} on.use={@game.use(value)}>
+  <Room
+    current={Sheet.from_name(save_as)}
+    title={title}
+    lesson={lesson}
+    edits={@game.edits}
+    cards={@game.cards}
+    on.hint={@game.give_hint()}
+  >
     view stage() { <Stage sheet={sheet} game={@game}>children()</Stage> }
     <Bench cards={@game.cards}/>
     view toolbar() { <Tools game={@game}/> }
@@ -22,21 +31,34 @@ pub view Desk(sheet: Puzzle, save_as: Str, title: Str, lesson: Str, children: vi
 }
 
 // The layout that a puzzle and a free page share. `children` goes beside the stage, and scrolls.
-// `toolbar` is kept apart from it, so that no move shifts a button. `on.use` hears the keys.
-pub view Room(
+// `toolbar` is kept apart from it, so that no move shifts a button.
+pub view Room<T: Copy + Equal + Owned>(
   current: Sheet?,
   title: Str,
   lesson: Str,
+  edits: editing<T>,
+  cards: handling,
   stage: view(),
   children: view(),
   toolbar: view(),
-  on.use: Tool,
+  on.hint,
 ) {
   var keys = shortcuts.Listener()
 
+  fn use(shortcut: Shortcut) {
+    match shortcut {
+      :reverse => cards.reverse_chosen()
+      :mirror => cards.mirror_chosen()
+      :take_back => cards.take_back_last()
+      :undo => edits.undo()
+      :redo => edits.redo()
+      :hint => on.hint()
+    }
+  }
+
   <div
     class="room dark"
-    on.keydown={if @keys.press(event, tools.commands) is some(tool) { on.use(tool) }}
+    on.keydown={if @keys.press(event, tools.commands) is some(shortcut) { use(shortcut) }}
   >
     <Masthead current={current}/>
     <main class="desk">

@@ -19,17 +19,17 @@ pub view FreePage(blank: Design) {
     current={none}
     title={blank.text()}
     lesson="Your own design. Drag the name to move it, and click the page to place a spot."
-    on.use={@work.use(value)}
+    edits={@work.edits}
+    cards={@work.cards}
   >
     view stage() { <DesignStage work={@work}/> }
     <Nibs chosen={@work.design.nib} on.choose={@work.choose_nib(value)}/>
     <Bench cards={@work.cards}/>
     view toolbar() {
       <Toolbar
-        can_undo={@work.history.can_undo()}
-        can_redo={@work.history.can_redo()}
+        edits={@work.edits}
         can_clear={not @work.design.is_blank()}
-        on.use={@work.use(value)}
+        on.clear={@work.start_over()}
       />
     }
   </Room>
@@ -61,7 +61,9 @@ view DesignStage(work: designing) {
       }
     </Pad>
     view footer() {
-      <div class="note"><DesignStatus verdict={work.cards.verdict} advice={work.advice}/></div>
+      <div class="note">
+        <DesignStatus verdict={work.cards.verdict} advice={work.edits.advice}/>
+      </div>
       <div class="actions">
         <button disabled={not work.can_draw} on.click={work.draw()}>
           <Icon name={icons.pen_tool}/>"Draw it"

@@ -2,10 +2,11 @@
 import icons { Icon }
 import widgets/shortcuts { Command }
 import ./attempt { attempt }
+import ./editing { editing }
 
-pub type Tool = undo | redo | clear | hint | show_signature | reverse | mirror | take_back
+pub type Shortcut = reverse | mirror | take_back | undo | redo | hint
 
-pub const commands: List<Command<Tool>> = [
+pub const commands: List<Command<Shortcut>> = [
   Command { id: :reverse, label: "Reverse the stroke you point at, or else the last", keys: "r" },
   Command { id: :mirror, label: "Mirror it", keys: "m" },
   Command { id: :take_back, label: "Take back the last stroke", keys: "backspace" },
@@ -15,19 +16,18 @@ pub const commands: List<Command<Tool>> = [
 ]
 
 pub view Tools(game: attempt) {
-  <p class="advice" aria-live="polite">{game.advice else ""}</p>
+  <p class="advice" aria-live="polite">{game.edits.advice else ""}</p>
   <Toolbar
     class.has-signature={game.has_signature}
-    can_undo={game.history.can_undo()}
-    can_redo={game.history.can_redo()}
+    edits={game.edits}
     can_clear={not game.arrangement.line.is_empty()}
-    on.use={game.use(value)}
+    on.clear={game.start_over()}
   >
-    <button disabled={game.verdict.is_signed} on.click={game.use(:hint)}>
+    <button disabled={game.verdict.is_signed} on.click={game.give_hint()}>
       <Icon name={icons.lightbulb}/>"Hint"
     </button>
     if game.can_show_signature {
-      <button class="signature" on.click={game.use(:show_signature)}>
+      <button class="signature" on.click={game.show_signature()}>
         <Icon name={icons.signature}/>"Show my signature"
       </button>
     }
@@ -35,12 +35,11 @@ pub view Tools(game: attempt) {
 }
 
 // The buttons that a puzzle and a free page share, and then `children`.
-pub view Toolbar(
-  can_undo: Bool,
-  can_redo: Bool,
+pub view Toolbar<T: Copy + Equal + Owned>(
+  edits: editing<T>,
   can_clear: Bool,
   children: view(),
-  on.use: Tool,
+  on.clear,
   ...div,
 ) {
   <div class="tools" role="group" aria-label="Tools" ...>
@@ -48,8 +47,8 @@ pub view Toolbar(
       class="icon"
       aria-label="Undo"
       data-tip="Undo"
-      disabled={not can_undo}
-      on.click={on.use(:undo)}
+      disabled={not edits.can_undo}
+      on.click={edits.undo()}
     >
       <Icon name={icons.undo_2}/>
     </button>
@@ -57,12 +56,12 @@ pub view Toolbar(
       class="icon"
       aria-label="Redo"
       data-tip="Redo"
-      disabled={not can_redo}
-      on.click={on.use(:redo)}
+      disabled={not edits.can_redo}
+      on.click={edits.redo()}
     >
       <Icon name={icons.redo_2}/>
     </button>
-    <button class="clear" disabled={not can_clear} on.click={on.use(:clear)}>
+    <button class="clear" disabled={not can_clear} on.click={on.clear()}>
       <Icon name={icons.eraser}/>"Start over"
     </button>
     children()
