@@ -1,4 +1,5 @@
 @import "stet/look";
+@import "./layouts.css";
 
 @palette { color: #e2b455; gray: warm }
 
@@ -14,9 +15,6 @@
   --wax: #b3271e;
   --gold: #e2b455;
   --faint: #b4c6c0;
-
-  /* At this height, the paper's leaf is just over 180 pixels wide. */
-  --least-paper: 132px;
 }
 
 .dark { --border: #ffffff20; background: none }
@@ -49,21 +47,3 @@ dialog:has(.will-grow) { margin-top: 1.2rem }
 .tint-eight { --tint: #3b3fa0 }
 .tint-twirl { --tint: #857000 }
 .tint-scroll { --tint: #4a5866 }
-
-@media (max-width: 56rem) and (orientation: portrait), (max-width: 35rem), (max-height: 18rem) {
-  body { background: var(--leather) }
-
-  /* A scroll bar that came and went with the cards would shift the buttons sideways. */
-  html:not(:has(dialog)) { overflow-y: scroll }
-
-  /* The cards scroll under the stage, which takes up to 58dvh, and under the buttons. The focus is
-     kept between them. */
-  html:has(aside :focus-visible) { scroll-padding-block: 60dvh 8.5rem }
-  html:has(.stage footer :focus-visible) { scroll-padding-bottom: 8.5rem }
-}
-
-@media (max-width: 35rem) and (max-height: 30rem), (max-height: 18rem) {
-  /* The browser would scroll to keep the paper steady as a hint appears, and so move the buttons. */
-  html { overflow-anchor: none }
-  html:has(aside :focus-visible, .stage footer :focus-visible) { scroll-padding-block: 2rem }
-}

@@ -8,13 +8,3 @@
 .nibs button { flex: auto; gap: 0.35rem; min-height: 2.25rem; padding-inline: 0.3rem; color: var(--cream) }
 .nibs button[aria-pressed="true"] { background: var(--cream); color: var(--ink) }
 .sample { width: 0.9rem; border-radius: 3px; background: currentColor }
-
-@media (max-width: 56rem) {
-  .note { min-height: 2.4rem }
-}
-
-/* A phone on its side needs the buttons in one row. */
-@media (width > 35rem) and (18rem < height <= 30rem) {
-  .actions button { padding-inline: 0.4rem; font-size: 0.85rem }
-  .actions button :global(svg) { display: none }
-}

@@ -5,13 +5,3 @@ h1 svg { display: block; width: min(100%, 19rem); fill: var(--gold) }
 
 .heading { display: flex; justify-content: space-between; align-items: center; margin-bottom: 0.75rem }
 h2 { margin: 0; color: var(--gold); font-size: 1.5rem; font-style: italic; font-weight: normal }
-
-@media (max-width: 56rem) {
-  header { gap: 0; padding: 0.4rem 0.25rem 0.1rem 0.75rem }
-  header button { padding-inline: 0.55rem }
-}
-
-@media (max-height: 30rem) {
-  header { padding-block: 0 }
-  h1 svg { width: min(100%, 12rem) }
-}

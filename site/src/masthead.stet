@@ -27,7 +27,7 @@ fn title_path() -> Text {
 }
 
 pub view Masthead(current: Sheet?) {
-  <header>
+  <header class="masthead">
     <h1>
       <svg viewBox="-255 -62 565 96" role="img" aria-label="The Growing Flourish">
         <path d={title_path()}/>

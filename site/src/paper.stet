@@ -3,7 +3,8 @@ import ./fault { page_height, page_width }
 import ./lettering { Lettering }
 import ./outline
 
-// This much desk shows on each side, so that a line can be seen to leave the page.
+// This much desk shows on each side, so that a line can be seen to leave the page. If it
+// changes, so do `--paper-shape` and `--least-paper` in layouts.css.
 const rim = 30
 
 pub view Paper(name: Lettering, label: Str, children: view(), ...svg) {

@@ -4,7 +4,3 @@
 
 p { margin: 0; font-size: 1.1rem; font-style: italic }
 .wrong { color: #ffab9e }
-
-@media (max-width: 56rem) {
-  p, .goals { font-size: 0.95rem }
-}

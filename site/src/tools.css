@@ -9,9 +9,3 @@ button:not(.icon) { padding-inline: 0.3rem }
 
 .advice { margin: 0; color: var(--gold); font-style: italic; line-height: 1.2 }
 .advice:empty { position: absolute }
-
-/* Here the buttons are held by their top, so the row that comes and goes is below them. */
-@media (max-width: 35rem) and (max-height: 30rem), (max-height: 18rem) {
-  .signature { grid-row: 2 }
-  .has-signature > :not(.signature) { grid-row: 1 }
-}
