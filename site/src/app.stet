@@ -9,53 +9,97 @@ import ./free_page { FreePage }
 import ./masthead { Masthead }
 import ./name_form
 import ./progress
-import ./setting { Setting }
+import ./puzzle { Puzzle }
+import ./setting
 import ./sheets { Sheet }
+import ./source { Source }
 
 // The built site then works from any folder.
 const config = site.Config { base: "./" }
 
-fn asked(name: Str) -> Text { router.query(name) else "" }
+type Route = puzzle(Source) | free_page(name: Text)
+
+fn has(word: Str) -> Bool { router.query(word) is not none }
+fn asked(word: Str) -> Text { router.query(word) else "" }
+
+// An address may have the words of several kinds, and the first of these wins. `resumed` stands in
+// for a sheet that's missing or unknown.
+fn route(resumed: Sheet) -> Route {
+  if has("name") {
+    order =
+      commission.from_link(asked("name"), asked("strokes"), asked("seed"), hand: asked("hand"))
+    :puzzle(:made_up(order))
+  } else if has("sheet") {
+    :puzzle(:sheet(Sheet.from_name(asked("sheet")) else resumed))
+  } else if has("set") or has("code") {
+    :puzzle(:hand_set(setting.from_link(asked("set"), asked("code"))))
+  } else if has("design") {
+    :free_page(commission.tidy(asked("design")))
+  } else {
+    :puzzle(:sheet(resumed))
+  }
+}
 
 view Page() {
   // This is fixed when the page opens, so that signing a sheet doesn't turn to the next.
   var resumed = progress.first_unsigned() else Sheet.all[0]
 
-  // An address that names a sheet has always opened one, whatever else it has.
-  live is_sheet = router.query("sheet") is not none
-
-  if router.query("name") is some(name) {
-    order = commission.from_link(name, asked("strokes"), asked("seed"), hand: asked("hand"))
-    <OwnSheet key={order.key()} order={order}/>
-  } else if not @is_sheet
-      and (router.query("set") is not none or router.query("code") is not none) {
-    order = setting.from_link(asked("set"), asked("code"))
-    <HandSetSheet key={order.key()} order={order}/>
-  } else if not @is_sheet and router.query("design") is some(name) {
-    <OwnDesign key={commission.tidy(name)} name={commission.tidy(name)}/>
-  } else {
-    sheet = Sheet.from_name(asked("sheet")) else @resumed
-    <CopybookSheet key={sheet} sheet={sheet}/>
+  match route(@resumed) {
+    :puzzle(source) => <PuzzleScreen key={source} source={source}/>
+    :free_page(name) => <DesignScreen key={name} name={name}/>
   }
 }
 
-view CopybookSheet(sheet: Sheet) {
-  live puzzle = sheet.puzzle()
+view PuzzleScreen(source: Source) {
+  live puzzle = source.puzzle()
 
-  <Desk
-    sheet={@puzzle}
-    save_as={sheet.name}
-    title="{sheet.number()}. {sheet.title}"
-    lesson={sheets.lesson(sheet)}
-  >
-    if sheet.next() is some(next) {
-      <a class="button primary" href="?sheet={next.name}">
+  if @puzzle is some(puzzle) {
+    (title, lesson) = heading(source, puzzle)
+    <Desk source={source} sheet={puzzle} title={title} lesson={lesson}>
+      <WayOn source={source}/>
+    </Desk>
+  } else if source is :made_up(order) {
+    <NoPuzzle
+      reason={
+        commission.objection(order.name, hand: order.hand)
+          else "No flourish was found that fits the page."
+      }
+    />
+  } else {
+    <NoPuzzle reason="Part of its address may have been lost or changed."/>
+  }
+}
+
+// The title, and the lesson beside it.
+fn heading(source: Source, puzzle: Puzzle) -> (Text, Text) {
+  match source {
+    :sheet(sheet) => ("{sheet.number()}. {sheet.title}", sheets.lesson(sheet))
+    :made_up(order) => (order.name, invitation(puzzle, "made to order"))
+    :hand_set(order) => (order.name, invitation(puzzle, "set by hand"))
+  }
+}
+
+fn invitation(puzzle: Puzzle, how_made: Str) -> Text {
+  "A flourish of {puzzle.answer.size} strokes, {how_made}. Send the address to a friend to share it."
+}
+
+// Where to go once the puzzle is signed.
+view WayOn(source: Source) {
+  match source {
+    :sheet(sheet) => if sheet.next() is some(next) {
+      <a class="button primary" href={next.link()}>
         "Next sheet"<Icon name={icons.arrow_right}/>
       </a>
     } else {
       <button class="primary" on.click={masthead.open(:own_name)}>"Sign your own name"</button>
     }
-  </Desk>
+    :made_up(order) => <button class="primary" on.click={open_another(order)}>
+      "Another flourish"<Icon name={icons.arrow_right}/>
+    </button>
+    :hand_set(_) => <button class="primary" on.click={masthead.open(:own_name)}>
+      "Design my own"<Icon name={icons.arrow_right}/>
+    </button>
+  }
 }
 
 // An old address may have a name that's refused for a new puzzle. The form then says why.
@@ -68,50 +112,7 @@ fn open_another(order: Commission) {
   }
 }
 
-view OwnSheet(order: Commission) {
-  live puzzle = order.puzzle()
-
-  if @puzzle is some(puzzle) {
-    <Desk
-      sheet={puzzle}
-      save_as={order.key()}
-      title={order.name}
-      lesson="A flourish of {order.strokes} strokes, made to order. Send the address to a friend to share it."
-    >
-      <button class="primary" on.click={open_another(order)}>
-        "Another flourish"<Icon name={icons.arrow_right}/>
-      </button>
-    </Desk>
-  } else {
-    <NoPuzzle
-      reason={
-        commission.objection(order.name, hand: order.hand)
-          else "No flourish was found that fits the page."
-      }
-    />
-  }
-}
-
-view HandSetSheet(order: Setting) {
-  live puzzle = order.puzzle()
-
-  if @puzzle is some(puzzle) {
-    <Desk
-      sheet={puzzle}
-      save_as={order.key()}
-      title={order.name}
-      lesson="A flourish of {puzzle.answer.size} strokes, set by hand. Send the address to a friend to share it."
-    >
-      <button class="primary" on.click={masthead.open(:own_name)}>
-        "Design my own"<Icon name={icons.arrow_right}/>
-      </button>
-    </Desk>
-  } else {
-    <NoPuzzle reason="Part of its address may have been lost or changed."/>
-  }
-}
-
-view OwnDesign(name: Str) {
+view DesignScreen(name: Str) {
   live blank = design.blank(name)
 
   if @blank is some(blank) {

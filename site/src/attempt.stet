@@ -4,11 +4,12 @@ import ./handling { handling }
 import ./hint
 import ./progress
 import ./puzzle { Puzzle }
+import ./source { Source }
 
-pub helper attempt(sheet: Puzzle, save_as: Str) {
+pub helper attempt(source: Source, sheet: Puzzle) {
   pub live edits = editing(
-    progress.draft(sheet, save_as),
-    on.save: progress.remember(save_as, value, @verdict.is_signed),
+    progress.draft(source, sheet),
+    on.save: progress.remember(source, value, @verdict.is_signed),
   )
 
   pub live arrangement = @edits.current
@@ -17,7 +18,7 @@ pub helper attempt(sheet: Puzzle, save_as: Str) {
 
   // This stands between the storage and the judge, so that a move doesn't judge the signature
   // again.
-  live stored_signature = progress.stored_signature(save_as)
+  live stored_signature = progress.stored_signature(source)
   pub live has_signature = sheet.signed_with(@stored_signature) is not none
   pub live can_show_signature = not @verdict.is_signed and @has_signature
 

@@ -47,27 +47,6 @@ pub fn Commission.puzzle(self) -> Puzzle? {
   }
 }
 
-// A sheet's key has no slash, so this is never the same as one of those.
-pub fn Commission.key(self) -> Text {
-  match @hand {
-    :first => "{@name}/{@strokes}/{@seed}"
-    :second => "{@name}/{@strokes}/{@seed}/2"
-  }
-}
-
-// Gives none for a key that no address has, since no link could lead to what's saved under it.
-pub fn from_key(key: Str) -> Commission? {
-  claim if result is some(found) { found.key() == key }
-
-  order = match key.split('/').list() {
-    [name, strokes, seed] => from_link(name, strokes, seed)
-    [name, strokes, seed, hand] => from_link(name, strokes, seed, hand: hand)
-    else => return none
-  }
-
-  if order.key() == key { order } else { none }
-}
-
 pub fn Commission.link(self) -> Href {
   match @hand {
     :first => "?name={@name}&strokes={@strokes}&seed={@seed}"

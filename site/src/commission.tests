@@ -16,11 +16,6 @@ test "any link gives a puzzle or a reason" (name: Text, strokes: Text, seed: Int
   expect (order.puzzle() is none) == (objection(order.name, hand: order.hand) is not none)
 }
 
-test "a key leads back to its own puzzle" (strokes: StrokeCount, seed: Int, hand: Hand) {
-  order = Commission { name: each("Jo", "Nguyễn J.-P. d’Été"), strokes, seed, hand }
-  expect from_key(order.key()) == order
-}
-
 test "a name is typed, played and signed, and its link sets the same puzzle" with test_tabs {
   tab = open_ada()
   tab.click("Your own name")

@@ -20,7 +20,7 @@ pub view Copybook(current: Sheet?, on.choose) {
       is_signed = progress.signature(sheet) is not none
       <li>
         <a
-          href="?sheet={sheet.name}"
+          href={sheet.link()}
           aria-label="{sheet.title}{if is_signed { ", signed" } else { "" }}"
           aria-current={if sheet == current { "page" }}
           on.click={on.choose()}

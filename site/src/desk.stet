@@ -9,15 +9,16 @@ import ./handling { handling }
 import ./masthead { Masthead }
 import ./puzzle { Puzzle }
 import ./sheets { Sheet }
+import ./source { Source }
 import ./stage { Stage }
 import ./tools { Shortcut, Tools }
 
 // `children` says where to go next, and shows once the puzzle is signed.
-pub view Desk(sheet: Puzzle, save_as: Str, title: Str, lesson: Str, children: view()) {
-  live game = attempt(sheet, save_as)
+pub view Desk(source: Source, sheet: Puzzle, title: Str, lesson: Str, children: view()) {
+  live game = attempt(source, sheet)
 
   <Room
-    current={Sheet.from_name(save_as)}
+    current={if source is :sheet(open) { open } else { none }}
     title={title}
     lesson={lesson}
     edits={@game.edits}

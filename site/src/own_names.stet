@@ -1,62 +1,19 @@
 // The signatures and the designs that were made for the player's own names, as the Copybook lists
 // them.
 import unicode
-import ./commission { Commission }
+import ./commission
 import ./design { Layout }
 import ./outline
 import ./plane { Point }
 import ./puzzle { Flourish, Puzzle }
-import ./setting { Setting }
+import ./source { Source }
 import ./stroke { Piece }
 
-// What sets the puzzle for an own name.
-pub type Order = made_up(Commission) | hand_set(Setting, strokes: Int)
+// A line that was stored as an own name's signature. The judge hasn't seen it yet.
+pub type Candidate { source: Source, label: Text, place: Place, line: List<Piece> }
 
-fn order_of(key: Str) -> Order? {
-  if commission.from_key(key) is some(order) { return :made_up(order) }
-  order = try setting.from_key(key)
-  :hand_set(order, (try order.layout()).line.size)
-}
-
-pub fn Order.key(self) -> Text {
-  match self {
-    :made_up(order) => order.key()
-    :hand_set(order, _) => order.key()
-  }
-}
-
-pub fn Order.link(self) -> Href {
-  match self {
-    :made_up(order) => order.link()
-    :hand_set(order, _) => order.link()
-  }
-}
-
-pub fn Order.label(self) -> Text {
-  match self {
-    :made_up(order) => "{order.name}, {order.strokes} strokes"
-    :hand_set(order, strokes) => "{order.name}, {strokes} strokes, set by hand"
-  }
-}
-
-fn Order.puzzle(self) -> Puzzle? {
-  match self {
-    :made_up(order) => order.puzzle()
-    :hand_set(order, _) => order.puzzle()
-  }
-}
-
-// A name's made-up puzzles come first, by strokes and seed, and then those that were set by hand,
-// by strokes and address.
-fn Order.place(self) -> (NamePlace, Bool, Int, Int, Text) {
-  match self {
-    :made_up(order) => (by_name(order.name), false, order.strokes, order.seed, order.key())
-    :hand_set(order, strokes) => (by_name(order.name), true, strokes, 0, order.code)
-  }
-}
-
-// A line that was stored as a signature. The judge hasn't seen it yet.
-pub data Candidate { order: Order, line: List<Piece> }
+// The list goes by each of these in turn, so a name's made-up puzzles come first.
+data Place is Ordered { name: NamePlace, is_hand_set: Bool, strokes: Int }
 
 // `name` and `flourish` are SVG paths. Only a design shows its spots.
 pub data Picture { name: Text, flourish: Text, seal: Point, spots: List<Point> = [] }
@@ -65,10 +22,38 @@ pub data Picture { name: Text, flourish: Text, seal: Point, spots: List<Point> =
 pub fn candidates(signed: Map<Text, List<Piece>>) -> List<Candidate> {
   var found = List<Candidate>()
   for key, line in signed {
-    if order_of(key) is some(order) { found.push(Candidate { order, line }) }
+    if candidate_of(key, line) is some(candidate) { found.push(candidate) }
   }
 
-  found.sorted_by(candidate => candidate.order.place())
+  found.sort_with((a, b) => a.is_before(b))
+  found
+}
+
+fn candidate_of(key: Str, line: [Piece]) -> Candidate? {
+  source = try Source.from_key(key)
+  (name, strokes) = match source {
+    :sheet(_) => return none
+    :made_up(order) => (order.name, Int(order.strokes))
+    :hand_set(order) => (order.name, Int((try order.layout()).line.size))
+  }
+
+  is_hand_set = source is :hand_set(_)
+  Candidate {
+    source,
+    label: "{name}, {strokes} strokes{if is_hand_set { ", set by hand" } else { "" }}",
+    place: Place { name: by_name(name), is_hand_set, strokes },
+    line,
+  }
+}
+
+// Puzzles that have the same place go by seed if they're made up, and then by key.
+fn Candidate.is_before(self, other: Candidate) -> Bool {
+  if @place != other.place { return @place < other.place }
+  if @source is :made_up(mine) and other.source is :made_up(theirs) and mine.seed != theirs.seed {
+    return mine.seed < theirs.seed
+  }
+
+  @source.key() < other.source.key()
 }
 
 type NamePlace = (List<Char>, List<Char>, Text)
@@ -92,9 +77,9 @@ fn sorts_as(letter: Char) -> Char {
 // This composes the puzzle, which can take most of a second.
 pub fn Candidate.picture(self) -> Picture? {
   claim (result is not none)
-    == (@order.puzzle() is some(made) and made.signed_with(@line) is not none)
+    == (@source.puzzle() is some(made) and made.signed_with(@line) is not none)
 
-  made = try @order.puzzle()
+  made = try @source.puzzle()
   picture_of(made, try made.signed_with(@line))
 }
 
@@ -120,14 +105,14 @@ pub fn designs(layouts: Map<Text, Layout>) -> List<Entry> {
 
 pub fn Entry.link(self) -> Href {
   match self {
-    :signature(candidate) => candidate.order.link()
+    :signature(candidate) => candidate.source.link()
     :design(name, _) => design.link(name)
   }
 }
 
 pub fn Entry.label(self) -> Text {
   match self {
-    :signature(candidate) => candidate.order.label()
+    :signature(candidate) => candidate.label
     :design(name, _) => name
   }
 }

@@ -1,6 +1,7 @@
 import json
 import test_tabs { BrowserTab, css, open_blank_tab, open_tab, wait }
 import unicode
+import ./commission { Commission }
 import ./helpers { line, path_of, status }
 import ./puzzle
 import ./setting
@@ -16,7 +17,7 @@ const oval = Piece { stroke: :oval }
 const answer: List<Piece> = [twirl, whip, oval]
 
 fn keys_in_order(keys: [Str]) -> List<Text> {
-  candidates(Map.of(keys, key => (Text(key), answer))).map(candidate => candidate.order.key())
+  candidates(Map.of(keys, key => (Text(key), answer))).map(candidate => candidate.source.key())
 }
 
 test "they go by name, then strokes, then seed" {
@@ -146,7 +147,11 @@ test "the sheets stay where they are as the entries come, and a long name fits a
   (width, height) = each((1280, 1000), (320, 568))
   tab = open_tab("/")
   tab.resize(width, height)
-  store_signed(tab, [order.key()], order.puzzle()?.answer else panic("none was made"))
+  store_signed(
+    tab,
+    [Source.made_up(order).key()],
+    order.puzzle()?.answer else panic("none was made"),
+  )
   tab.click("Copybook")
   otto = tab.bounding_box("Otto")
   expect tab.count(css(".own a")) == 0
@@ -156,7 +161,7 @@ test "the sheets stay where they are as the entries come, and a long name fits a
 }
 
 fn hand_set_key(line: [Piece], spots: [(Int, Int)]) -> Text {
-  setting.of(helpers.otto_with(line, spots)).key()
+  Source.hand_set(setting.of(helpers.otto_with(line, spots))).key()
 }
 
 test "those that were set by hand follow that name's made-up ones, by strokes and then address" {

@@ -7,10 +7,11 @@ import ./own_names { Entry }
 import ./puzzle { Flourish, Puzzle }
 import ./salvage
 import ./sheets { Sheet }
+import ./source { Source }
 import ./stroke { Piece }
 
 // `drafts` and `trays` have the line and the tray as they were left, and `signed` has the last line
-// that worked. All go by the puzzle's key. What's read back is only ever laid by `Puzzle.arranged`,
+// that worked. All go by `Source.key`. What's read back is only ever laid by `Puzzle.arranged`,
 // so it can't break a rule, and it counts as a signature only if the judge agrees.
 data Progress {
   drafts: Map<Text, List<Piece>> = Map(),
@@ -23,7 +24,7 @@ Progress is Json
 live saved = storage.slot("growing-flourish", Progress {}, from_text: salvage.readable<Progress>)
 
 // This stands between the storage and the judge, so that saving a draft judges nothing again.
-live stored_signatures = Sheet.all.map(sheet => stored_signature(sheet.name))
+live stored_signatures = Sheet.all.map(sheet => stored_signature(:sheet(sheet)))
 
 live signatures = Sheet.all.map(sheet => {
   line = @stored_signatures[Int(sheet)]
@@ -35,18 +36,22 @@ pub live signed_count = @signatures.count(signature => signature is not none)
 pub live own_signatures =
   own_names.candidates(@saved.value.signed).map(candidate => Entry.signature(candidate))
 
-pub fn draft(sheet: Puzzle, key: Str) -> Arrangement {
+pub fn draft(source: Source, sheet: Puzzle) -> Arrangement {
+  key = source.key()
   sheet.resumed(@saved.value.drafts.get(key) else [], @saved.value.trays.get(key) else [])
 }
 
 // The judge hasn't seen this line. It's empty if none is stored.
-pub fn stored_signature(key: Str) -> List<Piece> { @saved.value.signed.get(key) else [] }
+pub fn stored_signature(source: Source) -> List<Piece> {
+  @saved.value.signed.get(source.key()) else []
+}
 
 pub fn signature(sheet: Sheet) -> Flourish? { @signatures[Int(sheet)] }
 
 pub fn first_unsigned() -> Sheet? { Sheet.all.first_where(sheet => signature(sheet) is none) }
 
-pub fn remember(key: Str, arrangement: Arrangement, is_signed: Bool) {
+pub fn remember(source: Source, arrangement: Arrangement, is_signed: Bool) {
+  key = source.key()
   @saved.change(it => {
     it.drafts[key] = arrangement.line
     it.trays[key] = arrangement.tray

@@ -36,18 +36,6 @@ pub proof fn the_order_of_spots_makes_no_difference(a: Design, b: Design) {
 
 pub fn Setting.link(self) -> Href { "?set={@name}&code={@code}" }
 
-// A sheet's key has no slash, and a made-up puzzle's has two or three.
-pub fn Setting.key(self) -> Text { "{@name}/{@code}" }
-
-// Gives none for a key that no address has, since no link could lead to what's saved under it.
-pub fn from_key(key: Str) -> Setting? {
-  claim if result is some(found) { found.key() == key }
-
-  (name, code) = key.cut('/')
-  order = from_link(name, try code)
-  if order.key() == key { order } else { none }
-}
-
 // Gives none unless this is just the address of a design that has the five things.
 pub fn Setting.puzzle(self) -> Puzzle? {
   claim if result is some(made) { fitness.is_fit(made) and fitness.is_won_by_hints(made) }

@@ -87,3 +87,4 @@ pub fn Sheet.puzzle(self) -> Puzzle {
 
 pub fn Sheet.number(self) -> Int { Int(self) + 1 }
 pub fn Sheet.next(self) -> Sheet? { Sheet.all.get(Int(self) + 1) }
+pub fn Sheet.link(self) -> Href { "?sheet={@name}" }
