@@ -8,6 +8,7 @@ import ./handling { handling }
 import ./ink
 import ./outline
 import ./plane { Heading, Point }
+import ./pointing { CardId }
 import ./shape
 import ./stroke { Piece }
 
@@ -15,6 +16,7 @@ import ./stroke { Piece }
 pub view Card(cards: handling, link: Link, pile: Pile) {
   live piece = link.placement.piece
   live stroke = @piece.stroke
+  live id = CardId { stroke: @stroke, pile }
   live is_at_fault = cards.verdict.piece_at_fault() == @piece
 
   // The card is drawn afresh in the other pile, so the focus has to be sent after it. That would
@@ -23,24 +25,24 @@ pub view Card(cards: handling, link: Link, pile: Pile) {
     other: Pile = if pile == :tray { :line } else { :tray }
     cards.move_to_end(@stroke, other)
     if press.touch { return }
-    if press.click_count > 0 { cards.note_sent(@stroke, other) }
+    if press.click_count > 0 { cards.note(:sent_by_click(CardId { ..@id, pile: other })) }
     Window.focus("move-{@stroke.name}")
   }
 
   // The list draws the card's handle beside it, so it's the whole row that's pointed at.
   fn watch_row(card: HTMLElement) {
     row = card.parent_element else panic("a card is drawn in a row")
-    row.on_pointerenter(_ => cards.hover(@stroke, pile))
-    row.on_pointermove(_ => cards.pointer_moved())
-    row.on_pointerleave(_ => cards.leave(@stroke, pile))
-    row.on_focusin(_ => cards.focus(@stroke, pile))
-    row.on_focusout(_ => cards.blur(@stroke, pile))
+    row.on_pointerenter(_ => cards.note(:pointer_entered(@id)))
+    row.on_pointermove(_ => cards.note(:pointer_moved))
+    row.on_pointerleave(_ => cards.note(:pointer_left(@id)))
+    row.on_focusin(_ => cards.note(:got_focus(@id)))
+    row.on_focusout(_ => cards.note(:lost_focus(@id)))
   }
 
   // A card that's removed isn't told that it has lost the pointer or the focus.
   task let_go_when_removed {
-    gone = (@stroke, pile)
-    on_exit(() => cards.leave(gone.0, gone.1))
+    gone = @id
+    on_exit(() => cards.note(:pointer_left(gone)))
     await until false
   }
 

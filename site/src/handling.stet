@@ -1,6 +1,7 @@
-// The cards as the player handles them: which one is pointed at, and where a move would put it.
+// The moves that the player makes with the cards, and the judge's verdict on each.
 import ./arrangement { Arrangement, Pile }
 import ./chain
+import ./pointing { Event, Pointing }
 import ./puzzle { Puzzle }
 import ./stroke { Piece, Stroke }
 
@@ -8,23 +9,8 @@ import ./stroke { Piece, Stroke }
 pub helper handling(sheet: Puzzle, laid: Arrangement, on.change: Arrangement) {
   pub live arrangement = laid
 
-  // The card that's under the pointer, and the one that has the focus, unless the pointer has taken
-  // over from it. A stroke gets a new card when it changes pile.
-  var hovered: (Stroke, Pile)? = none
-  var focused: (Stroke, Pile)? = none
-  var is_hover_newer = false
-
-  // The card that a click has sent to the other pile. The focus follows it, but not by the
-  // keyboard, so the pointer still comes first.
-  var sent: (Stroke, Pile)? = none
-
-  live pointed_card = if @focused == @sent {
-    @hovered else @focused
-  } else {
-    @focused else @hovered
-  }
-
-  pub live pointed_at = @pointed_card.map(card => card.0)
+  var pointing = Pointing()
+  pub live pointed_at = @pointing.card()?.stroke
 
   // What there would be if the card that's being dragged were dropped where it is.
   var trial: Arrangement? = none
@@ -43,34 +29,7 @@ pub helper handling(sheet: Puzzle, laid: Arrangement, on.change: Arrangement) {
     @arrangement.line.last()
   }
 
-  pub fn hover(stroke: Stroke, pile: Pile) {
-    @hovered = (stroke, pile)
-    @is_hover_newer = true
-  }
-
-  pub fn focus(stroke: Stroke, pile: Pile) {
-    @focused = (stroke, pile)
-    @is_hover_newer = false
-  }
-
-  // A key can slide or scroll a card under a resting pointer, so that takes over only once it
-  // moves.
-  pub fn pointer_moved() {
-    if @is_hover_newer { @focused = none }
-  }
-
-  pub fn note_sent(stroke: Stroke, pile: Pile) { @sent = (stroke, pile) }
-
-  pub fn blur(stroke: Stroke, pile: Pile) {
-    if @focused == (stroke, pile) { @focused = none }
-    if @sent == (stroke, pile) { @sent = none }
-  }
-
-  // A click leaves the focus on a card, which isn't chosen once the pointer has gone.
-  pub fn leave(stroke: Stroke, pile: Pile) {
-    if @hovered == (stroke, pile) { @hovered = none }
-    blur(stroke, pile)
-  }
+  pub fn note(event: Event) { @pointing.note(event) }
 
   fn moved(stroke: Stroke, pile: Pile, index: Size) -> Arrangement {
     var after = @arrangement
