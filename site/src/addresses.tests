@@ -80,7 +80,7 @@ fn checksum_of_ink(dabs: [Dab]) -> Text {
 
 test "the strokes and the letters have the shapes that they always had" {
   name = lettering.write(letters, Point { x: 0, y: 0 })
-  expect checksum_of_ink(name.ink.dabs + name.lead) == "37551de4"
+  expect checksum_of_ink(name.ink.dabs + name.tail) == "37551de4"
 
   strokes = Stroke.all.flat_map(stroke => puzzle.draw(name, [Piece { stroke }]).dabs)
   expect checksum_of_ink(strokes) == "620e5a8c"
@@ -116,7 +116,7 @@ fn checksum_of_accented(hand: Str, first_names: List<Text>) -> Text {
 
   checksum(names.map(name => {
     made = from_link(name, "3", "1", hand: hand).puzzle() else panic("none was made")
-    "{checksum_of_ink(made.name.ink.dabs + made.name.lead)} {summary(made)}"
+    "{checksum_of_ink(made.name.ink.dabs + made.name.tail)} {summary(made)}"
   }))
 }
 
@@ -162,7 +162,7 @@ test "each hand-set address sets the puzzle that it always has, and finds its li
   tab.store(:local, "growing-flourish", `{"drafts": {"` + key + `": [{"stroke": "hook"}]}}`)
   tab.visit("/?set={name}&code={code}")
   expect helpers.line(tab) == ["Hook"] and path_of(tab, ".name") == outline.of_runs(made.name.runs)
-  expect path_of(tab, ".lead") == outline.of_run(made.name.lead)
+  expect path_of(tab, ".tail") == outline.of_run(made.name.tail)
   expect helpers.seal(tab) == "translate({made.seal.x} {made.seal.y})"
   expect helpers.has_spots(tab, made.spots.map(at => (at.x, at.y)))
 }

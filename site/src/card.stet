@@ -2,7 +2,7 @@
 import browser { HTMLElement }
 import icons { Icon }
 import ./arrangement { Pile }
-import ./chain { Link, Nib }
+import ./chain { Link, Pen }
 import ./dab { Dab, to_units }
 import ./handling { handling }
 import ./ink
@@ -108,7 +108,7 @@ fn describe_growth(piece: Piece) -> Text {
 // The stroke as it lies on the page, with a ring where it begins. It's drawn bolder than life, so
 // that the taper shows.
 view Sketch(piece: Piece, heading: Heading) {
-  live pen = Nib { at: Point { x: 0, y: 0 }, heading, width: piece.first_width() }
+  live pen = Pen { at: Point { x: 0, y: 0 }, heading, width: piece.first_width() }
   live dabs = shape.dabs_of(chain.attach(piece, @pen).placement)
     .map(dab => { Dab { ..dab, radius: dab.radius * dab.radius / 95 } })
   live bounds = ink.bounds_of(@dabs)

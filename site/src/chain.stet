@@ -4,14 +4,14 @@ import ./plane { Heading, Point }
 import ./stroke { Piece }
 
 // The pen at one moment. Its position and its width are both counted in `parts` of a page unit.
-pub data Nib { at: Point, heading: Heading, width: Positive, parts: Positive = 1 }
+pub data Pen { at: Point, heading: Heading, width: Positive, parts: Positive = 1 }
 
-pub fn Nib.exact_width(self) -> Fraction { Fraction { top: @width, bottom: @parts } }
+pub fn Pen.exact_width(self) -> Fraction { Fraction { top: @width, bottom: @parts } }
 
-fn Nib.about_face(self) -> Nib { Nib { ..self, heading: @heading.turned(:west) } }
+fn Pen.about_face(self) -> Pen { Pen { ..self, heading: @heading.turned(:west) } }
 
-// Two nibs match if they have the same position, direction and width.
-pub spec fn matches(a: Nib, b: Nib) -> Bool {
+// Two pens match if they have the same position, direction and width.
+pub spec fn matches(a: Pen, b: Pen) -> Bool {
   a.at.x * b.parts == b.at.x * a.parts
     and a.at.y * b.parts == b.at.y * a.parts
     and a.heading == b.heading
@@ -36,8 +36,8 @@ fn turn_of(piece: Piece) -> Heading {
   if piece.is_mirrored { piece.stroke.turn.mirrored() } else { piece.stroke.turn }
 }
 
-fn Placement.thin_end(self) -> Nib {
-  Nib {
+fn Placement.thin_end(self) -> Pen {
+  Pen {
     at: @origin,
     heading: @facing,
     width: @piece.stroke.thin * @scale.top,
@@ -45,8 +45,8 @@ fn Placement.thin_end(self) -> Nib {
   }
 }
 
-fn Placement.thick_end(self) -> Nib {
-  Nib {
+fn Placement.thick_end(self) -> Pen {
+  Pen {
     at: @origin.plus(@span()),
     heading: @facing.turned(turn_of(@piece)),
     width: @piece.stroke.thick * @scale.top,
@@ -54,16 +54,16 @@ fn Placement.thick_end(self) -> Nib {
   }
 }
 
-pub fn Placement.entry(self) -> Nib {
+pub fn Placement.entry(self) -> Pen {
   if @piece.is_reversed { @thick_end().about_face() } else { @thin_end() }
 }
 
-pub fn Placement.exit(self) -> Nib {
+pub fn Placement.exit(self) -> Pen {
   if @piece.is_reversed { @thin_end().about_face() } else { @thick_end() }
 }
 
 // A placed piece, with where the pen enters it and leaves it.
-pub type Link { pub readonly placement: Placement, pub readonly entry: Nib, pub readonly exit: Nib }
+pub type Link { pub readonly placement: Placement, pub readonly entry: Pen, pub readonly exit: Pen }
   claim @entry == @placement.entry() and @exit == @placement.exit()
   // A reversed piece is the same stroke, walked backward.
   claim if @placement.piece.is_reversed {
@@ -82,9 +82,9 @@ spec fn step(heading: Heading) -> (Int, Int) {
   }
 }
 
-// Whether two nibs are the ends of the stroke as its table gives it, at the placement's scale, and
+// Whether two pens are the ends of the stroke as its table gives it, at the placement's scale, and
 // bent to the other side if it's mirrored. `way` is -1 if they both face back along it.
-spec fn has_shape(placement: Placement, thin: Nib, thick: Nib, way: Int) -> Bool {
+spec fn has_shape(placement: Placement, thin: Pen, thick: Pen, way: Int) -> Bool {
   (stroke, scale) = (placement.piece.stroke, placement.scale)
   side = if placement.piece.is_mirrored { -1 } else { 1 }
   (across, down) = step(thin.heading)
@@ -99,7 +99,7 @@ spec fn has_shape(placement: Placement, thin: Nib, thick: Nib, way: Int) -> Bool
 }
 
 // Scales, turns and moves a piece so that it carries on from the pen.
-fn place(piece: Piece, pen: Nib) -> Placement {
+fn place(piece: Piece, pen: Pen) -> Placement {
   scale = Fraction { top: pen.width, bottom: pen.parts * piece.first_width() }
   origin = pen.at.times(piece.first_width())
   if not piece.is_reversed {
@@ -112,7 +112,7 @@ fn place(piece: Piece, pen: Nib) -> Placement {
   Placement { piece, origin: origin.plus(span.times(-1)), facing, scale }
 }
 
-pub fn attach(piece: Piece, pen: Nib) -> Link {
+pub fn attach(piece: Piece, pen: Pen) -> Link {
   claim result.placement.piece == piece
   claim matches(pen, result.entry)
 
@@ -127,7 +127,7 @@ pub fn attach(piece: Piece, pen: Nib) -> Link {
 }
 
 // Whether the links are just these pieces, in order, and each starts where the pen was left.
-pub spec fn is_chain(links: [Link], start: Nib, pieces: [Piece]) -> Bool {
+pub spec fn is_chain(links: [Link], start: Pen, pieces: [Piece]) -> Bool {
   links.size == pieces.size
     and (every i in 0..pieces.size { links[i].placement.piece == pieces[i] })
     and (links.is_empty() or matches(start, links[0].entry))
@@ -135,7 +135,7 @@ pub spec fn is_chain(links: [Link], start: Nib, pieces: [Piece]) -> Bool {
 }
 
 // Lays the pieces one after another, from where the pen leaves the name.
-pub fn lay(start: Nib, pieces: [Piece]) -> List<Link> {
+pub fn lay(start: Pen, pieces: [Piece]) -> List<Link> {
   claim is_chain(result, start, pieces)
 
   var links = List<Link>()
@@ -144,4 +144,4 @@ pub fn lay(start: Nib, pieces: [Piece]) -> List<Link> {
   links
 }
 
-pub fn pen_after(start: Nib, links: [Link]) -> Nib { links.last()?.exit else start }
+pub fn pen_after(start: Pen, links: [Link]) -> Pen { links.last()?.exit else start }

@@ -1,6 +1,6 @@
 import ./stroke { Stroke }
 
-const start = Nib { at: Point { x: 100, y: 200 }, heading: :east, width: 3 }
+const start = Pen { at: Point { x: 100, y: 200 }, heading: :east, width: 3 }
 
 // Where the pen ends up, as its x, y, heading and width.
 fn ending(pieces: [Piece]) -> (F64, F64, Heading, Text) {

@@ -21,7 +21,7 @@ test "a name is typed, played and signed, and its link sets the same puzzle" wit
   tab.click("Your own name")
   tab.type("Name", " Zoë  Marsh")
   written = lettering.write("Zoë Marsh", Point { x: 0, y: 0 })
-  expect tab.attribute(css(".specimen path"), "d") == outline.of_runs(written.runs + [written.lead])
+  expect tab.attribute(css(".specimen path"), "d") == outline.of_runs(written.runs + [written.tail])
 
   tab.click("5")
   tab.press_in("Name", "enter")

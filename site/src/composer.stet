@@ -99,7 +99,7 @@ fn Sketch.has_room_for_seal(self, name: Lettering) -> Bool {
   arrival = @ink.first_touched(room) else return false
   @ink.dabs[arrival..].all(dab => dab.touches(room))
     and not name.ink.touches(room)
-    and not name.lead.any(dab => dab.touches(room))
+    and not name.tail.any(dab => dab.touches(room))
 }
 
 // A spot goes in each loop that has room for one.

@@ -49,7 +49,7 @@ view Thumbnail(sheet: Sheet) {
   live shown = sheet.puzzle()
 
   <svg viewBox="0 0 {page_width} {page_height}" aria-hidden="true">
-    <path d={outline.of_runs(@shown.name.runs + [@shown.name.lead])}/>
+    <path d={outline.of_runs(@shown.name.runs + [@shown.name.tail])}/>
     if progress.signature(sheet) is some(flourish) {
       <path class="flourish" d={outline.of_run(flourish.dabs)}/>
       <Wax at={@shown.seal}/>

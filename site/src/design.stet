@@ -39,7 +39,7 @@ pub type Design {
   pub readonly nib: NibSize,
 }
   claim every dab in @written.ink.dabs { @extent.holds(dab) }
-  claim every dab in @written.lead { @extent.holds(dab) }
+  claim every dab in @written.tail { @extent.holds(dab) }
   claim 0 <= @extent.left + @middle.x * 100 and @extent.right + @middle.x * 100 <= 120_000
   claim 0 <= @extent.top + @middle.y * 100 and @extent.bottom + @middle.y * 100 <= 80_000
   claim @spots.size <= 12 and every spot in @spots { fits(spot) }
@@ -68,7 +68,7 @@ pub fn blank(name: Str) -> Design? {
 }
 
 fn extent_of(written: Lettering) -> Bounds {
-  extent = ink.bounds_of(written.ink.dabs).joined(ink.bounds_of(written.lead))
+  extent = ink.bounds_of(written.ink.dabs).joined(ink.bounds_of(written.tail))
   if not page.surrounds(extent.moved(page_middle)) { panic("a name is larger than the page") }
   extent
 }
@@ -97,7 +97,7 @@ pub fn Design.is_blank(self) -> Bool {
 
 pub fn Design.name(self) -> Lettering {
   claim every dab in result.ink.dabs { is_on_page(dab) }
-  claim every dab in result.lead { is_on_page(dab) }
+  claim every dab in result.tail { is_on_page(dab) }
   claim result.start.width == match @nib {
     :fine => 2
     :medium => 3

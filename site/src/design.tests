@@ -20,7 +20,7 @@ test "a name is written as for a new puzzle, and the largest fit the page" {
   expect made.name().moved(Point { x: -600, y: -400 }) == preview
   for nib in NibSize.all {
     written = made.resumed(Layout { ..made.layout(), nib }).name()
-    expect lies_on_page(written.ink.dabs + written.lead)
+    expect lies_on_page(written.ink.dabs + written.tail)
   }
 }
 
@@ -50,7 +50,7 @@ test "the spots go with the name, and stop it" {
 
 fn all_fits(made: Design, shift: Point) -> Bool {
   name = made.name().moved(shift)
-  lies_on_page(name.ink.dabs + name.lead + made.spots.map(spot => disc(spot.plus(shift), 8)))
+  lies_on_page(name.ink.dabs + name.tail + made.spots.map(spot => disc(spot.plus(shift), 8)))
 }
 
 test "the name stops short only if one more unit would take something off the page" (
@@ -115,8 +115,8 @@ test "with any nib, the first stroke begins with the tail's last dab" {
   (nib, radius) = each((NibSize.fine, 100), (NibSize.medium, 150), (NibSize.broad, 250))
   first = Piece { stroke: each(Stroke.all), is_reversed: each(false, true) }
   name = otto_with([], [], nib: nib).name()
-  expect name.lead.last() == dab.Dab { x: 76_000, y: 38_800, radius }
-  expect puzzle.draw(name, [first]).dabs.first() == name.lead.last()
+  expect name.tail.last() == dab.Dab { x: 76_000, y: 38_800, radius }
+  expect puzzle.draw(name, [first]).dabs.first() == name.tail.last()
 }
 
 test "at the edge, the name steps back for a wider tail, and the spots stay" {

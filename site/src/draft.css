@@ -1,5 +1,5 @@
 .draft, .ghost { fill: var(--tint) }
-.lead { fill: var(--ink) }
+.tail { fill: var(--ink) }
 .spoiled { opacity: 0.3 }
 .ghost { opacity: 0.35 }
 .lit path { stroke: var(--tint); stroke-width: 9; stroke-opacity: 0.2; stroke-linejoin: round }

@@ -1,5 +1,5 @@
 // The line as it's being planned, with each stroke in its own color.
-import ./chain { Link, Nib }
+import ./chain { Link, Pen }
 import ./dab { Dab }
 import ./fault { Fault, page_height, page_width }
 import ./handling { handling }
@@ -15,7 +15,7 @@ pub view Plan(sheet: Puzzle, seal: Point?, cards: handling) {
 
   if seal is some(at) { <Seal at={at} is_reached={@verdict.is_at_seal}/> }
   for i, at in sheet.spots key i { <InkSpot at={at} state={@verdict.spots[i]}/> }
-  <path class="lead" d={outline.of_run(sheet.name.lead)}/>
+  <path class="tail" d={outline.of_run(sheet.name.tail)}/>
   <Ghost cards={cards}/>
   <Draft verdict={@verdict} pointed_at={cards.pointed_at}/>
   <Tip pen={chain.pen_after(sheet.name.start, @verdict.flourish.links)}/>
@@ -72,7 +72,7 @@ pub view Ghost(cards: handling) {
 }
 
 // An arrowhead where the next stroke will be joined.
-view Tip(pen: Nib) {
+view Tip(pen: Pen) {
   size = 0.8 + pen.exact_width().to_float() / 12.0
 
   <g class="tip" transform={pose(pen)}>
@@ -80,7 +80,7 @@ view Tip(pen: Nib) {
   </g>
 }
 
-fn pose(pen: Nib) -> Text {
+fn pose(pen: Pen) -> Text {
   (x, y) = (F64(pen.at.x) / F64(pen.parts), F64(pen.at.y) / F64(pen.parts))
   "translate({x.round_to(2)} {y.round_to(2)}) rotate({pen.heading.quarters * 90})"
 }

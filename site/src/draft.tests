@@ -78,6 +78,6 @@ test "the pen draws all of the line that was judged" {
   wait(5s)
   expect follows(
     path_of(tab, ".inked"),
-    sheet.name.lead + puzzle.draw(sheet.name, sheet.answer).dabs,
+    sheet.name.tail + puzzle.draw(sheet.name, sheet.answer).dabs,
   )
 }

@@ -24,10 +24,10 @@ spec fn has_thing(made: Puzzle, thing: Int) -> Bool {
     1 => made.answer.size >= 2
     2 => every dab in line { is_clean(dab, made.name.ink) }
     3 => made.spots.size >= 1
-      and every center in made.spots { spot.is_circled(made.name.lead + line, disc(center, 8)) }
+      and every center in made.spots { spot.is_circled(made.name.tail + line, disc(center, 8)) }
     4 => is_on_page(seal)
       and (every dab in made.name.ink.dabs { not dab.touches(seal) })
-      and (every dab in made.name.lead { not dab.touches(seal) })
+      and (every dab in made.name.tail { not dab.touches(seal) })
     else => made.has_clear_spots()
   }
 }
@@ -58,7 +58,7 @@ pub fn first_lack(of: Design) -> Lack? {
   seal = disc(made.seal, seal_radius)
   if not page.holds(seal) { return :seal_off_page }
   if made.name.ink.touches(seal) { return :seal_on_name }
-  if made.name.lead.any(dab => dab.touches(seal)) { return :seal_on_tail }
+  if made.name.tail.any(dab => dab.touches(seal)) { return :seal_on_tail }
   if made.has_clear_spots() { none } else { :crowded }
 }
 

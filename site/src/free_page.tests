@@ -109,7 +109,7 @@ test "a stored design that breaks the rules is put right" {
   var made = helpers.otto_with([], [])
   made.move_to(Point { x: 1038, y: 400 })
   expect mismatch(path_of(tab, ".name"), made.name().ink.dabs, 50) is none
-  expect mismatch(path_of(tab, ".lead"), made.name().lead, 10) is none
+  expect mismatch(path_of(tab, ".tail"), made.name().tail, 10) is none
 }
 
 test "designs that can't be read are a fresh start, and cost no signature" {
@@ -135,7 +135,7 @@ test "Draw it draws the line, whatever the spots, and the saved file has the nam
 
   name = helpers.otto_with([], []).name()
   drawn = puzzle.draw(name, [Piece { stroke: :hook }, Piece { stroke: :twirl }])
-  expect mismatch(path_of(tab, ".inked"), name.lead + drawn.dabs, 40) is none
+  expect mismatch(path_of(tab, ".inked"), name.tail + drawn.dabs, 40) is none
   tab.click("Save the signature")
   [file] = tab.downloads() else panic("there should be one download")
   expect file.text() == keepsake.svg(name, drawn.dabs)

@@ -65,8 +65,8 @@ pub fn path_of(tab: BrowserTab, selector: Str) -> Text {
 // marks are on the page, and that the tail ends in the dab that the first stroke begins with.
 pub fn is_well_set(sheet: Puzzle) -> Bool {
   marks = sheet.spots.map(spot => disc(spot, 8)) + [disc(sheet.seal, 28)]
-  lies_on_page(sheet.name.ink.dabs + sheet.name.lead + marks)
-    and sheet.name.lead.last() == puzzle.draw(sheet.name, sheet.answer).dabs.first()
+  lies_on_page(sheet.name.ink.dabs + sheet.name.tail + marks)
+    and sheet.name.tail.last() == puzzle.draw(sheet.name, sheet.answer).dabs.first()
 }
 
 pub fn lies_on_page(dabs: [Dab]) -> Bool { dabs.all(dab => is_on_page(dab)) }

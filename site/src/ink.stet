@@ -83,22 +83,22 @@ pub fn bounds_of(dabs: [Dab]) -> Bounds {
   Bounds { left, top, right, bottom }
 }
 
-const run_length = 48
+const dabs_in_box = 48
 
-// Each run of dabs has its bounds, so a search can pass over most of them.
-pub type Ink { pub readonly dabs: List<Dab>, runs: List<Bounds> }
-  claim @runs.size == @dabs.size.ceil_div(run_length)
-  claim every i in 0..@dabs.size { @runs[i / run_length].holds(@dabs[i]) }
+// There's a box round each stretch of dabs, so a search can pass over most of them.
+pub type Ink { pub readonly dabs: List<Dab>, boxes: List<Bounds> }
+  claim @boxes.size == @dabs.size.ceil_div(dabs_in_box)
+  claim every i in 0..@dabs.size { @boxes[i / dabs_in_box].holds(@dabs[i]) }
 
 pub fn Ink.new(take dabs: List<Dab>) -> Ink {
   claim result.dabs == dabs
 
-  var runs = List<Bounds>()
-  for run in 0..dabs.size.ceil_div(run_length) {
-    runs.push(bounds_of(dabs[run * run_length..min((run + 1) * run_length, dabs.size)]))
+  var boxes = List<Bounds>()
+  for box in 0..dabs.size.ceil_div(dabs_in_box) {
+    boxes.push(bounds_of(dabs[box * dabs_in_box..min((box + 1) * dabs_in_box, dabs.size)]))
   }
 
-  Ink { dabs, runs }
+  Ink { dabs, boxes }
 }
 
 // The position of the first dab that `other` touches, from the position `from` onward.
@@ -110,15 +110,15 @@ pub fn Ink.first_touched(self, other: Dab, from: Size = 0) -> Size? {
   while at < @dabs.size {
     invariant from <= at and every i in from..min(at, @dabs.size) { not @dabs[i].touches(other) }
 
-    run = at / run_length
-    if @runs[run].is_clear_of(other) {
-      prove every i in at..min((run + 1) * run_length, @dabs.size) {
+    box = at / dabs_in_box
+    if @boxes[box].is_clear_of(other) {
+      prove every i in at..min((box + 1) * dabs_in_box, @dabs.size) {
         not @dabs[i].touches(other)
       } by {
-        out_of_reach(@runs[run], @dabs[i], other)
+        out_of_reach(@boxes[box], @dabs[i], other)
       }
 
-      at = (run + 1) * run_length
+      at = (box + 1) * dabs_in_box
     } else if @dabs[at].touches(other) {
       return at
     } else {

@@ -8,7 +8,7 @@ import ./outline
 const margin = 20
 
 pub fn svg(name: Lettering, flourish: [Dab]) -> Text {
-  line = name.lead + flourish
+  line = name.tail + flourish
   bounds = ink.bounds_of(name.ink.dabs + line)
   (left, top) = (bounds.left / grains_in_unit - margin, bounds.top / grains_in_unit - margin)
   width = bounds.width() / grains_in_unit + 2 * margin

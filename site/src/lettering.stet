@@ -3,7 +3,7 @@
 import unicode
 import ./accents { Spacing }
 import ./alphabet
-import ./chain { Nib }
+import ./chain { Pen }
 import ./curve { Knot, Vector }
 import ./dab { Dab, grains_in_unit, to_grains }
 import ./ink { Ink }
@@ -15,32 +15,32 @@ const largest_size = 2.2
 const widest_name = 500.0
 const slant = 0.36
 const hairline = 1.6
-const lead_length = 54
+const tail_length = 54
 const most_accents = 2
 
 // The first hand lets accents run into each other and into their letters. It's kept just as it is,
 // since old addresses are written in it.
 pub type Hand = first | second
 
-// `lead` is the tail that runs from the last letter to `start`, where the first stroke is joined.
-// It belongs to the flourish, so it isn't in `ink`.
+// Each of `runs` is one movement of the pen. `tail` goes from the last letter to `start`, where the
+// first stroke is joined. It belongs to the flourish, so it isn't in `ink`.
 pub type Lettering {
   pub readonly text: Text,
   pub readonly runs: List<List<Dab>>,
   pub readonly ink: Ink,
-  pub readonly lead: List<Dab>,
-  pub readonly start: Nib,
+  pub readonly tail: List<Dab>,
+  pub readonly start: Pen,
 }
   // The page draws `runs`, and the judge reads `ink`. They're the same dabs, down to the dot of an
   // i.
   claim @ink.dabs == @runs.flat_map(run => run)
   // The tail ends at just the place and the width at which the line starts.
-  claim @start.parts == 1 and @lead.last() is some(end) and shape.is_left_by(end, @start)
+  claim @start.parts == 1 and @tail.last() is some(end) and shape.is_left_by(end, @start)
 
 pub fn Lettering.moved(self, by: Point) -> Lettering {
   claim result.text == @text
   claim result.ink.dabs == @ink.dabs.map(dab => dab.moved(by))
-  claim result.lead == @lead.map(dab => dab.moved(by))
+  claim result.tail == @tail.map(dab => dab.moved(by))
   claim result.start.width == @start.width
 
   runs = @runs.map(run => run.map(dab => dab.moved(by)))
@@ -49,25 +49,25 @@ pub fn Lettering.moved(self, by: Point) -> Lettering {
     text: @text,
     runs,
     ink: ink_of(runs),
-    lead: @lead.map(dab => dab.moved(by)),
-    start: Nib { ..@start, at: @start.at.plus(by.times(@start.parts)) },
+    tail: @tail.map(dab => dab.moved(by)),
+    start: Pen { ..@start, at: @start.at.plus(by.times(@start.parts)) },
   }
 }
 
 // The same letters, with a tail that swells to this nib along the same path.
 pub fn Lettering.with_nib(self, nib: NibSize) -> Lettering {
   claim result.text == @text and result.runs == @runs and result.ink == @ink
-  claim result.start == Nib { ..@start, width: nib.width }
-  claim result.lead.size == @lead.size
-  claim every i, was in @lead { result.lead[i].x == was.x and result.lead[i].y == was.y }
+  claim result.start == Pen { ..@start, width: nib.width }
+  claim result.tail.size == @tail.size
+  claim every i, was in @tail { result.tail[i].x == was.x and result.tail[i].y == was.y }
 
-  start = Nib { ..@start, width: nib.width }
-  Lettering { ..copy self, lead: tail(@lead, start), start }
+  start = Pen { ..@start, width: nib.width }
+  Lettering { ..copy self, tail: swelling_tail(@tail, start), start }
 }
 
 // Swells evenly along `path`, from a hairline to the pen's width. The last dab comes from the pen's
 // whole numbers, so that the join doesn't depend on rounding.
-fn tail(path: [Dab], pen: Nib) -> List<Dab> {
+fn swelling_tail(path: [Dab], pen: Pen) -> List<Dab> {
   gain = (F64(pen.width) - hairline) / F64(path.size - 1)
   swelling = List.filled_by(path.size - 1, i => {
     Dab { ..path[i], radius: to_grains((hairline + gain * F64(i)) / 2.0) }
@@ -209,9 +209,9 @@ pub fn write(text: Str, middle: Point, hand: Hand = :first) -> Lettering {
   size = min(largest_size, widest_name / max(row.width, 1.0))
 
   // The tail's end is fixed first, since the joins need it to be at whole numbers.
-  end = Knot { at: Vector { x: row.width + F64(lead_length) / size, y: 6.0 }, degrees: 0.0 }
+  end = Knot { at: Vector { x: row.width + F64(tail_length) / size, y: 6.0 }, degrees: 0.0 }
   start =
-    middle.plus(Point { x: (row.width * size / 2.0).to_int_clamped(0, 999) + lead_length, y: -12 })
+    middle.plus(Point { x: (row.width * size / 2.0).to_int_clamped(0, 999) + tail_length, y: -12 })
   offset = Vector { x: end.at.x + end.at.y * slant, y: -end.at.y } * size
   frame = Frame { origin: Vector { x: F64(start.x), y: F64(start.y) } - offset, size }
 
@@ -222,6 +222,6 @@ pub fn write(text: Str, middle: Point, hand: Hand = :first) -> Lettering {
 
   exit = row.exit else Knot { at: Vector { x: row.width, y: 0.0 }, degrees: 20.0 }
   path = frame.follow([exit, end]).map(point => frame.dab(point, hairline))
-  pen = Nib { at: start, heading: :east, width: NibSize.medium.width }
-  Lettering { text, runs, ink: ink_of(runs), lead: tail(path, pen), start: pen }
+  pen = Pen { at: start, heading: :east, width: NibSize.medium.width }
+  Lettering { text, runs, ink: ink_of(runs), tail: swelling_tail(path, pen), start: pen }
 }

@@ -2,18 +2,18 @@ import ./helpers { letters }
 
 const middle = Point { x: 600, y: 400 }
 
-expect write("Ada", middle).start == Nib { at: Point { x: 765, y: 388 }, heading: :east, width: 3 }
+expect write("Ada", middle).start == Pen { at: Point { x: 765, y: 388 }, heading: :east, width: 3 }
 expect write("Ad4", middle) fails UnknownLetter { letter: "4" }
 expect write("Аня", middle) fails UnknownLetter { letter: "А" }
 
 test "every letter is unbroken, and leads to where the flourish starts" {
   name = write("n{each(letters.chars.list())}", middle)
-  for run in name.runs + NibSize.all.map(nib => name.with_nib(nib).lead) {
+  for run in name.runs + NibSize.all.map(nib => name.with_nib(nib).tail) {
     for i in 1..run.size { expect run[i].touches(Dab { ..run[i - 1], radius: 0 }) }
   }
 
   start = Dab { x: name.start.at.x * 100, y: name.start.at.y * 100, radius: 150 }
-  expect name.lead.last() == start
+  expect name.tail.last() == start
   expect not name.ink.touches(start)
 }
 
@@ -21,7 +21,7 @@ test "every letter is unbroken, and leads to where the flourish starts" {
 test "once the tail has left the name, it doesn't touch it again" {
   name = write("{each("n", "Wilhelmina Montgomery ")}{each(letters.chars.list())}", middle)
   for nib in NibSize.all {
-    touching = name.with_nib(nib).lead.map(dab => name.ink.touches(dab))
+    touching = name.with_nib(nib).tail.map(dab => name.ink.touches(dab))
     clear = touching.find(false) else panic("the tail never leaves the name")
     expect not touching[clear..].has(true)
   }
@@ -31,12 +31,12 @@ test "with any nib, the letters stay, and the tail keeps its path and swells eve
   (nib, width) = each((NibSize.fine, 2), (NibSize.medium, 3), (NibSize.broad, 5))
   usual = write(each("Otto", "I", "Nguyễn.", "W".repeat(24)), middle, hand: :second)
   name = usual.with_nib(nib)
-  expect name.runs == usual.runs and name.start == Nib { ..usual.start, width }
-  expect name.lead.map(dab => (dab.x, dab.y)) == usual.lead.map(dab => (dab.x, dab.y))
+  expect name.runs == usual.runs and name.start == Pen { ..usual.start, width }
+  expect name.tail.map(dab => (dab.x, dab.y)) == usual.tail.map(dab => (dab.x, dab.y))
 
   // Each radius is within half a grain of a straight rise from the hairline's 80.
-  steps = name.lead.size - 1
-  for i, dab in name.lead {
+  steps = name.tail.size - 1
+  for i, dab in name.tail {
     expect ((dab.radius - 80) * steps - (width * 50 - 80) * i).abs() * 2 <= steps
   }
 

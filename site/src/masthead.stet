@@ -23,7 +23,7 @@ fn title_path() -> Text {
     panic("the title can't be written")
   }
 
-  outline.of_runs(title.runs + [title.lead])
+  outline.of_runs(title.runs + [title.tail])
 }
 
 pub view Masthead(current: Sheet?) {

@@ -30,7 +30,7 @@ pub fn open_new_puzzle(name: Str, count: StrokeCount) {
 // The name's runs and its tail.
 fn preview(name: Str) -> List<List<Dab>> {
   written = lettering.write(name, Point { x: 0, y: 0 }, hand: :second) catch _ { return [] }
-  written.runs + [written.lead]
+  written.runs + [written.tail]
 }
 
 pub view NameForm(on.done) {

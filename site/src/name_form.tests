@@ -26,7 +26,7 @@ test "a name that's now written differently is so everywhere, at an address of t
   name = each("Nguyễn", "Šťastný Veľký")
   tab = open_form(name)
   specimen = lettering.write(name, Point { x: 0, y: 0 }, hand: :second)
-  expect path_of(tab, ".specimen path") == outline.of_runs(specimen.runs + [specimen.lead])
+  expect path_of(tab, ".specimen path") == outline.of_runs(specimen.runs + [specimen.tail])
 
   tab.click("Set me a flourish")
   address = tab.address()
@@ -48,7 +48,7 @@ test "a name that's now written differently is so everywhere, at an address of t
   expect friend.address().ends_with("&hand=2") and friend.address() != address
   friend.click("Copybook")
   wait(1s)
-  expect path_of(friend, ".own .name") == outline.of_runs(written.runs + [written.lead])
+  expect path_of(friend, ".own .name") == outline.of_runs(written.runs + [written.tail])
   friend.click(css(".own a"))
   expect friend.address() == address
 }
@@ -57,7 +57,7 @@ test "any other name is written as before, at an address of the old kind" {
   name = each("Zoë Marsh", "François")
   tab = open_form(name)
   before = lettering.write(name, Point { x: 0, y: 0 })
-  expect path_of(tab, ".specimen path") == outline.of_runs(before.runs + [before.lead])
+  expect path_of(tab, ".specimen path") == outline.of_runs(before.runs + [before.tail])
   expect tab.attribute(css(".specimen"), "viewBox") == "-290 -150 620 230"
   tab.click("Set me a flourish")
   expect tab.address().cut_text("&strokes=3&seed=").1?.to_int() is not none

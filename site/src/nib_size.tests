@@ -60,8 +60,8 @@ test "Broad takes a line clear of the name, and is what the pen draws and the fi
   ]
   name = otto_with([], [], nib: :broad).name()
   inked = path_of(tab, ".inked")
-  expect name.lead.last() == dab.Dab { x: 76_000, y: 38_800, radius: 250 }
-  expect mismatch(inked, name.lead + puzzle.draw(name, pieces).dabs, 20) is none
+  expect name.tail.last() == dab.Dab { x: 76_000, y: 38_800, radius: 250 }
+  expect mismatch(inked, name.tail + puzzle.draw(name, pieces).dabs, 20) is none
 
   tab.click("Save the signature")
   [file] = tab.downloads() else panic("there should be one download")
@@ -128,7 +128,7 @@ test "the nib is saved, shared and pictured with its own design, and reaches no 
   name = otto_with([], [], nib: :fine).name()
   drawn = puzzle.draw(name, [Piece { stroke: :hook }, Piece { stroke: :twirl }])
   expect path_of(tab, ".designs .flourish") == outline.of_run(drawn.dabs)
-  expect path_of(tab, ".designs .name") == outline.of_runs(name.runs + [name.lead])
+  expect path_of(tab, ".designs .name") == outline.of_runs(name.runs + [name.tail])
   expect tab.attribute(css(".designs .seal"), "transform") == "translate(415 417)"
 
   tab.visit("/?design=Ada")

@@ -1,4 +1,4 @@
-import ./chain { Nib }
+import ./chain { Pen }
 import ./helpers
 import ./lettering
 import ./plane { Point }
@@ -16,7 +16,7 @@ test "a run's outline is as wide as its dabs, and has round ends" {
 test "every letter is drawn within half a unit of its dabs" {
   name = lettering.write("n{each(helpers.letters.chars.list())}n", Point { x: 600, y: 400 })
   expect mismatch(of_runs(name.runs), name.ink.dabs, 50) is none
-  expect mismatch(of_run(name.lead), name.lead, 10) is none
+  expect mismatch(of_run(name.tail), name.tail, 10) is none
 }
 
 test "every stroke is drawn within a tenth of a unit of its dabs, at a scale of 1" {
@@ -26,7 +26,7 @@ test "every stroke is drawn within a tenth of a unit of its dabs, at a scale of 
     is_mirrored: each(false, true),
   }
 
-  pen = Nib { at: Point { x: 0, y: 0 }, heading: :east, width: piece.first_width() }
+  pen = Pen { at: Point { x: 0, y: 0 }, heading: :east, width: piece.first_width() }
   dabs = shape.dabs_of(chain.attach(piece, pen).placement)
   expect mismatch(of_run(dabs), dabs, 10) is none
 }

@@ -85,7 +85,7 @@ pub fn Candidate.picture(self) -> Picture? {
 
 fn picture_of(made: Puzzle, flourish: Flourish) -> Picture {
   Picture {
-    name: outline.of_runs(made.name.runs + [made.name.lead]),
+    name: outline.of_runs(made.name.runs + [made.name.tail]),
     flourish: outline.of_run(flourish.dabs),
     seal: made.seal,
   }

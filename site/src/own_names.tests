@@ -81,7 +81,7 @@ test "signatures are listed, and one is still whole after its line is changed" {
   flourish = puzzle.draw(made.name, answer).dabs
   entry = ".own li:nth-child(2)"
   expect mismatch(path_of(tab, "{entry} .flourish"), flourish, 40) is none
-  expect mismatch(path_of(tab, "{entry} .name"), made.name.ink.dabs + made.name.lead, 50) is none
+  expect mismatch(path_of(tab, "{entry} .name"), made.name.ink.dabs + made.name.tail, 50) is none
   expect tab.attribute(css("{entry} .wax"), "transform") == "translate({made.seal.x} {made.seal.y})"
 
   tab.click(css("{entry} a"))
@@ -225,7 +225,7 @@ test "a design is pictured as it's left, opens its free page, and goes with Star
   flourish = puzzle.draw(name, [Piece { stroke: :hook }, twirl]).dabs
   expect tab.is_visible("Your designs") and tab.texts(css(".tally")) == ["0/12"]
   expect mismatch(path_of(tab, ".designs .flourish"), flourish, 40) is none
-  expect mismatch(path_of(tab, ".designs .name"), name.ink.dabs + name.lead, 50) is none
+  expect mismatch(path_of(tab, ".designs .name"), name.ink.dabs + name.tail, 50) is none
   expect tab.attribute(css(".designs .spot"), "transform") == "translate(665 538)"
   expect tab.attribute(css(".designs .seal"), "transform") == "translate(243 432)"
 

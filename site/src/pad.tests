@@ -239,7 +239,7 @@ test "two tabs share every move, neither undoes the other's, and the name stays 
     }
 
     leaf = tab.bounding_box(css(".leaf"))
-    for box in tab.bounding_boxes(css(".name, .lead")) {
+    for box in tab.bounding_boxes(css(".name, .tail")) {
       expect leaf.x - 0.5 <= box.x and box.x + box.width <= leaf.x + leaf.width + 0.5
       expect leaf.y - 0.5 <= box.y and box.y + box.height <= leaf.y + leaf.height + 0.5
     }

@@ -17,7 +17,7 @@ test "the name that's drawn is the one that's judged, with its dots and accents"
   )
   tab = open_tab(address)
   expect mismatch(path_of(tab, ".name"), name.ink.dabs, 50) is none
-  expect mismatch(path_of(tab, ".lead"), name.lead, 10) is none
+  expect mismatch(path_of(tab, ".tail"), name.tail, 10) is none
 }
 
 test "the leaf, the seal and the spots have the sizes that the judge gives them" {
@@ -60,7 +60,7 @@ test "on the screen, everything lies on the leaf where the judge has it" {
   tab.resize(width, height)
   tab.click("Add the Curl")
   expect offset(tab, ".name", sheet.name.ink.dabs) < 0.5
-  expect offset(tab, ".lead", sheet.name.lead) < 0.5
+  expect offset(tab, ".tail", sheet.name.tail) < 0.5
   expect offset(tab, ".draft path", flourish.inks[0]) < 0.5
   expect offset(tab, ".target", [Dab { x: 53_500, y: 28_000, radius: 2800 }]) < 0.5
   expect offset(tab, ".spot path", [Dab { x: 83_000, y: 49_500, radius: 800 }]) < 1.2
@@ -72,6 +72,6 @@ test "on the screen, everything lies on the leaf where the judge has it" {
   tab.click("Reverse the Sweep")
   tab.click("Add the Sweep")
   wait(3s)
-  expect offset(tab, ".inked", sheet.name.lead + flourish.dabs) < 0.5
+  expect offset(tab, ".inked", sheet.name.tail + flourish.dabs) < 0.5
   expect tab.attribute(css(".wax"), "transform") == "translate(535 280)"
 }

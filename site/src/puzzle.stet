@@ -40,7 +40,7 @@ const clearance = 6
 
 // Whether each spot stands apart from the name, its tail, the seal and the other spots.
 pub fn Puzzle.has_clear_spots(self) -> Bool {
-  var taken = @name.ink.dabs + @name.lead + [disc(@seal, seal_radius + clearance)]
+  var taken = @name.ink.dabs + @name.tail + [disc(@seal, seal_radius + clearance)]
   for center in @spots {
     room = disc(center, spot_radius + clearance)
     if taken.any(dab => dab.touches(room)) { return false }
@@ -70,7 +70,7 @@ pub fn draw(name: Lettering, pieces: [Piece]) -> Flourish {
   claim every i in 1..result.inks.size { result.inks[i].first() == result.inks[i - 1].last() }
 
   // So does the first, with the dab that the name's tail ends with.
-  claim if not pieces.is_empty() { result.inks[0].first() == name.lead.last() }
+  claim if not pieces.is_empty() { result.inks[0].first() == name.tail.last() }
 
   links = chain.lay(name.start, pieces)
   inks = links.map(link => shape.dabs_of(link.placement))
@@ -84,7 +84,7 @@ pub fn draw(name: Lettering, pieces: [Piece]) -> Flourish {
   }
 
   if not pieces.is_empty() {
-    proof shape.leave_one_dab(name.start, links[0].entry, name.lead[name.lead.size - 1], inks[0][0])
+    proof shape.leave_one_dab(name.start, links[0].entry, name.tail[name.tail.size - 1], inks[0][0])
   }
 
   Flourish { links, inks, dabs: inks.flat_map(dabs => dabs) }
@@ -127,7 +127,7 @@ fn Flourish.piece_at(self, position: Size) -> Piece {
   panic("the position is past the end of the line")
 }
 
-// A fault's position is in `flourish.dabs`. A spot's counts the name's lead first, since that can
+// A fault's position is in `flourish.dabs`. A spot's counts the name's tail first, since that can
 // be part of a ring.
 pub data Verdict {
   flourish: Flourish,
@@ -166,7 +166,7 @@ pub fn judge(puzzle: Puzzle, arrangement: Arrangement) -> Verdict {
   claim result.fault == fault.first_fault(dabs, puzzle.name.ink)
   claim result.spots.size == puzzle.spots.size
   claim every i, center in puzzle.spots {
-    (result.spots[i] is :circled(_)) == spot.is_circled(puzzle.name.lead + dabs, disc(center, 8))
+    (result.spots[i] is :circled(_)) == spot.is_circled(puzzle.name.tail + dabs, disc(center, 8))
   }
 
   claim result.is_at_seal == (dabs.size > 0 and is_on_seal(dabs[dabs.size - 1], puzzle.seal))
@@ -183,7 +183,7 @@ pub fn judge(puzzle: Puzzle, arrangement: Arrangement) -> Verdict {
 
   flourish = draw(puzzle.name, arrangement.line)
   first_fault = fault.first_fault(flourish.dabs, puzzle.name.ink)
-  line = Ink(puzzle.name.lead + flourish.dabs)
+  line = Ink(puzzle.name.tail + flourish.dabs)
   spots = puzzle.spots.map(center => spot.state_of(disc(center, spot_radius), line))
   is_at_seal = ends_at_seal(flourish.dabs, puzzle.seal)
   is_signed = arrangement.tray.is_empty()

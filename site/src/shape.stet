@@ -1,5 +1,5 @@
 // The curve of each stroke, and the ink that it leaves once it's placed.
-import ./chain { Nib, Placement }
+import ./chain { Pen, Placement }
 import ./curve { Knot, Vector }
 import ./dab { Dab, grains_in_unit, to_grains }
 import ./plane { Point }
@@ -72,14 +72,14 @@ spec fn rounds_down_to(top: Int, bottom: Int, whole: Int) -> Bool {
 
 // Whether this is the dab that the pen leaves there: its place rounded down to a whole grain, and
 // its radius rounded up.
-pub spec fn is_left_by(dab: Dab, pen: Nib) -> Bool {
+pub spec fn is_left_by(dab: Dab, pen: Pen) -> Bool {
   rounds_down_to(pen.at.x * 100, pen.parts, dab.x)
     and rounds_down_to(pen.at.y * 100, pen.parts, dab.y)
     and rounds_down_to(-pen.width * 50, pen.parts, -dab.radius)
 }
 
-// Two nibs that match leave the very same dab, though their numbers aren't in the same parts.
-pub proof fn leave_one_dab(a: Nib, b: Nib, first: Dab, second: Dab) {
+// Two pens that match leave the very same dab, though their numbers aren't in the same parts.
+pub proof fn leave_one_dab(a: Pen, b: Pen, first: Dab, second: Dab) {
   require chain.matches(a, b) and is_left_by(first, a) and is_left_by(second, b)
   claim first == second
 
@@ -94,7 +94,7 @@ proof fn round_alike(a: Int, a_parts: Int, a_whole: Int, b: Int, b_parts: Int, b
   claim a_whole == b_whole
 }
 
-pub spec fn runs_between(dabs: [Dab], entry: Nib, exit: Nib) -> Bool {
+pub spec fn runs_between(dabs: [Dab], entry: Pen, exit: Pen) -> Bool {
   dabs.size > 1 and is_left_by(dabs[0], entry) and is_left_by(dabs[dabs.size - 1], exit)
 }
 

@@ -1,7 +1,7 @@
-import ./chain { Nib }
+import ./chain { Pen }
 import ./stroke { Piece }
 
-const start = Nib { at: Point { x: 100, y: 200 }, heading: :east, width: 3 }
+const start = Pen { at: Point { x: 100, y: 200 }, heading: :east, width: 3 }
 
 // The way that the pen goes from one dab to another, as a vector of length 1.
 fn direction(from: Dab, to: Dab) -> Vector {

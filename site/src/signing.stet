@@ -10,7 +10,7 @@ pub view Signing(sheet: Puzzle, verdict: Verdict) {
   // How much of the movement's time has passed, from 0 to 1.
   var progress = if Window.matches_media("(prefers-reduced-motion: reduce)") { 1.0 } else { 0.0 }
 
-  live line = sheet.name.lead + verdict.flourish.dabs
+  live line = sheet.name.tail + verdict.flourish.dabs
   live whole = outline.of_run(@line)
   live drawn = dabs_drawn(@progress, @line.size)
 

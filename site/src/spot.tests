@@ -1,5 +1,5 @@
 import random
-import ./chain { Nib }
+import ./chain { Pen }
 import ./lettering
 import ./plane { Point }
 import ./puzzle { Puzzle }
@@ -90,7 +90,7 @@ test "a spot is circled just when water can't reach it" {
     }
   })
 
-  start = Nib { at: Point { x: 0, y: 0 }, heading: :east, width: 3 }
+  start = Pen { at: Point { x: 0, y: 0 }, heading: :east, width: 3 }
   line = Ink(chain.lay(start, pieces).flat_map(link => shape.dabs_of(link.placement)))
   bounds = ink.bounds_of(line.dabs)
   is_wet = flood(line.dabs, bounds)
@@ -113,8 +113,8 @@ fn is_wet_at(spot: Point, is_wet: [List<Bool>], bounds: ink.Bounds) -> Bool {
 fn judged_like_water(pieces: [Piece]) -> List<Point> {
   name = lettering.write("Ada", Point { x: 400, y: 400 })
   flourish = puzzle.draw(name, pieces)
-  bounds = ink.bounds_of(name.lead + flourish.dabs)
-  is_wet = flood(name.lead + flourish.dabs, bounds)
+  bounds = ink.bounds_of(name.tail + flourish.dabs)
+  is_wet = flood(name.tail + flourish.dabs, bounds)
   var dry = List<Point>(), wet = List<Point>()
   for x in bounds.left / 100 + 1..bounds.right / 100 by 10 {
     for y in bounds.top / 100 + 1..bounds.bottom / 100 by 10 {
