@@ -55,7 +55,7 @@ view PuzzleScreen(source: Source) {
 
   if @puzzle is some(puzzle) {
     (title, lesson) = heading(source, puzzle)
-    <Desk source={source} sheet={puzzle} title={title} lesson={lesson}>
+    <Desk source={source} puzzle={puzzle} title={title} lesson={lesson}>
       <WayOn source={source}/>
     </Desk>
   } else if source is :made_up(order) {

@@ -6,30 +6,30 @@ import ./progress
 import ./puzzle { Puzzle }
 import ./source { Source }
 
-pub helper attempt(source: Source, sheet: Puzzle) {
+pub helper attempt(source: Source, puzzle: Puzzle) {
   pub live edits = editing(
-    progress.draft(source, sheet),
+    progress.draft(source, puzzle),
     on.save: progress.remember(source, value, @verdict.is_signed),
   )
 
   pub live arrangement = @edits.current
-  pub live cards = handling(sheet, @arrangement, on.change: @edits.change(it => it = copy value))
+  pub live cards = handling(puzzle, @arrangement, on.change: @edits.change(it => it = copy value))
   pub live verdict = @cards.verdict
 
   // This stands between the storage and the judge, so that a move doesn't judge the signature
   // again.
   live stored_signature = progress.stored_signature(source)
-  pub live has_signature = sheet.signed_with(@stored_signature) is not none
+  pub live has_signature = puzzle.signed_with(@stored_signature) is not none
   pub live can_show_signature = not @verdict.is_signed and @has_signature
 
-  pub fn start_over() { @edits.change(it => it = sheet.deal()) }
+  pub fn start_over() { @edits.change(it => it = puzzle.deal()) }
 
-  pub fn show_signature() { @edits.change(it => it = sheet.arranged(@stored_signature)) }
+  pub fn show_signature() { @edits.change(it => it = puzzle.arranged(@stored_signature)) }
 
   pub fn give_hint() {
     if @verdict.is_signed { return }
     var message: Text? = none
-    @edits.change(it => message = hint.give(edit it, sheet.answer))
+    @edits.change(it => message = hint.give(edit it, puzzle.answer))
     @edits.advise(message)
   }
 }

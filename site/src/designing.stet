@@ -28,10 +28,10 @@ pub helper designing(blank: Design) {
   // How many times the pen has been asked to draw the line as it is now.
   pub var drawings = 0
 
-  pub live sheet = @shown.puzzle()
+  pub live puzzle = @shown.puzzle()
 
   pub live cards = handling(
-    @sheet,
+    @puzzle,
     @design.arrangement,
     on.change: @edits.change(it => it.arrange(value.line, value.tray)),
   )

@@ -14,18 +14,18 @@ import ./stage { Stage }
 import ./tools { Shortcut, Tools }
 
 // `children` says where to go next, and shows once the puzzle is signed.
-pub view Desk(source: Source, sheet: Puzzle, title: Str, lesson: Str, children: view()) {
-  live game = attempt(source, sheet)
+pub view Desk(source: Source, puzzle: Puzzle, title: Str, lesson: Str, children: view()) {
+  live game = attempt(source, puzzle)
 
   <Room
-    current={if source is :sheet(open) { open } else { none }}
+    current={if source is :sheet(sheet) { sheet } else { none }}
     title={title}
     lesson={lesson}
     edits={@game.edits}
     cards={@game.cards}
     on.hint={@game.give_hint()}
   >
-    view stage() { <Stage sheet={sheet} game={@game}>children()</Stage> }
+    view stage() { <Stage puzzle={puzzle} game={@game}>children()</Stage> }
     <Bench cards={@game.cards}/>
     view toolbar() { <Tools game={@game}/> }
   </Room>

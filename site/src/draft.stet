@@ -10,15 +10,15 @@ import ./puzzle { Puzzle, Verdict }
 import ./shape
 import ./stroke { Stroke }
 
-pub view Plan(sheet: Puzzle, seal: Point?, cards: handling) {
+pub view Plan(puzzle: Puzzle, seal: Point?, cards: handling) {
   live verdict = cards.trial_verdict else cards.verdict
 
   if seal is some(at) { <Seal at={at} is_reached={@verdict.is_at_seal}/> }
-  for i, at in sheet.spots key i { <InkSpot at={at} state={@verdict.spots[i]}/> }
-  <path class="tail" d={outline.of_run(sheet.name.tail)}/>
+  for i, at in puzzle.spots key i { <InkSpot at={at} state={@verdict.spots[i]}/> }
+  <path class="tail" d={outline.of_run(puzzle.name.tail)}/>
   <Ghost cards={cards}/>
   <Draft verdict={@verdict} pointed_at={cards.pointed_at}/>
-  <Tip pen={chain.pen_after(sheet.name.start, @verdict.flourish.links)}/>
+  <Tip pen={chain.pen_after(puzzle.name.start, @verdict.flourish.links)}/>
   if @verdict.fault is some(fault) {
     <FaultMark fault={fault} dab={@verdict.flourish.dabs[fault.at]}/>
   }

@@ -1,14 +1,15 @@
 import test_tabs { css, open_tab, wait }
 import ./helpers { line, open_with, path_of, status }
+import ./puzzle { draw, judge }
 import ./sheets { Sheet }
 import ./stroke { Piece }
 import ./tracing { mismatch }
 
 with test_tabs
 
-// The sheet's strokes in the order of `picks`, and turned as they say.
-fn picked(sheet: Puzzle, picks: [(u8, Bool, Bool)]) -> List<Piece> {
-  var left = sheet.answer, pieces = List<Piece>()
+// The puzzle's strokes in the order of `picks`, and turned as they say.
+fn picked(puzzle: Puzzle, picks: [(u8, Bool, Bool)]) -> List<Piece> {
+  var left = puzzle.answer, pieces = List<Piece>()
   for (pick, is_reversed, is_mirrored) in picks {
     if left.is_empty() { break }
     pieces.push(Piece {
@@ -27,27 +28,27 @@ fn follows(path: Str, dabs: [Dab]) -> Bool {
 }
 
 test "any line is drawn as it's judged, and so is its first fault" (
-  which: Sheet,
+  sheet: Sheet,
   picks: List<(u8, Bool, Bool)>,
 ) {
   set_time_limit(120s)
 
-  sheet = which.puzzle()
-  pieces = picked(sheet, picks)
-  verdict = puzzle.judge(sheet, sheet.arranged(pieces))
-  tab = open_with(which.name, "drafts", pieces)
+  puzzle = sheet.puzzle()
+  pieces = picked(puzzle, picks)
+  verdict = judge(puzzle, puzzle.arranged(pieces))
+  tab = open_with(sheet.name, "drafts", pieces)
   expect line(tab) == pieces.map(piece => Text(piece.stroke.title))
   expect (status(tab) == "Signed and sealed.") == verdict.is_signed
   if verdict.is_signed { return }
 
-  for i, at in sheet.spots {
+  for i, at in puzzle.spots {
     drawn = ".spot[transform='translate({at.x} {at.y})']"
     expect tab.count(css(drawn)) == 1
     expect tab.count(css("{drawn}.circled")) == Int(verdict.spots[i] is :circled(_))
     expect tab.count(css("{drawn}.smudged")) == Int(verdict.spots[i] is :smudged(_))
   }
 
-  expect tab.attribute(css(".seal"), "transform") == "translate({sheet.seal.x} {sheet.seal.y})"
+  expect tab.attribute(css(".seal"), "transform") == "translate({puzzle.seal.x} {puzzle.seal.y})"
   expect tab.count(css(".seal.reached")) == Int(verdict.is_at_seal)
 
   // The ink is solid up to the fault, and faint from there on.
@@ -72,12 +73,9 @@ test "any line is drawn as it's judged, and so is its first fault" (
 }
 
 test "the pen draws all of the line that was judged" {
-  sheet = Sheet.theodora.puzzle()
-  tab = open_with("theodora", "drafts", sheet.answer)
+  puzzle = Sheet.theodora.puzzle()
+  tab = open_with("theodora", "drafts", puzzle.answer)
   tab.set_frame_rate(10)
   wait(5s)
-  expect follows(
-    path_of(tab, ".inked"),
-    sheet.name.tail + puzzle.draw(sheet.name, sheet.answer).dabs,
-  )
+  expect follows(path_of(tab, ".inked"), puzzle.name.tail + draw(puzzle.name, puzzle.answer).dabs)
 }

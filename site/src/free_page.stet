@@ -55,9 +55,9 @@ view DesignStage(work: designing) {
     <Pad work={work}>
       if work.drawings > 0 and work.can_draw and work.cards.trial_verdict is none {
         <Ghost cards={work.cards}/>
-        <Signing key={work.drawings} sheet={work.sheet} verdict={work.cards.verdict}/>
+        <Signing key={work.drawings} puzzle={work.puzzle} verdict={work.cards.verdict}/>
       } else {
-        <Plan sheet={work.sheet} seal={@seal} cards={work.cards}/>
+        <Plan puzzle={work.puzzle} seal={@seal} cards={work.cards}/>
       }
     </Pad>
     view footer() {
@@ -69,7 +69,7 @@ view DesignStage(work: designing) {
           <Icon name={icons.pen_tool}/>"Draw it"
         </button>
         <SaveButton
-          name={work.sheet.name}
+          name={work.puzzle.name}
           flourish={work.cards.verdict.flourish}
           disabled={not work.can_draw}
         />

@@ -2,11 +2,11 @@
 import ./arrangement { Arrangement, Pile }
 import ./chain
 import ./pointing { Event, Pointing }
-import ./puzzle { Puzzle }
+import ./puzzle { Puzzle, judge }
 import ./stroke { Piece, Stroke }
 
 // The arrangement isn't kept here. `on.change` is given what a move makes of it.
-pub helper handling(sheet: Puzzle, laid: Arrangement, on.change: Arrangement) {
+pub helper handling(puzzle: Puzzle, laid: Arrangement, on.change: Arrangement) {
   pub live arrangement = laid
 
   var pointing = Pointing()
@@ -15,9 +15,9 @@ pub helper handling(sheet: Puzzle, laid: Arrangement, on.change: Arrangement) {
   // What there would be if the card that's being dragged were dropped where it is.
   var trial: Arrangement? = none
 
-  pub live verdict = puzzle.judge(sheet, @arrangement)
-  pub live trial_verdict = @trial.map(trial => puzzle.judge(sheet, trial))
-  live pen = chain.pen_after(sheet.name.start, @verdict.flourish.links)
+  pub live verdict = judge(puzzle, @arrangement)
+  pub live trial_verdict = @trial.map(trial => judge(puzzle, trial))
+  live pen = chain.pen_after(puzzle.name.start, @verdict.flourish.links)
 
   // Where each stroke in the tray would lie if it came next.
   pub live offers = @arrangement.tray.map(piece => chain.attach(piece, @pen))

@@ -5,7 +5,7 @@ import ./design { Design }
 import ./hint
 import ./nib_size { NibSize }
 import ./plane { Point }
-import ./puzzle { Puzzle, disc }
+import ./puzzle { Puzzle, disc, draw, judge }
 import ./stroke { Piece, Stroke }
 
 // Every letter that the pen knows, and one with each accent.
@@ -63,10 +63,10 @@ pub fn path_of(tab: BrowserTab, selector: Str) -> Text {
 
 // The judge looks for faults only in the strokes. So this checks that the name, its tail and the
 // marks are on the page, and that the tail ends in the dab that the first stroke begins with.
-pub fn is_well_set(sheet: Puzzle) -> Bool {
-  marks = sheet.spots.map(spot => disc(spot, 8)) + [disc(sheet.seal, 28)]
-  lies_on_page(sheet.name.ink.dabs + sheet.name.tail + marks)
-    and sheet.name.tail.last() == puzzle.draw(sheet.name, sheet.answer).dabs.first()
+pub fn is_well_set(puzzle: Puzzle) -> Bool {
+  marks = puzzle.spots.map(spot => disc(spot, 8)) + [disc(puzzle.seal, 28)]
+  lies_on_page(puzzle.name.ink.dabs + puzzle.name.tail + marks)
+    and puzzle.name.tail.last() == draw(puzzle.name, puzzle.answer).dabs.first()
 }
 
 pub fn lies_on_page(dabs: [Dab]) -> Bool { dabs.all(dab => is_on_page(dab)) }
@@ -148,10 +148,10 @@ pub fn ten_strokes() -> List<Piece> {
 }
 
 // Whether one hint for each stroke in the tray signs the puzzle.
-pub fn signs_by_hints(sheet: Puzzle) -> Bool {
-  var arrangement = sheet.deal()
-  for _ in 0..sheet.deal().tray.size { _ = hint.give(edit arrangement, sheet.answer) }
-  puzzle.judge(sheet, arrangement).is_signed
+pub fn signs_by_hints(puzzle: Puzzle) -> Bool {
+  var arrangement = puzzle.deal()
+  for _ in 0..puzzle.deal().tray.size { _ = hint.give(edit arrangement, puzzle.answer) }
+  judge(puzzle, arrangement).is_signed
 }
 
 // Designs Otto's flourish on his free page, and presses Set as a puzzle.

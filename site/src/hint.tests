@@ -1,4 +1,4 @@
-import ./puzzle
+import ./puzzle { judge }
 import ./sheets { Sheet }
 
 const answer: List<Piece> = Sheet.scheherazade.puzzle().answer
@@ -25,8 +25,8 @@ test "a hint says what it did" {
 }
 
 test "hints sign every sheet, from a line that's all wrong" {
-  sheet = each(Sheet.all).puzzle()
-  var arrangement = sheet.arranged(sheet.answer.reversed().map(piece => piece.mirrored()))
-  for _ in sheet.answer { expect give(edit arrangement, sheet.answer) is not none }
-  expect arrangement.line == sheet.answer and puzzle.judge(sheet, arrangement).is_signed
+  puzzle = each(Sheet.all).puzzle()
+  var arrangement = puzzle.arranged(puzzle.answer.reversed().map(piece => piece.mirrored()))
+  for _ in puzzle.answer { expect give(edit arrangement, puzzle.answer) is not none }
+  expect arrangement.line == puzzle.answer and judge(puzzle, arrangement).is_signed
 }

@@ -94,8 +94,8 @@ pub view Pad(work: designing, children: view()) {
   }
 
   <Paper
-    name={work.sheet.name}
-    label="The name {work.sheet.name.text}, with its flourish"
+    name={work.puzzle.name}
+    label="The name {work.puzzle.name.text}, with its flourish"
     role="application"
     class="pad"
     class.held={@holds_name}

@@ -3,7 +3,7 @@ import ./commission { Commission }
 import ./dab { Dab, to_units }
 import ./helpers { open_ada, path_of }
 import ./ink
-import ./puzzle
+import ./puzzle { draw }
 import ./sheets { Sheet }
 import ./tracing { mismatch }
 
@@ -53,14 +53,14 @@ fn offset(tab: BrowserTab, selector: Str, dabs: [Dab]) -> F64 {
 
 // Chromium lays this out, so a style or a transform that moved something would show.
 test "on the screen, everything lies on the leaf where the judge has it" {
-  sheet = Sheet.ada.puzzle()
-  flourish = puzzle.draw(sheet.name, sheet.answer)
+  puzzle = Sheet.ada.puzzle()
+  flourish = draw(puzzle.name, puzzle.answer)
   (width, height) = each((1400, 900), (360, 700))
   tab = open_ada()
   tab.resize(width, height)
   tab.click("Add the Curl")
-  expect offset(tab, ".name", sheet.name.ink.dabs) < 0.5
-  expect offset(tab, ".tail", sheet.name.tail) < 0.5
+  expect offset(tab, ".name", puzzle.name.ink.dabs) < 0.5
+  expect offset(tab, ".tail", puzzle.name.tail) < 0.5
   expect offset(tab, ".draft path", flourish.inks[0]) < 0.5
   expect offset(tab, ".target", [Dab { x: 53_500, y: 28_000, radius: 2800 }]) < 0.5
   expect offset(tab, ".spot path", [Dab { x: 83_000, y: 49_500, radius: 800 }]) < 1.2
@@ -72,6 +72,6 @@ test "on the screen, everything lies on the leaf where the judge has it" {
   tab.click("Reverse the Sweep")
   tab.click("Add the Sweep")
   wait(3s)
-  expect offset(tab, ".inked", sheet.name.tail + flourish.dabs) < 0.5
+  expect offset(tab, ".inked", puzzle.name.tail + flourish.dabs) < 0.5
   expect tab.attribute(css(".wax"), "transform") == "translate(535 280)"
 }

@@ -36,9 +36,9 @@ pub live signed_count = @signatures.count(signature => signature is not none)
 pub live own_signatures =
   own_names.candidates(@saved.value.signed).map(candidate => Entry.signature(candidate))
 
-pub fn draft(source: Source, sheet: Puzzle) -> Arrangement {
+pub fn draft(source: Source, puzzle: Puzzle) -> Arrangement {
   key = source.key()
-  sheet.resumed(@saved.value.drafts.get(key) else [], @saved.value.trays.get(key) else [])
+  puzzle.resumed(@saved.value.drafts.get(key) else [], @saved.value.trays.get(key) else [])
 }
 
 // The judge hasn't seen this line. It's empty if none is stored.

@@ -1,7 +1,7 @@
 import test_tabs { css }
 import ./helpers { open_ada, sign_ada, status }
 import ./plane { Point }
-import ./puzzle { Puzzle }
+import ./puzzle { Puzzle, judge }
 import ./sheets { Sheet }
 
 with test_tabs
@@ -35,9 +35,9 @@ test "the right line is signed" {
 
 // What's said of the Ada sheet's answer, if its spots were elsewhere.
 fn said_with_spots(spots: [Point]) -> Text {
-  sheet = Puzzle { ..Sheet.ada.puzzle(), spots }
-  arrangement = sheet.arranged(sheet.answer)
-  describe(arrangement, puzzle.judge(sheet, arrangement))
+  puzzle = Puzzle { ..Sheet.ada.puzzle(), spots }
+  arrangement = puzzle.arranged(puzzle.answer)
+  describe(arrangement, judge(puzzle, arrangement))
 }
 
 test "a spot that's missed or run over is reported" {

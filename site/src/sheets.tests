@@ -1,5 +1,6 @@
 import ./arrangement { Arrangement }
 import ./helpers
+import ./puzzle { judge }
 
 test "every sheet can be signed" { expect each(Sheet.all).puzzle().is_solvable() }
 
@@ -8,15 +9,15 @@ test "every sheet lies on the page" { expect helpers.is_well_set(each(Sheet.all)
 test "every sheet's spots are clear" { expect each(Sheet.all).puzzle().has_clear_spots() }
 
 // Tries every order and every turning of what's left in the tray.
-fn solutions(sheet: Puzzle, so_far: Arrangement) -> List<List<Piece>> {
+fn solutions(puzzle: Puzzle, so_far: Arrangement) -> List<List<Piece>> {
   if so_far.tray.is_empty() {
-    return if puzzle.judge(sheet, so_far).is_signed { [so_far.line] } else { [] }
+    return if judge(puzzle, so_far).is_signed { [so_far.line] } else { [] }
   }
 
   so_far.tray.flat_map(piece => {
     stroke = piece.stroke
     [plain(stroke), reversed(stroke), mirrored(stroke), both(stroke)].flat_map(turned => {
-      solutions(sheet, sheet.arranged(so_far.line + [turned]))
+      solutions(puzzle, puzzle.arranged(so_far.line + [turned]))
     })
   })
 }
@@ -24,6 +25,6 @@ fn solutions(sheet: Puzzle, so_far: Arrangement) -> List<List<Piece>> {
 test "the first five sheets have one answer each, so their lessons can't be skipped" {
   set_time_limit(120s)
 
-  sheet = each(Sheet.all[..5]).puzzle()
-  expect solutions(sheet, sheet.deal()) == [sheet.answer]
+  puzzle = each(Sheet.all[..5]).puzzle()
+  expect solutions(puzzle, puzzle.deal()) == [puzzle.answer]
 }

@@ -6,11 +6,11 @@ import ./outline
 import ./puzzle { Puzzle, Verdict }
 import ./spot { SpotState }
 
-pub view Signing(sheet: Puzzle, verdict: Verdict) {
+pub view Signing(puzzle: Puzzle, verdict: Verdict) {
   // How much of the movement's time has passed, from 0 to 1.
   var progress = if Window.matches_media("(prefers-reduced-motion: reduce)") { 1.0 } else { 0.0 }
 
-  live line = sheet.name.tail + verdict.flourish.dabs
+  live line = puzzle.name.tail + verdict.flourish.dabs
   live whole = outline.of_run(@line)
   live drawn = dabs_drawn(@progress, @line.size)
 
@@ -29,15 +29,15 @@ pub view Signing(sheet: Puzzle, verdict: Verdict) {
   is_done = @progress >= 1.0
 
   if not is_done {
-    <Seal at={sheet.seal} is_reached={false}/>
+    <Seal at={puzzle.seal} is_reached={false}/>
     <path class="pencil" d={@whole}/>
   }
 
-  for i, at in sheet.spots key i {
+  for i, at in puzzle.spots key i {
     <InkSpot at={at} state={state_so_far(verdict.spots[i], @drawn)}/>
   }
   <path class="inked" d={outline.of_run(@line[..@drawn])}/>
-  if is_done { <Wax at={sheet.seal}/> }
+  if is_done { <Wax at={puzzle.seal}/> }
   <Quill tip={@line[@drawn - 1]} is_lifted={is_done}/>
 }
 

@@ -2,7 +2,7 @@ import random
 import ./chain { Pen }
 import ./lettering
 import ./plane { Point }
-import ./puzzle { Puzzle }
+import ./puzzle { Puzzle, disc, draw, judge }
 import ./shape
 import ./stroke { Piece, Stroke }
 
@@ -112,7 +112,7 @@ fn is_wet_at(spot: Point, is_wet: [List<Bool>], bounds: ink.Bounds) -> Bool {
 // other dry places and in wet ones. Returns the spots that are circled.
 fn judged_like_water(pieces: [Piece]) -> List<Point> {
   name = lettering.write("Ada", Point { x: 400, y: 400 })
-  flourish = puzzle.draw(name, pieces)
+  flourish = draw(name, pieces)
   bounds = ink.bounds_of(name.tail + flourish.dabs)
   is_wet = flood(name.tail + flourish.dabs, bounds)
   var dry = List<Point>(), wet = List<Point>()
@@ -126,9 +126,9 @@ fn judged_like_water(pieces: [Piece]) -> List<Point> {
   var rng = random.new(1)
   eyes = flourish.links.flat_map(link => shape.eyes_of(link.placement))
   spots = eyes + rng.sample(dry, min(dry.size, 40)) + rng.sample(wet, 20)
-  sheet = Puzzle { name, spots, seal: Point { x: 0, y: 0 }, answer: pieces }
+  puzzle = Puzzle { name, spots, seal: Point { x: 0, y: 0 }, answer: pieces }
   var circled = List<Point>()
-  for i, state in puzzle.judge(sheet, sheet.arranged(pieces)).spots {
+  for i, state in judge(puzzle, puzzle.arranged(pieces)).spots {
     if state is not :smudged(_) {
       expect (state == :open) == is_wet_at(spots[i], is_wet, bounds)
     }
@@ -158,10 +158,10 @@ test "the tail can close a ring, and may be crossed" {
 
   name = lettering.write("Ada", Point { x: 400, y: 400 })
   spots = judged_like_water([first, second])
-  sheet = Puzzle { name, spots, seal: Point { x: 0, y: 0 }, answer: [first, second] }
-  verdict = puzzle.judge(sheet, sheet.arranged(sheet.answer))
+  puzzle = Puzzle { name, spots, seal: Point { x: 0, y: 0 }, answer: [first, second] }
+  verdict = judge(puzzle, puzzle.arranged(puzzle.answer))
   expect verdict.fault is none
 
   tailless = Ink(verdict.flourish.dabs)
-  expect spots.size > 0 and spots.all(spot => state_of(puzzle.disc(spot, 8), tailless) == :open)
+  expect spots.size > 0 and spots.all(spot => state_of(disc(spot, 8), tailless) == :open)
 }

@@ -10,15 +10,15 @@ import ./report { Goals, Status }
 import ./signing { Signing }
 
 // `children` shows once the puzzle is signed.
-pub view Stage(sheet: Puzzle, game: attempt, children: view()) {
+pub view Stage(puzzle: Puzzle, game: attempt, children: view()) {
   var replays = 0
 
   <Stand>
-    <Paper name={sheet.name} label="The name {sheet.name.text}, with its flourish">
+    <Paper name={puzzle.name} label="The name {puzzle.name.text}, with its flourish">
       if game.verdict.is_signed and game.cards.trial_verdict is none {
-        <Signing key={(game.arrangement.line, @replays)} sheet={sheet} verdict={game.verdict}/>
+        <Signing key={(game.arrangement.line, @replays)} puzzle={puzzle} verdict={game.verdict}/>
       } else {
-        <Plan sheet={sheet} seal={sheet.seal} cards={game.cards}/>
+        <Plan puzzle={puzzle} seal={puzzle.seal} cards={game.cards}/>
       }
     </Paper>
     view footer() {
@@ -34,7 +34,7 @@ pub view Stage(sheet: Puzzle, game: attempt, children: view()) {
           >
             <Icon name={icons.pen_tool}/>
           </button>
-          <SaveButton name={sheet.name} flourish={game.verdict.flourish}/>
+          <SaveButton name={puzzle.name} flourish={game.verdict.flourish}/>
           children()
         </div>
       }
