@@ -107,7 +107,10 @@ test "an i or a j loses its dot to any accent" {
 }
 
 fn is_written_as_before(name: Str) -> Bool {
-  before = lettering.write(name, Point { x: 600, y: 400 }) catch _ { panic("it can't be written") }
+  before = lettering.write(name, Point { x: 600, y: 400 }, hand: :first) catch _ {
+    panic("it can't be written")
+  }
+
   before.runs == written(name)
 }
 

@@ -79,7 +79,7 @@ fn checksum_of_ink(dabs: [Dab]) -> Text {
 }
 
 test "the strokes and the letters have the shapes that they always had" {
-  name = lettering.write(letters, Point { x: 0, y: 0 })
+  name = lettering.write(letters, Point { x: 0, y: 0 }, hand: :first)
   expect checksum_of_ink(name.ink.dabs + name.tail) == "37551de4"
 
   strokes = Stroke.all.flat_map(stroke => puzzle.draw(name, [Piece { stroke }]).dabs)

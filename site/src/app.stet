@@ -104,7 +104,7 @@ view WayOn(source: Source) {
 
 // An old address may have a name that's refused for a new puzzle. The form then says why.
 fn open_another(order: Commission) {
-  if commission.objection(order.name) is none {
+  if commission.objection(order.name, hand: :second) is none {
     name_form.open_new_puzzle(order.name, order.strokes)
   } else {
     name_form.fill_in(order)
@@ -118,7 +118,9 @@ view DesignScreen(name: Str) {
   if @blank is some(blank) {
     <FreePage blank={blank}/>
   } else {
-    <NoPuzzle reason={commission.objection(name) else panic("the name was refused")}/>
+    <NoPuzzle
+      reason={commission.objection(name, hand: :second) else panic("the name was refused")}
+    />
   }
 }
 

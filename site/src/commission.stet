@@ -12,7 +12,7 @@ const most_bytes = 200
 
 pub const usual_strokes: StrokeCount = 4
 
-pub data Commission { name: Text, strokes: StrokeCount, seed: Int, hand: Hand = :first }
+pub data Commission { name: Text, strokes: StrokeCount, seed: Int, hand: Hand }
 
 // Reads the parts of a link. A number that's missing or out of range gets its usual value.
 pub fn from_link(name: Str, strokes: Str, seed: Str, hand: Str = "") -> Commission {
@@ -26,9 +26,8 @@ pub fn from_link(name: Str, strokes: Str, seed: Str, hand: Str = "") -> Commissi
 
 pub fn tidy(name: Str) -> Text { unicode.nfc(unicode.words(name).join(" ")) }
 
-// Says why this name can't be signed, or gives none if it can. A new puzzle goes by the second
-// hand.
-pub fn objection(name: Str, hand: Hand = :second) -> Text? {
+// Says why this name can't be signed in this hand, or gives none if it can.
+pub fn objection(name: Str, hand: Hand) -> Text? {
   if name.size > most_bytes or unicode.grapheme_count(name) > most_letters {
     return "The page has room for {most_letters} letters."
   }
@@ -57,7 +56,7 @@ pub fn Commission.link(self) -> Href {
 // The hand of a new puzzle. A name that both hands write alike keeps the first kind of address.
 pub fn hand_for(name: Str) -> Hand {
   origin = Point { x: 0, y: 0 }
-  first = lettering.write(name, origin) catch _ { return :second }
+  first = lettering.write(name, origin, hand: :first) catch _ { return :second }
   second = lettering.write(name, origin, hand: :second) catch _ { return :second }
   if first == second { :first } else { :second }
 }

@@ -3,13 +3,13 @@ import ./helpers { line, open_ada, status, tray }
 import ./outline
 
 expect from_link("  Mary \t Ann ", "5", "12")
-  == Commission { name: "Mary Ann", strokes: 5, seed: 12 }
+  == Commission { name: "Mary Ann", strokes: 5, seed: 12, hand: :first }
 
-expect from_link("Al", "99", "x") == Commission { name: "Al", strokes: 4, seed: 0 }
-expect objection("François O’Neil-Müller") is none
-expect objection("...") == "A name needs at least one letter."
-expect objection("m".repeat(24)) is none
-expect objection("m".repeat(25)) == "The page has room for 24 letters."
+expect from_link("Al", "99", "x") == Commission { name: "Al", strokes: 4, seed: 0, hand: :first }
+expect objection("François O’Neil-Müller", hand: :second) is none
+expect objection("...", hand: :second) == "A name needs at least one letter."
+expect objection("m".repeat(24), hand: :second) is none
+expect objection("m".repeat(25), hand: :second) == "The page has room for 24 letters."
 
 test "any link gives a puzzle or a reason" (name: Text, strokes: Text, seed: Int, is_new: Bool) {
   order = from_link(name, strokes, "{seed}", hand: if is_new { "2" } else { "" })
@@ -20,7 +20,7 @@ test "a name is typed, played and signed, and its link sets the same puzzle" wit
   tab = open_ada()
   tab.click("Your own name")
   tab.type("Name", " Zoë  Marsh")
-  written = lettering.write("Zoë Marsh", Point { x: 0, y: 0 })
+  written = lettering.write("Zoë Marsh", Point { x: 0, y: 0 }, hand: :first)
   expect tab.attribute(css(".specimen path"), "d") == outline.of_runs(written.runs + [written.tail])
 
   tab.click("5")
@@ -82,9 +82,9 @@ test "a name's own address carries its spaces, accents and apostrophes" with tes
 
 // The first two of these seeds put a spot on a letter, and the last puts one on the seal.
 const cluttered = [
-  Commission { name: "mo", strokes: 3, seed: 355742 },
-  Commission { name: "Ada", strokes: 4, seed: 405885 },
-  Commission { name: "Christopher", strokes: 5, seed: 955615 },
+  Commission { name: "mo", strokes: 3, seed: 355742, hand: :first },
+  Commission { name: "Ada", strokes: 4, seed: 405885, hand: :first },
+  Commission { name: "Christopher", strokes: 5, seed: 955615, hand: :first },
 ]
 
 test "a new address has no spot on a letter or on the seal" {
@@ -99,7 +99,7 @@ test "a new address has no spot on a letter or on the seal" {
   }
 }
 
-expect vetted(Commission { name: "Ada", strokes: 4, seed: 1 }).seed == 1
+expect vetted(Commission { name: "Ada", strokes: 4, seed: 1, hand: :first }).seed == 1
 
 expect ["Jo", "Zoë Marsh", "François", "Šárka Ďurová", "Kalniņš Ļaļa"].all(
   name => hand_for(name) == :first

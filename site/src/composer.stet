@@ -27,7 +27,7 @@ const line_margin = 12
 type Sketch { links: List<Link> = [], ink: Ink = Ink([]), bounds: Bounds }
 
 // Gives none if no sketch was good enough. The same arguments always give the same puzzle.
-pub fn compose(text: Str, count: StrokeCount, seed: Int, hand: Hand = :first) -> Puzzle? {
+pub fn compose(text: Str, count: StrokeCount, seed: Int, hand: Hand) -> Puzzle? {
   claim if succeeds and result is some(made) { made.is_solvable() }
 
   name = lettering.write(text, Point { x: 0, y: 0 }, hand: hand)

@@ -48,10 +48,10 @@ pub type Design {
 
 // Gives none for a name that a new puzzle can't have.
 pub fn blank(name: Str) -> Design? {
-  claim (result is none) == (commission.objection(name) is not none)
+  claim (result is none) == (commission.objection(name, hand: :second) is not none)
   claim if result is some(made) { made.text() == name and made.is_blank() }
 
-  if commission.objection(name) is not none { return none }
+  if commission.objection(name, hand: :second) is not none { return none }
   written = lettering.write(name, Point { x: 0, y: 0 }, hand: :second) catch _ {
     panic("the name was found to be writable")
   }

@@ -19,7 +19,8 @@ const tail_length = 54
 const most_accents = 2
 
 // The first hand lets accents run into each other and into their letters. It's kept just as it is,
-// since old addresses are written in it.
+// since old addresses are written in it. The second keeps them clear, and is the one that new
+// puzzles and designs go by.
 pub type Hand = first | second
 
 // Each of `runs` is one movement of the pen. `tail` goes from the last letter to `start`, where the
@@ -201,7 +202,7 @@ fn Frame.settle(self, accent: Accent, edit runs: List<List<Dab>>) {
 }
 
 // Writes `text` with the middle of its baseline near `middle`. A long name is written smaller.
-pub fn write(text: Str, middle: Point, hand: Hand = :first) -> Lettering {
+pub fn write(text: Str, middle: Point, hand: Hand) -> Lettering {
   claim if succeeds { result.text == text and result.start.width == 3 }
 
   var row = Row {}

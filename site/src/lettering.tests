@@ -2,12 +2,14 @@ import ./helpers { letters }
 
 const middle = Point { x: 600, y: 400 }
 
-expect write("Ada", middle).start == Pen { at: Point { x: 765, y: 388 }, heading: :east, width: 3 }
-expect write("Ad4", middle) fails UnknownLetter { letter: "4" }
-expect write("Аня", middle) fails UnknownLetter { letter: "А" }
+expect write("Ada", middle, hand: :first).start
+  == Pen { at: Point { x: 765, y: 388 }, heading: :east, width: 3 }
+
+expect write("Ad4", middle, hand: :first) fails UnknownLetter { letter: "4" }
+expect write("Аня", middle, hand: :first) fails UnknownLetter { letter: "А" }
 
 test "every letter is unbroken, and leads to where the flourish starts" {
-  name = write("n{each(letters.chars.list())}", middle)
+  name = write("n{each(letters.chars.list())}", middle, hand: :first)
   for run in name.runs + NibSize.all.map(nib => name.with_nib(nib).tail) {
     for i in 1..run.size { expect run[i].touches(Dab { ..run[i - 1], radius: 0 }) }
   }
@@ -19,7 +21,8 @@ test "every letter is unbroken, and leads to where the flourish starts" {
 
 // The judge doesn't search the tail for faults, since it starts on the name.
 test "once the tail has left the name, it doesn't touch it again" {
-  name = write("{each("n", "Wilhelmina Montgomery ")}{each(letters.chars.list())}", middle)
+  name =
+    write("{each("n", "Wilhelmina Montgomery ")}{each(letters.chars.list())}", middle, hand: :first)
   for nib in NibSize.all {
     touching = name.with_nib(nib).tail.map(dab => name.ink.touches(dab))
     clear = touching.find(false) else panic("the tail never leaves the name")
@@ -44,13 +47,17 @@ test "with any nib, the letters stay, and the tail keeps its path and swells eve
 }
 
 test "an accent adds ink, however it's encoded" {
-  expect write("Zoe\u{308}", middle).runs == write("Zo\u{eb}", middle).runs
-  expect write("Zoë", middle).runs.size == write("Zoe", middle).runs.size + 2
+  expect write("Zoe\u{308}", middle, hand: :first).runs
+    == write("Zo\u{eb}", middle, hand: :first).runs
+  expect write("Zoë", middle, hand: :first).runs.size
+    == write("Zoe", middle, hand: :first).runs.size + 2
 }
 
 test "a long name is written smaller" {
-  bounds = ink.bounds_of(write("Wilhelmina Montgomery", middle).ink.dabs)
+  bounds = ink.bounds_of(write("Wilhelmina Montgomery", middle, hand: :first).ink.dabs)
   expect bounds.left > 34_000 and bounds.right < 86_000
 }
 
-expect write("Nguy\u{1ec5}n Th\u{1ecb}", middle) fails UnknownLetter { letter: "\u{1ecb}" }
+expect write("Nguy\u{1ec5}n Th\u{1ecb}", middle, hand: :first) fails UnknownLetter {
+  letter: "\u{1ecb}",
+}

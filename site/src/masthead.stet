@@ -19,7 +19,7 @@ pub fn open(panel: Panel) { @open_panel = panel }
 fn close() { @open_panel = none }
 
 fn title_path() -> Text {
-  title = lettering.write("The Growing Flourish", Point { x: 0, y: 0 }) catch _ {
+  title = lettering.write("The Growing Flourish", Point { x: 0, y: 0 }, hand: :first) catch _ {
     panic("the title can't be written")
   }
 

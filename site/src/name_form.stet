@@ -35,7 +35,7 @@ fn preview(name: Str) -> List<List<Dab>> {
 
 pub view NameForm(on.done) {
   live name = commission.tidy(@typed)
-  live objection = commission.objection(@name)
+  live objection = commission.objection(@name, hand: :second)
   live runs = if @objection is none { preview(@name) } else { [] }
 
   // The picture draws back to show an accent that's stacked on a capital.

@@ -56,7 +56,7 @@ test "a name that's now written differently is so everywhere, at an address of t
 test "any other name is written as before, at an address of the old kind" {
   name = each("Zoë Marsh", "François")
   tab = open_form(name)
-  before = lettering.write(name, Point { x: 0, y: 0 })
+  before = lettering.write(name, Point { x: 0, y: 0 }, hand: :first)
   expect path_of(tab, ".specimen path") == outline.of_runs(before.runs + [before.tail])
   expect tab.attribute(css(".specimen"), "viewBox") == "-290 -150 620 230"
   tab.click("Set me a flourish")

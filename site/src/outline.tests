@@ -14,7 +14,11 @@ test "a run's outline is as wide as its dabs, and has round ends" {
 }
 
 test "every letter is drawn within half a unit of its dabs" {
-  name = lettering.write("n{each(helpers.letters.chars.list())}n", Point { x: 600, y: 400 })
+  name = lettering.write(
+    "n{each(helpers.letters.chars.list())}n",
+    Point { x: 600, y: 400 },
+    hand: :first,
+  )
   expect mismatch(of_runs(name.runs), name.ink.dabs, 50) is none
   expect mismatch(of_run(name.tail), name.tail, 10) is none
 }
@@ -32,7 +36,7 @@ test "every stroke is drawn within a tenth of a unit of its dabs, at a scale of 
 }
 
 test "the tracing notices a dot that's only drawn, or only judged" {
-  name = lettering.write("i", Point { x: 600, y: 400 })
+  name = lettering.write("i", Point { x: 600, y: 400 }, hand: :first)
   dotless = name.runs[1..]
   expect mismatch(of_runs(name.runs), dotless.flat_map(run => run), 50)?.ends_with("isn't judged")
     == true

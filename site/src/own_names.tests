@@ -77,7 +77,8 @@ test "signatures are listed, and one is still whole after its line is changed" {
   tab.click("Take back the Oval")
   tab.visit("/?sheet=otto")
   open_copybook(tab)
-  made = Commission { name: "Jo", strokes: 3, seed: 1 }.puzzle() else panic("none was made")
+  made = Commission { name: "Jo", strokes: 3, seed: 1, hand: :first }.puzzle()
+    else panic("none was made")
   flourish = puzzle.draw(made.name, answer).dabs
   entry = ".own li:nth-child(2)"
   expect mismatch(path_of(tab, "{entry} .flourish"), flourish, 40) is none
@@ -143,7 +144,7 @@ test "choosing the puzzle that's open keeps its line and its Undo" {
 }
 
 test "the sheets stay where they are as the entries come, and a long name fits a phone" {
-  order = Commission { name: "W".repeat(24), strokes: 3, seed: 1 }
+  order = Commission { name: "W".repeat(24), strokes: 3, seed: 1, hand: :first }
   (width, height) = each((1280, 1000), (320, 568))
   tab = open_tab("/")
   tab.resize(width, height)
@@ -290,7 +291,7 @@ test "every character that a name can have sorts as one on a plain keyboard" {
     letter = Char.of(code) else continue
     name = "A{letter}b"
     if unicode.mark_category(letter) is not none or commission.tidy(name) != name { continue }
-    if commission.objection(name) is not none { continue }
+    if commission.objection(name, hand: :second) is not none { continue }
     expect plains.any(plain => are_in_order(["A{plain}a", name, "A{plain}c"]))
     tried += 1
   }

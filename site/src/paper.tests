@@ -10,7 +10,8 @@ import ./tracing { mismatch }
 with test_tabs
 
 test "the name that's drawn is the one that's judged, with its dots and accents" {
-  made = Commission { name: "Zoë Li", strokes: 3, seed: 1 }.puzzle() else panic("none was made")
+  made = Commission { name: "Zoë Li", strokes: 3, seed: 1, hand: :first }.puzzle()
+    else panic("none was made")
   (address, name) = each(
     ("/?sheet=felix", Sheet.felix.puzzle().name),
     ("/?name=Zoë Li&strokes=3&seed=1", made.name),

@@ -5,7 +5,7 @@ const sweep = Piece { stroke: :sweep, is_reversed: true }
 // sweep is at 3/2, and goes 123 ahead and 250.5 to the left.
 fn sample() -> Puzzle {
   Puzzle {
-    name: lettering.write("Ada", Point { x: 400, y: 400 }),
+    name: lettering.write("Ada", Point { x: 400, y: 400 }, hand: :first),
     spots: [Point { x: 670, y: 435 }],
     seal: Point { x: 375, y: 220 },
     answer: [curl, sweep],
@@ -52,7 +52,7 @@ test "a fault fails a line that meets every mark" {
   shift = Point { x: 490, y: 0 }
   moved = Puzzle {
     ..sample(),
-    name: lettering.write("Ada", Point { x: 400, y: 400 }.plus(shift)),
+    name: lettering.write("Ada", Point { x: 400, y: 400 }.plus(shift), hand: :first),
     spots: sample().spots.map(center => center.plus(shift)),
     seal: sample().seal.plus(shift),
   }

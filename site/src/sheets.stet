@@ -73,7 +73,7 @@ table answer(sheet: Sheet) -> List<Piece> {
 
 pub fn Sheet.puzzle(self) -> Puzzle {
   (seal, spots) = marks(self)
-  name = lettering.write(@title, Point { x: @x, y: @y }) catch _ {
+  name = lettering.write(@title, Point { x: @x, y: @y }, hand: :first) catch _ {
     panic("a name can't be written")
   }
 

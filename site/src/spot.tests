@@ -111,7 +111,7 @@ fn is_wet_at(spot: Point, is_wet: [List<Bool>], bounds: ink.Bounds) -> Bool {
 // Expects the judge to agree with the water about a line with its tail, for spots in each loop, in
 // other dry places and in wet ones. Returns the spots that are circled.
 fn judged_like_water(pieces: [Piece]) -> List<Point> {
-  name = lettering.write("Ada", Point { x: 400, y: 400 })
+  name = lettering.write("Ada", Point { x: 400, y: 400 }, hand: :first)
   flourish = draw(name, pieces)
   bounds = ink.bounds_of(name.tail + flourish.dabs)
   is_wet = flood(name.tail + flourish.dabs, bounds)
@@ -156,7 +156,7 @@ test "the tail can close a ring, and may be crossed" {
     (Piece { stroke: :hook, is_reversed: true }, Piece { stroke: :sweep, is_reversed: true }),
   )
 
-  name = lettering.write("Ada", Point { x: 400, y: 400 })
+  name = lettering.write("Ada", Point { x: 400, y: 400 }, hand: :first)
   spots = judged_like_water([first, second])
   puzzle = Puzzle { name, spots, seal: Point { x: 0, y: 0 }, answer: [first, second] }
   verdict = judge(puzzle, puzzle.arranged(puzzle.answer))
