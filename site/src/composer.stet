@@ -3,9 +3,9 @@
 import random
 import ./chain { Link }
 import ./dab { Dab, grains_in_unit }
-import ./fault { page_height, page_width }
 import ./ink { Bounds, Ink }
 import ./lettering { Hand, Lettering }
+import ./page_size { page_height, page_width }
 import ./plane { Point }
 import ./puzzle { Puzzle, disc, seal_radius, spot_radius }
 import ./shape

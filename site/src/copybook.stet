@@ -1,10 +1,10 @@
 // All of the sheets, with the player's own flourish on each that has been signed, and then the
 // signatures of their own names, and their designs.
 import worker
-import ./fault { page_height, page_width }
 import ./marks { InkSpot, Seal, Wax }
 import ./outline
 import ./own_names { Entry, Picture }
+import ./page_size { page_height, page_width }
 import ./progress
 import ./sheets { Sheet }
 

@@ -6,7 +6,7 @@ part proofs/dab
 
 pub const grains_in_unit = 100
 
-// These limits keep a squared distance inside an Int. The page is 100,000 grains wide.
+// These limits keep a squared distance inside an Int. The page is 120,000 grains wide.
 pub type Coordinate = Int where -1_000_000_000 <= it <= 1_000_000_000
 pub type Radius = Int where 0 <= it <= 100_000_000
 

@@ -3,10 +3,11 @@ import json { Json }
 import ./arrangement { Arrangement, is_drawn_from }
 import ./commission
 import ./dab { grains_in_unit }
-import ./fault { is_on_page, page, page_height, page_width }
+import ./fault { is_on_page }
 import ./ink { Bounds }
 import ./lettering { Lettering }
 import ./nib_size { NibSize }
+import ./page_size { page, page_height, page_width }
 import ./plane { Point }
 import ./puzzle { Puzzle, disc, spot_radius }
 import ./stroke { Piece, Stroke }

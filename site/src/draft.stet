@@ -1,10 +1,11 @@
 // The line as it's being planned, with each stroke in its own color.
 import ./chain { Link, Pen }
 import ./dab { Dab }
-import ./fault { Fault, page_height, page_width }
+import ./fault { Fault }
 import ./handling { handling }
 import ./marks { InkSpot, Seal }
 import ./outline
+import ./page_size { page_height, page_width }
 import ./plane { Point }
 import ./puzzle { Puzzle, Verdict }
 import ./shape

@@ -1,16 +1,7 @@
 // The two things that spoil a flourish: leaving the page, and crossing the name.
-import ./dab { Dab, grains_in_unit }
-import ./ink { Bounds, Ink }
-
-pub const page_width = 1200
-pub const page_height = 800
-
-pub const page = Bounds {
-  left: 0,
-  top: 0,
-  right: page_width * grains_in_unit,
-  bottom: page_height * grains_in_unit,
-}
+import ./dab { Dab }
+import ./ink { Ink }
+import ./page_size { page }
 
 pub type Offense = leaves_page | crosses_name
 

@@ -1,7 +1,8 @@
 // The five things that a design needs, to be set as a puzzle.
 import ./arrangement { Arrangement, is_drawn_from }
 import ./design { Design }
-import ./fault { is_clean, is_on_page, page }
+import ./fault { is_clean, is_on_page }
+import ./page_size { page }
 import ./puzzle { Puzzle, disc, seal_radius }
 import ./spot
 

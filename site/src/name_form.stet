@@ -1,4 +1,4 @@
-// Asks for a name, and opens a new puzzle for it.
+// Asks for a name, and opens a new puzzle for it, or its free page.
 import router
 import ./commission { Commission }
 import ./composer { StrokeCount }

@@ -4,7 +4,7 @@ import extra/gestures
 import ./curve { Vector }
 import ./dab { Dab, to_grains, to_units }
 import ./designing { designing }
-import ./fault { page_height, page_width }
+import ./page_size { page_height, page_width }
 import ./paper { Paper }
 import ./plane { Point }
 

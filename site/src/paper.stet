@@ -1,7 +1,7 @@
 // The page that's being signed, with a strip of desk round it.
-import ./fault { page_height, page_width }
 import ./lettering { Lettering }
 import ./outline
+import ./page_size { page_height, page_width }
 
 // This much desk shows on each side, so that a line can be seen to leave the page. If it
 // changes, so do `--paper-shape` and `--least-paper` in layouts.css.

@@ -5,6 +5,9 @@ import ./plane { Heading, Point }
 
 // Each stroke is described at a scale of 1, with its thin end at (0, 0) and heading east. Its thick
 // end is at (x, y), with the heading `turn`.
+//
+// The player's Loop is `noose` here. Saved lines have each stroke by the name in the first column,
+// so that name has to stay, whatever the title.
 pub table Stroke | title: Str | thin: Positive | thick: Positive | x: Int | y: Int | turn: Heading {
   sweep          | "Sweep"    | 3              | 4               | 167    | 82     | :south
   swash          | "Swash"    | 3              | 5               | 204    | 94     | :east
