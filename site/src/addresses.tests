@@ -5,11 +5,12 @@ import crc
 import test_tabs { css, open_tab }
 import ./commission { from_link }
 import ./dab { Dab }
-import ./helpers { letters, path_of, status, tip }
+import ./helpers { path_of, status, tip }
 import ./lettering
 import ./outline
 import ./plane { Point }
 import ./puzzle { Puzzle }
+import ./samples { letters }
 import ./setting
 import ./sheets { Sheet }
 import ./stroke { Piece, Stroke }

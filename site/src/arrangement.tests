@@ -1,6 +1,4 @@
-const hook = Piece { stroke: :hook }
-const curl = Piece { stroke: :curl }
-const sweep = Piece { stroke: :sweep }
+import ./samples { curl, hook, oval, sweep }
 
 fn all_in_line() -> Arrangement {
   var arrangement = Arrangement([:curl, :sweep, :hook])
@@ -23,7 +21,7 @@ test "a stroke moves within the line, and the others keep their order" {
 test "a stroke can't be added twice, and nor can one that wasn't dealt" {
   var arrangement = all_in_line()
   arrangement.put_last(hook, :line)
-  arrangement.put_last(Piece { stroke: :oval }, :line)
+  arrangement.put_last(oval, :line)
   expect arrangement == all_in_line()
 }
 

@@ -1,4 +1,4 @@
-import ./helpers { letters }
+import ./samples { is_well_set, letters }
 
 test "names of every length get a puzzle of every size" {
   set_time_limit(120s)
@@ -33,5 +33,5 @@ test "any name gets a puzzle that lies on the page, and whose answer is laid as 
   made = compose(text, count, seed, hand: hand) else panic("none was made")
   expect made.name.text == text and made.answer.size == count
   expect made.arranged(made.answer).line == made.answer
-  expect helpers.is_well_set(made)
+  expect is_well_set(made)
 }

@@ -2,6 +2,7 @@ import json
 import test_tabs { css, open_tab, wait }
 import ./helpers { line, open_ada, open_with, path_of, sign_ada, status, tip, tray }
 import ./puzzle
+import ./samples { hook, twirl }
 import ./stroke { Piece }
 import ./tracing { mismatch }
 
@@ -76,9 +77,6 @@ test "a saved line that breaks the rules is put right" {
   tab.visit("/?sheet=ada")
   expect line(tab) == ["Curl"] and tray(tab) == ["Sweep"]
 }
-
-const hook = Piece { stroke: :hook }
-const twirl = Piece { stroke: :twirl }
 
 test "a stored signature that doesn't sign its sheet isn't counted" {
   pieces: List<Piece> = each([twirl], [], [twirl, hook], [hook, twirl.mirrored()], [hook, hook])

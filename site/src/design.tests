@@ -1,7 +1,4 @@
-import ./helpers { all_ten, lies_on_page, otto_with }
-
-const hook = Piece { stroke: :hook }
-const twirl = Piece { stroke: :twirl }
+import ./samples { all_ten, hook, lies_on_page, otto_with, sweep, twirl }
 
 fn pen(made: Design) -> (Int, Int) { (made.name().start.at.x, made.name().start.at.y) }
 
@@ -28,7 +25,7 @@ test "the seal is at the end of the line, rounded down" {
   expect otto_with([hook, twirl], []).puzzle().seal == Point { x: 243, y: 432 }
 
   // This line ends between two units, beyond the left edge.
-  var made = otto_with([hook, twirl.reversed(), Piece { stroke: :sweep }], [])
+  var made = otto_with([hook, twirl.reversed(), sweep], [])
   made.move_to(Point { x: 0, y: 400 })
   end = puzzle.draw(made.name(), made.arrangement.line).links[2].exit
   expect end.at.x < 0 and end.at.x % end.parts != 0

@@ -6,6 +6,7 @@ import ./helpers {
 }
 import ./lettering
 import ./outline
+import ./samples { otto_with, ten_strokes }
 
 with test_tabs
 
@@ -104,8 +105,8 @@ test "the same design gives the same address, and neither changes the other" {
 }
 
 test "an address that can't be read, or whose design is unfit, has no puzzle" {
-  unfit = setting.of(helpers.otto_with(helpers.ten_strokes(), [(100, 100)])).code
-  fit = setting.of(helpers.otto_with(helpers.ten_strokes(), [(1000, 500)])).code
+  unfit = setting.of(otto_with(ten_strokes(), [(100, 100)])).code
+  fit = setting.of(otto_with(ten_strokes(), [(1000, 500)])).code
   tab = open_tab("/?set=Otto&code={fit}")
   expect not tab.is_visible("This link has no puzzle")
   for query in [

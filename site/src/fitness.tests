@@ -1,12 +1,6 @@
-import ./helpers { otto_with }
 import ./plane { Point }
+import ./samples { curl, hook, otto_with, oval, sweep, twirl }
 import ./stroke { Piece }
-
-const sweep = Piece { stroke: :sweep }
-const hook = Piece { stroke: :hook }
-const curl = Piece { stroke: :curl }
-const oval = Piece { stroke: :oval }
-const twirl = Piece { stroke: :twirl }
 
 fn lack_of(line: [Piece], spots: [(Int, Int)]) -> Lack? { first_lack(otto_with(line, spots)) }
 

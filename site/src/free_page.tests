@@ -5,7 +5,7 @@ import ./helpers {
 import ./keepsake
 import ./plane { Point }
 import ./puzzle
-import ./stroke { Piece }
+import ./samples { hook, otto_with, twirl }
 import ./tracing { mismatch }
 
 with test_tabs
@@ -106,7 +106,7 @@ test "a stored design that breaks the rules is put right" {
   expect has_pen_at(tab, 1198, 388) and line(tab) == ["Hook", "Oval"] and tray(tab).size == 8
   expect tab.attribute(css(".spot"), "transform") == "translate(50 60)"
 
-  var made = helpers.otto_with([], [])
+  var made = otto_with([], [])
   made.move_to(Point { x: 1038, y: 400 })
   expect mismatch(path_of(tab, ".name"), made.name().ink.dabs, 50) is none
   expect mismatch(path_of(tab, ".tail"), made.name().tail, 10) is none
@@ -133,8 +133,8 @@ test "Draw it draws the line, whatever the spots, and the saved file has the nam
   expect tab.attribute(css(".wax"), "transform") == "translate(243 432)"
   expect tab.count(css(".spot.circled")) == 1 and tab.count(css(".spot.smudged")) == 1
 
-  name = helpers.otto_with([], []).name()
-  drawn = puzzle.draw(name, [Piece { stroke: :hook }, Piece { stroke: :twirl }])
+  name = otto_with([], []).name()
+  drawn = puzzle.draw(name, [hook, twirl])
   expect mismatch(path_of(tab, ".inked"), name.tail + drawn.dabs, 40) is none
   tab.click("Save the signature")
   [file] = tab.downloads() else panic("there should be one download")

@@ -1,4 +1,4 @@
-import ./helpers { letters }
+import ./samples { letters }
 
 const middle = Point { x: 600, y: 400 }
 

@@ -1,11 +1,12 @@
 // Choosing a nib on the free page.
 import test_tabs { BrowserTab, css, open_blank_tab, open_tab, wait }
 import ./helpers {
-  click_at, drag_between, has_pen_at, has_spots, lay, line, marked_nibs, open_otto, otto_with,
-  path_of, seal, status,
+  click_at, drag_between, has_pen_at, has_spots, lay, line, marked_nibs, open_otto, path_of, seal,
+  status,
 }
 import ./outline
 import ./puzzle
+import ./samples { hook, otto_with, twirl }
 import ./stroke { Piece, Stroke }
 import ./tracing { mismatch }
 import ./dab
@@ -53,11 +54,7 @@ test "Broad takes a line clear of the name, and is what the pen draws and the fi
   tab.click("Draw it")
   wait(3s)
   expect tab.attribute(css(".wax"), "transform") == "translate(345 360)"
-  pieces = [
-    Piece { stroke: :hook, is_reversed: true, is_mirrored: true },
-    Piece { stroke: :twirl },
-    Piece { stroke: :swash, is_reversed: true },
-  ]
+  pieces = [hook.reversed().mirrored(), twirl, Piece { stroke: :swash, is_reversed: true }]
   name = otto_with([], [], nib: :broad).name()
   inked = path_of(tab, ".inked")
   expect name.tail.last() == dab.Dab { x: 76_000, y: 38_800, radius: 250 }
@@ -103,8 +100,7 @@ test "the previews follow the nib" {
   tab.click("Fine")
   tab.hover(css(".tint-hook .face"))
   name = otto_with([], [], nib: :fine).name()
-  expect path_of(tab, ".paper .ghost")
-    == outline.of_run(puzzle.draw(name, [Piece { stroke: :hook }]).dabs)
+  expect path_of(tab, ".paper .ghost") == outline.of_run(puzzle.draw(name, [hook]).dabs)
 
   lay(tab, ["Twirl", "Hook"])
   tab.press_in("Move Hook", "space")
@@ -126,7 +122,7 @@ test "the nib is saved, shared and pictured with its own design, and reaches no 
   tab.click("Copybook")
   wait(1s)
   name = otto_with([], [], nib: :fine).name()
-  drawn = puzzle.draw(name, [Piece { stroke: :hook }, Piece { stroke: :twirl }])
+  drawn = puzzle.draw(name, [hook, twirl])
   expect path_of(tab, ".designs .flourish") == outline.of_run(drawn.dabs)
   expect path_of(tab, ".designs .name") == outline.of_runs(name.runs + [name.tail])
   expect tab.attribute(css(".designs .seal"), "transform") == "translate(415 417)"

@@ -1,7 +1,7 @@
 import ./chain { Pen }
-import ./helpers
 import ./lettering
 import ./plane { Point }
+import ./samples { letters }
 import ./shape
 import ./stroke { Piece, Stroke }
 import ./tracing { mismatch }
@@ -14,11 +14,7 @@ test "a run's outline is as wide as its dabs, and has round ends" {
 }
 
 test "every letter is drawn within half a unit of its dabs" {
-  name = lettering.write(
-    "n{each(helpers.letters.chars.list())}n",
-    Point { x: 600, y: 400 },
-    hand: :first,
-  )
+  name = lettering.write("n{each(letters.chars.list())}n", Point { x: 600, y: 400 }, hand: :first)
   expect mismatch(of_runs(name.runs), name.ink.dabs, 50) is none
   expect mismatch(of_run(name.tail), name.tail, 10) is none
 }

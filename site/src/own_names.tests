@@ -4,14 +4,11 @@ import unicode
 import ./commission { Commission }
 import ./helpers { line, path_of, status }
 import ./puzzle
+import ./samples { hook, otto_with, oval, ten_strokes, twirl, whip }
 import ./setting
 import ./tracing { mismatch }
 
 with test_tabs
-
-const twirl = Piece { stroke: :twirl }
-const whip = Piece { stroke: :whip }
-const oval = Piece { stroke: :oval }
 
 // This signs Jo/3/1.
 const answer: List<Piece> = [twirl, whip, oval]
@@ -162,7 +159,7 @@ test "the sheets stay where they are as the entries come, and a long name fits a
 }
 
 fn hand_set_key(line: [Piece], spots: [(Int, Int)]) -> Text {
-  Source.hand_set(setting.of(helpers.otto_with(line, spots))).key()
+  Source.hand_set(setting.of(otto_with(line, spots))).key()
 }
 
 test "those that were set by hand follow that name's made-up ones, by strokes and then address" {
@@ -175,7 +172,7 @@ test "those that were set by hand follow that name's made-up ones, by strokes an
     min(short, other),
     max(short, other),
     hand_set_key(answer, []),
-    hand_set_key(helpers.ten_strokes(), []),
+    hand_set_key(ten_strokes(), []),
     "otto/3/1",
   ]
   expect keys_in_order(keys.reversed().map(key => key[..])) == keys
@@ -200,10 +197,10 @@ test "a hand-set puzzle is listed once it's signed, and its entry leads back to 
 }
 
 test "a stored signature has no entry if its hand-set puzzle doesn't open, or it doesn't sign" {
-  pieces: List<Piece> = [Piece { stroke: :hook }, twirl]
+  pieces: List<Piece> = [hook, twirl]
   good = hand_set_key(pieces, [(665, 538)])
   tab = open_tab("/")
-  others = [hand_set_key(pieces, []), hand_set_key(helpers.ten_strokes(), [(1000, 500)])]
+  others = [hand_set_key(pieces, []), hand_set_key(ten_strokes(), [(1000, 500)])]
   store_signed(tab, [good, " {good}", "{good}0", "Otto/"] + others, pieces)
   open_copybook(tab)
   expect tab.texts(css(".own a")) == ["Otto, 2 strokes, set by hand"]
@@ -222,8 +219,8 @@ test "a design is pictured as it's left, opens its free page, and goes with Star
   helpers.lay(tab, ["Twirl"])
   tab.visit("/?sheet=ivy")
   open_copybook(tab)
-  name = helpers.otto_with([], []).name()
-  flourish = puzzle.draw(name, [Piece { stroke: :hook }, twirl]).dabs
+  name = otto_with([], []).name()
+  flourish = puzzle.draw(name, [hook, twirl]).dabs
   expect tab.is_visible("Your designs") and tab.texts(css(".tally")) == ["0/12"]
   expect mismatch(path_of(tab, ".designs .flourish"), flourish, 40) is none
   expect mismatch(path_of(tab, ".designs .name"), name.ink.dabs + name.tail, 50) is none

@@ -4,6 +4,7 @@ import ./helpers {
   click_at, drag_between, has_pen_at, has_spots, lay, line, open_otto, seal, status,
 }
 import ./playing
+import ./samples { otto_with }
 
 with test_tabs
 
@@ -62,7 +63,7 @@ test "a click places a spot or removes one, and each is a move" {
 
 test "a click on a letter, at the edge or for a thirteenth spot says why it does nothing" {
   tab = open_otto()
-  letter = helpers.otto_with([], []).name().ink.dabs[0].center()
+  letter = otto_with([], []).name().ink.dabs[0].center()
   click_at(tab, letter.x, letter.y)
   expect status(tab) == "That's the name. Drag it to move it."
   click_at(tab, 7, 400)

@@ -1,5 +1,6 @@
-const curl = Piece { stroke: :curl }
-const sweep = Piece { stroke: :sweep, is_reversed: true }
+import ./samples { curl, hook, oval, sweep }
+
+const back_sweep = sweep.reversed()
 
 // The pen starts at (565, 388). The curl ends at (626, 343), heading north at a width of 6, so the
 // sweep is at 3/2, and goes 123 ahead and 250.5 to the left.
@@ -8,24 +9,30 @@ fn sample() -> Puzzle {
     name: lettering.write("Ada", Point { x: 400, y: 400 }, hand: :first),
     spots: [Point { x: 670, y: 435 }],
     seal: Point { x: 375, y: 220 },
-    answer: [curl, sweep],
+    answer: [curl, back_sweep],
   }
 }
 
 fn attempt(puzzle: Puzzle, pieces: [Piece]) -> Verdict { judge(puzzle, puzzle.arranged(pieces)) }
 
-expect attempt(sample(), [curl, sweep]).is_signed
+expect attempt(sample(), [curl, back_sweep]).is_signed
 expect not attempt(sample(), []).is_signed
 
 test "the middle of the pen has to end on the seal" {
-  expect attempt(Puzzle { ..sample(), seal: Point { x: 403, y: 220 } }, [curl, sweep]).is_signed
-  expect not attempt(Puzzle { ..sample(), seal: Point { x: 404, y: 220 } }, [curl, sweep]).is_signed
+  expect attempt(Puzzle { ..sample(), seal: Point { x: 403, y: 220 } }, [
+    curl,
+    back_sweep,
+  ]).is_signed
+  expect not attempt(Puzzle { ..sample(), seal: Point { x: 404, y: 220 } }, [
+    curl,
+    back_sweep,
+  ]).is_signed
 }
 
 test "passing over the seal isn't finishing at it" {
   expect not attempt(Puzzle { ..sample(), seal: Point { x: 626, y: 343 } }, [
     curl,
-    sweep,
+    back_sweep,
   ]).is_at_seal
 }
 
@@ -36,15 +43,15 @@ test "a line that does everything else still has to use the whole tray" {
 
 test "one spot that's missed is enough to fail" {
   spots = sample().spots + [Point { x: 900, y: 600 }]
-  verdict = attempt(Puzzle { ..sample(), spots }, [curl, sweep])
+  verdict = attempt(Puzzle { ..sample(), spots }, [curl, back_sweep])
   expect verdict.circled_count() == 1 and not verdict.is_signed
 }
 
 test "a fault is laid to the stroke that makes it" {
-  puzzle = Puzzle { ..sample(), answer: [Piece { stroke: :hook }, sweep] }
-  back = attempt(puzzle, [Piece { stroke: :hook, is_mirrored: true }, sweep])
+  puzzle = Puzzle { ..sample(), answer: [hook, back_sweep] }
+  back = attempt(puzzle, [hook.mirrored(), back_sweep])
   fault = back.fault else panic("the sweep runs down through the name")
-  expect fault.offense == :crosses_name and back.piece_at_fault() == sweep
+  expect fault.offense == :crosses_name and back.piece_at_fault() == back_sweep
 }
 
 test "a fault fails a line that meets every mark" {
@@ -57,7 +64,7 @@ test "a fault fails a line that meets every mark" {
     seal: sample().seal.plus(shift),
   }
 
-  verdict = attempt(moved, [curl, sweep])
+  verdict = attempt(moved, [curl, back_sweep])
   expect verdict.is_at_seal and verdict.circled_count() == 1
   expect verdict.piece_at_fault() == curl and not verdict.is_signed
 }
@@ -87,9 +94,9 @@ test "a spot isn't clear if it's on a letter, the tail, the seal or another spot
 }
 
 test "a saved tray is put back in its order, and can't take a stroke from the line" {
-  turned = [curl.mirrored(), sweep]
+  turned = [curl.mirrored(), back_sweep]
   expect sample().resumed([], turned).tray == turned
 
-  arrangement = sample().resumed([curl], turned[..] + [Piece { stroke: :oval }])
-  expect arrangement.line == [curl] and arrangement.tray == [sweep]
+  arrangement = sample().resumed([curl], turned[..] + [oval])
+  expect arrangement.line == [curl] and arrangement.tray == [back_sweep]
 }

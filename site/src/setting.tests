@@ -1,7 +1,6 @@
-import ./helpers { otto_with, signs_by_hints, ten_strokes }
-
-const hook = Piece { stroke: :hook }
-const twirl = Piece { stroke: :twirl }
+import ./samples {
+  curl, hook, is_well_set, otto_with, oval, signs_by_hints, sweep, ten_strokes, twirl,
+}
 
 fn sample() -> Design { otto_with([hook, twirl], [(665, 538), (425, 556)]) }
 
@@ -18,10 +17,10 @@ test "a puzzle starts at its design's nib, and is signed by hints" {
     (NibSize.medium, 3, (839, 333)),
     (NibSize.broad, 5, (892, 296)),
   )
-  made = otto_with([Piece { stroke: :oval }, hook.reversed()], [eye], nib: nib)
+  made = otto_with([oval, hook.reversed()], [eye], nib: nib)
   opened = of(made).puzzle() else panic("it was refused")
   expect opened == made.puzzle() and opened.name.start.width == width
-  expect signs_by_hints(opened) and helpers.is_well_set(opened)
+  expect signs_by_hints(opened) and is_well_set(opened)
 }
 
 test "designs that differ only in their nib have different addresses, however many spots they have" {
@@ -54,7 +53,6 @@ test "the same strokes don't have the same digits in another design" {
 }
 
 test "a design that lacks one of the five things has no puzzle" {
-  (curl, oval, sweep) = (Piece { stroke: :curl }, Piece { stroke: :oval }, Piece { stroke: :sweep })
   made = each(
     otto_with([curl], [(865, 435)]),
     otto_with([curl, hook, Piece { stroke: :scroll }], [(865, 435)]),
@@ -114,7 +112,7 @@ test "with any one character changed or dropped, an address has no puzzle or one
   var opened = 0
   for setting in tried {
     made = setting.puzzle() else continue
-    expect signs_by_hints(made) and helpers.is_well_set(made)
+    expect signs_by_hints(made) and is_well_set(made)
     if setting != whole { opened += 1 }
   }
 

@@ -1,10 +1,10 @@
 import ./arrangement { Arrangement }
-import ./helpers
 import ./puzzle { judge }
+import ./samples { is_well_set }
 
 test "every sheet can be signed" { expect each(Sheet.all).puzzle().is_solvable() }
 
-test "every sheet lies on the page" { expect helpers.is_well_set(each(Sheet.all).puzzle()) }
+test "every sheet lies on the page" { expect is_well_set(each(Sheet.all).puzzle()) }
 
 test "every sheet's spots are clear" { expect each(Sheet.all).puzzle().has_clear_spots() }
 
