@@ -1,5 +1,5 @@
 import test_tabs { css, open_tab }
-import ./helpers { line, open_ada, start_of, tip, tray }
+import ./helpers { Piles, line, open_ada, piles, start_of, tip, tray }
 
 with test_tabs
 
@@ -153,6 +153,9 @@ test "a card shows its stroke the way that it would lie, and which ways it's tur
   tab.click("Mirror the Sweep")
   expect tab.attribute("Mirror the Sweep", "aria-pressed") == "true"
   expect tab.attribute("Reverse the Sweep", "aria-pressed") == "false"
+  tab.click("Reverse the Curl")
+  expect piles(tab)
+    == Piles { line: ["Curl"], tray: ["Sweep"], reversed: ["Curl"], mirrored: ["Sweep"] }
 }
 
 test "a spot that the line runs over turns red, and doesn't count" {

@@ -1,7 +1,7 @@
 import random
 import test_tabs { css }
-import ./helpers
-import ./playing { game, open_hugo, play, work }
+import ./helpers { piles }
+import ./playing { game, open_hugo, play }
 
 with test_tabs
 
@@ -12,7 +12,7 @@ test "whatever was done, it's all there when the sheet is opened again" {
   for move in game(each(0..3)) {
     play(tab, move)
     later.reload()
-    expect work(later) == work(tab)
+    expect piles(later) == piles(tab)
   }
 }
 
@@ -24,10 +24,10 @@ test "two tabs play one line, and neither can undo its way past the other's move
   tabs = [open_hugo(), open_hugo()]
   for move in game(seed) {
     (tab, other) = if rng.chance(0.5) { (tabs[0], tabs[1]) } else { (tabs[1], tabs[0]) }
-    before = work(tab)
+    before = piles(tab)
     play(tab, move)
-    expect work(other) == work(tab)
-    if work(tab) != before {
+    expect piles(other) == piles(tab)
+    if piles(tab) != before {
       expect other.is_disabled("Undo") and other.is_disabled("Redo")
       expect other.texts(css(".advice")).join("") == ""
     }

@@ -1,23 +1,19 @@
 import random
 import test_tabs { BrowserTab, css, open_tab }
-import ./helpers { lay, line }
+import ./helpers { lay, line, piles }
 import ./playing { game, open_hugo, play }
 
 with test_tabs
 
-fn turned(tab: BrowserTab) -> List<Bool> {
-  playing.Card.all.map(card => tab.attribute("Mirror the {card.title}", "aria-pressed") == "true")
-}
-
 // The strokes that M turns, which it then turns back.
 fn turned_by_key(tab: BrowserTab) -> List<Text> {
-  before = turned(tab)
+  before = piles(tab).mirrored
   tab.press("m")
-  after = turned(tab)
+  after = piles(tab).mirrored
   tab.press("m")
   playing.Card.all
-    .filter(card => before[Int(card)] != after[Int(card)])
     .map(card => Text(card.title))
+    .filter(title => before.has(title) != after.has(title))
 }
 
 // The browser is asked where the pointer and the focus are, so this doesn't go by the page's
@@ -63,23 +59,18 @@ fn card_at(tab: BrowserTab, state: Str) -> Text? {
   tab.texts(css(".slots li{state} strong")).first()
 }
 
-fn pressed(tab: BrowserTab, title: Str) -> List<Text> {
-  turns: List<Text> = ["Reverse", "Mirror"]
-  turns.filter(turn => tab.attribute("{turn} the {title}", "aria-pressed") == "true")
-}
-
 test "R and M turn the card under the pointer, after a click has taken the focus from it" {
   tab = open_tab("/?sheet=felix")
   lay(tab, ["Swash", "Hook", "Eight"])
   tab.click("Mirror the Hook")
   tab.click(css(".tint-hook strong"))
   tab.press("r")
-  expect pressed(tab, "Hook") == ["Reverse", "Mirror"]
+  expect piles(tab).reversed == ["Hook"] and piles(tab).mirrored == ["Hook"]
   tab.press("m")
-  expect pressed(tab, "Hook") == ["Reverse"] and pressed(tab, "Eight") == []
+  expect piles(tab).reversed == ["Hook"] and piles(tab).mirrored == []
   tab.hover(css(".paper"))
   tab.press("r")
-  expect pressed(tab, "Eight") == ["Reverse"]
+  expect piles(tab).reversed == ["Hook", "Eight"] and piles(tab).mirrored == []
 }
 
 test "R turns the card that the keyboard has moved, though another has slid under the pointer" {
@@ -88,7 +79,7 @@ test "R turns the card that the keyboard has moved, though another has slid unde
   tab.press_in("Add the Swash", "enter")
   expect card_at(tab, ":hover") == "Eight"
   tab.press("r")
-  expect pressed(tab, "Swash") == ["Reverse"] and pressed(tab, "Eight") == []
+  expect piles(tab).reversed == ["Swash"] and piles(tab).mirrored == []
 }
 
 type Step = point(Text) | click(Text) | focus(Text) | press(Text)

@@ -1,6 +1,6 @@
 import json
 import test_tabs { css, open_tab, wait }
-import ./helpers { line, open_ada, open_with, path_of, sign_ada, status, tip, tray }
+import ./helpers { ada_answer, lay, line, open_ada, open_with, path_of, status, tip, tray }
 import ./puzzle
 import ./samples { hook, twirl }
 import ./stroke { Piece }
@@ -42,7 +42,7 @@ test "a card that was turned in the tray is still turned after a reload" {
 
 test "the copybook keeps a signature, even if the line is changed later" {
   tab = open_ada()
-  sign_ada(tab)
+  lay(tab, ada_answer)
   tab.click("Take back the Curl")
   tab.click("Copybook")
   expect tab.count(css(".copybook .flourish")) == 1 and tab.is_visible("Ada, signed")
@@ -54,7 +54,7 @@ test "the copybook keeps a signature, even if the line is changed later" {
 
 test "two tabs don't lose each other's signatures" {
   first = open_tab("/?sheet=otto")
-  sign_ada(open_ada())
+  lay(open_ada(), ada_answer)
   first.click("Add the Hook")
   first.click("Add the Twirl")
   expect first.texts(css(".tally")) == ["2/12"]

@@ -1,13 +1,11 @@
 import random
 import test_tabs { BrowserTab, css, open_blank_tab, open_tab, role }
-import ./helpers { cramped_windows, line, windows }
+import ./helpers { cramped_windows, line, open_with_touch, windows }
 
 with test_tabs
 
 test "on a phone the game fits, works by touch, and keeps the page in view" {
-  tab = open_blank_tab()
-  tab.add_touch_screen()
-  tab.visit("/?sheet=scheherazade")
+  tab = open_with_touch("/?sheet=scheherazade")
   tab.resize(360, 700)
   tab.tap("Add the Hook")
   tab.tap(css(".tint-whip .face"))
@@ -142,9 +140,7 @@ test "in any window, all of the free page shows, and the leaf keeps its place wh
 test "in any window, the nibs fit, and work by touch and by keyboard" {
   set_time_limit(120s)
 
-  tab = open_blank_tab()
-  tab.add_touch_screen()
-  tab.visit("/?design=Otto")
+  tab = open_with_touch("/?design=Otto")
   for (width, height) in windows {
     tab.resize(width, height)
     for title in ["Medium", "Broad", "Fine"] {
@@ -257,9 +253,7 @@ test "at any zoom, a puzzle's whole leaf can be seen, and every control reached"
   set_time_limit(120s)
 
   (width, height) = each(zoomed_windows())
-  tab = open_blank_tab()
-  tab.add_touch_screen()
-  tab.visit("/?name={"W".repeat(24)}&strokes=7")
+  tab = open_with_touch("/?name={"W".repeat(24)}&strokes=7")
   tab.set_reduced_motion(true)
   tab.resize(width, height)
   for _ in 0..7 { tab.press("h") }

@@ -22,6 +22,20 @@ pub const cramped_windows = [(320, 170), (560, 480), (320, 481), (561, 289), (13
 // On this sheet the pen starts at (725, 448), heading east at a width of 3. The tray has a Sweep
 // and a Curl, and the answer is the Curl and then the Sweep reversed.
 pub fn open_ada() -> BrowserTab { open_tab("/?sheet=ada") }
+pub const ada_answer: List<Str> = ["Curl", "Sweep reversed"]
+
+// Hints lead to one answer to this puzzle, and `other_answer` is a second.
+pub const two_answers = "/?name=Bo&strokes=4&seed=46"
+pub const other_answer: List<Str> = ["Twirl mirrored", "Whip", "Oval", "Hook reversed mirrored"]
+
+pub fn open_otto() -> BrowserTab { open_tab("/?design=Otto") }
+
+pub fn open_with_touch(address: Str) -> BrowserTab {
+  tab = open_blank_tab()
+  tab.add_touch_screen()
+  tab.visit(address)
+  tab
+}
 
 // Opens a sheet with this line stored for it, among the "drafts" or the "signed".
 pub fn open_with(sheet: Str, among: Str, pieces: List<Piece>) -> BrowserTab {
@@ -34,6 +48,22 @@ pub fn open_with(sheet: Str, among: Str, pieces: List<Piece>) -> BrowserTab {
 pub fn line(tab: BrowserTab) -> List<Text> { tab.texts(css(".line strong")) }
 pub fn tray(tab: BrowserTab) -> List<Text> { tab.texts(css(".tray strong")) }
 
+// Both piles, in their order, and the cards that are turned each way.
+pub data Piles { line: List<Text>, tray: List<Text>, reversed: List<Text>, mirrored: List<Text> }
+
+pub fn piles(tab: BrowserTab) -> Piles {
+  Piles {
+    line: line(tab),
+    tray: tray(tab),
+    reversed: cards_with_pressed(tab, "Reverse"),
+    mirrored: cards_with_pressed(tab, "Mirror"),
+  }
+}
+
+fn cards_with_pressed(tab: BrowserTab, button: Str) -> List<Text> {
+  tab.texts(css(".stroke-card:has([aria-label^={button}][aria-pressed=true]) strong"))
+}
+
 // Where the arrowhead is drawn, and which way it points.
 pub fn tip(tab: BrowserTab) -> Text? { tab.attribute(css(".tip"), "transform") }
 
@@ -42,18 +72,10 @@ pub fn start_of(tab: BrowserTab, selector: Str) -> Text { path_of(tab, selector)
 
 pub fn status(tab: BrowserTab) -> Text { tab.texts(css(".stage [role=status]")).join("") }
 
-pub fn sign_ada(tab: BrowserTab) {
-  tab.click("Add the Curl")
-  tab.click("Reverse the Sweep")
-  tab.click("Add the Sweep")
-}
-
 // The outline that's drawn for an element.
 pub fn path_of(tab: BrowserTab, selector: Str) -> Text {
   tab.attribute(css(selector), "d") else panic("there's no such path")
 }
-
-pub fn open_otto() -> BrowserTab { open_tab("/?design=Otto") }
 
 // Lays cards that are written as "Hook", "Hook reversed" or "Hook reversed mirrored".
 pub fn lay(tab: BrowserTab, cards: [Str]) {
@@ -106,10 +128,15 @@ pub fn set_otto(cards: [Str], spots: [(Int, Int)]) -> BrowserTab {
   tab
 }
 
-// The entries in one part of the Copybook, which is ".own" or ".designs".
-pub fn listed(tab: BrowserTab, shelf: Str) -> List<Text> {
+// This waits for the own names and the designs, which come after the sheets.
+pub fn open_copybook(tab: BrowserTab) {
   tab.click("Copybook")
   wait(1s)
+}
+
+// The entries in one part of the Copybook, which is ".own" or ".designs".
+pub fn listed(tab: BrowserTab, shelf: Str) -> List<Text> {
+  open_copybook(tab)
   entries = tab.texts(css("{shelf} a"))
   tab.click("Close")
   entries

@@ -1,9 +1,9 @@
 import test_tabs { css, wait }
-import ./helpers { open_ada, sign_ada }
+import ./helpers { ada_answer, lay, open_ada }
 
 test "the saved picture has the name and the line that are on the page" with test_tabs {
   tab = open_ada()
-  sign_ada(tab)
+  lay(tab, ada_answer)
   wait(3s)
   tab.click("Save the signature")
   [file] = tab.downloads() else panic("there should be one download")

@@ -1,5 +1,5 @@
 import test_tabs { BrowserTab, css, open_tab, wait }
-import ./helpers { line, path_of, status, tip }
+import ./helpers { lay, line, open_copybook, path_of, status, tip }
 import ./lettering { Lettering }
 import ./tracing { mismatch }
 
@@ -46,8 +46,7 @@ test "a name that's now written differently is so everywhere, at an address of t
 
   friend.click("Another flourish")
   expect friend.address().ends_with("&hand=2") and friend.address() != address
-  friend.click("Copybook")
-  wait(1s)
+  open_copybook(friend)
   expect path_of(friend, ".own .name") == outline.of_runs(written.runs + [written.tail])
   friend.click(css(".own a"))
   expect friend.address() == address
@@ -68,8 +67,7 @@ test "an old address keeps its puzzle and its signature, and a new one has its o
 
   tab = open_tab("/?name=Nguyễn&strokes=3&seed=1")
   (address, ink) = (tab.address(), path_of(tab, ".name"))
-  for turn in ["Mirror the Swash", "Mirror the Loop"] { tab.click(turn) }
-  for stroke in ["Hook", "Swash", "Loop"] { tab.click("Add the {stroke}") }
+  lay(tab, ["Hook", "Swash mirrored", "Loop mirrored"])
   expect status(tab) == "Signed and sealed."
   tab.click("Another flourish")
   expect tab.address().ends_with("&hand=2") and tab.texts(css("hgroup h2")) == ["Nguyễn"]
@@ -78,8 +76,7 @@ test "an old address keeps its puzzle and its signature, and a new one has its o
   expect line(tab) == [] and not tab.is_visible("Show my signature")
   expect path_of(tab, ".name") != ink
   for _ in 0..3 { tab.press("h") }
-  tab.click("Copybook")
-  wait(1s)
+  open_copybook(tab)
   expect tab.texts(css(".own a")) == ["Nguyễn, 3 strokes", "Nguyễn, 3 strokes"]
   tab.click(css(".own li:first-child a"))
   expect tab.address() == address and path_of(tab, ".name") == ink
@@ -106,8 +103,7 @@ test "its old address can be signed and is listed, but Another flourish says why
   tab.click("Another flourish")
   expect tab.texts(css("form [role=alert]")) == [refusal] and tab.address() == address
   tab.click("Close")
-  tab.click("Copybook")
-  wait(1s)
+  open_copybook(tab)
   expect tab.count(css(".own a")) == 1
 }
 

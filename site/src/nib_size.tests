@@ -1,8 +1,8 @@
 // Choosing a nib on the free page.
 import test_tabs { BrowserTab, css, open_blank_tab, open_tab, wait }
 import ./helpers {
-  click_at, drag_between, has_pen_at, has_spots, lay, line, marked_nibs, open_otto, path_of, seal,
-  status,
+  click_at, drag_between, has_pen_at, has_spots, lay, line, marked_nibs, open_copybook, open_otto,
+  path_of, seal, status,
 }
 import ./outline
 import ./puzzle
@@ -119,8 +119,7 @@ test "the nib is saved, shared and pictured with its own design, and reaches no 
     expect widths(shown) == ["width 2 → 4", "width 4 → 20/3"]
   }
 
-  tab.click("Copybook")
-  wait(1s)
+  open_copybook(tab)
   name = otto_with([], [], nib: :fine).name()
   drawn = puzzle.draw(name, [hook, twirl])
   expect path_of(tab, ".designs .flourish") == outline.of_run(drawn.dabs)
@@ -195,7 +194,6 @@ test "a puzzle that's set with Fine starts at that width for a friend, who can't
   for _ in 0..2 { friend.click("Hint") }
   expect status(friend) == "Signed and sealed." and not friend.is_visible("Fine")
   expect widths(friend) == ["width 2 → 4", "width 4 → 20/3"]
-  friend.click("Copybook")
-  wait(1s)
+  open_copybook(friend)
   expect friend.attribute(css(".own .wax"), "transform") == "translate(415 417)"
 }

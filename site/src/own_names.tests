@@ -2,7 +2,7 @@ import json
 import test_tabs { BrowserTab, css, open_blank_tab, open_tab, wait }
 import unicode
 import ./commission { Commission }
-import ./helpers { line, path_of, status }
+import ./helpers { lay, line, open_copybook, path_of, status }
 import ./puzzle
 import ./samples { hook, otto_with, oval, ten_strokes, twirl, whip }
 import ./setting
@@ -36,18 +36,6 @@ test "they go by name, then strokes, then seed" {
 
 expect keys_in_order(["otto", "", "Jo/3", "Jo/9/1", "Jo/3/01", " Jo/3/1", "Jo/3/1/1"]) == []
 
-fn sign(tab: BrowserTab, address: Str, turns: [Str], strokes: [Str]) {
-  tab.visit(address)
-  for turn in turns { tab.click(turn) }
-  for stroke in strokes { tab.click("Add the {stroke}") }
-  expect status(tab) == "Signed and sealed."
-}
-
-fn open_copybook(tab: BrowserTab) {
-  tab.click("Copybook")
-  wait(1s)
-}
-
 fn link(tab: BrowserTab, entry: Int) -> Text? {
   tab.attribute(css(".own li:nth-child({entry}) a"), "href")
 }
@@ -59,11 +47,19 @@ test "signatures are listed, and one is still whole after its line is changed" {
   open_copybook(tab)
   expect not tab.is_visible("Your own names")
 
-  all_three = ["Mirror the Loop", "Mirror the Whip", "Mirror the Scroll"]
-  sign(tab, "/?name=Jo&strokes=3&seed=2", all_three, ["Loop", "Whip", "Scroll"])
-  sign(tab, "/?name=Jo&strokes=3&seed=1", [], ["Twirl", "Whip", "Oval"])
-  turns = ["Mirror the Twirl", "Mirror the Whip", "Reverse the Sweep"]
-  sign(tab, "/?name=Ada&strokes=4&seed=405885", turns, ["Twirl", "Whip", "Oval", "Sweep"])
+  for (query, cards) in [
+    ("Jo&strokes=3&seed=2", ["Loop mirrored", "Whip mirrored", "Scroll mirrored"][..]),
+    ("Jo&strokes=3&seed=1", ["Twirl", "Whip", "Oval"][..]),
+    (
+      "Ada&strokes=4&seed=405885",
+      ["Twirl mirrored", "Whip mirrored", "Oval", "Sweep reversed"][..],
+    ),
+  ] {
+    tab.visit("/?name={query}")
+    lay(tab, cards)
+    expect status(tab) == "Signed and sealed."
+  }
+
   open_copybook(tab)
   expect tab.is_visible("Your own names") and tab.texts(css(".tally")) == ["0/12"]
   expect tab.texts(css(".own a")) == ["Ada, 4 strokes", "Jo, 3 strokes", "Jo, 3 strokes"]

@@ -1,7 +1,8 @@
 import random
 import test_tabs { BrowserTab, css, open_blank_tab }
 import ./helpers {
-  click_at, drag_between, has_pen_at, has_spots, lay, line, open_otto, seal, status,
+  Piles, click_at, drag_between, has_pen_at, has_spots, lay, line, open_otto, open_with_touch,
+  piles, seal, status,
 }
 import ./playing
 import ./samples { otto_with }
@@ -90,9 +91,7 @@ test "Start over clears the line and the spots, and centers the name" {
 }
 
 fn open_on_phone() -> BrowserTab {
-  tab = open_blank_tab()
-  tab.add_touch_screen()
-  tab.visit("/?design=Otto")
+  tab = open_with_touch("/?design=Otto")
   tab.resize(360, 700)
   tab
 }
@@ -188,18 +187,12 @@ test "a run of arrows is one move, which ends with another move or when the focu
 type Move = card(playing.Move) | drag | click | nudge | nib(Text)
 
 // The cards, the nib, and where the name and everything with it are drawn.
-fn work(tab: BrowserTab) -> (Text, List<Text>, Text, Text?, List<Text?>) {
+fn design_shown(tab: BrowserTab) -> (Piles, List<Text>, Text, Text?, List<Text?>) {
   spots = List.filled_by(tab.count(css(".spot")), i => {
     tab.attribute(css(":nth-child({i + 1} of .spot)"), "transform")
   })
 
-  (
-    playing.work(tab),
-    helpers.marked_nibs(tab),
-    helpers.start_of(tab, ".name"),
-    helpers.tip(tab),
-    spots,
-  )
+  (piles(tab), helpers.marked_nibs(tab), helpers.start_of(tab, ".name"), helpers.tip(tab), spots)
 }
 
 fn play(tab: BrowserTab, move: Move, edit rng: random.Rng) {
@@ -231,10 +224,10 @@ test "two tabs share every move, neither undoes the other's, and the name stays 
   tabs = [open_otto(), open_otto()]
   for move in moves {
     (tab, other) = if rng.chance(0.7) { (tabs[0], tabs[1]) } else { (tabs[1], tabs[0]) }
-    before = work(tab)
+    before = design_shown(tab)
     play(tab, move, edit rng)
-    after = work(tab)
-    expect work(other) == after
+    after = design_shown(tab)
+    expect design_shown(other) == after
     if after != before {
       expect other.is_disabled("Undo") and other.is_disabled("Redo")
     }
@@ -246,7 +239,7 @@ test "two tabs share every move, neither undoes the other's, and the name stays 
     }
   }
 
-  expect work(open_otto()) == work(tabs[0])
+  expect design_shown(open_otto()) == design_shown(tabs[0])
 }
 
 test "a design that can't be saved is kept on the page, with its Undo" {

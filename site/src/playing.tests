@@ -1,7 +1,7 @@
 // Generated play on the Hugo sheet, for tests of what has to hold after any moves.
 import random
 import test_tabs { BrowserTab, open_tab }
-import ./helpers { line, tray }
+import ./helpers { line }
 
 pub table Card | title: Str {
   whip         | "Whip"
@@ -50,11 +50,4 @@ pub fn play(tab: BrowserTab, move: Move) {
     :press(key) => tab.press(key.name_of_key)
     :start_over => if tab.is_enabled("Start over") { tab.click("Start over") }
   }
-}
-
-// All that the player has made: both piles, in their order, and the ways that each card is turned.
-pub fn work(tab: BrowserTab) -> Text {
-  turns = Card.all.flat_map(card => ["Reverse the {card.title}", "Mirror the {card.title}"])
-  pressed = turns.filter(turn => tab.attribute(turn, "aria-pressed") == "true")
-  "line: {line(tab).join(" ")}; tray: {tray(tab).join(" ")}; {pressed.join(", ")}"
 }

@@ -1,6 +1,8 @@
 import random
 import test_tabs { BrowserTab, css, open_blank_tab, open_tab, wait }
-import ./helpers { line, listed, status, tray }
+import ./helpers {
+  Piles, lay, line, listed, open_copybook, other_answer, piles, status, tray, two_answers,
+}
 
 with test_tabs
 
@@ -27,30 +29,19 @@ test "a signature is laid again after a reload, as one move that Undo takes back
   expect line(tab) == ["Twirl"] and tray(tab) == ["Hook"] and tab.is_disabled("Undo")
 }
 
-// Both piles, in their order, and the buttons that are pressed on their cards.
-fn work(tab: BrowserTab) -> (List<Text>, List<Text>, List<Text>) {
-  turns = (line(tab) + tray(tab)).flat_map(card => ["Reverse the {card}", "Mirror the {card}"])
-  (line(tab), tray(tab), turns.filter(turn => tab.attribute(turn, "aria-pressed") == "true"))
-}
-
 fn is_signed(tab: BrowserTab) -> Bool { status(tab) == "Signed and sealed." }
-
-// Hints lead to one answer to this puzzle, and `sign_another_way` lays a second.
-const two_answers = "/?name=Bo&strokes=4&seed=46"
-
-fn sign_another_way(tab: BrowserTab) {
-  tab.press("h")
-  tab.click("Start over")
-  for turn in ["Mirror the Twirl", "Reverse the Hook", "Mirror the Hook"] { tab.click(turn) }
-  for stroke in ["Twirl", "Whip", "Oval", "Hook"] { tab.click("Add the {stroke}") }
-}
 
 type Step = take_hints | sign_by_hand | take_back | mirror | undo | reload
 
 fn take_step(tab: BrowserTab, step: Step) {
   match step {
     :take_hints => for _ in 0..4 { tab.press("h") }
-    :sign_by_hand => sign_another_way(tab)
+    :sign_by_hand => {
+      // A hint lays a stroke if there's none, so that Start over can be pressed.
+      tab.press("h")
+      tab.click("Start over")
+      lay(tab, other_answer)
+    }
     :take_back => tab.press("backspace")
     :mirror => tab.press("m")
     :undo => tab.press("ctrl+z")
@@ -66,19 +57,19 @@ test "whatever was done, the last line that signed can be laid again, and that c
   rng.shuffle(edit steps)
 
   tab = open_tab(two_answers)
-  var signature: (List<Text>, List<Text>, List<Text>)? = none
+  var signature: Piles? = none
   for step in steps {
     take_step(tab, step)
-    before = work(tab)
+    before = piles(tab)
     if is_signed(tab) { signature = before }
     is_offered = tab.is_visible("Show my signature")
     expect is_offered == (signature is not none and not is_signed(tab))
     if not is_offered { continue }
 
     tab.click("Show my signature")
-    expect work(tab) == signature and is_signed(tab)
+    expect piles(tab) == signature and is_signed(tab)
     tab.click("Undo")
-    expect work(tab) == before
+    expect piles(tab) == before
   }
 }
 
@@ -95,18 +86,17 @@ test "the Copybook leads back to any puzzle that's been signed, with its line as
   )
   tab = open_tab(address)
   for _ in 0..4 { tab.press("h") }
-  (signed, name) = (work(tab), helpers.path_of(tab, ".name"))
+  (signed, name) = (piles(tab), helpers.path_of(tab, ".name"))
   tab.press("backspace")
-  left = work(tab)
+  left = piles(tab)
 
   tab.visit("/?sheet=ivy")
-  tab.click("Copybook")
-  wait(1s)
+  open_copybook(tab)
   expect tab.count(css("dialog a:has(.flourish)")) == 1
   tab.click(css("dialog a:has(.flourish)"))
-  expect work(tab) == left and helpers.path_of(tab, ".name") == name
+  expect piles(tab) == left and helpers.path_of(tab, ".name") == name
   tab.click("Show my signature")
-  expect work(tab) == signed and is_signed(tab)
+  expect piles(tab) == signed and is_signed(tab)
 }
 
 test "the signature that's laid is the last one, even if another tab made it" {
@@ -114,13 +104,13 @@ test "the signature that's laid is the last one, even if another tab made it" {
 
   (tab, other) = (open_tab(two_answers), open_tab(two_answers))
   take_step(tab, :take_hints)
-  first = work(tab)
+  first = piles(tab)
   tab.click("Start over")
-  sign_another_way(other)
-  second = work(other)
+  take_step(other, :sign_by_hand)
+  second = piles(other)
   other.click("Start over")
   tab.click("Show my signature")
-  expect work(tab) == second and work(other) == second and second != first
+  expect piles(tab) == second and piles(other) == second and second != first
 }
 
 test "the keys still work once the button has gone from under the focus" {

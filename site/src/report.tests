@@ -1,5 +1,5 @@
 import test_tabs { css }
-import ./helpers { open_ada, sign_ada, status }
+import ./helpers { ada_answer, lay, open_ada, status }
 import ./plane { Point }
 import ./puzzle { Puzzle, judge }
 import ./sheets { Sheet }
@@ -28,7 +28,7 @@ test "the goals and the status follow the line" {
 
 test "the right line is signed" {
   tab = open_ada()
-  sign_ada(tab)
+  lay(tab, ada_answer)
   expect status(tab) == "Signed and sealed."
   expect tab.texts(css(".met")) == ["Strokes 2/2", "Spots 1/1", "Seal"]
 }

@@ -1,5 +1,5 @@
 import test_tabs { BrowserTab, css, wait }
-import ./helpers { open_ada, sign_ada }
+import ./helpers { ada_answer, lay, open_ada }
 
 with test_tabs
 
@@ -7,7 +7,7 @@ fn quill(tab: BrowserTab) -> Text? { tab.attribute(css(".quill"), "transform") }
 
 test "the pen draws the whole line in one movement, and then the seal is pressed" {
   tab = open_ada()
-  sign_ada(tab)
+  lay(tab, ada_answer)
   whole = tab.attribute(css(".pencil"), "d")
   expect tab.count(css(".spot.circled")) == 0
 
@@ -24,7 +24,7 @@ test "the pen draws the whole line in one movement, and then the seal is pressed
 
 test "a change stops the pen, and it starts afresh when the line is right again" {
   tab = open_ada()
-  sign_ada(tab)
+  lay(tab, ada_answer)
   wait(2s)
   tab.click("Mirror the Sweep")
   wait(2s)
@@ -38,7 +38,7 @@ test "a change stops the pen, and it starts afresh when the line is right again"
 
 test "it can be watched again" {
   tab = open_ada()
-  sign_ada(tab)
+  lay(tab, ada_answer)
   wait(3s)
   tab.click("Watch again")
   expect tab.count(css(".wax")) == 0

@@ -1,13 +1,16 @@
 import random
 import test_tabs { BoundingBox, BrowserTab, css, open_blank_tab, open_tab, role, wait }
-import ./helpers { cramped_windows, lay, line, open_ada, sign_ada, status, tip, tray, windows }
+import ./helpers {
+  ada_answer, cramped_windows, lay, line, open_ada, open_with_touch, other_answer, status, tip,
+  tray, two_answers, windows,
+}
 
 with test_tabs
 
 test "every change can be undone and redone, and starting over too" {
   tab = open_ada()
   expect tab.is_disabled("Undo") and tab.is_disabled("Start over")
-  sign_ada(tab)
+  lay(tab, ada_answer)
   tab.click("Start over")
   expect tray(tab) == ["Sweep", "Curl"] and tab.count(css("[aria-pressed=true]")) == 0
   tab.click("Undo")
@@ -22,7 +25,7 @@ test "every change can be undone and redone, and starting over too" {
 
 test "an undo is saved, and doesn't reach into another sheet" {
   tab = open_ada()
-  sign_ada(tab)
+  lay(tab, ada_answer)
   tab.click("Next sheet")
   expect tab.is_disabled("Undo")
   tab.click("Add the Whip")
@@ -74,9 +77,8 @@ test "a hint that only turns a stroke is one move, and Redo doesn't bring its wo
 }
 
 test "a line that isn't the hints' answer wins too, and H leaves it alone" {
-  tab = open_tab("/?name=Bo&strokes=4&seed=46")
-  for turn in ["Mirror the Twirl", "Reverse the Hook", "Mirror the Hook"] { tab.click(turn) }
-  for stroke in ["Twirl", "Whip", "Oval", "Hook"] { tab.click("Add the {stroke}") }
+  tab = open_tab(two_answers)
+  lay(tab, other_answer)
   expect status(tab) == "Signed and sealed."
   tab.press("h")
   expect status(tab) == "Signed and sealed." and tab.texts(css(".advice")).join("") == ""
@@ -138,9 +140,7 @@ test "a card that has the focus stays chosen when the pointer leaves another" {
 
 // A desk with a mouse, or a phone with a finger.
 fn open_on(address: Str, is_phone: Bool) -> BrowserTab {
-  tab = open_blank_tab()
-  if is_phone { tab.add_touch_screen() }
-  tab.visit(address)
+  tab = if is_phone { open_with_touch(address) } else { open_tab(address) }
   if is_phone { tab.resize(390, 844) } else { tab.resize(1366, 768) }
   tab.set_frame_rate(10)
   tab
