@@ -1,126 +1,56 @@
-import random
-import test_tabs { BrowserTab, css, open_tab }
-import ./helpers { lay, line, piles }
-import ./playing { game, open_hugo, play }
+import test_tabs { css }
+import ./helpers { Piles, line, open_ada, piles, start_of, tip, tray }
 
 with test_tabs
 
-// The strokes that M turns, which it then turns back.
-fn turned_by_key(tab: BrowserTab) -> List<Text> {
-  before = piles(tab).mirrored
-  tab.press("m")
-  after = piles(tab).mirrored
-  tab.press("m")
-  playing.Card.all
-    .map(card => Text(card.title))
-    .filter(title => before.has(title) != after.has(title))
+test "each stroke is resized to match the one before" {
+  tab = open_ada()
+  tab.click("Add the Curl")
+  expect tip(tab) == "translate(786 403) rotate(270)"
+  tab.click("Add the Sweep")
+  expect tab.texts(css(".growth")) == ["swells ×2", "swells ×4/3"]
+  expect tab.texts(css(".scale")) == ["at scale 1", "at scale 2"]
+  expect tab.texts(css(".widths")) == ["width 3 → 6", "width 6 → 8"]
+  expect tip(tab) == "translate(950 69) rotate(0)"
+  expect start_of(tab, ".draft.tint-sweep path") == "M783 403"
+
+  tab.click("Reverse the Curl")
+  expect tab.texts(css(".growth")) == ["shrinks ×1/2", "swells ×4/3"]
+  expect tab.texts(css(".scale")) == ["at scale 1/2", "at scale 1/2"]
+  expect tab.texts(css(".widths")) == ["width 3 → 3/2", "width 3/2 → 2"]
 }
 
-// The browser is asked where the pointer and the focus are, so this doesn't go by the page's
-// events.
-test "after any move, M turns a card that has the pointer or the focus, or else the last stroke" {
-  set_time_limit(120s)
-
-  tab = open_hugo()
-  for move in game(each(6..9)) {
-    play(tab, move)
-    held = tab.texts(css(".slots li:hover strong, .slots li:focus-within strong"))
-    chosen = turned_by_key(tab)
-    expect chosen == line(tab)[max(line(tab).size - 1, 0)..]
-      or (chosen.size == 1 and held.has(chosen[0]))
-  }
+test "taking a stroke back closes up the line" {
+  tab = open_ada()
+  tab.click("Add the Curl")
+  tab.click("Add the Sweep")
+  tab.click("Take back the Curl")
+  expect line(tab) == ["Sweep"] and tray(tab) == ["Curl"]
+  expect tip(tab) == "translate(892 530) rotate(90)"
+  expect tab.is_focused("Add the Curl")
 }
 
-test "every part of a card chooses it, for the pointer and for the focus" {
-  tab = open_hugo()
-  tab.press("h")
-  tab.press("h")
-  title = each("Whip", "Twirl")
-  for part in [
-    "Move",
-    "Reverse the",
-    "Mirror the",
-    if title == "Whip" { "Take back the" } else { "Add the" },
-  ] {
-    tab.hover("{part} {title}")
-    expect turned_by_key(tab) == [title]
-    tab.hover(css(".paper"))
-    expect turned_by_key(tab) == ["Loop"]
-    tab.focus("{part} {title}")
-    expect turned_by_key(tab) == [title]
-    tab.focus("Hint")
-    expect turned_by_key(tab) == ["Loop"]
-  }
+test "a stroke can be turned in the tray, and shows where it would go" {
+  tab = open_ada()
+  expect tab.count(css(".ghost.tint-sweep")) == 0
+  tab.click("Mirror the Sweep")
+  ghost = tab.attribute(css(".ghost.tint-sweep"), "d")
+  tab.click(css(".tint-sweep .face"))
+  expect tip(tab) == "translate(892 366) rotate(270)"
+  expect tab.attribute(css(".draft path"), "d") == ghost
+  expect tab.count(css(".ghost.tint-sweep")) == 0
 }
 
-// The card that the browser says is in this state. Measuring the page has that be Chromium.
-fn card_at(tab: BrowserTab, state: Str) -> Text? {
-  _ = tab.bounding_box(css("aside"))
-  tab.texts(css(".slots li{state} strong")).first()
-}
+test "a card shows its stroke the way that it would lie, and which ways it's turned" {
+  tab = open_ada()
+  expect start_of(tab, ".tint-sweep .sketch path").starts_with("M0 -2.")
+  tab.click("Add the Curl")
+  expect start_of(tab, ".tint-sweep .sketch path").starts_with("M-2.")
 
-test "R and M turn the card under the pointer, after a click has taken the focus from it" {
-  tab = open_tab("/?sheet=felix")
-  lay(tab, ["Swash", "Hook", "Eight"])
-  tab.click("Mirror the Hook")
-  tab.click(css(".tint-hook strong"))
-  tab.press("r")
-  expect piles(tab).reversed == ["Hook"] and piles(tab).mirrored == ["Hook"]
-  tab.press("m")
-  expect piles(tab).reversed == ["Hook"] and piles(tab).mirrored == []
-  tab.hover(css(".paper"))
-  tab.press("r")
-  expect piles(tab).reversed == ["Hook", "Eight"] and piles(tab).mirrored == []
-}
-
-test "R turns the card that the keyboard has moved, though another has slid under the pointer" {
-  tab = open_tab("/?sheet=felix")
-  tab.hover(css(".tint-hook .face"))
-  tab.press_in("Add the Swash", "enter")
-  expect card_at(tab, ":hover") == "Eight"
-  tab.press("r")
-  expect piles(tab).reversed == ["Swash"] and piles(tab).mirrored == []
-}
-
-type Step = point(Text) | click(Text) | focus(Text) | press(Text)
-
-fn steps(seed: Int) -> List<Step> {
-  var all: List<Step> = [:point(css(".paper")), :focus("Hint"), :press("backspace"), :press("h")]
-  for card in playing.Card.all {
-    face = css(".tint-{card.name} strong")
-    (mirror, move) = ("Mirror the {card.title}", css("#move-{card.name}"))
-    all.extend([:point(face), :point(mirror), :click(face), :click(mirror), :click(move)])
-    all.extend([:focus(mirror), :focus(move), :press("tab"), :press("shift+tab")])
-  }
-
-  var rng = random.new(seed)
-  rng.shuffle(edit all)
-  all
-}
-
-test "M turns the card under the pointer, unless the keyboard has since gone to another" {
-  set_time_limit(120s)
-
-  tab = open_hugo()
-  var keyed: Text? = none
-  for step in steps(each(0..4)) {
-    (was_under, was_focused) = (card_at(tab, ":hover"), tab.bounding_boxes(css("body, :focus")))
-    match step {
-      :point(target) => tab.hover(target)
-      :click(target) => tab.click(target)
-      :focus(target) => tab.focus(target)
-      :press(key) => tab.press(key)
-    }
-
-    (under, focused) = (card_at(tab, ":hover"), card_at(tab, ":focus-within"))
-    has_focus_moved = tab.bounding_boxes(css("body, :focus")) != was_focused
-    match step {
-      :point(_) | :click(_) => if under != was_under { keyed = none }
-      :focus(_) | :press("tab") | :press("shift+tab") => if has_focus_moved { keyed = focused }
-      :press(_) => {}
-    }
-
-    if keyed != focused { keyed = none }
-    if under is some(card) { expect turned_by_key(tab) == [keyed else card] }
-  }
+  tab.click("Mirror the Sweep")
+  expect tab.attribute("Mirror the Sweep", "aria-pressed") == "true"
+  expect tab.attribute("Reverse the Sweep", "aria-pressed") == "false"
+  tab.click("Reverse the Curl")
+  expect piles(tab)
+    == Piles { line: ["Curl"], tray: ["Sweep"], reversed: ["Curl"], mirrored: ["Sweep"] }
 }

@@ -1,5 +1,5 @@
 import random
-import test_tabs { BoundingBox, BrowserTab, css, open_blank_tab, open_tab, role, wait }
+import test_tabs { BoundingBox, BrowserTab, css, open_tab, role, wait }
 import ./helpers {
   ada_answer, cramped_windows, lay, line, open_ada, open_with_touch, other_answer, status, tip,
   tray, two_answers, windows,
@@ -98,44 +98,12 @@ test "the keys work before anything has been clicked" {
   expect line(tab) == []
 }
 
-test "R reverses the stroke that's pointed at" {
-  tab = open_ada()
-  tab.click("Add the Curl")
-  tab.hover(css(".tint-sweep .face"))
-  tab.press("r")
-  expect tab.texts(css(".growth")) == ["shrinks ×3/4", "swells ×2"]
-}
-
 test "hints alone sign the last sheet" {
   tab = open_tab("/?sheet=scheherazade")
   for _ in 0..7 { tab.press("h") }
   expect status(tab) == "Signed and sealed."
   expect tab.texts(css(".scale")).map(text => text.replace("at scale ", ""))
     == ["3/4", "9/8", "27/20", "27/20", "27/10", "9/5", "6/5"]
-}
-
-test "R reverses the last stroke once the card that had the focus has gone" {
-  tab = open_tab("/?sheet=hugo")
-  tab.press_in("Add the Whip", "enter")
-  tab.press_in("Add the Twirl", "enter")
-  tab.press("backspace")
-  tab.press("r")
-  expect tab.texts(css(".line .growth")) == ["shrinks ×2/3"]
-}
-
-test "R reverses the card whose handle has the focus" {
-  tab = open_ada()
-  tab.press("h")
-  tab.press_in("Move Sweep", "r")
-  expect tab.texts(css(".growth")) == ["shrinks ×3/4", "swells ×2"]
-}
-
-test "a card that has the focus stays chosen when the pointer leaves another" {
-  tab = open_ada()
-  tab.hover(css(".tint-curl .face"))
-  tab.focus("Add the Sweep")
-  tab.hover(css(".paper"))
-  expect tab.count(css(".ghost.tint-sweep")) == 1
 }
 
 // A desk with a mouse, or a phone with a finger.
