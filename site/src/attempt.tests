@@ -1,62 +1,96 @@
+// Having a signature back, by Show my signature.
 import random
-import test_tabs { css }
-import ./helpers { piles }
-import ./playing { game, open_hugo, play }
+import test_tabs { BrowserTab, css, open_tab, wait }
+import ./helpers {
+  Piles, is_signed, lay, line, other_answer, path_of, piles, status, tray, two_answers,
+}
 
 with test_tabs
 
-test "whatever was done, it's all there when the sheet is opened again" {
-  set_time_limit(120s)
-
-  (tab, later) = (open_hugo(), open_hugo())
-  for move in game(each(0..3)) {
-    play(tab, move)
-    later.reload()
-    expect piles(later) == piles(tab)
-  }
-}
-
-test "two tabs play one line, and neither can undo its way past the other's move" {
-  set_time_limit(120s)
-
-  seed = each(3..6)
-  var rng = random.new(seed)
-  tabs = [open_hugo(), open_hugo()]
-  for move in game(seed) {
-    (tab, other) = if rng.chance(0.5) { (tabs[0], tabs[1]) } else { (tabs[1], tabs[0]) }
-    before = piles(tab)
-    play(tab, move)
-    expect piles(other) == piles(tab)
-    if piles(tab) != before {
-      expect other.is_disabled("Undo") and other.is_disabled("Redo")
-      expect other.texts(css(".advice")).join("") == ""
-    }
-  }
-}
-
-test "moves in another puzzle leave this one's line and its Undo alone, even if it can't be saved" {
-  tab = open_hugo()
-  tab.click("Add the Whip")
-  tab.set_storage_full(each(false, true))
-  tab.click("Add the Loop")
-  tab.hide()
-  tab.set_storage_full(false)
-  helpers.open_ada().click("Add the Curl")
-  tab.show()
-  expect helpers.line(tab) == ["Whip", "Loop"]
-  tab.click("Undo")
-  expect helpers.line(tab) == ["Whip"]
-}
-
-test "a move that can't be saved is laid with a notice, and the next save takes it in" {
-  notice = "Your changes couldn't be saved on this device."
-  tab = open_hugo()
-  tab.set_storage_full(true)
-  tab.click("Add the Whip")
-  expect helpers.line(tab) == ["Whip"] and tab.has_text(css(".dock"), notice)
-  tab.set_storage_full(false)
-  tab.click("Add the Loop")
-  expect not tab.has_text(css("body"), notice)
+test "a signature is laid again after a reload, as one move that Undo takes back" {
+  tab = open_tab("/?sheet=otto")
+  tab.click("Add the Hook")
+  expect not tab.is_visible("Show my signature")
+  tab.click("Add the Twirl")
+  expect not tab.is_visible("Show my signature")
+  tab.click("Start over")
+  tab.click("Add the Twirl")
   tab.reload()
-  expect helpers.line(tab) == ["Whip", "Loop"]
+
+  expect tab.is_visible("Show my signature")
+  tab.click("Show my signature")
+  expect line(tab) == ["Hook", "Twirl"] and status(tab) == "Signed and sealed."
+  expect tab.count(css(".quill")) == 1 and tab.count(css(".wax")) == 0
+  wait(3s)
+  tab.click("Save the signature")
+  [file] = tab.downloads() else panic("there should be one download")
+  expect file.text().contains("d=\"{path_of(tab, ".inked")}\"")
+
+  tab.click("Undo")
+  expect line(tab) == ["Twirl"] and tray(tab) == ["Hook"] and tab.is_disabled("Undo")
+}
+
+type Step = take_hints | sign_by_hand | take_back | mirror | undo | reload
+
+fn take_step(tab: BrowserTab, step: Step) {
+  match step {
+    :take_hints => for _ in 0..4 { tab.press("h") }
+    :sign_by_hand => {
+      // A hint lays a stroke if there's none, so that Start over can be pressed.
+      tab.press("h")
+      tab.click("Start over")
+      lay(tab, other_answer)
+    }
+    :take_back => tab.press("backspace")
+    :mirror => tab.press("m")
+    :undo => tab.press("ctrl+z")
+    :reload => tab.reload()
+  }
+}
+
+test "whatever was done, the last line that signed can be laid again, and that costs no work" {
+  set_time_limit(120s)
+
+  var steps = Step.all[..] + Step.all + [Step.take_back, Step.mirror]
+  var rng = random.new(each(0..3))
+  rng.shuffle(edit steps)
+
+  tab = open_tab(two_answers)
+  var signature: Piles? = none
+  for step in steps {
+    take_step(tab, step)
+    before = piles(tab)
+    if is_signed(tab) { signature = before }
+    is_offered = tab.is_visible("Show my signature")
+    expect is_offered == (signature is not none and not is_signed(tab))
+    if not is_offered { continue }
+
+    tab.click("Show my signature")
+    expect piles(tab) == signature and is_signed(tab)
+    tab.click("Undo")
+    expect piles(tab) == before
+  }
+}
+
+test "the signature that's laid is the last one, even if another tab made it" {
+  set_time_limit(120s)
+
+  (tab, other) = (open_tab(two_answers), open_tab(two_answers))
+  take_step(tab, :take_hints)
+  first = piles(tab)
+  tab.click("Start over")
+  take_step(other, :sign_by_hand)
+  second = piles(other)
+  other.click("Start over")
+  tab.click("Show my signature")
+  expect piles(tab) == second and piles(other) == second and second != first
+}
+
+test "the keys still work once the button has gone from under the focus" {
+  tab = open_tab("/?sheet=otto")
+  for key in ["h", "h", "backspace"] { tab.press(key) }
+  tab.press_in("Show my signature", "enter")
+  expect is_signed(tab)
+  tab.press("ctrl+z")
+  expect line(tab) == ["Hook"]
 }

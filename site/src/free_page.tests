@@ -112,16 +112,6 @@ test "a stored design that breaks the rules is put right" {
   expect mismatch(path_of(tab, ".tail"), made.name().tail, 10) is none
 }
 
-test "designs that can't be read are a fresh start, and cost no signature" {
-  tab = open_tab("/?sheet=otto")
-  lay(tab, ["Hook", "Twirl"])
-  tab.store(:local, "growing-flourish-designs", "[")
-  tab.visit("/?design=Otto")
-  lay(tab, ["Curl"])
-  tab.reload()
-  expect line(tab) == ["Curl"] and tab.texts(css(".tally")) == ["1/12"]
-}
-
 test "Draw it draws the line, whatever the spots, and the saved file has the name and that line" {
   tab = open_otto()
   tab.set_frame_rate(10)

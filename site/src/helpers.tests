@@ -72,6 +72,8 @@ pub fn start_of(tab: BrowserTab, selector: Str) -> Text { path_of(tab, selector)
 
 pub fn status(tab: BrowserTab) -> Text { tab.texts(css(".stage [role=status]")).join("") }
 
+pub fn is_signed(tab: BrowserTab) -> Bool { status(tab) == "Signed and sealed." }
+
 // The outline that's drawn for an element.
 pub fn path_of(tab: BrowserTab, selector: Str) -> Text {
   tab.attribute(css(selector), "d") else panic("there's no such path")

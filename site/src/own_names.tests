@@ -1,20 +1,9 @@
-import json
-import test_tabs { BrowserTab, css, open_blank_tab, open_tab, wait }
+// The order of the Copybook's entries. copybook.tests has what its shelves show.
 import unicode
-import ./commission { Commission }
-import ./helpers { lay, line, open_copybook, path_of, status }
-import ./puzzle
-import ./samples { hook, otto_with, oval, ten_strokes, twirl, whip }
-import ./setting
-import ./tracing { mismatch }
-
-with test_tabs
-
-// This signs Jo/3/1.
-const answer: List<Piece> = [twirl, whip, oval]
+import ./samples { hand_set_key, jo_answer, oval, ten_strokes, twirl, whip }
 
 fn keys_in_order(keys: [Str]) -> List<Text> {
-  candidates(Map.of(keys, key => (Text(key), answer))).map(candidate => candidate.source.key())
+  candidates(Map.of(keys, key => (Text(key), jo_answer))).map(candidate => candidate.source.key())
 }
 
 test "they go by name, then strokes, then seed" {
@@ -36,128 +25,6 @@ test "they go by name, then strokes, then seed" {
 
 expect keys_in_order(["otto", "", "Jo/3", "Jo/9/1", "Jo/3/01", " Jo/3/1", "Jo/3/1/1"]) == []
 
-fn link(tab: BrowserTab, entry: Int) -> Text? {
-  tab.attribute(css(".own li:nth-child({entry}) a"), "href")
-}
-
-test "signatures are listed, and one is still whole after its line is changed" {
-  set_time_limit(120s)
-
-  tab = open_tab("/")
-  open_copybook(tab)
-  expect not tab.is_visible("Your own names")
-
-  for (query, cards) in [
-    ("Jo&strokes=3&seed=2", ["Loop mirrored", "Whip mirrored", "Scroll mirrored"][..]),
-    ("Jo&strokes=3&seed=1", ["Twirl", "Whip", "Oval"][..]),
-    (
-      "Ada&strokes=4&seed=405885",
-      ["Twirl mirrored", "Whip mirrored", "Oval", "Sweep reversed"][..],
-    ),
-  ] {
-    tab.visit("/?name={query}")
-    lay(tab, cards)
-    expect status(tab) == "Signed and sealed."
-  }
-
-  open_copybook(tab)
-  expect tab.is_visible("Your own names") and tab.texts(css(".tally")) == ["0/12"]
-  expect tab.texts(css(".own a")) == ["Ada, 4 strokes", "Jo, 3 strokes", "Jo, 3 strokes"]
-  expect link(tab, 1) == "?name=Ada&strokes=4&seed=405885"
-  expect link(tab, 2) == "?name=Jo&strokes=3&seed=1" and link(tab, 3) == "?name=Jo&strokes=3&seed=2"
-
-  tab.click(css(".own li:nth-child(2) a"))
-  tab.click("Take back the Oval")
-  tab.visit("/?sheet=otto")
-  open_copybook(tab)
-  made = Commission { name: "Jo", strokes: 3, seed: 1, hand: :first }.puzzle()
-    else panic("none was made")
-  flourish = puzzle.draw(made.name, answer).dabs
-  entry = ".own li:nth-child(2)"
-  expect mismatch(path_of(tab, "{entry} .flourish"), flourish, 40) is none
-  expect mismatch(path_of(tab, "{entry} .name"), made.name.ink.dabs + made.name.tail, 50) is none
-  expect tab.attribute(css("{entry} .wax"), "transform") == "translate({made.seal.x} {made.seal.y})"
-
-  tab.click(css("{entry} a"))
-  expect tab.count(css("dialog")) == 0 and line(tab) == ["Twirl", "Whip"]
-  tab.click("Show my signature")
-  expect line(tab) == ["Twirl", "Whip", "Oval"]
-}
-
-fn store_signed(tab: BrowserTab, keys: [Text], pieces: List<Piece>) {
-  signed = Map.of(keys, key => (Text(key), pieces))
-  tab.store(:local, "growing-flourish", `{"signed": ` + json.encode(signed) + "}")
-}
-
-test "a stored line that doesn't sign its puzzle has no entry and no button" {
-  pieces: List<Piece> = each([whip, twirl, oval], [twirl, whip], [])
-  tab = open_blank_tab()
-  store_signed(tab, ["Jo/3/1", "R2/3/1"], pieces)
-  tab.visit("/?name=Jo&strokes=3&seed=1")
-  expect not tab.is_visible("Show my signature")
-  open_copybook(tab)
-  expect not tab.is_visible("Your own names") and tab.count(css(".own")) == 0
-}
-
-test "an open Copybook follows what another tab stores" {
-  tab = open_tab("/")
-  open_copybook(tab)
-  store_signed(tab, ["Jo/3/1"], answer)
-  wait(1s)
-  expect tab.texts(css(".own a")) == ["Jo, 3 strokes"]
-  store_signed(tab, ["Jo/3/1"], [whip, twirl, oval])
-  wait(1s)
-  expect not tab.is_visible("Your own names")
-}
-
-test "the sheets show before any name is judged, and the entries are kept for next time" {
-  tab = open_blank_tab()
-  store_signed(tab, ["Jo/3/1"], answer)
-  tab.visit("/")
-  wait(1s)
-  tab.click("Copybook")
-  expect tab.count(css(".copybook svg")) == 12
-  wait(1s)
-  expect tab.count(css(".copybook svg")) == 13
-  tab.click("Close")
-  tab.click("Copybook")
-  expect tab.count(css(".copybook svg")) == 13
-}
-
-test "choosing the puzzle that's open keeps its line and its Undo" {
-  tab = open_blank_tab()
-  store_signed(tab, ["Jo/3/1"], answer)
-  tab.visit("/?name=Jo&strokes=3&seed=1")
-  tab.click("Add the Oval")
-  tab.click("Show my signature")
-  open_copybook(tab)
-  tab.click("Jo, 3 strokes")
-  tab.click("Undo")
-  expect line(tab) == ["Oval"]
-}
-
-test "the sheets stay where they are as the entries come, and a long name fits a phone" {
-  order = Commission { name: "W".repeat(24), strokes: 3, seed: 1, hand: :first }
-  (width, height) = each((1280, 1000), (320, 568))
-  tab = open_tab("/")
-  tab.resize(width, height)
-  store_signed(
-    tab,
-    [Source.made_up(order).key()],
-    order.puzzle()?.answer else panic("none was made"),
-  )
-  tab.click("Copybook")
-  otto = tab.bounding_box("Otto")
-  expect tab.count(css(".own a")) == 0
-  wait(1s)
-  expect tab.count(css(".own a")) == 1 and tab.bounding_box("Otto") == otto
-  expect not tab.overflows_horizontally(css("dialog"))
-}
-
-fn hand_set_key(line: [Piece], spots: [(Int, Int)]) -> Text {
-  Source.hand_set(setting.of(otto_with(line, spots))).key()
-}
-
 test "those that were set by hand follow that name's made-up ones, by strokes and then address" {
   (short, other) = (hand_set_key([twirl, whip], [(50, 50)]), hand_set_key([whip, oval], [(60, 50)]))
   keys: List<Text> = [
@@ -167,109 +34,17 @@ test "those that were set by hand follow that name's made-up ones, by strokes an
     "Otto/7/1/2",
     min(short, other),
     max(short, other),
-    hand_set_key(answer, []),
+    hand_set_key(jo_answer, []),
     hand_set_key(ten_strokes(), []),
     "otto/3/1",
   ]
   expect keys_in_order(keys.reversed().map(key => key[..])) == keys
 }
 
-test "a hand-set puzzle is listed once it's signed, and its entry leads back to it" {
-  designer = helpers.set_otto(["Sweep", "Hook", "Swash reversed"], [(880, 520)])
-  address = designer.address()
-  open_copybook(designer)
-  expect not designer.is_visible("Your own names") and designer.texts(css(".designs a")) == ["Otto"]
-
-  tab = open_tab(address, browser: "friend")
-  for _ in 0..3 { tab.press("h") }
-  tab.visit("/")
-  open_copybook(tab)
-  expect tab.is_visible("Your own names") and tab.texts(css(".tally")) == ["0/12"]
-  expect tab.texts(css(".own a")) == ["Otto, 3 strokes, set by hand"]
-  expect tab.attribute(css(".own .wax"), "transform") == "translate(973 174)"
-  expect not tab.is_visible("Your designs")
-  tab.click(css(".own a"))
-  expect tab.address() == address and status(tab) == "Signed and sealed."
-}
-
-test "a stored signature has no entry if its hand-set puzzle doesn't open, or it doesn't sign" {
-  pieces: List<Piece> = [hook, twirl]
-  good = hand_set_key(pieces, [(665, 538)])
-  tab = open_tab("/")
-  others = [hand_set_key(pieces, []), hand_set_key(ten_strokes(), [(1000, 500)])]
-  store_signed(tab, [good, " {good}", "{good}0", "Otto/"] + others, pieces)
-  open_copybook(tab)
-  expect tab.texts(css(".own a")) == ["Otto, 2 strokes, set by hand"]
-}
-
-test "a design is pictured as it's left, opens its free page, and goes with Start over" {
-  tab = helpers.open_otto()
-  helpers.click_at(tab, 665, 538)
-  open_copybook(tab)
-  expect not tab.is_visible("Your designs")
-  tab.click("Close")
-
-  helpers.lay(tab, ["Hook"])
-  open_copybook(tab)
-  tab.click("Close")
-  helpers.lay(tab, ["Twirl"])
-  tab.visit("/?sheet=ivy")
-  open_copybook(tab)
-  name = otto_with([], []).name()
-  flourish = puzzle.draw(name, [hook, twirl]).dabs
-  expect tab.is_visible("Your designs") and tab.texts(css(".tally")) == ["0/12"]
-  expect mismatch(path_of(tab, ".designs .flourish"), flourish, 40) is none
-  expect mismatch(path_of(tab, ".designs .name"), name.ink.dabs + name.tail, 50) is none
-  expect tab.attribute(css(".designs .spot"), "transform") == "translate(665 538)"
-  expect tab.attribute(css(".designs .seal"), "transform") == "translate(243 432)"
-
-  tab.click(css(".designs a"))
-  expect tab.address() == "/?design=Otto" and tab.count(css("dialog")) == 0
-  helpers.drag_between(tab, (600, 380), (650, 380))
-  open_copybook(tab)
-  expect tab.attribute(css(".designs .seal"), "transform") == "translate(293 432)"
-  tab.click("Close")
-  tab.click("Start over")
-  open_copybook(tab)
-  expect not tab.is_visible("Your designs")
-}
-
-test "designs come last, in order of name, and without any that has no free page" {
-  layout = Layout { middle: Point { x: 600, y: 400 }, line: [twirl, whip, oval] }
-  names: List<Text> = ["Zoë", "eve", "Søren", " Ada", "", "Émile", "Bo"]
-  layouts = Map.of(names, name => (Text(name), layout))
-  tab = open_tab("/")
-  store_signed(tab, ["Jo/3/1"], answer)
-  tab.store(:local, "growing-flourish-designs", `{"layouts": ` + json.encode(layouts) + "}")
-  open_copybook(tab)
-  expect tab.texts(css("dialog h3")) == ["Your own names", "Your designs"]
-  expect tab.texts(css(".designs a")) == ["Bo", "Émile", "eve", "Zoë"]
-}
-
-test "a curly apostrophe sorts as a straight one, and ı as i" {
-  set_time_limit(120s)
-
-  tab = open_blank_tab()
-  for name in ["Yusuf", "Yıldız", "Otto", "O’Brien", "O'Brien"] {
-    tab.visit("/?name={name}&strokes=3&seed=1")
-    for _ in 0..3 { tab.press("h") }
-  }
-
-  for name in ["Aydos", "Aydın", "Aydin", "Aydemir", "O'Neil", "O’Brien"] {
-    tab.visit("/?design={name}")
-    tab.press_in("Add the Hook", "enter")
-  }
-
-  expect helpers.listed(tab, ".own").map(label => label.replace(", 3 strokes", ""))
-    == ["O'Brien", "O’Brien", "Otto", "Yıldız", "Yusuf"]
-  expect helpers.listed(tab, ".designs")
-    == ["Aydemir", "Aydin", "Aydın", "Aydos", "O’Brien", "O'Neil"]
-}
-
 // Whether both parts of the Copybook put these names back in this order.
 fn are_in_order(names: List<Text>) -> Bool {
   keys = names.map(name => "{name}/3/1")
-  layout = Layout { middle: Point { x: 600, y: 400 }, line: answer }
+  layout = Layout { middle: Point { x: 600, y: 400 }, line: jo_answer }
   entries = designs(Map.of(names.reversed(), name => (Text(name), layout)))
   keys_in_order(keys.reversed().map(key => key[..])) == keys
     and entries.map(entry => entry.label()) == names

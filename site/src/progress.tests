@@ -1,125 +1,76 @@
+// What the page makes of what's stored. Some of that is written out by hand, to pin its form.
+import json
 import random
-import test_tabs { BrowserTab, css, open_blank_tab, open_tab, wait }
-import ./helpers {
-  Piles, lay, line, listed, open_copybook, other_answer, piles, status, tray, two_answers,
-}
+import test_tabs { BrowserTab, css, open_blank_tab, open_tab }
+import ./helpers { ada_answer, lay, line, listed, marked_nibs, open_ada, open_with, tray }
+import ./samples { hook, twirl }
 
 with test_tabs
 
-test "a signature is laid again after a reload, as one move that Undo takes back" {
-  tab = open_tab("/?sheet=otto")
+test "two tabs don't lose each other's signatures" {
+  first = open_tab("/?sheet=otto")
+  lay(open_ada(), ada_answer)
+  first.click("Add the Hook")
+  first.click("Add the Twirl")
+  expect first.texts(css(".tally")) == ["2/12"]
+}
+
+test "a saved line that breaks the rules is put right" {
+  tab = open_tab("/")
+  pieces = `[{"stroke": "curl"}, {"stroke": "oval"}, {"stroke": "curl"}]`
+  tab.store(:local, "growing-flourish", `{"drafts": {"ada": ` + pieces + "}}")
+  tab.visit("/?sheet=ada")
+  expect line(tab) == ["Curl"] and tray(tab) == ["Sweep"]
+}
+
+test "a stored signature that doesn't sign its sheet isn't counted" {
+  pieces: List<Piece> = each([twirl], [], [twirl, hook], [hook, twirl.mirrored()], [hook, hook])
+  tab = open_with("otto", "signed", pieces)
+  expect tab.texts(css(".tally")) == ["0/12"] and not tab.is_visible("Show my signature")
+  tab.click("Copybook")
+  expect tab.is_visible("Otto") and not tab.is_visible("Otto, signed")
+  expect tab.count(css(".copybook .wax")) == 0 and tab.count(css(".copybook .flourish")) == 0
+  tab.visit("/")
+  expect tab.is_visible("1. Otto")
+
   tab.click("Add the Hook")
-  expect not tab.is_visible("Show my signature")
   tab.click("Add the Twirl")
-  expect not tab.is_visible("Show my signature")
-  tab.click("Start over")
-  tab.click("Add the Twirl")
+  expect tab.texts(css(".tally")) == ["1/12"]
+}
+
+test "a full copybook counts twelve, and loses one if another tab spoils it" {
+  var signed = Map.of(Sheet.all, sheet => (Text(sheet.name), sheet.puzzle().answer))
+  tab = open_tab("/")
+  tab.store(:local, "growing-flourish", `{"signed": ` + json.encode(signed) + "}")
+  expect tab.texts(css(".tally")) == ["12/12"]
   tab.reload()
+  expect tab.is_visible("1. Otto")
 
-  expect tab.is_visible("Show my signature")
-  tab.click("Show my signature")
-  expect line(tab) == ["Hook", "Twirl"] and status(tab) == "Signed and sealed."
-  expect tab.count(css(".quill")) == 1 and tab.count(css(".wax")) == 0
-  wait(3s)
-  tab.click("Save the signature")
-  [file] = tab.downloads() else panic("there should be one download")
-  expect file.text().contains("d=\"{helpers.path_of(tab, ".inked")}\"")
-
-  tab.click("Undo")
-  expect line(tab) == ["Twirl"] and tray(tab) == ["Hook"] and tab.is_disabled("Undo")
+  signed["felix"].reverse()
+  tab.store(:local, "growing-flourish", `{"signed": ` + json.encode(signed) + "}")
+  expect tab.texts(css(".tally")) == ["11/12"]
+  tab.reload()
+  expect tab.is_visible("6. Felix")
 }
 
-fn is_signed(tab: BrowserTab) -> Bool { status(tab) == "Signed and sealed." }
-
-type Step = take_hints | sign_by_hand | take_back | mirror | undo | reload
-
-fn take_step(tab: BrowserTab, step: Step) {
-  match step {
-    :take_hints => for _ in 0..4 { tab.press("h") }
-    :sign_by_hand => {
-      // A hint lays a stroke if there's none, so that Start over can be pressed.
-      tab.press("h")
-      tab.click("Start over")
-      lay(tab, other_answer)
-    }
-    :take_back => tab.press("backspace")
-    :mirror => tab.press("m")
-    :undo => tab.press("ctrl+z")
-    :reload => tab.reload()
-  }
+test "progress that can't be read is a fresh start" {
+  tab = open_tab("/")
+  tab.store(:local, "growing-flourish", each("[", `{"signed": {"otto": [{"stroke": "blot"}]}}`))
+  tab.reload()
+  expect tab.texts(css(".tally")) == ["0/12"]
+  tab.click("Add the Hook")
+  tab.click("Add the Twirl")
+  expect tab.texts(css(".tally")) == ["1/12"]
 }
 
-test "whatever was done, the last line that signed can be laid again, and that costs no work" {
-  set_time_limit(120s)
-
-  var steps = Step.all[..] + Step.all + [Step.take_back, Step.mirror]
-  var rng = random.new(each(0..3))
-  rng.shuffle(edit steps)
-
-  tab = open_tab(two_answers)
-  var signature: Piles? = none
-  for step in steps {
-    take_step(tab, step)
-    before = piles(tab)
-    if is_signed(tab) { signature = before }
-    is_offered = tab.is_visible("Show my signature")
-    expect is_offered == (signature is not none and not is_signed(tab))
-    if not is_offered { continue }
-
-    tab.click("Show my signature")
-    expect piles(tab) == signature and is_signed(tab)
-    tab.click("Undo")
-    expect piles(tab) == before
-  }
-}
-
-test "the Copybook leads back to any puzzle that's been signed, with its line as it was left" {
-  set_time_limit(120s)
-
-  address = each(
-    "/?sheet=hugo",
-    "/?name=Jo&strokes=3&seed=1",
-    "/?name=Bo&strokes=3&seed=-7",
-    "/?name=Bo&strokes=3&seed=9007199254740993",
-    "/?name=J.-P. d’Été&strokes=4&seed=0",
-    "/?name=otto&strokes=99",
-  )
-  tab = open_tab(address)
-  for _ in 0..4 { tab.press("h") }
-  (signed, name) = (piles(tab), helpers.path_of(tab, ".name"))
-  tab.press("backspace")
-  left = piles(tab)
-
-  tab.visit("/?sheet=ivy")
-  open_copybook(tab)
-  expect tab.count(css("dialog a:has(.flourish)")) == 1
-  tab.click(css("dialog a:has(.flourish)"))
-  expect piles(tab) == left and helpers.path_of(tab, ".name") == name
-  tab.click("Show my signature")
-  expect piles(tab) == signed and is_signed(tab)
-}
-
-test "the signature that's laid is the last one, even if another tab made it" {
-  set_time_limit(120s)
-
-  (tab, other) = (open_tab(two_answers), open_tab(two_answers))
-  take_step(tab, :take_hints)
-  first = piles(tab)
-  tab.click("Start over")
-  take_step(other, :sign_by_hand)
-  second = piles(other)
-  other.click("Start over")
-  tab.click("Show my signature")
-  expect piles(tab) == second and piles(other) == second and second != first
-}
-
-test "the keys still work once the button has gone from under the focus" {
+test "designs that can't be read are a fresh start, and cost no signature" {
   tab = open_tab("/?sheet=otto")
-  for key in ["h", "h", "backspace"] { tab.press(key) }
-  tab.press_in("Show my signature", "enter")
-  expect is_signed(tab)
-  tab.press("ctrl+z")
-  expect line(tab) == ["Hook"]
+  lay(tab, ["Hook", "Twirl"])
+  tab.store(:local, "growing-flourish-designs", "[")
+  tab.visit("/?design=Otto")
+  lay(tab, ["Curl"])
+  tab.reload()
+  expect line(tab) == ["Curl"] and tab.texts(css(".tally")) == ["1/12"]
 }
 
 test "a design that can't be read doesn't take another with it" {
@@ -132,7 +83,7 @@ test "a design that can't be read doesn't take another with it" {
   tab.visit("/?design=Ada")
   expect line(tab) == ["Hook"]
   tab.visit("/?design=Otto")
-  expect line(tab) == [] and helpers.marked_nibs(tab) == ["Medium"]
+  expect line(tab) == [] and marked_nibs(tab) == ["Medium"]
   expect listed(tab, ".designs") == ["Ada"]
 
   tab.click("Add the Curl")

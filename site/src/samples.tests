@@ -5,6 +5,8 @@ import ./hint
 import ./nib_size { NibSize }
 import ./plane { Point }
 import ./puzzle { Puzzle, disc, draw, judge }
+import ./setting
+import ./source { Source }
 import ./stroke { Piece, Stroke }
 
 pub const sweep = Piece { stroke: :sweep }
@@ -65,4 +67,12 @@ pub fn signs_by_hints(puzzle: Puzzle) -> Bool {
   var arrangement = puzzle.deal()
   for _ in 0..puzzle.deal().tray.size { _ = hint.give(edit arrangement, puzzle.answer) }
   judge(puzzle, arrangement).is_signed
+}
+
+// This signs the puzzle whose key is Jo/3/1.
+pub const jo_answer: List<Piece> = [twirl, whip, oval]
+
+// The key of the puzzle that this design of Otto's sets.
+pub fn hand_set_key(line: [Piece], spots: [(Int, Int)]) -> Text {
+  Source.hand_set(setting.of(otto_with(line, spots))).key()
 }

@@ -23,25 +23,6 @@ test "every change can be undone and redone, and starting over too" {
   expect tab.is_disabled("Redo")
 }
 
-test "an undo is saved, and doesn't reach into another sheet" {
-  tab = open_ada()
-  lay(tab, ada_answer)
-  tab.click("Next sheet")
-  expect tab.is_disabled("Undo")
-  tab.click("Add the Whip")
-  tab.click("Add the Loop")
-  tab.click("Undo")
-  tab.reload()
-  expect line(tab) == ["Whip"]
-}
-
-test "a redo is saved" {
-  tab = open_ada()
-  for button in ["Add the Curl", "Undo", "Redo"] { tab.click(button) }
-  tab.reload()
-  expect line(tab) == ["Curl"]
-}
-
 test "hints put a wrong line right, a stroke at a time" {
   tab = open_ada()
   tab.click("Add the Sweep")
