@@ -1,5 +1,5 @@
 import test_tabs { css, open_tab, wait }
-import ./helpers { line, open_with, path_of, status }
+import ./helpers { line, open_ada, open_with, path_of, status }
 import ./puzzle { draw, judge }
 import ./sheets { Sheet }
 import ./stroke { Piece }
@@ -78,4 +78,57 @@ test "the pen draws all of the line that was judged" {
   tab.set_frame_rate(10)
   wait(5s)
   expect follows(path_of(tab, ".inked"), puzzle.name.tail + draw(puzzle.name, puzzle.answer).dabs)
+}
+
+test "each join is marked where it is" {
+  tab = open_ada()
+  tab.click("Add the Curl")
+  tab.click("Add the Sweep")
+  expect tab.count(css(".join")) == 2
+  expect tab.count(css(".join[transform='translate(725 448) rotate(0)']")) == 1
+  expect tab.count(css(".join[transform='translate(786 403) rotate(270)']")) == 1
+}
+
+test "a circled spot turns gold, and only while it's circled" {
+  tab = open_ada()
+  tab.click("Add the Curl")
+  expect tab.count(css(".spot.circled")) == 1
+  tab.click("Mirror the Curl")
+  expect tab.count(css(".spot.circled")) == 0
+}
+
+test "a spot that the line runs over turns red, and doesn't count" {
+  tab = open_tab("/?sheet=ivy")
+  tab.click("Mirror the Scroll")
+  tab.click("Add the Scroll")
+  expect tab.attribute(css(".spot.smudged"), "transform") == "translate(840 156)"
+  expect tab.is_visible("Spots 0/2")
+}
+
+test "the place where the line leaves the page is marked, and so is the stroke" {
+  tab = open_ada()
+  tab.click("Mirror the Curl")
+  tab.click("Add the Curl")
+  expect tab.count(css(".fault")) == 0
+  tab.click("Add the Sweep")
+  expect tab.texts(css(".fault text")) == ["Leaves the page"]
+  expect tab.texts(css(".at-fault strong")) == ["Sweep"]
+  expect tab.count(css(".tint-sweep .spoiled")) == 1 and tab.count(css(".spoiled")) == 1
+
+  // The line is nearly 8 wide there, so its middle is 4 short of the edge.
+  y = tab.attribute(css(".fault circle"), "cy")?.to_float() else panic("there's no mark")
+  expect 796.0 < y < 797.5
+}
+
+test "a line that runs into the name is marked where it first touches" {
+  tab = open_tab("/?sheet=otto")
+  tab.click("Mirror the Hook")
+  tab.click("Add the Hook")
+  tab.click("Add the Twirl")
+  expect status(tab) == "The Twirl crosses the name."
+  expect tab.texts(css(".fault text")) == ["Crosses the name"]
+
+  // The stem of the second t is at x = 672 there, and both it and the line are about 6 wide.
+  x = tab.attribute(css(".fault circle"), "cx")?.to_float() else panic("there's no mark")
+  expect 677.0 < x < 680.0
 }

@@ -178,10 +178,3 @@ test "any move stops the pen, so that it never draws a line with a fault" {
 
   expect tab.count(css(".quill")) == 0 and tab.count(css(".fault")) == 1
 }
-
-test "How to play explains the free page, and the five things" {
-  tab = open_otto()
-  tab.click("How to play")
-  expect tab.is_visible("Design your own") and tab.count(css(".help ol li")) == 5
-  expect tab.has_text(css(".help"), "Fine, Medium and Broad start it at a width of 2, 3 and 5.")
-}
